@@ -1,0 +1,29 @@
+// These tests break each rule in `State.rules` on purpose. The routes never do, so nothing else
+// would notice if a rule were weakened or removed.
+
+// Each role has one account, whose id is the role's name.
+fn example() -> State {
+  var state = State {}
+  for role in Role.all { state.roles.insert(role.name, role) }
+  state
+}
+
+// Returns the accounts that the rules allow to make this edit.
+fn who_may(make_edit: fn(edit State)) -> List<Text> {
+  before = example()
+  var after = copy before, allowed = List<Text>()
+  make_edit(edit after)
+  for id in before.roles.all().keys() + ["admin"] {
+    var tx = saved_state.fake_tx(id, Moment.epoch(), if id == "admin" { admin_role } else { 0 })
+    saved_state.run_rules(before, after, edit tx)
+    if tx.broken_rule is none { allowed.push(id) }
+  }
+
+  allowed
+}
+
+test "only the administrator gives a role, and only once" {
+  expect who_may(state => state.roles.insert("new", :plant)) == ["admin"]
+  expect who_may(state => state.roles.put("inspector", :supervisor)) == []
+  expect who_may(state => state.roles.remove("inspector")) == []
+}
