@@ -8,20 +8,37 @@ import server/members
 import server/password_reset
 import server/verbs { Verbs }
 import /src/state { database, Role }
+import ./paging { Listing, Wanted }
 
 pub fn add_routes(edit router: http.Router<Text>) {
+  router.read("GET /accounts", list)
+  router.write("DELETE /accounts/:id", disable)
   router.write("POST /logout", log_out)
 
   // These handle a password or a code, so their replies are never stored.
   router.with(members.slow, group => {
     group.write("POST /accounts", invite)
+    group.write("POST /accounts/:id/reset", reset)
     group.write("POST /join", join)
     group.write("POST /login", log_in)
+    group.write("PUT /password", change_password)
   })
 }
 
 data Invitation is Json { name: Text, role: Role }
-data AccountView is Json { id: Text, name: Text, role: Role }
+data AccountView is Json { id: Text, name: Text, role: Role, is_disabled: Bool }
+
+fn view_of(member: members.Member, role: Role) -> AccountView {
+  AccountView { id: member.id, name: member.name, role, is_disabled: member.disabled }
+}
+
+fn list(_: Staff<Text>, request: Request, wanted: Wanted) -> Listing<AccountView> {
+  everyone = database.members()
+  database.read(request, state => {
+    paging.listing(state.roles.all()
+      .page(wanted.from, wanted.limit, (id, role) => { view_of(try everyone.get(id), role) }))
+  })
+}
 
 // The reply has a code for the administrator to hand over.
 fn invite(admin: Staff<Text>, request: Request, new: Invitation) -> Response {
@@ -39,8 +56,26 @@ fn invite(admin: Staff<Text>, request: Request, new: Invitation) -> Response {
       state.roles.insert(member.id, new.role)
     }
 
-    view = AccountView { id: member.id, name: member.name, role: new.role }
-    http.json_of(201, view).with_token("code", code)
+    http.json_of(201, view_of(member, new.role)).with_token("code", code)
+  })
+}
+
+// For a forgotten password. It ends the account's sessions, and gives a new code to hand over.
+fn reset(admin: Staff<Text>, request: Request, id: Str) -> Response {
+  code = auth.new_token()
+  database.write(request, admin, (state, tx) => {
+    (member, role) = (error.found(tx.members.get(id)), error.found(state.roles.get(id)))
+    members.set_password(edit tx, id, members.no_password(), members.as_staff(admin), database)
+    _ = password_reset.invite_by_hand(edit tx, member.name, code, members.as_staff(admin), database)
+    http.json_of(200, view_of(member, role)).with_token("code", code)
+  })
+}
+
+// The account is kept, since records name it.
+fn disable(admin: Staff<Text>, request: Request, id: Str) -> Response {
+  database.write(request, admin, (_, tx) => {
+    members.disable(edit tx, id, members.as_staff(admin), database)
+    http.empty(204)
   })
 }
 
@@ -57,4 +92,17 @@ fn log_in(_: Anyone<NoLimit>, request: Request) -> Response {
 
 fn log_out(caller: SignedIn<Text>, request: Request) -> Response {
   members.log_out(request, caller, database)
+}
+
+data PasswordChange is Json { old_password: account.Password, new_password: account.Password }
+
+fn change_password(caller: SignedIn<Text>, request: Request, form: PasswordChange) -> Response {
+  members.new_password(
+    request,
+    caller,
+    form.old_password,
+    form.new_password,
+    database,
+    (_, _) => http.empty(204),
+  )
 }

@@ -31,3 +31,41 @@ test "a second invitation can't change a role or take over an account" {
     expect invite(admin, "ann", "inspector").status() == 409
   })
 }
+
+test "a disabled account is shut out at once, and stays in the list" {
+  with_server(() => {
+    admin = log_in("admin")
+    ann = joined(admin, "ann", "hauler")
+    expect ann.client.get("/accounts").status() == 403
+    expect ann.client.delete("/accounts/{ann.id}").status() == 403
+    expect admin.delete("/accounts/nobody").status() == 404
+    expect admin.delete("/accounts/{ann.id}").status() == 204
+    expect ann.client.post("/logout", "").status() == 401
+    expect try_log_in("ann", "ann password").status() == 403
+    expect admin.post("/accounts/{ann.id}/reset", "").status() == 409
+    expect admin.get("/accounts").json_at("items.0.is_disabled") == "true"
+  })
+}
+
+test "a reset ends the old password and its sessions" {
+  with_server(() => {
+    admin = log_in("admin")
+    ann = joined(admin, "ann", "hauler")
+    expect ann.client.post("/accounts/{ann.id}/reset", "").status() == 403
+    invitation = admin.post("/accounts/{ann.id}/reset", "")
+    expect ann.client.post("/logout", "").status() == 401
+    expect try_log_in("ann", "ann password").status() == 401
+    expect accept(invitation, "another password").status() == 204
+    expect try_log_in("ann", "another password").text_at("id") == ann.id
+  })
+}
+
+test "changing a password takes the old one" {
+  with_server(() => {
+    admin = log_in("admin")
+    guess = `{"old_password":"a wrong guess","new_password":"another password"}`
+    expect admin.put("/password", guess).status() == 403
+    expect admin.put("/password", guess.replace("a wrong guess", "admin password")).status() == 200
+    expect try_log_in("admin", "another password").status() == 200
+  })
+}
