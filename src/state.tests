@@ -5,6 +5,7 @@
 fn example() -> State {
   var state = State {}
   for role in Role.all { state.roles.insert(role.name, role) }
+  state.segments.insert("main", sewer.Segment { drains_to: none })
   state
 }
 
@@ -26,4 +27,15 @@ test "only the administrator gives a role, and only once" {
   expect who_may(state => state.roles.insert("new", :plant)) == ["admin"]
   expect who_may(state => state.roles.put("inspector", :supervisor)) == []
   expect who_may(state => state.roles.remove("inspector")) == []
+}
+
+fn link(edit state: State, id: Str, take below: sewer.SegmentId) {
+  state.segments.put(id, sewer.Segment { drains_to: below })
+}
+
+test "only an engineer changes the map, which has no gap or circle" {
+  expect who_may(state => link(edit state, "elm", "main")) == ["engineer"]
+  expect who_may(state => link(edit state, "elm", "nowhere")) == []
+  expect who_may(state => link(edit state, "main", "main")) == []
+  expect who_may(state => state.segments.remove("main")) == []
 }

@@ -31,3 +31,8 @@ pub fn joined(admin: TestClient, name: Str, role: Str) -> Person {
   expect accept(invitation, "{name} password").status() == 204
   Person { id: invitation.text_at("id"), client: log_in(name) }
 }
+
+pub fn link(engineer: TestClient, id: Str, below: Str?) -> Reply {
+  drains_to = if below is some(name) { json.quote(name) } else { "null" }
+  engineer.put("/segments/{id}", "\{\"drains_to\":{drains_to}}")
+}
