@@ -10,11 +10,13 @@ import server/members
 import server/saved_state
 import ./routes/accounts
 import ./routes/segments
+import ./routes/traps
 import ./state { admin_role, database }
 
 fn add_routes(edit router: http.Router<Text>) {
   accounts.add_routes(edit router)
   segments.add_routes(edit router)
+  traps.add_routes(edit router)
   router.health("/healthz", () => true)
 }
 

@@ -1,11 +1,22 @@
 // These tests break each rule in `State.rules` on purpose. The routes never do, so nothing else
 // would notice if a rule were weakened or removed.
 
+fn example_trap() -> Trap {
+  Trap {
+    restaurant: "restaurant",
+    name: "Diner",
+    segment: "main",
+    depth_mm: 1_000,
+    standard_days: 30,
+  }
+}
+
 // Each role has one account, whose id is the role's name.
 fn example() -> State {
   var state = State {}
   for role in Role.all { state.roles.insert(role.name, role) }
   state.segments.insert("main", sewer.Segment { drains_to: none })
+  state.traps.insert("trap", example_trap())
   state
 }
 
@@ -38,4 +49,12 @@ test "only an engineer changes the map, which has no gap or circle" {
   expect who_may(state => link(edit state, "elm", "nowhere")) == []
   expect who_may(state => link(edit state, "main", "main")) == []
   expect who_may(state => state.segments.remove("main")) == []
+}
+
+test "an inspector adds a trap, and then only an engineer can reconnect it" {
+  trap = example_trap()
+  expect who_may(state => state.traps.insert("new", trap)) == ["inspector"]
+  expect who_may(state => state.traps.put("trap", Trap { ..trap, segment: "elm" })) == ["engineer"]
+  expect who_may(state => state.traps.put("trap", Trap { ..trap, depth_mm: 2_000 })) == []
+  expect who_may(state => state.traps.remove("trap")) == []
 }

@@ -36,3 +36,60 @@ pub fn link(engineer: TestClient, id: Str, below: Str?) -> Reply {
   drains_to = if below is some(name) { json.quote(name) } else { "null" }
   engineer.put("/segments/{id}", "\{\"drains_to\":{drains_to}}")
 }
+
+// The trap is 1,000 mm deep, so its limit is 250 mm, and its standard interval is 30 days.
+pub fn trap_body(restaurant: Str, segment: Str, name: Str = "Diner") -> Text {
+  json.object()
+    .put("restaurant", restaurant)
+    .put("name", name)
+    .put("segment", segment)
+    .put("depth_mm", 1_000)
+    .put("standard_days", 30)
+    .finish()
+}
+
+// One person in each role, and the restaurant's trap. That's on elm, in this sewer:
+//
+//     hill -> elm -> main
+//             oak -> main
+pub data Town {
+  admin: TestClient,
+  restaurant: TestClient,
+  hauler: TestClient,
+  plant: TestClient,
+  inspector: TestClient,
+  engineer: TestClient,
+  supervisor: TestClient,
+  restaurant_id: Text,
+  trap: Text,
+}
+
+// Each person's name is `prefix` and then their role.
+pub fn new_town(prefix: Str = "") -> Town {
+  admin = log_in("admin")
+  restaurant = joined(admin, "{prefix}restaurant", "restaurant")
+  inspector = joined(admin, "{prefix}inspector", "inspector").client
+  engineer = joined(admin, "{prefix}engineer", "engineer").client
+  expect link(engineer, "main", none).status() < 300
+  for (id, below) in [("elm", "main"), ("oak", "main"), ("hill", "elm")] {
+    expect link(engineer, id, below).status() < 300
+  }
+
+  Town {
+    admin,
+    restaurant: restaurant.client,
+    hauler: joined(admin, "{prefix}hauler", "hauler").client,
+    plant: joined(admin, "{prefix}plant", "plant").client,
+    inspector,
+    engineer,
+    supervisor: joined(admin, "{prefix}supervisor", "supervisor").client,
+    restaurant_id: restaurant.id,
+    trap: inspector.post("/traps", trap_body(restaurant.id, "elm", "{prefix}Diner")).text_at("id"),
+  }
+}
+
+pub fn in_town(scene: fn(Town)) { with_server(() => scene(new_town())) }
+
+pub fn Town.add_trap(self, segment: Str) -> Text {
+  @inspector.post("/traps", trap_body(@restaurant_id, segment)).text_at("id")
+}
