@@ -1,15 +1,19 @@
 // Who may do and see what. Handlers don't test the caller themselves.
 import error
+import ./core/hauling { Load }
 import ./state { Role, State, Trap }
 
-pub type Action = see_sewer | map_sewer | find_traps | register_trap
+pub type Action = see_sewer | map_sewer | find_traps | register_trap | see_loads | haul
 
-table may(role: Role, action: Action) -> Bool {
-  :restaurant or :hauler                 | :find_traps               => true
-  :inspector or :engineer or :supervisor | :find_traps or :see_sewer => true
-  :inspector                             | :register_trap            => true
-  :engineer                              | :map_sewer                => true
-  _                                      | _                         => false
+fn allowed_roles(action: Action) -> List<Role> {
+  match action {
+    :see_sewer => [:inspector, :engineer, :supervisor]
+    :map_sewer => [:engineer]
+    :find_traps => [:restaurant, :hauler, :inspector, :engineer, :supervisor]
+    :register_trap => [:inspector]
+    :see_loads => [:hauler, :plant, :inspector, :engineer, :supervisor]
+    :haul => [:hauler]
+  }
 }
 
 // Someone whose role allows what they asked to do.
@@ -17,7 +21,7 @@ pub check Viewer { id: Text, role: Role }
 
 // In a change, pass `tx.user_id`, so that a proof of the store's rules knows who it's for.
 pub fn permit(state: State, user_id: Str, action: Action) -> Viewer {
-  if state.roles.get(user_id) is some(role) and may(role, action) {
+  if state.roles.get(user_id) is some(role) and allowed_roles(action).has(role) {
     return Viewer { id: user_id, role }
   }
 
@@ -33,4 +37,15 @@ pub fn Viewer.trap(self, state: State, id: Str) -> Trap {
   trap = error.found(state.traps.get(id))
   if not @may_see(trap) { fail error.not_found() }
   trap
+}
+
+pub fn Viewer.may_see_load(self, load: Load) -> Bool { @role != :hauler or load.hauler == @id }
+
+// So does another hauler's load.
+pub fn Viewer.load(self, state: State, id: Str) -> Load {
+  claim if succeeds and @role == :hauler { result.hauler == @id }
+
+  load = error.found(state.loads.get(id))
+  if not @may_see_load(load) { fail error.not_found() }
+  load
 }

@@ -9,6 +9,7 @@ import server/http
 import server/members
 import server/saved_state
 import ./routes/accounts
+import ./routes/loads
 import ./routes/segments
 import ./routes/traps
 import ./state { admin_role, database }
@@ -17,6 +18,7 @@ fn add_routes(edit router: http.Router<Text>) {
   accounts.add_routes(edit router)
   segments.add_routes(edit router)
   traps.add_routes(edit router)
+  loads.add_routes(edit router)
   router.health("/healthz", () => true)
 }
 

@@ -1,6 +1,8 @@
 // The stored data, and the rules that every change to it has to follow.
+import time { Date }
 import server/saved_state { Tx }
 import server/store
+import ./core/hauling { Cleaning, Load }
 import ./core/sewer { SegmentId }
 import ./core/units { DepthMm, Interval }
 
@@ -23,22 +25,38 @@ pub data Trap {
   standard_days: Interval,
 }
 
+pub data CleaningIndexes { load: store.Index<Text> }
+
+pub CleaningIndexes is store.Indexes<(Text, Date), Cleaning> {
+  fn add_keys(edit self, _key: (Text, Date), cleaning: Cleaning) { @load.add(cleaning.load) }
+}
+
 pub type State {
   pub roles: store.Table<Text, Role> = store.Table(),  // by account id
   pub segments: sewer.Segments = store.Table(),
   pub traps: store.Table<Text, Trap> = store.Table(),
+  pub loads: store.Table<Text, Load> = store.Table(),
+
+  // By trap and date.
+  pub cleanings: store.Table<(Text, Date), Cleaning, store.InMemory, CleaningIndexes> =
+    store.Table(),
 }
 
 pub State is store.Tables
 
 pub const database = saved_state.Database<State>.new()
 
+// Returns the trap and the date of each cleaning on a load.
+pub fn State.cleanings_on(self, load_id: Str) -> List<(Text, Date)> {
+  @cleanings.all_with_key(it => it.load, load_id).keys()
+}
+
 pub State is saved_state.Stored {
   keeps_members = true
 
   fn rules(before: State, after: State, edit tx: Tx) {
     // A new table won't compile until it's listed here.
-    State { roles, segments, traps } = after
+    State { roles, segments, traps, loads, cleanings } = after
     role = before.roles.get(tx.user_id)
 
     roles_are_given_once = roles.all_changes(before.roles, (_, old_role, _) => {
@@ -67,5 +85,35 @@ pub State is saved_state.Stored {
       "an inspector adds a trap, and then only an engineer can reconnect it",
       traps_are_fixed,
     )
+
+    haulers_load = loads.all_changes(before.loads, (_, old_load, new_load) => {
+      match (old_load, new_load) {
+        (none, some(load)) | (some(load), none) => role == :hauler and load.hauler == tx.user_id
+        (was, now) => was == now
+      }
+    })
+
+    tx.guard_rule("only its hauler adds or withdraws a load", haulers_load)
+
+    cleanings_follow_loads = cleanings.all_old_rows(
+      before.cleanings,
+      cleaning => not loads.has(cleaning.load),
+    )
+      and cleanings.all_new_values(
+        before.cleanings,
+        cleaning => cleaning.load,
+        id => loads.has(id) and not before.loads.has(id),
+      )
+    tx.guard_rule("a cleaning comes and goes only with its load", cleanings_follow_loads)
+
+    loads_add_up = cleanings.totals_match(
+      before.cleanings,
+      key: cleaning => cleaning.load,
+      amount: cleaning => cleaning.liters,
+      totals: loads,
+      totals_before: before.loads,
+      total: load => load.declared_liters,
+    )
+    tx.guard_rule("a load's volume is the total of its cleanings", loads_add_up)
   }
 }

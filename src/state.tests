@@ -11,12 +11,36 @@ fn example_trap() -> Trap {
   }
 }
 
+fn day(number: Int) -> Date { Date.from_day_number(20_000 + number) }
+
+// Adds a load with one cleaning, which found 100 mm and removed 1,000 liters.
+fn add_load(edit state: State, id: Str, on_day: Int) {
+  state.loads.insert(id, Load {
+    hauler: "hauler",
+    recorded_at: Moment.epoch(),
+    declared_liters: 1_000,
+  })
+
+  state.cleanings.insert(("trap", day(on_day)), Cleaning {
+    load: id,
+    grease_mm: 60,
+    solids_mm: 40,
+    liters: 1_000,
+  })
+}
+
+fn remove_load(edit state: State, id: Str) {
+  for key in state.cleanings_on(id) { state.cleanings.remove(key) }
+  state.loads.remove(id)
+}
+
 // Each role has one account, whose id is the role's name.
 fn example() -> State {
   var state = State {}
   for role in Role.all { state.roles.insert(role.name, role) }
   state.segments.insert("main", sewer.Segment { drains_to: none })
   state.traps.insert("trap", example_trap())
+  add_load(edit state, "pending", 200)
   state
 }
 
@@ -57,4 +81,28 @@ test "an inspector adds a trap, and then only an engineer can reconnect it" {
   expect who_may(state => state.traps.put("trap", Trap { ..trap, segment: "elm" })) == ["engineer"]
   expect who_may(state => state.traps.put("trap", Trap { ..trap, depth_mm: 2_000 })) == []
   expect who_may(state => state.traps.remove("trap")) == []
+}
+
+test "only its hauler adds or withdraws a load" {
+  expect who_may(state => add_load(edit state, "new", 300)) == ["hauler"]
+  expect who_may(state => remove_load(edit state, "pending")) == ["hauler"]
+  expect who_may(state => {
+    add_load(edit state, "new", 300)
+    _ = state.loads.update("new", load => { load.hauler = "another" })
+  }) == []
+}
+
+test "a cleaning comes and goes only with its load, whose volume is their total" {
+  extra = Cleaning { load: "pending", grease_mm: 0, solids_mm: 0, liters: 0 }
+  expect who_may(state => state.cleanings.insert(("trap", day(300)), extra)) == []
+  expect who_may(state => state.cleanings.put(("trap", day(200)), Cleaning {
+    ..extra,
+    liters: 1_000,
+  })) == []
+
+  expect who_may(state => state.loads.remove("pending")) == []
+  expect who_may(state => {
+    add_load(edit state, "new", 300)
+    _ = state.loads.update("new", load => { load.declared_liters = 900 })
+  }) == []
 }

@@ -1,6 +1,7 @@
 // Helpers for the tests that run the real server on a simulated network, disk and clock.
-import json
-import server/scenarios { Reply, TestClient, anonymous, as_user }
+import json { Json }
+import time { Date }
+import server/scenarios { Reply, TestClient, anonymous, as_user, checkpoint }
 import /src/main
 
 pub fn with_server(scene: fn()) {
@@ -92,4 +93,22 @@ pub fn in_town(scene: fn(Town)) { with_server(() => scene(new_town())) }
 
 pub fn Town.add_trap(self, segment: Str) -> Text {
   @inspector.post("/traps", trap_body(@restaurant_id, segment)).text_at("id")
+}
+
+pub fn days_ago(days: Int) -> Date {
+  Date.from_day_number(time.date(Moment.from_ms(checkpoint().at)).day_number() - days)
+}
+
+pub data Stop {
+  trap: Text,
+  date: Date,
+  grease_mm: Int = 20,
+  solids_mm: Int = 10,
+  liters: Int = 1_000,
+}
+
+pub Stop is Json
+
+pub fn haul(hauler: TestClient, stops: [Stop]) -> Reply {
+  hauler.post("/loads", json.object().put("cleanings", stops).finish())
 }

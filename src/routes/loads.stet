@@ -1,0 +1,122 @@
+// The truckloads that haulers record.
+import error
+import json { Json }
+import time { Date }
+import server/http { Request, Response, SignedIn }
+import server/verbs { Verbs }
+import /src/access
+import /src/core/hauling { Cleaning, Load }
+import /src/core/units { LayerMm, Liters, RecordDate }
+import /src/state { database, State }
+import ./paging { Listing, Wanted }
+
+pub fn add_routes(edit router: http.Router<Text>) {
+  router.read("GET /loads", list)
+  router.read("GET /loads/:id", show)
+  router.write("POST /loads", record)
+  router.write("DELETE /loads/:id", withdraw)
+}
+
+type PumpedLiters = Liters where it > 0, "must be more than 0"
+
+// One cleaning on a truck's round.
+data Stop is Json {
+  trap: Text,
+  date: RecordDate,
+  grease_mm: LayerMm,
+  solids_mm: LayerMm,
+  liters: PumpedLiters,
+}
+
+data LoadView {
+  id: Text,
+  hauler: Text,
+  recorded_at: Moment,
+  declared_liters: Int,
+  cleanings: List<Stop>,
+}
+
+LoadView is Json { writes_null = true }
+
+fn view_of(state: State, id: Str, load: Load) -> LoadView {
+  cleanings = state.cleanings.all_with_key(it => it.load, id).map(row => {
+    (trap, date) = row.key()
+    Cleaning { grease_mm, solids_mm, liters, .. } = row.value()
+    Stop { trap, date, grease_mm, solids_mm, liters }
+  })
+
+  LoadView {
+    id,
+    hauler: load.hauler,
+    recorded_at: load.recorded_at,
+    declared_liters: load.declared_liters,
+    cleanings,
+  }
+}
+
+fn list(caller: SignedIn<Text>, request: Request, wanted: Wanted) -> Listing<LoadView> {
+  database.read(request, state => {
+    viewer = access.permit(state, caller.id, :see_loads)
+    paging.listing(state.loads.all().reversed().page(wanted.from, wanted.limit, (id, load) => {
+      if viewer.may_see_load(load) { view_of(state, id, load) } else { none }
+    }))
+  })
+}
+
+fn show(caller: SignedIn<Text>, request: Request, id: Str) -> LoadView {
+  database.read(request, state => {
+    view_of(state, id, access.permit(state, caller.id, :see_loads).load(state, id))
+  })
+}
+
+type Stops = List<Stop> where 1 <= it.size <= 100, "must have 1 to 100 cleanings"
+data NewLoad is Json { cleanings: Stops }
+
+fn record(caller: SignedIn<Text>, request: Request, new: NewLoad) -> Response {
+  database.write(request, caller, (state, tx) => {
+    _ = access.permit(state, tx.user_id, :haul)
+    id = tx.new_id()
+    var visited = Set<Text>()
+    for at, stop in new.cleanings {
+      check_stop(state, stop, time.date(tx.now), visited) catch e {
+        fail error.with_field(e, "cleanings[{at}]")
+      }
+
+      visited.add(stop.trap)
+      Stop { trap, date, grease_mm, solids_mm, liters } = stop
+      state.cleanings.insert((trap, date), Cleaning { load: id, grease_mm, solids_mm, liters })
+    }
+
+    declared_liters = new.cleanings.sum(stop => stop.liters)
+    load = Load { hauler: tx.user_id, recorded_at: tx.now, declared_liters }
+    state.loads.insert(id, load)
+    http.json_of(201, view_of(state, id, load))
+  })
+}
+
+fn check_stop(state: State, stop: Stop, today: Date, visited: Set<Text>) {
+  trap = state.traps.get(stop.trap)
+    else fail error.bad_request("there's no such trap", code: "unknown_trap")
+  error.check(stop.date <= today, "the date is in the future", code: "future_date")
+  error.check(
+    stop.grease_mm + stop.solids_mm <= trap.depth_mm,
+    "the layers are deeper than the trap",
+    code: "too_deep",
+  )
+
+  // Otherwise a single receipt could vouch for a trap's whole history.
+  error.check(not visited.has(stop.trap), "the trap is on this load twice", code: "repeated_trap")
+  if state.cleanings.has((stop.trap, stop.date)) {
+    fail error.conflict("the trap already has a cleaning on that day", code: "already_recorded")
+  }
+}
+
+// This is how a hauler corrects a mistake.
+fn withdraw(caller: SignedIn<Text>, request: Request, id: Str) -> Response {
+  database.write(request, caller, (state, tx) => {
+    _ = access.permit(state, tx.user_id, :haul).load(state, id)
+    for key in state.cleanings_on(id) { state.cleanings.remove(key) }
+    state.loads.remove(id)
+    http.empty(204)
+  })
+}
