@@ -3,7 +3,14 @@ import error
 import ./core/hauling { Load }
 import ./state { Role, State, Trap }
 
-pub type Action = see_sewer | map_sewer | find_traps | register_trap | see_loads | haul
+pub type Action =
+  | see_sewer
+  | map_sewer
+  | find_traps
+  | register_trap
+  | see_loads
+  | haul
+  | give_receipt
 
 fn allowed_roles(action: Action) -> List<Role> {
   match action {
@@ -13,6 +20,7 @@ fn allowed_roles(action: Action) -> List<Role> {
     :register_trap => [:inspector]
     :see_loads => [:hauler, :plant, :inspector, :engineer, :supervisor]
     :haul => [:hauler]
+    :give_receipt => [:plant]
   }
 }
 

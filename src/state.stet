@@ -25,6 +25,15 @@ pub data Trap {
   standard_days: Interval,
 }
 
+// `awaiting` finds a hauler's loads that have no receipt.
+pub data LoadIndexes { awaiting: store.Index<Text> }
+
+pub LoadIndexes is store.Indexes<Text, Load> {
+  fn add_keys(edit self, _id: Text, load: Load) {
+    if load.receipt is none { @awaiting.add(load.hauler) }
+  }
+}
+
 pub data CleaningIndexes { load: store.Index<Text> }
 
 pub CleaningIndexes is store.Indexes<(Text, Date), Cleaning> {
@@ -35,7 +44,7 @@ pub type State {
   pub roles: store.Table<Text, Role> = store.Table(),  // by account id
   pub segments: sewer.Segments = store.Table(),
   pub traps: store.Table<Text, Trap> = store.Table(),
-  pub loads: store.Table<Text, Load> = store.Table(),
+  pub loads: store.Table<Text, Load, store.InMemory, LoadIndexes> = store.Table(),
 
   // By trap and date.
   pub cleanings: store.Table<(Text, Date), Cleaning, store.InMemory, CleaningIndexes> =
@@ -86,14 +95,19 @@ pub State is saved_state.Stored {
       traps_are_fixed,
     )
 
-    haulers_load = loads.all_changes(before.loads, (_, old_load, new_load) => {
+    receipts_are_final = loads.all_old_rows(before.loads, load => load.receipt is none)
+    tx.guard_rule("a load with a receipt never changes", receipts_are_final)
+
+    loads_take_two = loads.all_changes(before.loads, (_, old_load, new_load) => {
       match (old_load, new_load) {
-        (none, some(load)) | (some(load), none) => role == :hauler and load.hauler == tx.user_id
-        (was, now) => was == now
+        (none, some(load)) | (some(load), none) =>
+          role == :hauler and load.hauler == tx.user_id and load.receipt is none
+        (some(was), some(now)) => role == :plant and now == Load { ..was, receipt: now.receipt }
+        (none, none) => true
       }
     })
 
-    tx.guard_rule("only its hauler adds or withdraws a load", haulers_load)
+    tx.guard_rule("a load comes from its hauler, and its receipt from the plant", loads_take_two)
 
     cleanings_follow_loads = cleanings.all_old_rows(
       before.cleanings,

@@ -29,6 +29,11 @@ fn add_load(edit state: State, id: Str, on_day: Int) {
   })
 }
 
+fn receive(edit state: State, id: Str, liters: units.Liters = 1_000) {
+  receipt = hauling.Receipt { liters, by: "plant", at: Moment.epoch() }
+  expect state.loads.update(id, load => { load.receipt = receipt })
+}
+
 fn remove_load(edit state: State, id: Str) {
   for key in state.cleanings_on(id) { state.cleanings.remove(key) }
   state.loads.remove(id)
@@ -41,6 +46,8 @@ fn example() -> State {
   state.segments.insert("main", sewer.Segment { drains_to: none })
   state.traps.insert("trap", example_trap())
   add_load(edit state, "pending", 200)
+  add_load(edit state, "received", 0)
+  receive(edit state, "received")
   state
 }
 
@@ -104,5 +111,15 @@ test "a cleaning comes and goes only with its load, whose volume is their total"
   expect who_may(state => {
     add_load(edit state, "new", 300)
     _ = state.loads.update("new", load => { load.declared_liters = 900 })
+  }) == []
+}
+
+test "only the plant gives a receipt, and then the load never changes" {
+  expect who_may(state => receive(edit state, "pending")) == ["plant"]
+  expect who_may(state => receive(edit state, "received", 2_000)) == []
+  expect who_may(state => remove_load(edit state, "received")) == []
+  expect who_may(state => {
+    add_load(edit state, "new", 300)
+    receive(edit state, "new")
   }) == []
 }

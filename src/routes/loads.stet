@@ -1,11 +1,11 @@
-// The truckloads that haulers record.
+// The truckloads that haulers record, and the plant's receipts for them.
 import error
 import json { Json }
 import time { Date }
 import server/http { Request, Response, SignedIn }
 import server/verbs { Verbs }
 import /src/access
-import /src/core/hauling { Cleaning, Load }
+import /src/core/hauling { Cleaning, Load, Receipt, Standing }
 import /src/core/units { LayerMm, Liters, RecordDate }
 import /src/state { database, State }
 import ./paging { Listing, Wanted }
@@ -15,7 +15,11 @@ pub fn add_routes(edit router: http.Router<Text>) {
   router.read("GET /loads/:id", show)
   router.write("POST /loads", record)
   router.write("DELETE /loads/:id", withdraw)
+  router.write("POST /loads/:id/receipt", give_receipt)
 }
+
+// With this, a hauler can't fill the server without the plant's help.
+const max_awaiting_loads = 1_000
 
 type PumpedLiters = Liters where it > 0, "must be more than 0"
 
@@ -33,6 +37,8 @@ data LoadView {
   hauler: Text,
   recorded_at: Moment,
   declared_liters: Int,
+  received_liters: Liters?,
+  standing: Standing,
   cleanings: List<Stop>,
 }
 
@@ -50,15 +56,25 @@ fn view_of(state: State, id: Str, load: Load) -> LoadView {
     hauler: load.hauler,
     recorded_at: load.recorded_at,
     declared_liters: load.declared_liters,
+    received_liters: load.receipt?.liters,
+    standing: load.standing(),
     cleanings,
   }
 }
 
-fn list(caller: SignedIn<Text>, request: Request, wanted: Wanted) -> Listing<LoadView> {
+data Filter is http.Query { standing: Standing? }
+
+fn list(
+  caller: SignedIn<Text>,
+  request: Request,
+  wanted: Wanted,
+  filter: Filter,
+) -> Listing<LoadView> {
   database.read(request, state => {
     viewer = access.permit(state, caller.id, :see_loads)
     paging.listing(state.loads.all().reversed().page(wanted.from, wanted.limit, (id, load) => {
-      if viewer.may_see_load(load) { view_of(state, id, load) } else { none }
+      is_wanted = filter.standing is none or filter.standing == load.standing()
+      if is_wanted and viewer.may_see_load(load) { view_of(state, id, load) } else { none }
     }))
   })
 }
@@ -75,6 +91,10 @@ data NewLoad is Json { cleanings: Stops }
 fn record(caller: SignedIn<Text>, request: Request, new: NewLoad) -> Response {
   database.write(request, caller, (state, tx) => {
     _ = access.permit(state, tx.user_id, :haul)
+    if state.loads.count_by(it => it.awaiting, tx.user_id) >= max_awaiting_loads {
+      fail error.conflict("too many of your loads have no receipt", code: "over_quota")
+    }
+
     id = tx.new_id()
     var visited = Set<Text>()
     for at, stop in new.cleanings {
@@ -114,9 +134,27 @@ fn check_stop(state: State, stop: Stop, today: Date, visited: Set<Text>) {
 // This is how a hauler corrects a mistake.
 fn withdraw(caller: SignedIn<Text>, request: Request, id: Str) -> Response {
   database.write(request, caller, (state, tx) => {
-    _ = access.permit(state, tx.user_id, :haul).load(state, id)
+    check_has_no_receipt(access.permit(state, tx.user_id, :haul).load(state, id))
     for key in state.cleanings_on(id) { state.cleanings.remove(key) }
     state.loads.remove(id)
     http.empty(204)
   })
+}
+
+data NewReceipt is Json { liters: Liters }
+
+fn give_receipt(caller: SignedIn<Text>, request: Request, id: Str, new: NewReceipt) -> Response {
+  database.write(request, caller, (state, tx) => {
+    var load = access.permit(state, tx.user_id, :give_receipt).load(state, id)
+    check_has_no_receipt(load)
+    load.receipt = Receipt { liters: new.liters, by: tx.user_id, at: tx.now }
+    state.loads.put(id, load)
+    http.json_of(200, view_of(state, id, load))
+  })
+}
+
+fn check_has_no_receipt(load: Load) {
+  if load.receipt is not none {
+    fail error.conflict("the plant has given its receipt for this load", code: "already_received")
+  }
 }

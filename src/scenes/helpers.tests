@@ -112,3 +112,7 @@ pub Stop is Json
 pub fn haul(hauler: TestClient, stops: [Stop]) -> Reply {
   hauler.post("/loads", json.object().put("cleanings", stops).finish())
 }
+
+pub fn Town.receive(self, load: Str, liters: Int = 1_000) -> Reply {
+  @plant.post("/loads/{load}/receipt", json.object().put("liters", liters).finish())
+}

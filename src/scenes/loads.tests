@@ -1,4 +1,5 @@
 import json
+import tasks
 import server/scenarios
 import ./helpers { Stop, days_ago, haul, in_town, joined }
 
@@ -51,5 +52,47 @@ test "only its own hauler sees and withdraws a load, which frees its days" {
     expect rival.get(path).status() == 404 and rival.delete(path).status() == 404
     expect town.hauler.delete(path).status() == 204
     expect haul(rival, [stop]).status() == 201
+  })
+}
+
+test "the plant's receipt confirms or disputes a load for good" {
+  in_town(town => {
+    ids = [2, 1, 0].map(
+      age => haul(town.hauler, [Stop { trap: town.trap, date: days_ago(age) }]).text_at("id")
+    )
+    expect town.hauler.post("/loads/{ids[0]}/receipt", `{"liters":1000}`).status() == 403
+    expect town.receive(ids[0], 960).text_at("standing") == "confirmed"
+    expect town.receive(ids[1], 940).text_at("standing") == "disputed"
+    expect town.receive(ids[1], 1_000).text_at("error") == "already_received"
+    expect town.hauler.delete("/loads/{ids[1]}").text_at("error") == "already_received"
+
+    for at, standing in ["confirmed", "disputed", "awaiting_receipt"] {
+      found = town.inspector.get("/loads?standing={standing}")
+      expect found.int_at("items.size") == 1 and found.text_at("items.0.id") == ids[at]
+    }
+  })
+}
+
+test "when a receipt and a withdrawal race, only one succeeds" {
+  in_town(town => {
+    id = haul(town.hauler, [Stop { trap: town.trap, date: days_ago(0) }]).text_at("id")
+    statuses = simulate(only: [], () => tasks.map_index(2, i => {
+      if i == 0 { town.receive(id).status() } else { town.hauler.delete("/loads/{id}").status() }
+    }))
+
+    expect statuses == [200, 409] or statuses == [404, 204]
+  })
+}
+
+test "a hauler has at most 1,000 loads without a receipt" {
+  in_town(town => {
+    ids = List.filled_by(
+      1_000,
+      age => haul(town.hauler, [Stop { trap: town.trap, date: days_ago(age) }]).text_at("id"),
+    )
+    stop = Stop { trap: town.trap, date: days_ago(1_000) }
+    expect haul(town.hauler, [stop]).text_at("error") == "over_quota"
+    expect town.receive(ids[0]).status() == 200
+    expect haul(town.hauler, [stop]).status() == 201
   })
 }
