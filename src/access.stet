@@ -11,6 +11,7 @@ pub type Action =
   | see_loads
   | haul
   | give_receipt
+  | see_cases
 
 fn allowed_roles(action: Action) -> List<Role> {
   match action {
@@ -21,6 +22,7 @@ fn allowed_roles(action: Action) -> List<Role> {
     :see_loads => [:hauler, :plant, :inspector, :engineer, :supervisor]
     :haul => [:hauler]
     :give_receipt => [:plant]
+    :see_cases => [:restaurant, :inspector, :engineer, :supervisor]
   }
 }
 

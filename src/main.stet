@@ -9,6 +9,7 @@ import server/http
 import server/members
 import server/saved_state
 import ./routes/accounts
+import ./routes/assessments
 import ./routes/loads
 import ./routes/segments
 import ./routes/traps
@@ -19,6 +20,7 @@ fn add_routes(edit router: http.Router<Text>) {
   segments.add_routes(edit router)
   traps.add_routes(edit router)
   loads.add_routes(edit router)
+  assessments.add_routes(edit router)
   router.health("/healthz", () => true)
 }
 

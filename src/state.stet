@@ -2,6 +2,7 @@
 import time { Date }
 import server/saved_state { Tx }
 import server/store
+import ./core/buildup { Evidence, Visit }
 import ./core/hauling { Cleaning, Load }
 import ./core/sewer { SegmentId }
 import ./core/units { DepthMm, Interval }
@@ -59,6 +60,36 @@ pub const database = saved_state.Database<State>.new()
 pub fn State.cleanings_on(self, load_id: Str) -> List<(Text, Date)> {
   @cleanings.all_with_key(it => it.load, load_id).keys()
 }
+
+// Returns a trap's cleanings, oldest first.
+pub fn State.visits(self, trap_id: Str) -> List<Visit> {
+  claim every visit in result {
+    @cleanings.row((trap_id, visit.date)) is some(cleaning)
+      and visit.layers_mm == cleaning.grease_mm + cleaning.solids_mm
+      and @loads.row(cleaning.load) is some(load)
+      and visit.is_credible == (load.standing() == :confirmed)
+  }
+
+  claim every date: Date {
+    if @cleanings.row((trap_id, date)) is not none { result.any(visit => visit.date == date) }
+  }
+
+  @cleanings.all().under(trap_id).to_list().map((((_, date), cleaning)) => {
+    load = @loads.get(cleaning.load) else panic("a cleaning goes when its load does")
+    Visit {
+      date,
+      layers_mm: cleaning.grease_mm + cleaning.solids_mm,
+      is_credible: load.standing() == :confirmed,
+    }
+  })
+}
+
+pub fn State.evidence(self, trap_id: Str) -> Evidence {
+  Evidence { depth_mm: @trap(trap_id).depth_mm, periods: buildup.periods_of(@visits(trap_id)) }
+}
+
+// For an id that's known to be a trap's. One from a caller goes through access.stet.
+fn State.trap(self, id: Str) -> Trap { @traps.get(id) else panic("a trap is never removed") }
 
 pub State is saved_state.Stored {
   keeps_members = true

@@ -116,3 +116,12 @@ pub fn haul(hauler: TestClient, stops: [Stop]) -> Reply {
 pub fn Town.receive(self, load: Str, liters: Int = 1_000) -> Reply {
   @plant.post("/loads/{load}/receipt", json.object().put("liters", liters).finish())
 }
+
+// Records a cleaning of the town's trap from `age` days ago, and the plant's receipt for it.
+pub fn Town.clean(self, age: Int, layers_mm: Int, received: Int = 1_000) {
+  solids_mm = layers_mm / 3
+  stop = Stop { trap: @trap, date: days_ago(age), grease_mm: layers_mm - solids_mm, solids_mm }
+  expect @receive(haul(@hauler, [stop]).text_at("id"), received).status() == 200
+}
+
+pub fn Town.assessment(self) -> Reply { @restaurant.get("/traps/{@trap}/assessment") }

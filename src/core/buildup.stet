@@ -1,0 +1,101 @@
+// How fast a trap fills, and so how long it may go between cleanings.
+//
+// A cleaning empties the trap, so the layers that one finds have built up since the one before.
+// A rate is kept as millimeters over days, and is never rounded.
+import time { Date, days_between }
+import ./units { DepthMm, max_interval }
+
+// Grease and solids together may fill this much of a trap's depth.
+const limit_percent = 25
+
+// How many clear periods it takes to support any interval.
+const min_clear_periods = 2
+
+pub type TotalMm = Int where 0 <= it <= 40_000
+
+// A recorded cleaning. It's credible if the plant confirmed its load.
+pub data Visit { date: Date, layers_mm: TotalMm, is_credible: Bool }
+
+// The time from one credible visit to the next, and the layers found at its end.
+//
+// It's clear if no doubtful cleaning was recorded inside it. Otherwise the trap may have been
+// emptied partway, and be filling faster than the period shows. Such a period still limits the
+// interval, so that nobody can erase a bad reading by recording a cleaning just before it, but it
+// doesn't count in the restaurant's favor.
+pub data Period { from: Date, to: Date, layers_mm: TotalMm, is_clear: Bool }
+  where days_between(from, to) > 0
+
+pub fn Period.days(self) -> Int { days_between(@from, @to) }
+
+// `visits` are one trap's, oldest first.
+pub fn periods_of(visits: [Visit]) -> List<Period> {
+  // Each credible visit but the first ends one period, and no other visit starts or ends any.
+  claim are_between(result, visits.filter(visit => visit.is_credible))
+
+  var periods = List<Period>(), start: Date? = none, is_clear = true
+  for at, visit in visits {
+    invariant are_between(periods, visits[..at].filter(each => each.is_credible))
+    invariant start == visits[..at].filter(each => each.is_credible).last()?.date
+
+    if visit.is_credible {
+      if start is some(from) {
+        periods.push(Period { from, to: visit.date, layers_mm: visit.layers_mm, is_clear })
+      }
+
+      start = visit.date
+    }
+
+    is_clear = visit.is_credible
+  }
+
+  periods
+}
+
+spec fn are_between(periods: [Period], visits: [Visit]) -> Bool {
+  periods.size == max(visits.size - 1, 0) and every i in 0..periods.size {
+    periods[i].from == visits[i].date
+      and periods[i].to == visits[i + 1].date
+      and periods[i].layers_mm == visits[i + 1].layers_mm
+  }
+}
+
+// What's credibly known about one trap.
+pub data Evidence { depth_mm: DepthMm, periods: List<Period> }
+
+// Whether the layers stay within a quarter of the depth for `days`, at every credible rate.
+pub spec fn Evidence.is_safe_for(self, days: Int) -> Bool {
+  every period in @periods {
+    4 * period.layers_mm * days <= @depth_mm * days_between(period.from, period.to)
+  }
+}
+
+// Returns the whole days that the trap needs to reach the limit at its fastest rate, or
+// `max_interval` if it needs longer.
+pub fn Evidence.days_to_limit(self) -> Int {
+  claim 0 <= result <= max_interval and @is_safe_for(result)
+  claim every days in 0..=max_interval { @is_safe_for(days) == (days <= result) }
+
+  var shortest = max_interval
+  for period in @periods {
+    if period.layers_mm == 0 { continue }
+    shortest = min(shortest, @depth_mm * limit_percent * period.days() / (100 * period.layers_mm))
+  }
+
+  shortest
+}
+
+// Returns the longest interval that may be granted, or none if there's too little evidence.
+pub fn Evidence.supportable_days(self) -> Int? {
+  claim (result is none) == (@periods.count(period => period.is_clear) < 2)
+  claim if result is some(days) { days == @days_to_limit() }
+
+  // A trap that was found over the limit after so many days is never left that long again.
+  claim if result is some(days) {
+    every period in @periods {
+      if 4 * period.layers_mm > @depth_mm { days < period.days() }
+    }
+  }
+
+  if @periods.count(period => period.is_clear) < min_clear_periods { return none }
+  @days_to_limit()
+}

@@ -1,0 +1,51 @@
+// What the evidence says about one trap.
+import json { Json }
+import time { Date }
+import server/http { Request, SignedIn }
+import server/verbs { Verbs }
+import /src/access
+import /src/core/buildup { Period }
+import /src/state { database }
+
+pub fn add_routes(edit router: http.Router<Text>) { router.read("GET /traps/:id/assessment", show) }
+
+type Rate = Decimal(3)
+
+data PeriodView is Json {
+  from: Date,
+  to: Date,
+  days: Int,
+  layers_mm: Int,
+  mm_per_day: Rate,
+  is_clear: Bool,
+}
+
+// The rate is rounded for reading only.
+fn view_of(period: Period) -> PeriodView {
+  Period { from, to, layers_mm, is_clear } = period
+  days = period.days()
+  mm_per_day = Rate.from_ratio(layers_mm, days, :half_up) else panic("a period has at least a day")
+  PeriodView { from, to, days, layers_mm, mm_per_day, is_clear }
+}
+
+data Assessment {
+  supportable_days: Int?,
+  periods: List<PeriodView>,
+  doubtful_cleanings: List<Date>,
+}
+
+Assessment is Json { writes_null = true }
+
+fn show(caller: SignedIn<Text>, request: Request, id: Str) -> Assessment {
+  database.read(request, state => {
+    _ = access.permit(state, caller.id, :see_cases).trap(state, id)
+    evidence = state.evidence(id)
+    Assessment {
+      supportable_days: evidence.supportable_days(),
+      periods: evidence.periods.map(view_of),
+      doubtful_cleanings: state.visits(id)
+        .filter(visit => not visit.is_credible)
+        .map(visit => visit.date),
+    }
+  })
+}

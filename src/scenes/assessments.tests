@@ -1,0 +1,33 @@
+import server/scenarios
+import ./helpers { Stop, days_ago, haul, in_town }
+
+with scenarios
+
+test "a cleaning is evidence only once the plant agrees with its load" {
+  in_town(town => {
+    town.clean(90, 30)
+    town.clean(60, 30)
+    load = haul(town.hauler, [
+      Stop { trap: town.trap, date: days_ago(30), grease_mm: 50, solids_mm: 25 },
+    ])
+    expect town.assessment().json_at("supportable_days") == "null"
+
+    expect town.receive(load.text_at("id")).status() == 200
+    expect town.assessment().int_at("supportable_days") == 100
+    expect town.assessment().json_at("periods.1.mm_per_day") == "2.500"
+
+    town.clean(0, 900, received: 500)
+    expect town.assessment().int_at("supportable_days") == 100
+    expect town.assessment().json_at("doubtful_cleanings") == "[\"{days_ago(0)}\"]"
+  })
+}
+
+test "cleanings may be recorded in any order, and count for their own trap only" {
+  in_town(town => {
+    other = town.add_trap("elm")
+    for age in [0, 60, 30] { town.clean(age, 75) }
+    expect town.assessment().int_at("supportable_days") == 100
+    expect town.inspector.get("/traps/{other}/assessment").int_at("periods.size") == 0
+    expect town.hauler.get("/traps/{town.trap}/assessment").status() == 403
+  })
+}
