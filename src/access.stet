@@ -6,6 +6,7 @@ import ./state { Role, State, Trap }
 pub type Action =
   | see_sewer
   | map_sewer
+  | report_blockage
   | find_traps
   | register_trap
   | see_loads
@@ -17,6 +18,7 @@ fn allowed_roles(action: Action) -> List<Role> {
   match action {
     :see_sewer => [:inspector, :engineer, :supervisor]
     :map_sewer => [:engineer]
+    :report_blockage => [:inspector, :engineer]
     :find_traps => [:restaurant, :hauler, :inspector, :engineer, :supervisor]
     :register_trap => [:inspector]
     :see_loads => [:hauler, :plant, :inspector, :engineer, :supervisor]

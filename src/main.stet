@@ -10,6 +10,7 @@ import server/members
 import server/saved_state
 import ./routes/accounts
 import ./routes/assessments
+import ./routes/blockages
 import ./routes/loads
 import ./routes/segments
 import ./routes/traps
@@ -21,6 +22,7 @@ fn add_routes(edit router: http.Router<Text>) {
   traps.add_routes(edit router)
   loads.add_routes(edit router)
   assessments.add_routes(edit router)
+  blockages.add_routes(edit router)
   router.health("/healthz", () => true)
 }
 

@@ -44,6 +44,7 @@ pub CleaningIndexes is store.Indexes<(Text, Date), Cleaning> {
 pub type State {
   pub roles: store.Table<Text, Role> = store.Table(),  // by account id
   pub segments: sewer.Segments = store.Table(),
+  pub blockages: sewer.Blockages = store.Table(),
   pub traps: store.Table<Text, Trap> = store.Table(),
   pub loads: store.Table<Text, Load, store.InMemory, LoadIndexes> = store.Table(),
 
@@ -88,6 +89,11 @@ pub fn State.evidence(self, trap_id: Str) -> Evidence {
   Evidence { depth_mm: @trap(trap_id).depth_mm, periods: buildup.periods_of(@visits(trap_id)) }
 }
 
+// Returns the ids of the recent blockages that a trap drains through.
+pub fn State.blockages_below(self, trap_id: Str, today: Date) -> List<Text> {
+  sewer.recent_blockages(@segments, @blockages, @trap(trap_id).segment, today)
+}
+
 // For an id that's known to be a trap's. One from a caller goes through access.stet.
 fn State.trap(self, id: Str) -> Trap { @traps.get(id) else panic("a trap is never removed") }
 
@@ -96,7 +102,7 @@ pub State is saved_state.Stored {
 
   fn rules(before: State, after: State, edit tx: Tx) {
     // A new table won't compile until it's listed here.
-    State { roles, segments, traps, loads, cleanings } = after
+    State { roles, segments, blockages, traps, loads, cleanings } = after
     role = before.roles.get(tx.user_id)
 
     roles_are_given_once = roles.all_changes(before.roles, (_, old_role, _) => {
@@ -111,6 +117,12 @@ pub State is saved_state.Stored {
     map_drains =
       segments.all_changes(before.segments, (id, _, _) => sewer.route(segments, id) is not none)
     tx.guard_rule("every segment drains to the end of the map", map_drains)
+
+    blockages_stay = blockages.all_changes(before.blockages, (_, old_blockage, _) => {
+      old_blockage is none and (role == :inspector or role == :engineer)
+    })
+
+    tx.guard_rule("an inspector or an engineer reports a blockage, and it stays", blockages_stay)
 
     // A new depth would change what the trap's old measurements mean.
     traps_are_fixed = traps.all_changes(before.traps, (_, old_trap, new_trap) => {

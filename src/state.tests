@@ -13,6 +13,10 @@ fn example_trap() -> Trap {
 
 fn day(number: Int) -> Date { Date.from_day_number(20_000 + number) }
 
+fn blockage_on(on_day: Int) -> sewer.Blockage {
+  sewer.Blockage { segment: "main", date: day(on_day), note: "", reported_by: "engineer" }
+}
+
 // Adds a load with one cleaning, which found 100 mm and removed 1,000 liters.
 fn add_load(edit state: State, id: Str, on_day: Int) {
   state.loads.insert(id, Load {
@@ -44,6 +48,7 @@ fn example() -> State {
   var state = State {}
   for role in Role.all { state.roles.insert(role.name, role) }
   state.segments.insert("main", sewer.Segment { drains_to: none })
+  state.blockages.insert("old", blockage_on(-1_000))
   state.traps.insert("trap", example_trap())
   add_load(edit state, "pending", 200)
   add_load(edit state, "received", 0)
@@ -122,4 +127,11 @@ test "only the plant gives a receipt, and then the load never changes" {
     add_load(edit state, "new", 300)
     receive(edit state, "new")
   }) == []
+}
+
+test "an inspector or an engineer reports a blockage, and it stays" {
+  expect who_may(state => state.blockages.insert("new", blockage_on(0)))
+    == ["engineer", "inspector"]
+  expect who_may(state => state.blockages.put("old", blockage_on(0))) == []
+  expect who_may(state => state.blockages.remove("old")) == []
 }

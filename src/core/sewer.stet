@@ -1,5 +1,10 @@
-// The sewer, as segments that each drain into at most one other.
+// The sewer, as segments that each drain into at most one other, and its blockages.
+import time { Date, days_between }
 import server/store
+import ./units { Note }
+
+// For how many days after its date a blockage counts.
+const recent_days = 365
 
 // The city's own name for a segment. It goes in a path as it is.
 pub type SegmentId = Text
@@ -10,7 +15,15 @@ pub type SegmentId = Text
 // `drains_to` is none where the map ends, as at the treatment works.
 pub data Segment { drains_to: SegmentId? }
 
-pub type Segments = store.Table<Text, Segment>
+pub data SegmentIndexes { drains_to: store.Index<Text> }
+
+pub SegmentIndexes is store.Indexes<Text, Segment> {
+  fn add_keys(edit self, _id: Text, segment: Segment) {
+    if segment.drains_to is some(below) { @drains_to.add(below) }
+  }
+}
+
+pub type Segments = store.Table<Text, Segment, store.InMemory, SegmentIndexes>
 
 // Whether `ids` are the segments that water passes through, from `start` to the end of the map.
 pub spec fn is_route(segments: Segments, start: Str, ids: [Text]) -> Bool {
@@ -35,4 +48,74 @@ pub fn route(segments: Segments, start: Str) -> List<Text>? {
   }
 
   none
+}
+
+// Returns `id` and every segment that drains through it.
+pub fn catchment(segments: Segments, id: Str) -> Set<Text> {
+  var found = Set<Text>(), waiting: List<Text> = [id]
+  while waiting.pop() is some(next) {
+    found.add(next)
+    waiting.append(segments.all_with_key(it => it.drains_to, next).keys())
+  }
+
+  found
+}
+
+pub data Blockage { segment: SegmentId, date: Date, note: Note, reported_by: Text }
+pub data BlockageIndexes { segment: store.Index<Text> }
+
+pub BlockageIndexes is store.Indexes<Text, Blockage> {
+  fn add_keys(edit self, _id: Text, blockage: Blockage) { @segment.add(blockage.segment) }
+}
+
+pub type Blockages = store.Table<Text, Blockage, store.InMemory, BlockageIndexes>
+
+// Whether `id` is a blockage of the last 365 days in one of `segment_ids`.
+pub spec fn is_recent_in(blockages: Blockages, id: Text, segment_ids: [Text], today: Date) -> Bool {
+  blockages.row(id) is some(blockage)
+    and segment_ids.has(blockage.segment)
+    and days_between(blockage.date, today) <= 365
+}
+
+// Returns the ids of the recent blockages that water from `start` has to pass, nearest first.
+pub fn recent_blockages(
+  segments: Segments,
+  blockages: Blockages,
+  start: Str,
+  today: Date,
+) -> List<Text> {
+  claim any ids: List<Text> {
+    is_route(segments, start, ids)
+      and every id: Text { result.has(id) == is_recent_in(blockages, id, ids, today) }
+  }
+
+  ids = route(segments, start) else panic("every segment drains to the end of the map")
+  recent_in(blockages, ids, today)
+}
+
+fn recent_in(blockages: Blockages, segment_ids: [Text], today: Date) -> List<Text> {
+  claim every id: Text {
+    result.has(id) == is_recent_in(blockages, id, segment_ids, today)
+  }
+
+  var found = List<Text>()
+  for at, segment_id in segment_ids {
+    invariant every id: Text {
+      found.has(id) == is_recent_in(blockages, id, segment_ids[..at], today)
+    }
+
+    found.append(recent_at(blockages, segment_id, today))
+  }
+
+  found
+}
+
+fn recent_at(blockages: Blockages, segment_id: Text, today: Date) -> List<Text> {
+  claim every id: Text {
+    result.has(id) == is_recent_in(blockages, id, [segment_id], today)
+  }
+
+  blockages.all_with_key(it => it.segment, segment_id).keys().filter(id => {
+    blockages.get(id) is some(blockage) and days_between(blockage.date, today) <= recent_days
+  })
 }

@@ -11,3 +11,5 @@ pub type Liters = Int where 0 <= it <= 1_000_000
 
 // The lower bound catches a mistyped year, which would look like centuries without buildup.
 pub type RecordDate = time.Date where it.year >= 2000, "must be in 2000 or later"
+
+pub type Note = Text where it.char_count() <= 2_000, "must be at most 2,000 characters"

@@ -32,11 +32,13 @@ data Assessment {
   supportable_days: Int?,
   periods: List<PeriodView>,
   doubtful_cleanings: List<Date>,
+  recent_blockages: List<Text>,
 }
 
 Assessment is Json { writes_null = true }
 
 fn show(caller: SignedIn<Text>, request: Request, id: Str) -> Assessment {
+  today = time.date(Clock.now())
   database.read(request, state => {
     _ = access.permit(state, caller.id, :see_cases).trap(state, id)
     evidence = state.evidence(id)
@@ -46,6 +48,7 @@ fn show(caller: SignedIn<Text>, request: Request, id: Str) -> Assessment {
       doubtful_cleanings: state.visits(id)
         .filter(visit => not visit.is_credible)
         .map(visit => visit.date),
+      recent_blockages: state.blockages_below(id, today),
     }
   })
 }

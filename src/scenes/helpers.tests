@@ -125,3 +125,9 @@ pub fn Town.clean(self, age: Int, layers_mm: Int, received: Int = 1_000) {
 }
 
 pub fn Town.assessment(self) -> Reply { @restaurant.get("/traps/{@trap}/assessment") }
+
+// Reports a blockage from `age` days ago, and returns its id.
+pub fn Town.block(self, segment: Str, age: Int = 0) -> Text {
+  body = json.object().put("segment", segment).put("date", days_ago(age)).finish()
+  @engineer.post("/blockages", body).text_at("id")
+}
