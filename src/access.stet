@@ -1,5 +1,6 @@
 // Who may do and see what. Handlers don't test the caller themselves.
 import error
+import ./core/approval { ExceptionRequest }
 import ./core/hauling { Load }
 import ./state { Role, State, Trap }
 
@@ -13,6 +14,7 @@ pub type Action =
   | haul
   | give_receipt
   | see_cases
+  | ask
 
 fn allowed_roles(action: Action) -> List<Role> {
   match action {
@@ -25,6 +27,7 @@ fn allowed_roles(action: Action) -> List<Role> {
     :haul => [:hauler]
     :give_receipt => [:plant]
     :see_cases => [:restaurant, :inspector, :engineer, :supervisor]
+    :ask => [:restaurant]
   }
 }
 
@@ -51,9 +54,17 @@ pub fn Viewer.trap(self, state: State, id: Str) -> Trap {
   trap
 }
 
+pub fn Viewer.request(self, state: State, id: Str) -> ExceptionRequest {
+  claim if succeeds and @role == :restaurant { state.traps.row(result.trap)?.restaurant == @id }
+
+  request = error.found(state.requests.get(id))
+  _ = @trap(state, request.trap)
+  request
+}
+
 pub fn Viewer.may_see_load(self, load: Load) -> Bool { @role != :hauler or load.hauler == @id }
 
-// So does another hauler's load.
+// Another hauler's load gets 404 too.
 pub fn Viewer.load(self, state: State, id: Str) -> Load {
   claim if succeeds and @role == :hauler { result.hauler == @id }
 

@@ -12,6 +12,7 @@ import ./routes/accounts
 import ./routes/assessments
 import ./routes/blockages
 import ./routes/loads
+import ./routes/requests
 import ./routes/segments
 import ./routes/traps
 import ./state { admin_role, database }
@@ -23,6 +24,7 @@ fn add_routes(edit router: http.Router<Text>) {
   loads.add_routes(edit router)
   assessments.add_routes(edit router)
   blockages.add_routes(edit router)
+  requests.add_routes(edit router)
   router.health("/healthz", () => true)
 }
 

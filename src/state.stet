@@ -2,8 +2,10 @@
 import time { Date }
 import server/saved_state { Tx }
 import server/store
+import ./core/approval { ExceptionRequest }
 import ./core/buildup { Evidence, Visit }
 import ./core/hauling { Cleaning, Load }
+import ./core/history { Entry, Event }
 import ./core/sewer { SegmentId }
 import ./core/units { DepthMm, Interval }
 
@@ -41,6 +43,16 @@ pub CleaningIndexes is store.Indexes<(Text, Date), Cleaning> {
   fn add_keys(edit self, _key: (Text, Date), cleaning: Cleaning) { @load.add(cleaning.load) }
 }
 
+// Both are by trap, and a trap has at most one open request.
+pub data RequestIndexes { trap: store.Index<Text>, open: store.Index<Text> }
+
+pub RequestIndexes is store.Indexes<Text, ExceptionRequest> {
+  fn add_keys(edit self, _id: Text, request: ExceptionRequest) {
+    @trap.add(request.trap)
+    if request.outcome == :open { @open.add_unique(request.trap) }
+  }
+}
+
 pub type State {
   pub roles: store.Table<Text, Role> = store.Table(),  // by account id
   pub segments: sewer.Segments = store.Table(),
@@ -51,6 +63,11 @@ pub type State {
   // By trap and date.
   pub cleanings: store.Table<(Text, Date), Cleaning, store.InMemory, CleaningIndexes> =
     store.Table(),
+
+  pub requests: store.Table<Text, ExceptionRequest, store.InMemory, RequestIndexes> = store.Table(),
+
+  // By trap, and then in the order that things happened.
+  pub history: store.Table<(Text, Text), Event> = store.Table(),
 }
 
 pub State is store.Tables
@@ -95,14 +112,19 @@ pub fn State.blockages_below(self, trap_id: Str, today: Date) -> List<Text> {
 }
 
 // For an id that's known to be a trap's. One from a caller goes through access.stet.
-fn State.trap(self, id: Str) -> Trap { @traps.get(id) else panic("a trap is never removed") }
+pub fn State.trap(self, id: Str) -> Trap { @traps.get(id) else panic("a trap is never removed") }
+
+pub fn State.record(edit self, edit tx: Tx, trap_id: Str, request_id: Str, take entry: Entry) {
+  event = Event { at: tx.now, by: tx.user_id, request: request_id, entry }
+  @history.insert((trap_id, tx.new_id()), event)
+}
 
 pub State is saved_state.Stored {
   keeps_members = true
 
   fn rules(before: State, after: State, edit tx: Tx) {
     // A new table won't compile until it's listed here.
-    State { roles, segments, blockages, traps, loads, cleanings } = after
+    State { roles, segments, blockages, traps, loads, cleanings, requests, history } = after
     role = before.roles.get(tx.user_id)
 
     roles_are_given_once = roles.all_changes(before.roles, (_, old_role, _) => {
@@ -172,5 +194,19 @@ pub State is saved_state.Stored {
       total: load => load.declared_liters,
     )
     tx.guard_rule("a load's volume is the total of its cleanings", loads_add_up)
+
+    requests_in_turn = requests.all_changes(before.requests, (_, old_request, new_request) => {
+      now = new_request else return false
+      is_owner = traps.get(now.trap)?.restaurant == tx.user_id
+      was = old_request
+        else return is_owner
+          and now == ExceptionRequest { trap: now.trap, asked_days: now.asked_days }
+      was.outcome == :open and is_owner and now == ExceptionRequest { ..was, outcome: :withdrawn }
+    })
+
+    tx.guard_rule("each person takes only their own step, on an open request", requests_in_turn)
+
+    history_stays = history.all_old_rows(before.history, _ => false)
+    tx.guard_rule("history is never rewritten", history_stays)
   }
 }

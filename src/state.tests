@@ -53,6 +53,20 @@ fn example() -> State {
   add_load(edit state, "pending", 200)
   add_load(edit state, "received", 0)
   receive(edit state, "received")
+  state.requests.insert("open", ExceptionRequest { trap: "trap", asked_days: 90 })
+  state.requests.insert("closed", ExceptionRequest {
+    trap: "trap",
+    asked_days: 90,
+    outcome: :withdrawn,
+  })
+
+  state.history.insert(("trap", "1"), Event {
+    at: Moment.epoch(),
+    by: "",
+    request: "open",
+    entry: Entry { step: :requested },
+  })
+
   state
 }
 
@@ -134,4 +148,19 @@ test "an inspector or an engineer reports a blockage, and it stays" {
     == ["engineer", "inspector"]
   expect who_may(state => state.blockages.put("old", blockage_on(0))) == []
   expect who_may(state => state.blockages.remove("old")) == []
+}
+
+fn who_may_edit(id: Str, make_edit: fn(edit ExceptionRequest)) -> List<Text> {
+  who_may(state => { expect state.requests.update(id, make_edit) })
+}
+
+test "only its restaurant withdraws a request, and a closed one never changes" {
+  expect who_may_edit("open", request => { request.outcome = :withdrawn }) == ["restaurant"]
+  expect who_may_edit("open", request => { request.asked_days = 120 }) == []
+  expect who_may_edit("closed", request => { request.asked_days = 120 }) == []
+  expect who_may(state => state.requests.remove("closed")) == []
+}
+
+test "history is never rewritten" {
+  expect who_may(state => state.history.remove(("trap", "1"))) == []
 }

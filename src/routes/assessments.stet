@@ -1,13 +1,19 @@
-// What the evidence says about one trap.
+// What the evidence says about one trap, and what has been decided about it.
 import json { Json }
 import time { Date }
 import server/http { Request, SignedIn }
 import server/verbs { Verbs }
 import /src/access
 import /src/core/buildup { Period }
+import /src/core/history { Entry, Step }
+import /src/core/units { Interval, Note }
 import /src/state { database }
+import ./paging { Listing, Wanted }
 
-pub fn add_routes(edit router: http.Router<Text>) { router.read("GET /traps/:id/assessment", show) }
+pub fn add_routes(edit router: http.Router<Text>) {
+  router.read("GET /traps/:id/assessment", show)
+  router.read("GET /traps/:id/history", list_history)
+}
 
 type Rate = Decimal(3)
 
@@ -50,5 +56,29 @@ fn show(caller: SignedIn<Text>, request: Request, id: Str) -> Assessment {
         .map(visit => visit.date),
       recent_blockages: state.blockages_below(id, today),
     }
+  })
+}
+
+data EventView is Json {
+  at: Moment,
+  by: Text,
+  request: Text,
+  step: Step,
+  days: Interval?,
+  note: Note,
+}
+
+fn list_history(
+  caller: SignedIn<Text>,
+  request: Request,
+  id: Str,
+  wanted: Wanted,
+) -> Listing<EventView> {
+  database.read(request, state => {
+    _ = access.permit(state, caller.id, :see_cases).trap(state, id)
+    paging.listing(state.history.all().under(id).page(wanted.from, wanted.limit, (_, event) => {
+      Entry { step, days, note } = event.entry
+      EventView { at: event.at, by: event.by, request: event.request, step, days, note }
+    }))
   })
 }

@@ -131,3 +131,15 @@ pub fn Town.block(self, segment: Str, age: Int = 0) -> Text {
   body = json.object().put("segment", segment).put("date", days_ago(age)).finish()
   @engineer.post("/blockages", body).text_at("id")
 }
+
+pub fn days(count: Int) -> Text { json.object().put("days", count).finish() }
+
+pub fn Town.ask(self, count: Int) -> Reply {
+  @restaurant.post("/traps/{@trap}/requests", days(count))
+}
+
+// Returns the steps in the history of the town's trap.
+pub fn Town.steps(self) -> List<Text> {
+  history = @restaurant.get("/traps/{@trap}/history")
+  List.filled_by(history.int_at("items.size"), at => history.text_at("items.{at}.step"))
+}
