@@ -1,6 +1,6 @@
 // Who may do and see what. Handlers don't test the caller themselves.
 import error
-import ./core/approval { ExceptionRequest }
+import ./core/approval { ExceptionRequest, Stage }
 import ./core/hauling { Load }
 import ./state { Role, State, Trap }
 
@@ -15,6 +15,9 @@ pub type Action =
   | give_receipt
   | see_cases
   | ask
+  | recommend
+  | review
+  | deny
 
 fn allowed_roles(action: Action) -> List<Role> {
   match action {
@@ -28,6 +31,9 @@ fn allowed_roles(action: Action) -> List<Role> {
     :give_receipt => [:plant]
     :see_cases => [:restaurant, :inspector, :engineer, :supervisor]
     :ask => [:restaurant]
+    :recommend => [:inspector]
+    :review => [:engineer]
+    :deny => [:inspector, :engineer, :supervisor]
   }
 }
 
@@ -60,6 +66,20 @@ pub fn Viewer.request(self, state: State, id: Str) -> ExceptionRequest {
   request = error.found(state.requests.get(id))
   _ = @trap(state, request.trap)
   request
+}
+
+// An inspector or an engineer may deny only a request that's waiting for them.
+table may_deny(role: Role, stage: Stage) -> Bool {
+  :inspector  | :awaiting_inspector => true
+  :engineer   | :awaiting_engineer  => true
+  :supervisor | _                   => true
+  _           | _                   => false
+}
+
+pub fn Viewer.check_may_deny(self, stage: Stage) {
+  if not may_deny(@role, stage) {
+    fail error.conflict("the request isn't waiting for you", code: "not_your_turn")
+  }
 }
 
 pub fn Viewer.may_see_load(self, load: Load) -> Bool { @role != :hauler or load.hauler == @id }

@@ -198,15 +198,34 @@ pub State is saved_state.Stored {
     requests_in_turn = requests.all_changes(before.requests, (_, old_request, new_request) => {
       now = new_request else return false
       is_owner = traps.get(now.trap)?.restaurant == tx.user_id
-      was = old_request
-        else return is_owner
-          and now == ExceptionRequest { trap: now.trap, asked_days: now.asked_days }
-      was.outcome == :open and is_owner and now == ExceptionRequest { ..was, outcome: :withdrawn }
+      is_own_step(role, is_owner, old_request, now)
     })
 
     tx.guard_rule("each person takes only their own step, on an open request", requests_in_turn)
 
     history_stays = history.all_old_rows(before.history, _ => false)
     tx.guard_rule("history is never rewritten", history_stays)
+  }
+}
+
+// Whether someone in `role` may turn the request `previous` into `now`.
+fn is_own_step(
+  role: Role?,
+  is_owner: Bool,
+  previous: ExceptionRequest?,
+  now: ExceptionRequest,
+) -> Bool {
+  was = previous
+    else return is_owner and now == ExceptionRequest { trap: now.trap, asked_days: now.asked_days }
+  if was.outcome != :open { return false }
+
+  is_denial = now == ExceptionRequest { ..was, outcome: :denied }
+  match role {
+    some(:restaurant) => is_owner and now == ExceptionRequest { ..was, outcome: :withdrawn }
+    some(:inspector) => is_denial
+      or now == ExceptionRequest { ..was, recommended_days: now.recommended_days }
+    some(:engineer) => is_denial or now == ExceptionRequest { ..was, cleared: now.cleared }
+    some(:supervisor) => is_denial
+    some(:hauler) | some(:plant) | none => false
   }
 }

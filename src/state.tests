@@ -161,6 +161,14 @@ test "only its restaurant withdraws a request, and a closed one never changes" {
   expect who_may(state => state.requests.remove("closed")) == []
 }
 
+test "each member of staff takes only their own step" {
+  expect who_may_edit("open", request => { request.recommended_days = 60 }) == ["inspector"]
+  expect who_may_edit("open", request => request.cleared.push("old")) == ["engineer"]
+  expect who_may_edit("open", request => { request.outcome = :denied })
+    == ["engineer", "inspector", "supervisor"]
+  expect who_may_edit("closed", request => { request.recommended_days = 60 }) == []
+}
+
 test "history is never rewritten" {
   expect who_may(state => state.history.remove(("trap", "1"))) == []
 }

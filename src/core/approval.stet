@@ -1,24 +1,114 @@
 // A restaurant's request for a longer interval, on its way through the city's staff.
+//
+// Here `blockages` are always the ids of the recent ones that the request's trap drains through.
+import ./buildup { Evidence }
 import ./units { Interval }
 
-pub type Outcome = open | withdrawn
+pub type Outcome = open | withdrawn | denied
 
-pub data ExceptionRequest { trap: Text, asked_days: Interval, outcome: Outcome = :open }
+// `cleared` has the blockages that an engineer has reviewed for this request.
+pub data ExceptionRequest {
+  trap: Text,
+  asked_days: Interval,
+  recommended_days: Interval? = none,
+  cleared: List<Text> = [],
+  outcome: Outcome = :open,
+}
 
-pub type Stage = awaiting_inspector | withdrawn
+pub type Stage = awaiting_inspector | awaiting_engineer | awaiting_supervisor | withdrawn | denied
 
-pub fn ExceptionRequest.stage(self) -> Stage {
+// The stage isn't stored, since a new blockage sends a request back to the engineer, and one that
+// grows old lets it through.
+pub fn ExceptionRequest.stage(self, blockages: [Text]) -> Stage {
+  claim (result == :awaiting_engineer)
+    == (@outcome == :open
+      and @recommended_days is not none
+      and any id in blockages { not @cleared.has(id) })
+  claim (result == :awaiting_supervisor)
+    == (@outcome == :open
+      and @recommended_days is not none
+      and every id in blockages { @cleared.has(id) })
+
   match @outcome {
-    :open => :awaiting_inspector
+    :open if @recommended_days is none => :awaiting_inspector
+    :open => if @unreviewed(blockages).is_empty() {
+      :awaiting_supervisor
+    } else {
+      :awaiting_engineer
+    }
     :withdrawn => :withdrawn
+    :denied => :denied
   }
 }
 
-pub table Refusal | message: Literal {
-  closed          | "the request is closed"
+pub fn ExceptionRequest.unreviewed(self, blockages: [Text]) -> List<Text> {
+  cleared = Set.of(@cleared)
+  blockages.filter(id => not cleared.has(id))
+}
+
+pub table Refusal      | message: Literal {
+  closed               | "the request is closed"
+  already_recommended  | "an inspector has already recommended an interval"
+  needs_recommendation | "an inspector has to recommend an interval first"
+  nothing_to_review    | "each blockage has to be one that the request is waiting on"
+  not_longer           | "the trap's interval is already that long"
+  longer_than_asked    | "that's longer than the restaurant asked for"
+  too_little_evidence  | "the trap has too few clear periods between credible cleanings"
+  unsupported          | "the trap would pass the limit sooner at its fastest credible rate"
+}
+
+fn ExceptionRequest.check_open(self) {
+  if @outcome != :open { fail Refusal.closed }
 }
 
 pub fn ExceptionRequest.withdraw(edit self) {
-  if @outcome != :open { fail Refusal.closed }
+  @check_open()
   @outcome = :withdrawn
+}
+
+pub fn ExceptionRequest.deny(edit self) {
+  @check_open()
+  @outcome = :denied
+}
+
+// An exception has to be longer than `current_days`, which is the interval that the trap has now.
+pub fn check_longer(days: Interval, current_days: Interval) {
+  if days <= current_days { fail Refusal.not_longer }
+}
+
+fn check_supported(days: Interval, evidence: Evidence) {
+  supportable = evidence.supportable_days() else fail Refusal.too_little_evidence
+  if days > supportable { fail Refusal.unsupported }
+}
+
+pub fn ExceptionRequest.recommend(
+  edit self,
+  days: Interval,
+  current_days: Interval,
+  evidence: Evidence,
+) {
+  claim if succeeds {
+    @recommended_days == days and days <= @asked_days and evidence.is_safe_for(days)
+  }
+
+  @check_open()
+  if @recommended_days is not none { fail Refusal.already_recommended }
+  check_longer(days, current_days)
+  if days > @asked_days { fail Refusal.longer_than_asked }
+  check_supported(days, evidence)
+  @recommended_days = days
+}
+
+// The engineer names the blockages that they `reviewed`, so that one which was reported meanwhile
+// isn't cleared unseen.
+pub fn ExceptionRequest.clear(edit self, reviewed: [Text], blockages: [Text]) {
+  claim if succeeds { @cleared == old @cleared + reviewed }
+
+  @check_open()
+  if @recommended_days is none { fail Refusal.needs_recommendation }
+  if reviewed.is_empty() or not Set.of(@unreviewed(blockages)).has_all(Set.of(reviewed)) {
+    fail Refusal.nothing_to_review
+  }
+
+  @cleared.extend(reviewed)
 }

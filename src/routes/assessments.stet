@@ -65,6 +65,7 @@ data EventView is Json {
   request: Text,
   step: Step,
   days: Interval?,
+  blockages: List<Text>,
   note: Note,
 }
 
@@ -77,8 +78,8 @@ fn list_history(
   database.read(request, state => {
     _ = access.permit(state, caller.id, :see_cases).trap(state, id)
     paging.listing(state.history.all().under(id).page(wanted.from, wanted.limit, (_, event) => {
-      Entry { step, days, note } = event.entry
-      EventView { at: event.at, by: event.by, request: event.request, step, days, note }
+      Entry { step, days, blockages, note } = event.entry
+      EventView { at: event.at, by: event.by, request: event.request, step, days, blockages, note }
     }))
   })
 }

@@ -1,6 +1,7 @@
 // Requests for a longer interval, and the steps that decide them.
 import error
 import json { Json }
+import time { Date }
 import server/http { Request, Response, SignedIn }
 import server/saved_state { Tx }
 import server/verbs { Verbs }
@@ -16,16 +17,40 @@ pub fn add_routes(edit router: http.Router<Text>) {
   router.read("GET /requests/:id", show)
   router.write("POST /traps/:id/requests", ask)
   router.write("POST /requests/:id/withdrawal", withdraw)
+  router.write("POST /requests/:id/recommendation", recommend)
+  router.write("POST /requests/:id/review", review)
+  router.write("POST /requests/:id/denial", deny)
 }
 
 // With this, a restaurant can't fill the server by asking and withdrawing.
 const max_requests_per_trap = 1_000
 
-data RequestView { id: Text, trap: Text, stage: Stage, asked_days: Interval }
+data RequestView {
+  id: Text,
+  trap: Text,
+  stage: Stage,
+  asked_days: Interval,
+  recommended_days: Interval?,
+  unreviewed_blockages: List<Text>,
+}
+
 RequestView is Json { writes_null = true }
 
-fn view_of(id: Str, case: ExceptionRequest) -> RequestView {
-  RequestView { id, trap: case.trap, stage: case.stage(), asked_days: case.asked_days }
+fn view_of(state: State, id: Str, case: ExceptionRequest, today: Date) -> RequestView {
+  blockages = if case.outcome == :open {
+    state.blockages_below(case.trap, today)
+  } else {
+    List<Text>()
+  }
+
+  RequestView {
+    id,
+    trap: case.trap,
+    stage: case.stage(blockages),
+    asked_days: case.asked_days,
+    recommended_days: case.recommended_days,
+    unreviewed_blockages: case.unreviewed(blockages),
+  }
 }
 
 fn conflict(refusal: Refusal) -> error.Error {
@@ -40,19 +65,21 @@ fn list(
   wanted: Wanted,
   filter: Filter,
 ) -> Listing<RequestView> {
+  today = time.date(Clock.now())
   database.read(request, state => {
     viewer = access.permit(state, caller.id, :see_cases)
     paging.listing(state.requests.all().page(wanted.from, wanted.limit, (id, case) => {
       if not viewer.may_see(state.trap(case.trap)) { return none }
-      view = view_of(id, case)
+      view = view_of(state, id, case, today)
       if filter.stage is none or filter.stage == view.stage { view } else { none }
     }))
   })
 }
 
 fn show(caller: SignedIn<Text>, request: Request, id: Str) -> RequestView {
+  today = time.date(Clock.now())
   database.read(request, state => {
-    view_of(id, access.permit(state, caller.id, :see_cases).request(state, id))
+    view_of(state, id, access.permit(state, caller.id, :see_cases).request(state, id), today)
   })
 }
 
@@ -61,10 +88,7 @@ data Proposal is Json { days: Interval, note: Note = "" }
 fn ask(caller: SignedIn<Text>, request: Request, id: Str, asked: Proposal) -> Response {
   database.write(request, caller, (state, tx) => {
     trap = access.permit(state, tx.user_id, :ask).trap(state, id)
-    if asked.days <= trap.standard_days {
-      fail error.conflict("the trap's interval is already that long", code: "not_longer")
-    }
-
+    approval.check_longer(asked.days, trap.standard_days) catch e { fail conflict(e) }
     if state.requests.count_by(it => it.open, id) > 0 {
       fail error.conflict("the trap already has an open request", code: "already_open")
     }
@@ -82,7 +106,7 @@ fn ask(caller: SignedIn<Text>, request: Request, id: Str, asked: Proposal) -> Re
       note: asked.note,
     })
 
-    http.json_of(201, view_of(request_id, case))
+    http.json_of(201, view_of(state, request_id, case, time.date(tx.now)))
   })
 }
 
@@ -96,6 +120,51 @@ fn withdraw(caller: SignedIn<Text>, request: Request, id: Str, remark: Remark) -
   })
 }
 
+fn recommend(caller: SignedIn<Text>, request: Request, id: Str, proposal: Proposal) -> Response {
+  database.write(request, caller, (state, tx) => {
+    var case = access.permit(state, tx.user_id, :recommend).request(state, id)
+    current_days = state.trap(case.trap).standard_days
+    case.recommend(proposal.days, current_days, state.evidence(case.trap)) catch e {
+      fail conflict(e)
+    }
+
+    save(edit state, edit tx, id, case, Entry {
+      step: :recommended,
+      days: proposal.days,
+      note: proposal.note,
+    })
+  })
+}
+
+data Review is Json { blockages: List<Text>, note: Note = "" }
+
+fn review(caller: SignedIn<Text>, request: Request, id: Str, given: Review) -> Response {
+  reviewed = Set.of(given.blockages).keys()
+  database.write(request, caller, (state, tx) => {
+    var case = access.permit(state, tx.user_id, :review).request(state, id)
+    case.clear(reviewed, state.blockages_below(case.trap, time.date(tx.now))) catch e {
+      fail conflict(e)
+    }
+
+    save(edit state, edit tx, id, case, Entry {
+      step: :cleared,
+      blockages: reviewed,
+      note: given.note,
+    })
+  })
+}
+
+fn deny(caller: SignedIn<Text>, request: Request, id: Str, remark: Remark) -> Response {
+  database.write(request, caller, (state, tx) => {
+    viewer = access.permit(state, tx.user_id, :deny)
+    var case = viewer.request(state, id)
+    stage = case.stage(state.blockages_below(case.trap, time.date(tx.now)))
+    case.deny() catch e { fail conflict(e) }
+    viewer.check_may_deny(stage)
+    save(edit state, edit tx, id, case, Entry { step: :denied, note: remark.note })
+  })
+}
+
 fn save(
   edit state: State,
   edit tx: Tx,
@@ -105,5 +174,5 @@ fn save(
 ) -> Response {
   state.requests.put(id, case)
   state.record(edit tx, case.trap, id, entry)
-  http.json_of(200, view_of(id, case))
+  http.json_of(200, view_of(state, id, case, time.date(tx.now)))
 }

@@ -143,3 +143,25 @@ pub fn Town.steps(self) -> List<Text> {
   history = @restaurant.get("/traps/{@trap}/history")
   List.filled_by(history.int_at("items.size"), at => history.text_at("items.{at}.step"))
 }
+
+// Gives the town's trap two clear periods that support 100 days. The last cleaning is today's.
+pub fn Town.gather_evidence(self) {
+  for age in [60, 30, 0] { @clean(age, 75) }
+}
+
+pub fn Town.recommend(self, id: Str, count: Int) -> Reply {
+  @inspector.post("/requests/{id}/recommendation", days(count))
+}
+
+pub fn Town.review(self, id: Str, blockages: [Text]) -> Reply {
+  @engineer.post("/requests/{id}/review", json.object().put("blockages", blockages).finish())
+}
+
+// Returns the id of a new request for `count` days, which the inspector has recommended.
+pub fn Town.recommended(self, count: Int) -> Text {
+  id = @ask(count).text_at("id")
+  expect @recommend(id, count).status() == 200
+  id
+}
+
+pub fn Town.stage(self, id: Str) -> Text { @restaurant.get("/requests/{id}").text_at("stage") }

@@ -1,0 +1,73 @@
+import json
+import server/scenarios { day, move_clock }
+import ./helpers { in_town }
+
+with scenarios
+
+test "an inspector recommends no more than the evidence supports" {
+  in_town(town => {
+    id = town.ask(120).text_at("id")
+    expect town.recommend(id, 60).text_at("error") == "too_little_evidence"
+
+    town.gather_evidence()
+    expect town.recommend(id, 30).text_at("error") == "not_longer"
+    expect town.recommend(id, 121).text_at("error") == "longer_than_asked"
+    expect town.recommend(id, 101).text_at("error") == "unsupported"
+    expect town.recommend(id, 100).text_at("stage") == "awaiting_supervisor"
+    expect town.recommend(id, 90).text_at("error") == "already_recommended"
+  })
+}
+
+test "an engineer reviews each blockage downstream, and no other" {
+  in_town(town => {
+    town.gather_evidence()
+    (hill, oak, elm) = (town.block("hill"), town.block("oak"), town.block("elm"))
+    id = town.ask(90).text_at("id")
+    expect town.review(id, [elm]).text_at("error") == "needs_recommendation"
+    expect town.recommend(id, 90).json_at("unreviewed_blockages") == json.encode([elm])
+    for wrong in [hill, oak] {
+      expect town.review(id, [elm, wrong]).text_at("error") == "nothing_to_review"
+    }
+
+    expect town.review(id, []).text_at("error") == "nothing_to_review"
+
+    // This one is reported while the engineer is looking at the first.
+    main = town.block("main")
+    expect town.review(id, [elm]).text_at("stage") == "awaiting_engineer"
+    expect town.review(id, [main]).text_at("stage") == "awaiting_supervisor"
+    expect town.review(id, [main]).text_at("error") == "nothing_to_review"
+    expect town.steps() == ["requested", "recommended", "cleared", "cleared"]
+  })
+}
+
+test "a blockage holds a request up only while it's recent" {
+  in_town(town => {
+    town.gather_evidence()
+    id = town.recommended(90)
+    _ = town.block("main", 365)
+    expect town.stage(id) == "awaiting_engineer"
+    move_clock(day)
+    expect town.stage(id) == "awaiting_supervisor"
+  })
+}
+
+test "a request is denied by whoever it's waiting for, or by a supervisor" {
+  in_town(town => {
+    town.gather_evidence()
+    _ = town.block("oak")
+    first = "/requests/{town.recommended(90)}/denial"
+    expect town.inspector.post(first, `{}`).text_at("error") == "not_your_turn"
+    expect town.engineer.post(first, `{}`).text_at("error") == "not_your_turn"
+    expect town.supervisor.post(first, `{"note":"Not this year."}`).text_at("stage") == "denied"
+    expect town.supervisor.post(first, `{}`).text_at("error") == "closed"
+    expect town.restaurant.get("/traps/{town.trap}/history").text_at("items.2.note")
+      == "Not this year."
+
+    _ = town.block("main")
+    expect town.engineer.post("/requests/{town.recommended(90)}/denial", `{}`).status() == 200
+
+    third = town.ask(90).text_at("id")
+    expect town.inspector.post("/requests/{third}/denial", `{}`).status() == 200
+    expect town.recommend(third, 90).text_at("error") == "closed"
+  })
+}
