@@ -18,6 +18,7 @@ pub type Action =
   | recommend
   | review
   | deny
+  | decide
 
 fn allowed_roles(action: Action) -> List<Role> {
   match action {
@@ -34,6 +35,7 @@ fn allowed_roles(action: Action) -> List<Role> {
     :recommend => [:inspector]
     :review => [:engineer]
     :deny => [:inspector, :engineer, :supervisor]
+    :decide => [:supervisor]
   }
 }
 

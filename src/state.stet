@@ -2,11 +2,12 @@
 import time { Date }
 import server/saved_state { Tx }
 import server/store
-import ./core/approval { ExceptionRequest }
+import ./core/approval { ExceptionRequest, Facts }
 import ./core/buildup { Evidence, Visit }
 import ./core/hauling { Cleaning, Load }
 import ./core/history { Entry, Event }
 import ./core/sewer { SegmentId }
+import ./core/trial { Exception }
 import ./core/units { DepthMm, Interval }
 
 // Each account has one role for good, so nobody takes two parts in a decision. The administrator
@@ -66,6 +67,9 @@ pub type State {
 
   pub requests: store.Table<Text, ExceptionRequest, store.InMemory, RequestIndexes> = store.Table(),
 
+  // By trap. It's the latest one that was granted, which replaced any before it.
+  pub exceptions: store.Table<Text, Exception> = store.Table(),
+
   // By trap, and then in the order that things happened.
   pub history: store.Table<(Text, Text), Event> = store.Table(),
 }
@@ -111,6 +115,24 @@ pub fn State.blockages_below(self, trap_id: Str, today: Date) -> List<Text> {
   sewer.recent_blockages(@segments, @blockages, @trap(trap_id).segment, today)
 }
 
+// Returns the most days that a trap may go between cleanings.
+pub fn State.interval(self, trap_id: Str, today: Date) -> Interval {
+  if @exceptions.get(trap_id) is some(exception) and exception.status_on(today).is_in_force() {
+    return exception.days
+  }
+
+  @trap(trap_id).standard_days
+}
+
+pub fn State.facts(self, trap_id: Str, today: Date) -> Facts {
+  Facts {
+    today,
+    current_days: @interval(trap_id, today),
+    evidence: @evidence(trap_id),
+    blockages: @blockages_below(trap_id, today),
+  }
+}
+
 // For an id that's known to be a trap's. One from a caller goes through access.stet.
 pub fn State.trap(self, id: Str) -> Trap { @traps.get(id) else panic("a trap is never removed") }
 
@@ -124,8 +146,10 @@ pub State is saved_state.Stored {
 
   fn rules(before: State, after: State, edit tx: Tx) {
     // A new table won't compile until it's listed here.
-    State { roles, segments, blockages, traps, loads, cleanings, requests, history } = after
+    State { roles, segments, blockages, traps, loads, cleanings, requests, exceptions, history } =
+      after
     role = before.roles.get(tx.user_id)
+    today = time.date(tx.now)
 
     roles_are_given_once = roles.all_changes(before.roles, (_, old_role, _) => {
       old_role is none and tx.role >= admin_role
@@ -203,6 +227,22 @@ pub State is saved_state.Stored {
 
     tx.guard_rule("each person takes only their own step, on an open request", requests_in_turn)
 
+    exceptions_are_earned = exceptions.all_changes(
+      before.exceptions,
+      (trap_id, _, new_exception) => {
+        now = new_exception else return false
+        role == :supervisor and before.is_ready_to_grant(trap_id, now, today)
+      },
+    )
+    tx.guard_rule(
+      "a supervisor grants an exception, after the inspector and the engineer",
+      exceptions_are_earned,
+    )
+
+    intervals_are_safe =
+      exceptions.all_changes(before.exceptions, (trap_id, _, _) => after.has_safe_interval(trap_id))
+    tx.guard_rule("no exception outlasts the days to the limit", intervals_are_safe)
+
     history_stays = history.all_old_rows(before.history, _ => false)
     tx.guard_rule("history is never rewritten", history_stays)
   }
@@ -225,7 +265,22 @@ fn is_own_step(
     some(:inspector) => is_denial
       or now == ExceptionRequest { ..was, recommended_days: now.recommended_days }
     some(:engineer) => is_denial or now == ExceptionRequest { ..was, cleared: now.cleared }
-    some(:supervisor) => is_denial
+    some(:supervisor) => is_denial or now == ExceptionRequest { ..was, outcome: :granted }
     some(:hauler) | some(:plant) | none => false
   }
+}
+
+fn State.is_ready_to_grant(self, trap_id: Str, exception: Exception, today: Date) -> Bool {
+  request = @requests.get(exception.request) else return false
+  recommended_days = request.recommended_days else return false
+  request.trap == trap_id
+    and request.stage(@blockages_below(trap_id, today)) == :awaiting_supervisor
+    and exception.days <= recommended_days
+    and exception.status == :trial
+    and exception.granted_on == today
+}
+
+fn State.has_safe_interval(self, trap_id: Str) -> Bool {
+  exception = @exceptions.get(trap_id) else return true
+  not exception.status.is_in_force() or exception.days <= @evidence(trap_id).days_to_limit()
 }

@@ -71,12 +71,15 @@ fn example() -> State {
 }
 
 // Returns the accounts that the rules allow to make this edit.
-fn who_may(make_edit: fn(edit State)) -> List<Text> {
-  before = example()
+fn who_may(make_edit: fn(edit State)) -> List<Text> { who_may_after(example(), make_edit) }
+
+// The edit is made on day 400.
+fn who_may_after(before: State, make_edit: fn(edit State)) -> List<Text> {
   var after = copy before, allowed = List<Text>()
   make_edit(edit after)
   for id in before.roles.all().keys() + ["admin"] {
-    var tx = saved_state.fake_tx(id, Moment.epoch(), if id == "admin" { admin_role } else { 0 })
+    var tx =
+      saved_state.fake_tx(id, day(400).start_of_day(), if id == "admin" { admin_role } else { 0 })
     saved_state.run_rules(before, after, edit tx)
     if tx.broken_rule is none { allowed.push(id) }
   }
@@ -171,4 +174,31 @@ test "each member of staff takes only their own step" {
 
 test "history is never rewritten" {
   expect who_may(state => state.history.remove(("trap", "1"))) == []
+}
+
+// The open request is recommended for 90 days, and the trap reaches its limit in 75.
+fn ready_to_grant() -> State {
+  var state = example()
+  add_load(edit state, "second", 30)
+  receive(edit state, "second")
+  expect state.requests.update("open", request => { request.recommended_days = 90 })
+  state
+}
+
+fn grant(edit state: State, days: Interval) {
+  expect state.requests.update("open", request => { request.outcome = :granted })
+  state.exceptions.put("trap", Exception { request: "open", days, granted_on: day(400) })
+}
+
+test "a supervisor grants an exception, after the inspector and the engineer" {
+  var before = ready_to_grant()
+  expect who_may_after(before, state => grant(edit state, 75)) == ["supervisor"]
+  expect who_may(state => grant(edit state, 75)) == []
+
+  before.blockages.insert("recent", blockage_on(399))
+  expect who_may_after(before, state => grant(edit state, 75)) == []
+}
+
+test "no exception is granted for longer than the days to the limit" {
+  expect who_may_after(ready_to_grant(), state => grant(edit state, 76)) == []
 }

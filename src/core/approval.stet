@@ -1,10 +1,12 @@
 // A restaurant's request for a longer interval, on its way through the city's staff.
 //
 // Here `blockages` are always the ids of the recent ones that the request's trap drains through.
+import time { Date }
 import ./buildup { Evidence }
+import ./trial { Exception }
 import ./units { Interval }
 
-pub type Outcome = open | withdrawn | denied
+pub type Outcome = open | withdrawn | denied | granted
 
 // `cleared` has the blockages that an engineer has reviewed for this request.
 pub data ExceptionRequest {
@@ -15,7 +17,13 @@ pub data ExceptionRequest {
   outcome: Outcome = :open,
 }
 
-pub type Stage = awaiting_inspector | awaiting_engineer | awaiting_supervisor | withdrawn | denied
+pub type Stage =
+  | awaiting_inspector
+  | awaiting_engineer
+  | awaiting_supervisor
+  | withdrawn
+  | denied
+  | granted
 
 // The stage isn't stored, since a new blockage sends a request back to the engineer, and one that
 // grows old lets it through.
@@ -38,6 +46,7 @@ pub fn ExceptionRequest.stage(self, blockages: [Text]) -> Stage {
     }
     :withdrawn => :withdrawn
     :denied => :denied
+    :granted => :granted
   }
 }
 
@@ -46,15 +55,17 @@ pub fn ExceptionRequest.unreviewed(self, blockages: [Text]) -> List<Text> {
   blockages.filter(id => not cleared.has(id))
 }
 
-pub table Refusal      | message: Literal {
-  closed               | "the request is closed"
-  already_recommended  | "an inspector has already recommended an interval"
-  needs_recommendation | "an inspector has to recommend an interval first"
-  nothing_to_review    | "each blockage has to be one that the request is waiting on"
-  not_longer           | "the trap's interval is already that long"
-  longer_than_asked    | "that's longer than the restaurant asked for"
-  too_little_evidence  | "the trap has too few clear periods between credible cleanings"
-  unsupported          | "the trap would pass the limit sooner at its fastest credible rate"
+pub table Refusal         | message: Literal {
+  closed                  | "the request is closed"
+  already_recommended     | "an inspector has already recommended an interval"
+  needs_recommendation    | "an inspector has to recommend an interval first"
+  needs_review            | "an engineer has to review a recent blockage first"
+  nothing_to_review       | "each blockage has to be one that the request is waiting on"
+  not_longer              | "the trap's interval is already that long"
+  longer_than_asked       | "that's longer than the restaurant asked for"
+  longer_than_recommended | "that's longer than the inspector recommended"
+  too_little_evidence     | "the trap has too few clear periods between credible cleanings"
+  unsupported             | "the trap would pass the limit sooner at its fastest credible rate"
 }
 
 fn ExceptionRequest.check_open(self) {
@@ -111,4 +122,33 @@ pub fn ExceptionRequest.clear(edit self, reviewed: [Text], blockages: [Text]) {
   }
 
   @cleared.extend(reviewed)
+}
+
+// What's known on the day of a decision, which may be more than the inspector knew.
+pub data Facts { today: Date, current_days: Interval, evidence: Evidence, blockages: List<Text> }
+
+// `id` is this request's.
+pub fn ExceptionRequest.grant(edit self, id: Str, days: Interval, facts: Facts) -> Exception {
+  claim succeeds
+    == (old @outcome == :open
+      and @recommended_days is some(recommended)
+      and facts.current_days < days <= recommended
+      and (every blockage in facts.blockages { @cleared.has(blockage) })
+      and facts.evidence.periods.count(period => period.is_clear) >= 2
+      and facts.evidence.is_safe_for(days))
+
+  claim if succeeds {
+    result == Exception { request: id, days, granted_on: facts.today, status: :trial }
+  }
+
+  claim self == if succeeds { ExceptionRequest { ..old self, outcome: :granted } } else { old self }
+
+  @check_open()
+  recommended_days = @recommended_days else fail Refusal.needs_recommendation
+  if @stage(facts.blockages) == :awaiting_engineer { fail Refusal.needs_review }
+  check_longer(days, facts.current_days)
+  if days > recommended_days { fail Refusal.longer_than_recommended }
+  check_supported(days, facts.evidence)
+  @outcome = :granted
+  Exception { request: id, days, granted_on: facts.today }
 }

@@ -1,7 +1,7 @@
 // The record of each step that's taken on a trap's requests.
 import ./units { Interval, Note }
 
-pub type Step = requested | withdrawn | recommended | cleared | denied
+pub type Step = requested | withdrawn | recommended | cleared | denied | granted
 
 // What was done, and why.
 pub data Entry { step: Step, days: Interval? = none, blockages: List<Text> = [], note: Note = "" }

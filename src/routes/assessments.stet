@@ -6,6 +6,7 @@ import server/verbs { Verbs }
 import /src/access
 import /src/core/buildup { Period }
 import /src/core/history { Entry, Step }
+import /src/core/trial { Exception, Status }
 import /src/core/units { Interval, Note }
 import /src/state { database }
 import ./paging { Listing, Wanted }
@@ -34,7 +35,28 @@ fn view_of(period: Period) -> PeriodView {
   PeriodView { from, to, days, layers_mm, mm_per_day, is_clear }
 }
 
+data ExceptionView is Json {
+  request: Text,
+  days: Interval,
+  status: Status,
+  granted_on: Date,
+  trial_ends: Date,
+}
+
+fn exception_view(exception: Exception, today: Date) -> ExceptionView {
+  Exception { request, days, granted_on, .. } = exception
+  ExceptionView {
+    request,
+    days,
+    status: exception.status_on(today),
+    granted_on,
+    trial_ends: exception.trial_ends(),
+  }
+}
+
 data Assessment {
+  interval_days: Interval,
+  exception: ExceptionView?,
   supportable_days: Int?,
   periods: List<PeriodView>,
   doubtful_cleanings: List<Date>,
@@ -49,6 +71,8 @@ fn show(caller: SignedIn<Text>, request: Request, id: Str) -> Assessment {
     _ = access.permit(state, caller.id, :see_cases).trap(state, id)
     evidence = state.evidence(id)
     Assessment {
+      interval_days: state.interval(id, today),
+      exception: state.exceptions.get(id).map(exception => exception_view(exception, today)),
       supportable_days: evidence.supportable_days(),
       periods: evidence.periods.map(view_of),
       doubtful_cleanings: state.visits(id)

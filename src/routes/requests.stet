@@ -20,6 +20,7 @@ pub fn add_routes(edit router: http.Router<Text>) {
   router.write("POST /requests/:id/recommendation", recommend)
   router.write("POST /requests/:id/review", review)
   router.write("POST /requests/:id/denial", deny)
+  router.write("POST /requests/:id/grant", grant)
 }
 
 // With this, a restaurant can't fill the server by asking and withdrawing.
@@ -87,8 +88,13 @@ data Proposal is Json { days: Interval, note: Note = "" }
 
 fn ask(caller: SignedIn<Text>, request: Request, id: Str, asked: Proposal) -> Response {
   database.write(request, caller, (state, tx) => {
-    trap = access.permit(state, tx.user_id, :ask).trap(state, id)
-    approval.check_longer(asked.days, trap.standard_days) catch e { fail conflict(e) }
+    _ = access.permit(state, tx.user_id, :ask).trap(state, id)
+    today = time.date(tx.now)
+    if state.exceptions.get(id)?.status_on(today) == :trial {
+      fail error.conflict("the trap is still on trial", code: "on_trial")
+    }
+
+    approval.check_longer(asked.days, state.interval(id, today)) catch e { fail conflict(e) }
     if state.requests.count_by(it => it.open, id) > 0 {
       fail error.conflict("the trap already has an open request", code: "already_open")
     }
@@ -106,7 +112,7 @@ fn ask(caller: SignedIn<Text>, request: Request, id: Str, asked: Proposal) -> Re
       note: asked.note,
     })
 
-    http.json_of(201, view_of(state, request_id, case, time.date(tx.now)))
+    http.json_of(201, view_of(state, request_id, case, today))
   })
 }
 
@@ -123,7 +129,7 @@ fn withdraw(caller: SignedIn<Text>, request: Request, id: Str, remark: Remark) -
 fn recommend(caller: SignedIn<Text>, request: Request, id: Str, proposal: Proposal) -> Response {
   database.write(request, caller, (state, tx) => {
     var case = access.permit(state, tx.user_id, :recommend).request(state, id)
-    current_days = state.trap(case.trap).standard_days
+    current_days = state.interval(case.trap, time.date(tx.now))
     case.recommend(proposal.days, current_days, state.evidence(case.trap)) catch e {
       fail conflict(e)
     }
@@ -162,6 +168,20 @@ fn deny(caller: SignedIn<Text>, request: Request, id: Str, remark: Remark) -> Re
     case.deny() catch e { fail conflict(e) }
     viewer.check_may_deny(stage)
     save(edit state, edit tx, id, case, Entry { step: :denied, note: remark.note })
+  })
+}
+
+fn grant(caller: SignedIn<Text>, request: Request, id: Str, proposal: Proposal) -> Response {
+  database.write(request, caller, (state, tx) => {
+    var case = access.permit(state, tx.user_id, :decide).request(state, id)
+    facts = state.facts(case.trap, time.date(tx.now))
+    exception = case.grant(id, proposal.days, facts) catch e { fail conflict(e) }
+    state.exceptions.put(case.trap, exception)
+    save(edit state, edit tx, id, case, Entry {
+      step: :granted,
+      days: proposal.days,
+      note: proposal.note,
+    })
   })
 }
 

@@ -1,6 +1,7 @@
 import json
+import tasks
 import server/scenarios { day, move_clock }
-import ./helpers { in_town }
+import ./helpers { days_ago, in_town }
 
 with scenarios
 
@@ -69,5 +70,55 @@ test "a request is denied by whoever it's waiting for, or by a supervisor" {
     third = town.ask(90).text_at("id")
     expect town.inspector.post("/requests/{third}/denial", `{}`).status() == 200
     expect town.recommend(third, 90).text_at("error") == "closed"
+  })
+}
+
+test "a supervisor grants a trial, once the others have had their say" {
+  in_town(town => {
+    town.gather_evidence()
+    id = town.ask(120).text_at("id")
+    expect town.grant(id, 90).text_at("error") == "needs_recommendation"
+    expect town.recommend(id, 90).status() == 200
+
+    blockage = town.block("main")
+    expect town.grant(id, 90).text_at("error") == "needs_review"
+    expect town.review(id, [blockage]).status() == 200
+    expect town.grant(id, 91).text_at("error") == "longer_than_recommended"
+    expect town.grant(id, 30).text_at("error") == "not_longer"
+    expect town.assessment().int_at("interval_days") == 30
+
+    expect town.grant(id, 80).text_at("stage") == "granted"
+    expect town.standing() == ("trial", 80)
+    expect town.assessment().text_at("exception.trial_ends") == "{days_ago(-240)}"
+    expect town.grant(id, 90).text_at("error") == "closed"
+    expect town.ask(100).text_at("error") == "on_trial"
+  })
+}
+
+test "a grant goes by evidence that came after the recommendation" {
+  in_town(town => {
+    town.gather_evidence()
+    id = town.recommended(100)
+    move_clock(day * 10)
+    town.clean(0, 50)
+    expect town.grant(id, 51).text_at("error") == "unsupported"
+    expect town.grant(id, 50).status() == 200
+  })
+}
+
+test "when a grant and a withdrawal race, only one succeeds" {
+  in_town(town => {
+    town.gather_evidence()
+    id = town.recommended(90)
+    statuses = simulate(only: [], () => tasks.map_index(2, i => {
+      if i == 0 {
+        town.grant(id, 90).status()
+      } else {
+        town.restaurant.post("/requests/{id}/withdrawal", `{}`).status()
+      }
+    }))
+
+    expect (statuses, town.assessment().int_at("interval_days")) is ([200, 409], 90)
+      | ([409, 200], 30)
   })
 }

@@ -165,3 +165,13 @@ pub fn Town.recommended(self, count: Int) -> Text {
 }
 
 pub fn Town.stage(self, id: Str) -> Text { @restaurant.get("/requests/{id}").text_at("stage") }
+
+pub fn Town.grant(self, id: Str, count: Int) -> Reply {
+  @supervisor.post("/requests/{id}/grant", days(count))
+}
+
+// Returns the status of the trap's exception, and the interval that the trap has now.
+pub fn Town.standing(self) -> (Text, Int) {
+  assessment = @assessment()
+  (assessment.text_at("exception.status"), assessment.int_at("interval_days"))
+}
