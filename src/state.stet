@@ -7,8 +7,8 @@ import ./core/buildup { Evidence, Visit }
 import ./core/hauling { Cleaning, Load }
 import ./core/history { Entry, Event }
 import ./core/sewer { SegmentId }
-import ./core/trial { Exception }
-import ./core/units { DepthMm, Interval }
+import ./core/trial { Exception, Status }
+import ./core/units { DepthMm, Interval, Note }
 
 // Each account has one role for good, so nobody takes two parts in a decision. The administrator
 // has none of these, and only manages accounts.
@@ -141,13 +141,42 @@ pub fn State.record(edit self, edit tx: Tx, trap_id: Str, request_id: Str, take 
   @history.insert((trap_id, tx.new_id()), event)
 }
 
+// Confirms, revokes or lapses a trap's exception, if that's due. Call it when its evidence changes.
+pub fn State.judge_exception(edit self, edit tx: Tx, trap_id: Str) {
+  exception = @exceptions.get(trap_id) else return
+  status = exception.judge(@evidence(trap_id), time.date(tx.now))
+  if status != exception.status { @set_status(edit tx, trap_id, exception, status) }
+}
+
+pub fn State.set_status(
+  edit self,
+  edit tx: Tx,
+  trap_id: Str,
+  exception: Exception,
+  status: Status,
+  take note: Note = "",
+) {
+  @exceptions.put(trap_id, Exception { ..exception, status })
+  @record(edit tx, trap_id, exception.request, history.entry_for(status, note))
+}
+
 pub State is saved_state.Stored {
   keeps_members = true
 
   fn rules(before: State, after: State, edit tx: Tx) {
     // A new table won't compile until it's listed here.
-    State { roles, segments, blockages, traps, loads, cleanings, requests, exceptions, history } =
-      after
+    State {
+      roles,
+      segments,
+      blockages,
+      traps,
+      loads,
+      cleanings,
+      requests,
+      exceptions,
+      history: events,
+    } = after
+
     role = before.roles.get(tx.user_id)
     today = time.date(tx.now)
 
@@ -229,21 +258,33 @@ pub State is saved_state.Stored {
 
     exceptions_are_earned = exceptions.all_changes(
       before.exceptions,
-      (trap_id, _, new_exception) => {
+      (trap_id, old_exception, new_exception) => {
         now = new_exception else return false
-        role == :supervisor and before.is_ready_to_grant(trap_id, now, today)
+        if old_exception is some(was) and now == Exception { ..was, status: now.status } {
+          now.status == was.judge(after.evidence(trap_id), today)
+            or (role == :supervisor and now.status == :revoked(:by_supervisor))
+        } else {
+          role == :supervisor and before.is_ready_to_grant(trap_id, now, today)
+        }
       },
     )
     tx.guard_rule(
-      "a supervisor grants an exception, after the inspector and the engineer",
+      "an exception takes every approval, and then follows the evidence",
       exceptions_are_earned,
     )
 
-    intervals_are_safe =
-      exceptions.all_changes(before.exceptions, (trap_id, _, _) => after.has_safe_interval(trap_id))
+    intervals_are_safe = exceptions.all_changes(
+      before.exceptions,
+      (trap_id, _, _) => after.has_safe_interval(trap_id),
+    )
+      and loads.all_changes(before.loads, (id, _, load) => {
+        load?.receipt is none
+          or after.cleanings_on(id).all(((trap_id, _)) => after.has_safe_interval(trap_id))
+      })
+
     tx.guard_rule("no exception outlasts the days to the limit", intervals_are_safe)
 
-    history_stays = history.all_old_rows(before.history, _ => false)
+    history_stays = events.all_old_rows(before.history, _ => false)
     tx.guard_rule("history is never rewritten", history_stays)
   }
 }

@@ -202,3 +202,31 @@ test "a supervisor grants an exception, after the inspector and the engineer" {
 test "no exception is granted for longer than the days to the limit" {
   expect who_may_after(ready_to_grant(), state => grant(edit state, 76)) == []
 }
+
+fn on_trial() -> State {
+  var state = ready_to_grant()
+  grant(edit state, 75)
+  state
+}
+
+fn set_status(edit state: State, status: Status) {
+  expect state.exceptions.update("trap", exception => { exception.status = status })
+}
+
+test "a receipt that shows faster buildup has to revoke the exception" {
+  var before = on_trial()
+  add_load(edit before, "fast", 40)
+  expect who_may_after(before, state => receive(edit state, "fast")) == []
+  expect who_may_after(before, state => {
+    receive(edit state, "fast")
+    set_status(edit state, :revoked(:faster_buildup))
+  }) == ["plant"]
+}
+
+test "nobody confirms a trial by hand, and only a supervisor revokes one" {
+  expect who_may_after(on_trial(), state => set_status(edit state, :confirmed)) == []
+  expect who_may_after(on_trial(), state => set_status(edit state, :revoked(:over_limit))) == []
+  expect who_may_after(on_trial(), state => set_status(edit state, :revoked(:by_supervisor)))
+    == ["supervisor"]
+  expect who_may_after(on_trial(), state => state.exceptions.remove("trap")) == []
+}

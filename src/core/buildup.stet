@@ -69,6 +69,10 @@ pub spec fn Evidence.is_safe_for(self, days: Int) -> Bool {
   }
 }
 
+pub fn Evidence.is_over_limit(self, period: Period) -> Bool {
+  period.layers_mm * 100 > @depth_mm * limit_percent
+}
+
 // Returns the whole days that the trap needs to reach the limit at its fastest rate, or
 // `max_interval` if it needs longer.
 pub fn Evidence.days_to_limit(self) -> Int {

@@ -1,10 +1,38 @@
 // The record of each step that's taken on a trap's requests.
+import ./trial { Reason, Status }
 import ./units { Interval, Note }
 
-pub type Step = requested | withdrawn | recommended | cleared | denied | granted
+pub type Step =
+  | requested
+  | withdrawn
+  | recommended
+  | cleared
+  | denied
+  | granted
+  | confirmed
+  | lapsed
+  | revoked
 
 // What was done, and why.
-pub data Entry { step: Step, days: Interval? = none, blockages: List<Text> = [], note: Note = "" }
+pub data Entry {
+  step: Step,
+  days: Interval? = none,
+  blockages: List<Text> = [],
+  reason: Reason? = none,
+  note: Note = "",
+}
+
+// Returns the entry for an exception that has just been given this status.
+pub fn entry_for(status: Status, take note: Note = "") -> Entry {
+  step: Step = match status {
+    :trial => :granted
+    :confirmed => :confirmed
+    :lapsed => :lapsed
+    :revoked(_) => :revoked
+  }
+
+  Entry { step, reason: status.reason(), note }
+}
 
 // `by` is the account that made the change, and `request` is a request's id.
 pub data Event { at: Moment, by: Text, request: Text, entry: Entry }

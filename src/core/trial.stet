@@ -1,13 +1,30 @@
-// A granted exception, which begins as a trial.
+// A granted exception, which begins as a trial that later measurements confirm or revoke.
 import time { Date, days_between }
+import ./buildup { Evidence, Period }
 import ./units { Interval }
 
 // A trial lasts this many of its intervals.
 const trial_intervals = 3
 
-pub type Status = trial | lapsed
+// It's confirmed by this many periods, each at least this share of its interval.
+const confirming_periods = 2
+const confirming_percent = 80
 
-pub fn Status.is_in_force(self) -> Bool { self == :trial }
+pub type Reason = faster_buildup | over_limit | by_supervisor
+pub type Status = trial | confirmed | lapsed | revoked(Reason)
+
+pub fn Status.is_in_force(self) -> Bool {
+  claim result == (self is :trial | :confirmed)
+
+  match self {
+    :trial | :confirmed => true
+    :lapsed | :revoked(_) => false
+  }
+}
+
+pub fn Status.reason(self) -> Reason? {
+  if self is :revoked(reason) { reason } else { none }
+}
 
 // `request` is the id of the request that was granted. Read `status` through `status_on`.
 pub data Exception { request: Text, days: Interval, granted_on: Date, status: Status = :trial }
@@ -28,4 +45,49 @@ pub fn Exception.status_on(self, today: Date) -> Status {
     }
 
   if @status == :trial and days_between(@trial_ends(), today) > 0 { :lapsed } else { @status }
+}
+
+// Returns the status that the trap's evidence calls for.
+pub fn Exception.judge(self, evidence: Evidence, today: Date) -> Status {
+  spec was = @status_on(today)
+  spec is_sound = evidence.is_safe_for(@days) and every period in evidence.periods {
+    if days_between(@granted_on, period.to) > 0 { 4 * period.layers_mm <= evidence.depth_mm }
+  }
+
+  spec tests = evidence.periods.count(period => {
+    days_between(@granted_on, period.to) > 0 and period.is_clear and 5 * period.days() >= 4 * @days
+  })
+
+  claim if not was.is_in_force() {
+    result == was
+  } else if not is_sound {
+    result is :revoked(_)
+  } else {
+    result == if tests >= 2 { :confirmed } else { was }
+  }
+
+  // The measurements that won a trial can't also confirm it.
+  claim if @status == :trial and result == :confirmed {
+    any period in evidence.periods { days_between(@granted_on, period.to) > 0 }
+  }
+
+  status = @status_on(today)
+  if not status.is_in_force() { return status }
+  if @days > evidence.days_to_limit() { return :revoked(:faster_buildup) }
+  if evidence.periods.any(period => @came_before(period) and evidence.is_over_limit(period)) {
+    return :revoked(:over_limit)
+  }
+
+  if evidence.periods.count(period => @is_tested_by(period)) >= confirming_periods {
+    :confirmed
+  } else {
+    status
+  }
+}
+
+fn Exception.came_before(self, period: Period) -> Bool { days_between(@granted_on, period.to) > 0 }
+
+// A restaurant that keeps to its old schedule hasn't shown that the new one works.
+fn Exception.is_tested_by(self, period: Period) -> Bool {
+  @came_before(period) and period.is_clear and period.days() * 100 >= @days * confirming_percent
 }

@@ -1,12 +1,13 @@
 // What the evidence says about one trap, and what has been decided about it.
+import error
 import json { Json }
 import time { Date }
-import server/http { Request, SignedIn }
+import server/http { Request, Response, SignedIn }
 import server/verbs { Verbs }
 import /src/access
 import /src/core/buildup { Period }
 import /src/core/history { Entry, Step }
-import /src/core/trial { Exception, Status }
+import /src/core/trial { Exception, Reason, Status }
 import /src/core/units { Interval, Note }
 import /src/state { database }
 import ./paging { Listing, Wanted }
@@ -14,6 +15,7 @@ import ./paging { Listing, Wanted }
 pub fn add_routes(edit router: http.Router<Text>) {
   router.read("GET /traps/:id/assessment", show)
   router.read("GET /traps/:id/history", list_history)
+  router.write("POST /traps/:id/revocation", revoke)
 }
 
 type Rate = Decimal(3)
@@ -35,10 +37,20 @@ fn view_of(period: Period) -> PeriodView {
   PeriodView { from, to, days, layers_mm, mm_per_day, is_clear }
 }
 
+type StatusName = trial | confirmed | lapsed | revoked
+
+table name_of(status: Status) -> StatusName {
+  :trial      => :trial
+  :confirmed  => :confirmed
+  :lapsed     => :lapsed
+  :revoked(_) => :revoked
+}
+
 data ExceptionView is Json {
   request: Text,
   days: Interval,
-  status: Status,
+  status: StatusName,
+  reason: Reason?,
   granted_on: Date,
   trial_ends: Date,
 }
@@ -48,7 +60,8 @@ fn exception_view(exception: Exception, today: Date) -> ExceptionView {
   ExceptionView {
     request,
     days,
-    status: exception.status_on(today),
+    status: name_of(exception.status_on(today)),
+    reason: exception.status.reason(),
     granted_on,
     trial_ends: exception.trial_ends(),
   }
@@ -90,6 +103,7 @@ data EventView is Json {
   step: Step,
   days: Interval?,
   blockages: List<Text>,
+  reason: Reason?,
   note: Note,
 }
 
@@ -102,8 +116,33 @@ fn list_history(
   database.read(request, state => {
     _ = access.permit(state, caller.id, :see_cases).trap(state, id)
     paging.listing(state.history.all().under(id).page(wanted.from, wanted.limit, (_, event) => {
-      Entry { step, days, blockages, note } = event.entry
-      EventView { at: event.at, by: event.by, request: event.request, step, days, blockages, note }
+      Entry { step, days, blockages, reason, note } = event.entry
+      EventView {
+        at: event.at,
+        by: event.by,
+        request: event.request,
+        step,
+        days,
+        blockages,
+        reason,
+        note,
+      }
     }))
+  })
+}
+
+data Revocation is Json { note: Note = "" }
+
+// For what measurements don't show, such as a new blockage downstream.
+fn revoke(caller: SignedIn<Text>, request: Request, id: Str, revocation: Revocation) -> Response {
+  database.write(request, caller, (state, tx) => {
+    _ = access.permit(state, tx.user_id, :decide).trap(state, id)
+    if state.exceptions.get(id) is some(exception)
+        and exception.status_on(time.date(tx.now)).is_in_force() {
+      state.set_status(edit tx, id, exception, :revoked(:by_supervisor), revocation.note)
+      return http.empty(204)
+    }
+
+    fail error.conflict("the trap has no exception in force", code: "no_exception")
   })
 }

@@ -90,7 +90,10 @@ fn ask(caller: SignedIn<Text>, request: Request, id: Str, asked: Proposal) -> Re
   database.write(request, caller, (state, tx) => {
     _ = access.permit(state, tx.user_id, :ask).trap(state, id)
     today = time.date(tx.now)
-    if state.exceptions.get(id)?.status_on(today) == :trial {
+
+    // This puts a lapsed trial in the history before another can replace it.
+    state.judge_exception(edit tx, id)
+    if state.exceptions.get(id)?.status == :trial {
       fail error.conflict("the trap is still on trial", code: "on_trial")
     }
 

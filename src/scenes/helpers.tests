@@ -1,7 +1,7 @@
 // Helpers for the tests that run the real server on a simulated network, disk and clock.
 import json { Json }
 import time { Date }
-import server/scenarios { Reply, TestClient, anonymous, as_user, checkpoint }
+import server/scenarios { Reply, TestClient, anonymous, as_user, checkpoint, day, move_clock }
 import /src/main
 
 pub fn with_server(scene: fn()) {
@@ -174,4 +174,27 @@ pub fn Town.grant(self, id: Str, count: Int) -> Reply {
 pub fn Town.standing(self) -> (Text, Int) {
   assessment = @assessment()
   (assessment.text_at("exception.status"), assessment.int_at("interval_days"))
+}
+
+// Lets days pass, and returns the town with everyone signed in again, since sessions expire.
+pub fn Town.after_days(self, count: Int) -> Town {
+  move_clock(day * count)
+  Town {
+    ..self,
+    restaurant: log_in("restaurant"),
+    hauler: log_in("hauler"),
+    plant: log_in("plant"),
+    inspector: log_in("inspector"),
+    engineer: log_in("engineer"),
+    supervisor: log_in("supervisor"),
+  }
+}
+
+// Runs a scene in which the town's trap was cleaned today, and granted a trial of 90 days.
+pub fn on_trial(scene: fn(Town)) {
+  in_town(town => {
+    town.gather_evidence()
+    expect town.grant(town.recommended(90), 90).status() == 200
+    scene(town)
+  })
 }
