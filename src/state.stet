@@ -163,6 +163,7 @@ pub fn State.set_status(
 pub State is saved_state.Stored {
   keeps_members = true
 
+  // Every rule is checked before a change is saved. Those with `keeps_rule` are proved as well.
   fn rules(before: State, after: State, edit tx: Tx) {
     // A new table won't compile until it's listed here.
     State {
@@ -184,20 +185,26 @@ pub State is saved_state.Stored {
       old_role is none and tx.role >= admin_role
     })
 
-    tx.guard_rule("only the administrator gives a role, and only once", roles_are_given_once)
+    kept_roles_are_given_once =
+      tx.keeps_rule("only the administrator gives a role, and only once", roles_are_given_once)
+    proved require kept_roles_are_given_once
 
     engineers_map = segments.all_changes(before.segments, (_, _, _) => role == :engineer)
-    tx.guard_rule("only an engineer changes the map", engineers_map)
+    kept_engineers_map = tx.keeps_rule("only an engineer changes the map", engineers_map)
+    proved require kept_engineers_map
 
     map_drains =
       segments.all_changes(before.segments, (id, _, _) => sewer.route(segments, id) is not none)
-    tx.guard_rule("every segment drains to the end of the map", map_drains)
+    kept_map_drains = tx.keeps_rule("every segment drains to the end of the map", map_drains)
+    proved require kept_map_drains
 
     blockages_stay = blockages.all_changes(before.blockages, (_, old_blockage, _) => {
       old_blockage is none and (role == :inspector or role == :engineer)
     })
 
-    tx.guard_rule("an inspector or an engineer reports a blockage, and it stays", blockages_stay)
+    kept_blockages_stay =
+      tx.keeps_rule("an inspector or an engineer reports a blockage, and it stays", blockages_stay)
+    proved require kept_blockages_stay
 
     // A new depth would change what the trap's old measurements mean.
     traps_are_fixed = traps.all_changes(before.traps, (_, old_trap, new_trap) => {
@@ -208,13 +215,16 @@ pub State is saved_state.Stored {
       }
     })
 
-    tx.guard_rule(
+    kept_traps_are_fixed = tx.keeps_rule(
       "an inspector adds a trap, and then only an engineer can reconnect it",
       traps_are_fixed,
     )
+    proved require kept_traps_are_fixed
 
     receipts_are_final = loads.all_old_rows(before.loads, load => load.receipt is none)
-    tx.guard_rule("a load with a receipt never changes", receipts_are_final)
+    kept_receipts_are_final =
+      tx.keeps_rule("a load with a receipt never changes", receipts_are_final)
+    proved require kept_receipts_are_final
 
     loads_take_two = loads.all_changes(before.loads, (_, old_load, new_load) => {
       match (old_load, new_load) {
@@ -225,18 +235,20 @@ pub State is saved_state.Stored {
       }
     })
 
-    tx.guard_rule("a load comes from its hauler, and its receipt from the plant", loads_take_two)
+    kept_loads_take_two =
+      tx.keeps_rule("a load comes from its hauler, and its receipt from the plant", loads_take_two)
+    proved require kept_loads_take_two
 
-    cleanings_follow_loads = cleanings.all_old_rows(
+    goes_with_load = cleanings.all_old_rows(before.cleanings, row => not loads.has(row.load))
+    comes_with_load = cleanings.all_new_values(
       before.cleanings,
-      cleaning => not loads.has(cleaning.load),
+      row => row.load,
+      id => loads.has(id) and not before.loads.has(id),
     )
-      and cleanings.all_new_values(
-        before.cleanings,
-        cleaning => cleaning.load,
-        id => loads.has(id) and not before.loads.has(id),
-      )
-    tx.guard_rule("a cleaning comes and goes only with its load", cleanings_follow_loads)
+    tx.guard_rule(
+      "a cleaning comes and goes only with its load",
+      goes_with_load and comes_with_load,
+    )
 
     loads_add_up = cleanings.totals_match(
       before.cleanings,
@@ -254,7 +266,9 @@ pub State is saved_state.Stored {
       is_own_step(role, is_owner, old_request, now)
     })
 
-    tx.guard_rule("each person takes only their own step, on an open request", requests_in_turn)
+    kept_requests_in_turn =
+      tx.keeps_rule("each person takes only their own step, on an open request", requests_in_turn)
+    proved require kept_requests_in_turn
 
     exceptions_are_earned = exceptions.all_changes(
       before.exceptions,
@@ -273,19 +287,18 @@ pub State is saved_state.Stored {
       exceptions_are_earned,
     )
 
-    intervals_are_safe = exceptions.all_changes(
-      before.exceptions,
-      (trap_id, _, _) => after.has_safe_interval(trap_id),
-    )
-      and loads.all_changes(before.loads, (id, _, load) => {
-        load?.receipt is none
-          or after.cleanings_on(id).all(((trap_id, _)) => after.has_safe_interval(trap_id))
-      })
+    grants_are_safe =
+      exceptions.all_changes(before.exceptions, (id, _, _) => after.has_safe_interval(id))
+    stay_safe = loads.all_changes(before.loads, (id, _, load) => {
+      load?.receipt is none
+        or after.cleanings_on(id).all(((trap_id, _)) => after.has_safe_interval(trap_id))
+    })
 
-    tx.guard_rule("no exception outlasts the days to the limit", intervals_are_safe)
+    tx.guard_rule("no exception outlasts the days to the limit", grants_are_safe and stay_safe)
 
     history_stays = events.all_old_rows(before.history, _ => false)
-    tx.guard_rule("history is never rewritten", history_stays)
+    kept_history_stays = tx.keeps_rule("history is never rewritten", history_stays)
+    proved require kept_history_stays
   }
 }
 
