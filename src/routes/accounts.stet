@@ -13,6 +13,7 @@ import ./paging { Listing, Wanted }
 pub fn add_routes(edit router: http.Router<Text>) {
   router.read("GET /accounts", list)
   router.write("DELETE /accounts/:id", disable)
+  router.write("POST /accounts/:id/enable", enable)
   router.write("POST /logout", log_out)
 
   // These handle a password or a code, so their replies are never stored.
@@ -75,6 +76,13 @@ fn reset(admin: Staff<Text>, request: Request, id: Str) -> Response {
 fn disable(admin: Staff<Text>, request: Request, id: Str) -> Response {
   database.write(request, admin, (_, tx) => {
     members.disable(edit tx, id, members.as_staff(admin), database)
+    http.empty(204)
+  })
+}
+
+fn enable(admin: Staff<Text>, request: Request, id: Str) -> Response {
+  database.write(request, admin, (_, tx) => {
+    members.enable(edit tx, id, members.as_staff(admin), database)
     http.empty(204)
   })
 }

@@ -32,7 +32,7 @@ test "a second invitation can't change a role or take over an account" {
   })
 }
 
-test "a disabled account is shut out at once, and stays in the list" {
+test "a disabled account is shut out at once, and stays in the list to be enabled again" {
   with_server(() => {
     admin = log_in("admin")
     ann = joined(admin, "ann", "hauler")
@@ -44,6 +44,9 @@ test "a disabled account is shut out at once, and stays in the list" {
     expect try_log_in("ann", "ann password").status() == 403
     expect admin.post("/accounts/{ann.id}/reset", "").status() == 409
     expect admin.get("/accounts").json_at("items.0.is_disabled") == "true"
+
+    expect admin.post("/accounts/{ann.id}/enable", "").status() == 204
+    expect try_log_in("ann", "ann password").status() == 200
   })
 }
 

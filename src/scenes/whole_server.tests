@@ -18,6 +18,7 @@ test "each route refuses every role but its own" {
       ("GET", "/accounts", "", "admin"),
       ("POST", "/accounts", `{"name":"new","role":"plant"}`, "admin"),
       ("POST", "/accounts/x/reset", "", "admin"),
+      ("POST", "/accounts/x/enable", "", "admin"),
       ("DELETE", "/accounts/x", "", "admin"),
       ("GET", "/segments", "", city),
       ("PUT", "/segments/x", `{"drains_to":null}`, "engineer"),
