@@ -1,13 +1,22 @@
 # Notes
 
 ## Open questions
-SPEC.md gives no numbers, so these are our choices. The owner should confirm them.
+SPEC.md gives no numbers, so these are our choices. The owner should confirm them. Each is a constant in src/core/.
 
 - **What is the limit?** Grease and solids together may fill 25% of a trap's depth.
 - **What is the tolerance?** A hauler's total may be off by 5% of the plant's figure, either way.
 - **How recent is recent?** A blockage counts for 365 days.
-- **How much evidence is enough?** Two periods between credible cleanings, with no doubtful cleaning inside them.
-- **What confirms a trial?** Two more such periods, each at least 80% as long as the granted interval, within three intervals of the grant.
+- **How much evidence is enough?** Two clear periods. A period runs from one credible cleaning to the next, and is clear if no doubtful cleaning (one whose load is disputed or has no receipt) was recorded inside it.
+- **What confirms a trial?** Two clear periods that end after the day of the grant, each at least 80% as long as the granted interval. A trial that isn't confirmed within three intervals lapses.
+
+These are open too.
+
+- **Should old rates expire, and can a confirmed mistake be corrected?** Neither, for now: the fastest credible rate ever recorded binds, even if it came from a typo, and a mistyped receipt stays. The only way to start afresh is for an inspector to register the trap again.
+- **Should there be a longest interval?** Only staff's judgment sets one. A trap whose layers all measure 0 supports 3,650 days, which is the most that the service takes.
+- **Should a new blockage suspend the exceptions upstream?** It doesn't. Staff can list those traps, and a supervisor can revoke.
+- **Should an exception end when credible cleanings stop coming?** A trial lapses, but a confirmed exception stays until it's revoked.
+- **Is every cleaning recorded?** We assume so. One that's left out makes its period look slower than it was.
+- **Can a sewer split?** We assume not: a segment drains into at most one other.
 
 ## Rules that must always hold
 1. A cleaning counts as evidence only when the plant's receipt agrees with its truckload.
@@ -17,3 +26,18 @@ SPEC.md gives no numbers, so these are our choices. The owner should confirm the
 5. A trial is confirmed only by measurements made after it was granted.
 6. Once the plant has given its receipt, nobody can change the receipt or the cleanings on that truckload.
 7. A restaurant sees and acts on its own traps only.
+
+## Other rules
+- A period's rate is the layers found at its end over its days. A period that isn't clear still limits the interval, but never counts toward a grant or a confirmation.
+- Dates are days in UTC. A cleaning or a blockage may be from any day from 2000 to today.
+- Any hauler may record a cleaning of any trap. A trap has at most one cleaning a day, and one on each load. Its layers can't be deeper than the trap.
+- A trap has one open request at a time, and none while it's on trial.
+- A request, a recommendation and a grant each have to be longer than the interval in force, and no longer than the step before.
+- A blockage in a trap's own segment counts. The map as it is on the day decides, and a review holds for one request only.
+- An inspector or an engineer may deny only a request that's waiting for them. A supervisor may deny any open one.
+- A new grant replaces the trap's earlier exception. When an exception lapses or is revoked, the trap goes back to its standard interval.
+- A credible cleaning after the grant that finds the trap over the limit revokes the exception, even if the cleaning was late.
+- A receipt that comes after a trial's last day can't confirm it. The lapse shows at once in the assessment, and enters the history with the trap's next receipt, withdrawn load or request.
+- The standard interval stands even if the evidence supports less. The assessment shows both.
+- An account has one role for good. The administrator takes no part in decisions, but is trusted: whoever holds an invitation's or a reset's code can take that account.
+- A load has at most 100 cleanings, a hauler 1,000 loads without a receipt, and a trap 1,000 requests. A body may be 64 KiB.
