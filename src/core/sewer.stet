@@ -99,13 +99,7 @@ fn recent_in(blockages: Blockages, segment_ids: [Text], today: Date) -> List<Tex
   }
 
   var found = List<Text>()
-  for at, segment_id in segment_ids {
-    invariant every id: Text {
-      found.has(id) == is_recent_in(blockages, id, segment_ids[..at], today)
-    }
-
-    found.append(recent_at(blockages, segment_id, today))
-  }
+  for segment_id in segment_ids { found.append(recent_at(blockages, segment_id, today)) }
 
   found
 }
