@@ -96,7 +96,17 @@ pub fn State.visits(self, trap_id: Str) -> List<Visit> {
     if @cleanings.row((trap_id, date)) is not none { result.any(visit => visit.date == date) }
   }
 
-  @cleanings.all().under(trap_id).to_list().map((((_, date), cleaning)) => {
+  claim buildup.are_oldest_first(result)
+
+  rows = @cleanings.all().under(trap_id).to_list()
+  prove every later in 0..rows.size {
+    every at in 0..later { buildup.is_earlier(rows[at].0.1, rows[later].0.1) }
+  } by {
+    prove rows[at].0 < rows[later].0
+    time.epoch_day_is_monotonic(rows[at].0.1, rows[later].0.1)
+  }
+
+  rows.map((((_, date), cleaning)) => {
     load = @loads.get(cleaning.load) else panic("a cleaning goes when its load does")
     Visit {
       date,

@@ -27,15 +27,50 @@ pub data Period { from: Date, to: Date, layers_mm: TotalMm, is_clear: Bool }
 
 pub fn Period.days(self) -> Int { days_between(@from, @to) }
 
-// `visits` are one trap's, oldest first.
+pub spec fn is_earlier(first: Date, second: Date) -> Bool { days_between(first, second) > 0 }
+
+// Whether a date is strictly inside the period.
+pub spec fn Period.surrounds(self, date: Date) -> Bool {
+  is_earlier(@from, date) and is_earlier(date, @to)
+}
+
+// So no two are on the same day.
+pub spec fn are_oldest_first(visits: [Visit]) -> Bool {
+  every later in 0..visits.size {
+    every at in 0..later { is_earlier(visits[at].date, visits[later].date) }
+  }
+}
+
+// `visits` are one trap's.
 pub fn periods_of(visits: [Visit]) -> List<Period> {
+  proved require are_oldest_first(visits)
+
   // Each credible visit but the first ends one period, and no other visit starts or ends any.
   claim are_between(result, visits.filter(visit => visit.is_credible))
+  claim every period in result { is_period_of(period, visits) }
+  claim leave_none_out(result, visits)
+  claim are_in_order(result)
 
   var periods = List<Period>(), start: Date? = none, is_clear = true
   for at, visit in visits {
     invariant are_between(periods, visits[..at].filter(each => each.is_credible))
     invariant start == visits[..at].filter(each => each.is_credible).last()?.date
+    invariant every period in periods { is_period_of(period, visits) }
+    invariant leave_none_out(periods, visits[..at])
+    invariant are_in_order(periods)
+    invariant if start is some(from) {
+      any i in 0..at { visits[i].is_credible and visits[i].date == from }
+    }
+
+    invariant every i in 0..at {
+      if visits[i].is_credible { start is some(from) and not is_earlier(from, visits[i].date) }
+    }
+
+    invariant if start is some(from) {
+      is_clear == every i in 0..at { not is_earlier(from, visits[i].date) }
+    }
+
+    invariant every period in periods { start is some(from) and not is_earlier(from, period.to) }
 
     if visit.is_credible {
       if start is some(from) {
@@ -56,6 +91,37 @@ spec fn are_between(periods: [Period], visits: [Visit]) -> Bool {
     periods[i].from == visits[i].date
       and periods[i].to == visits[i + 1].date
       and periods[i].layers_mm == visits[i + 1].layers_mm
+  }
+}
+
+// Whether a period runs from one credible visit to the next, and is clear just if no visit at all
+// is inside it.
+pub spec fn is_period_of(period: Period, visits: [Visit]) -> Bool {
+  (any first in visits { first.is_credible and first.date == period.from })
+    and (any last in visits {
+      last.is_credible and last.date == period.to and last.layers_mm == period.layers_mm
+    })
+    and (every visit in visits {
+      if period.surrounds(visit.date) { not visit.is_credible }
+    })
+    and period.is_clear == every visit in visits { not period.surrounds(visit.date) }
+}
+
+// Whether each credible visit that comes after another ends a period.
+pub spec fn leave_none_out(periods: [Period], visits: [Visit]) -> Bool {
+  every first in visits {
+    every last in visits {
+      if first.is_credible and last.is_credible and is_earlier(first.date, last.date) {
+        any period in periods { period.to == last.date }
+      }
+    }
+  }
+}
+
+// So none is counted twice.
+pub spec fn are_in_order(periods: [Period]) -> Bool {
+  every later in 0..periods.size {
+    every at in 0..later { is_earlier(periods[at].to, periods[later].to) }
   }
 }
 
