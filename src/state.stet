@@ -1,9 +1,11 @@
 // The stored data, and the rules that every change to it has to follow.
+part meaning, lemmas
+
 import time { Date }
 import server/saved_state { Tx }
 import server/store
 import ./core/approval { ExceptionRequest, Facts }
-import ./core/buildup { Evidence, Visit }
+import ./core/buildup { Evidence, Period, Visit, is_earlier }
 import ./core/hauling { Cleaning, Load }
 import ./core/history { Entry, Event }
 import ./core/sewer { SegmentId }
@@ -100,7 +102,7 @@ pub fn State.visits(self, trap_id: Str) -> List<Visit> {
 
   rows = @cleanings.all().under(trap_id).to_list()
   prove every later in 0..rows.size {
-    every at in 0..later { buildup.is_earlier(rows[at].0.1, rows[later].0.1) }
+    every at in 0..later { is_earlier(rows[at].0.1, rows[later].0.1) }
   } by {
     prove rows[at].0 < rows[later].0
     time.epoch_day_is_monotonic(rows[at].0.1, rows[later].0.1)
@@ -117,6 +119,13 @@ pub fn State.visits(self, trap_id: Str) -> List<Visit> {
 }
 
 pub fn State.evidence(self, trap_id: Str) -> Evidence {
+  claim @has_evidence(trap_id, result)
+  claim every days in 0..=units.max_interval {
+    result.is_safe_for(days) == @is_safe_for(trap_id, days)
+  } by {
+    periods_decide_safety(self, trap_id, result, days)
+  }
+
   Evidence { depth_mm: @trap(trap_id).depth_mm, periods: buildup.periods_of(@visits(trap_id)) }
 }
 
@@ -127,6 +136,8 @@ pub fn State.blockages_below(self, trap_id: Str, today: Date) -> List<Text> {
 
 // Returns the most days that a trap may go between cleanings.
 pub fn State.interval(self, trap_id: Str, today: Date) -> Interval {
+  claim result == @days_allowed(trap_id, today)
+
   if @exceptions.get(trap_id) is some(exception) and exception.status_on(today).is_in_force() {
     return exception.days
   }
