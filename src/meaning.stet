@@ -73,3 +73,9 @@ pub spec fn State.days_allowed(self, trap_id: Str, today: Date) -> Int {
 
   @traps.row(trap_id)?.standard_days else 0
 }
+
+// Whether `id` is a blockage of the last 365 days that the trap drains through.
+pub spec fn State.is_affected_by(self, trap_id: Str, id: Text, today: Date) -> Bool {
+  @traps.row(trap_id) is some(trap)
+    and sewer.is_recent_below(@segments, @blockages, trap.segment, id, today)
+}

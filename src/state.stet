@@ -131,6 +131,8 @@ pub fn State.evidence(self, trap_id: Str) -> Evidence {
 
 // Returns the ids of the recent blockages that a trap drains through.
 pub fn State.blockages_below(self, trap_id: Str, today: Date) -> List<Text> {
+  claim every id: Text { result.has(id) == @is_affected_by(trap_id, id, today) }
+
   sewer.recent_blockages(@segments, @blockages, @trap(trap_id).segment, today)
 }
 
@@ -146,6 +148,12 @@ pub fn State.interval(self, trap_id: Str, today: Date) -> Interval {
 }
 
 pub fn State.facts(self, trap_id: Str, today: Date) -> Facts {
+  claim result.today == today and result.current_days == @days_allowed(trap_id, today)
+  claim @has_evidence(trap_id, result.evidence)
+  claim every id: Text {
+    result.blockages.has(id) == @is_affected_by(trap_id, id, today)
+  }
+
   Facts {
     today,
     current_days: @interval(trap_id, today),

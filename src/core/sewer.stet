@@ -1,4 +1,6 @@
 // The sewer, as segments that each drain into at most one other, and its blockages.
+part sewer_lemmas
+
 import time { Date, days_between }
 import server/store
 import ./units { Note }
@@ -36,6 +38,11 @@ pub spec fn is_route(segments: Segments, start: Str, ids: [Text]) -> Bool {
     and last.drains_to is none
 }
 
+// Whether water from `start` passes through `id`, which may be `start` itself.
+pub spec fn drains_through(segments: Segments, start: Str, id: Text) -> Bool {
+  any ids: List<Text> { is_route(segments, start, ids) and ids.has(id) }
+}
+
 // Returns the segments that water passes through, beginning with `start`. Returns none if it would
 // reach a segment that isn't on the map, or go around in a circle.
 pub fn route(segments: Segments, start: Str) -> List<Text>? {
@@ -51,11 +58,35 @@ pub fn route(segments: Segments, start: Str) -> List<Text>? {
 }
 
 // Returns `id` and every segment that drains through it.
-pub fn catchment(segments: Segments, id: Str) -> Set<Text> {
+pub fn catchment(segments: Segments, id: Text) -> Set<Text> {
+  claim every start: Text {
+    if any ids: List<Text> { is_route(segments, start, ids) } {
+      result.has(start) == drains_through(segments, start, id)
+    }
+  }
+
   var found = Set<Text>(), waiting: List<Text> = [id]
   while waiting.pop() is some(next) {
+    invariant found.has(id) or waiting.has(id)
+    invariant every each: Text {
+      if found.has(each) or waiting.has(each) { each == id or drains_into(segments, each, found) }
+    }
+
+    invariant every each: Text {
+      if drains_into(segments, each, found) { found.has(each) or waiting.has(each) }
+    }
+
     found.add(next)
     waiting.append(segments.all_with_key(it => it.drains_to, next).keys())
+  }
+
+  prove is_catchment(segments, id, found)
+  prove every start: Text {
+    every ids: List<Text> {
+      if is_route(segments, start, ids) { found.has(start) == ids.has(id) }
+    }
+  } by {
+    catchment_follows_route(segments, id, found, start, ids)
   }
 
   found
@@ -77,6 +108,19 @@ pub spec fn is_recent_in(blockages: Blockages, id: Text, segment_ids: [Text], to
     and days_between(blockage.date, today) <= 365
 }
 
+// Whether `id` is a blockage of the last 365 days that water from `start` has to pass.
+pub spec fn is_recent_below(
+  segments: Segments,
+  blockages: Blockages,
+  start: Str,
+  id: Text,
+  today: Date,
+) -> Bool {
+  blockages.row(id) is some(blockage)
+    and drains_through(segments, start, blockage.segment)
+    and days_between(blockage.date, today) <= 365
+}
+
 // Returns the ids of the recent blockages that water from `start` has to pass, nearest first.
 pub fn recent_blockages(
   segments: Segments,
@@ -89,7 +133,17 @@ pub fn recent_blockages(
       and every id: Text { result.has(id) == is_recent_in(blockages, id, ids, today) }
   }
 
+  claim every id: Text {
+    result.has(id) == is_recent_below(segments, blockages, start, id, today)
+  }
+
   ids = route(segments, start) else panic("every segment drains to the end of the map")
+  prove every others: List<Text> {
+    if is_route(segments, start, others) { others == ids }
+  } by {
+    route_is_unique(segments, start, ids, others)
+  }
+
   recent_in(blockages, ids, today)
 }
 
