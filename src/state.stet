@@ -292,7 +292,7 @@ pub State is saved_state.Stored {
     requests_in_turn = requests.all_changes(before.requests, (_, old_request, new_request) => {
       now = new_request else return false
       is_owner = traps.get(now.trap)?.restaurant == tx.user_id
-      is_own_step(role, is_owner, old_request, now)
+      before.is_own_step(role, is_owner, old_request, now, today)
     })
 
     kept_requests_in_turn =
@@ -332,11 +332,13 @@ pub State is saved_state.Stored {
 }
 
 // Whether someone in `role` may turn the request `previous` into `now`.
-fn is_own_step(
+fn State.is_own_step(
+  self,
   role: Role?,
   is_owner: Bool,
   previous: ExceptionRequest?,
   now: ExceptionRequest,
+  today: Date,
 ) -> Bool {
   was = previous
     else return is_owner and now == ExceptionRequest { trap: now.trap, asked_days: now.asked_days }
@@ -345,12 +347,30 @@ fn is_own_step(
   is_denial = now == ExceptionRequest { ..was, outcome: :denied }
   match role {
     some(:restaurant) => is_owner and now == ExceptionRequest { ..was, outcome: :withdrawn }
-    some(:inspector) => is_denial
-      or now == ExceptionRequest { ..was, recommended_days: now.recommended_days }
-    some(:engineer) => is_denial or now == ExceptionRequest { ..was, cleared: now.cleared }
+    some(:inspector) => was.recommended_days is none and (is_denial or is_recommendation(was, now))
+    some(:engineer) => {
+      waiting_on = was.unreviewed(@blockages_below(was.trap, today))
+      was.recommended_days is not none
+        and not waiting_on.is_empty()
+        and (is_denial or is_review(was, now, waiting_on))
+    }
     some(:supervisor) => is_denial or now == ExceptionRequest { ..was, outcome: :granted }
     some(:hauler) | some(:plant) | none => false
   }
+}
+
+fn is_recommendation(was: ExceptionRequest, now: ExceptionRequest) -> Bool {
+  now.recommended_days is some(days)
+    and days <= was.asked_days
+    and now == ExceptionRequest { ..was, recommended_days: days }
+}
+
+// A review keeps what was cleared before, and adds only blockages that the request is `waiting_on`.
+fn is_review(was: ExceptionRequest, now: ExceptionRequest, waiting_on: [Text]) -> Bool {
+  kept = was.cleared.size
+  now == ExceptionRequest { ..was, cleared: now.cleared }
+    and now.cleared.first_items(kept) == was.cleared
+    and Set.of(waiting_on).has_all(Set.of(now.cleared[kept..]))
 }
 
 fn State.is_ready_to_grant(self, trap_id: Str, exception: Exception, today: Date) -> Bool {

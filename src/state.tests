@@ -164,12 +164,51 @@ test "only its restaurant withdraws a request, and a closed one never changes" {
   expect who_may(state => state.requests.remove("closed")) == []
 }
 
-test "each member of staff takes only their own step" {
-  expect who_may_edit("open", request => { request.recommended_days = 60 }) == ["inspector"]
-  expect who_may_edit("open", request => request.cleared.push("old")) == ["engineer"]
-  expect who_may_edit("open", request => { request.outcome = :denied })
-    == ["engineer", "inspector", "supervisor"]
+// The open request is recommended, and waits on the blockage "recent". "elsewhere" is on a branch.
+fn awaiting_review() -> State {
+  var state = example()
+  expect state.requests.update("open", request => { request.recommended_days = 90 })
+  link(edit state, "branch", "main")
+  state.blockages.insert("recent", blockage_on(399))
+  state.blockages.insert("elsewhere", sewer.Blockage { ..blockage_on(399), segment: "branch" })
+  state
+}
+
+fn who_may_edit_after(before: State, make_edit: fn(edit ExceptionRequest)) -> List<Text> {
+  who_may_after(before, state => { expect state.requests.update("open", make_edit) })
+}
+
+test "an inspector recommends once, and no more than was asked" {
+  expect who_may_edit("open", request => { request.recommended_days = 90 }) == ["inspector"]
+  expect who_may_edit("open", request => { request.recommended_days = 91 }) == []
   expect who_may_edit("closed", request => { request.recommended_days = 60 }) == []
+
+  days: Interval? = each(some(60), none)
+  expect who_may_edit_after(awaiting_review(), request => { request.recommended_days = days }) == []
+}
+
+test "an engineer clears only the blockages that a request is waiting on" {
+  var before = awaiting_review()
+  expect who_may_edit_after(before, request => request.cleared.push("recent")) == ["engineer"]
+  for wrong in ["old", "elsewhere", "not yet reported"] {
+    expect who_may_edit_after(before, request => { request.cleared = ["recent", wrong] }) == []
+  }
+
+  expect before.requests.update("open", request => request.cleared.push("old"))
+  expect who_may_edit_after(before, request => { request.cleared = ["recent"] }) == []
+
+  expect before.requests.update("open", request => { request.recommended_days = none })
+  expect who_may_edit_after(before, request => request.cleared.push("recent")) == []
+}
+
+fn who_may_deny(before: State) -> List<Text> {
+  who_may_edit_after(before, request => { request.outcome = :denied })
+}
+
+test "a request is denied by whoever it's waiting for, or by a supervisor" {
+  expect who_may_deny(example()) == ["inspector", "supervisor"]
+  expect who_may_deny(awaiting_review()) == ["engineer", "supervisor"]
+  expect who_may_deny(ready_to_grant()) == ["supervisor"]
 }
 
 test "history is never rewritten" {

@@ -51,6 +51,10 @@ pub fn ExceptionRequest.stage(self, blockages: [Text]) -> Stage {
 }
 
 pub fn ExceptionRequest.unreviewed(self, blockages: [Text]) -> List<Text> {
+  claim every id: Text {
+    result.has(id) == (blockages.has(id) and not @cleared.has(id))
+  }
+
   cleared = Set.of(@cleared)
   blockages.filter(id => not cleared.has(id))
 }
@@ -102,6 +106,16 @@ pub fn ExceptionRequest.recommend(
     @recommended_days == days and days <= @asked_days and evidence.is_safe_for(days)
   }
 
+  claim succeeds
+    == (@outcome == :open
+      and old @recommended_days is none
+      and current_days < days <= @asked_days
+      and evidence.periods.count(period => period.is_clear) >= 2
+      and evidence.is_safe_for(days))
+
+  claim self
+    == if succeeds { ExceptionRequest { ..old self, recommended_days: days } } else { old self }
+
   @check_open()
   if @recommended_days is not none { fail Refusal.already_recommended }
   check_longer(days, current_days)
@@ -113,7 +127,14 @@ pub fn ExceptionRequest.recommend(
 // The engineer names the blockages that they `reviewed`, so that one which was reported meanwhile
 // isn't cleared unseen.
 pub fn ExceptionRequest.clear(edit self, reviewed: [Text], blockages: [Text]) {
-  claim if succeeds { @cleared == old @cleared + reviewed }
+  claim succeeds
+    == (@outcome == :open
+      and @recommended_days is not none
+      and reviewed.size > 0
+      and every id in reviewed { blockages.has(id) and not (old @cleared).has(id) })
+
+  claim if succeeds { @cleared == old @cleared + reviewed } else { @cleared == old @cleared }
+  claim self == ExceptionRequest { ..old self, cleared: @cleared }
 
   @check_open()
   if @recommended_days is none { fail Refusal.needs_recommendation }
