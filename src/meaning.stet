@@ -79,3 +79,46 @@ pub spec fn State.is_affected_by(self, trap_id: Str, id: Text, today: Date) -> B
   @traps.row(trap_id) is some(trap)
     and sewer.is_recent_below(@segments, @blockages, trap.segment, id, today)
 }
+
+// Whether a period that ended after `date` left the trap more than a quarter full.
+pub spec fn State.overflowed_after(self, trap_id: Str, date: Date) -> Bool {
+  any from: Date {
+    any to: Date {
+      @is_measured(trap_id, from, to)
+        and is_earlier(date, to)
+        and 4 * @layers_mm(trap_id, to) > @depth_mm(trap_id)
+    }
+  }
+}
+
+// Whether a period is clear, ends after the day of the grant, and is at least 80% of the interval.
+pub spec fn is_test_of(exception: Exception, period: Period) -> Bool {
+  is_earlier(exception.granted_on, period.to)
+    and period.is_clear
+    and 5 * period.days() >= 4 * exception.days
+}
+
+pub spec fn State.is_tested_twice(self, trap_id: Str, exception: Exception) -> Bool {
+  any first: Period {
+    any second: Period {
+      @has_period(trap_id, first)
+        and @has_period(trap_id, second)
+        and is_earlier(first.to, second.to)
+        and is_test_of(exception, first)
+        and is_test_of(exception, second)
+    }
+  }
+}
+
+pub spec fn has_run_out(exception: Exception, today: Date) -> Bool {
+  exception.status == :trial and time.days_between(exception.granted_on, today) > 3 * exception.days
+}
+
+// The status that the trap's cleanings call for.
+pub spec fn State.status_due(self, trap_id: Str, exception: Exception, today: Date) -> Status {
+  if not exception.status.is_in_force() { return exception.status }
+  if has_run_out(exception, today) { return :lapsed }
+  if not @is_safe_for(trap_id, exception.days) { return :revoked(:faster_buildup) }
+  if @overflowed_after(trap_id, exception.granted_on) { return :revoked(:over_limit) }
+  if @is_tested_twice(trap_id, exception) { :confirmed } else { exception.status }
+}

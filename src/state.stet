@@ -170,10 +170,34 @@ pub fn State.record(edit self, edit tx: Tx, trap_id: Str, request_id: Str, take 
   @history.insert((trap_id, tx.new_id()), event)
 }
 
+fn State.judge(self, trap_id: Str, exception: Exception, today: Date) -> Status {
+  claim result == @status_due(trap_id, exception, today)
+
+  evidence = @evidence(trap_id)
+  proof periods_decide_overflow(self, trap_id, evidence, exception.granted_on)
+  proof periods_decide_tests(self, trap_id, evidence, exception)
+  prove evidence.is_safe_for(exception.days) == @is_safe_for(trap_id, exception.days)
+  prove @is_tested_twice(trap_id, exception)
+    == (evidence.periods.count(period => {
+      time.days_between(exception.granted_on, period.to) > 0
+        and period.is_clear
+        and 5 * period.days() >= 4 * exception.days
+    }) >= 2)
+
+  status = exception.judge(evidence, today)
+  prove if not exception.status.is_in_force() { status == exception.status }
+  prove if has_run_out(exception, today) { status == :lapsed }
+  prove if exception.status.is_in_force() and not has_run_out(exception, today) {
+    exception.status_on(today) == exception.status
+  }
+
+  status
+}
+
 // Confirms, revokes or lapses a trap's exception, if that's due. Call it when its evidence changes.
 pub fn State.judge_exception(edit self, edit tx: Tx, trap_id: Str) {
   exception = @exceptions.get(trap_id) else return
-  status = exception.judge(@evidence(trap_id), time.date(tx.now))
+  status = @judge(trap_id, exception, time.date(tx.now))
   if status != exception.status { @set_status(edit tx, trap_id, exception, status) }
 }
 
@@ -304,7 +328,7 @@ pub State is saved_state.Stored {
       (trap_id, old_exception, new_exception) => {
         now = new_exception else return false
         if old_exception is some(was) and now == Exception { ..was, status: now.status } {
-          now.status == was.judge(after.evidence(trap_id), today)
+          now.status == after.judge(trap_id, was, today)
             or (role == :supervisor and now.status == :revoked(:by_supervisor))
         } else {
           role == :supervisor and before.is_ready_to_grant(trap_id, now, today)

@@ -61,7 +61,7 @@ pub fn Exception.judge(self, evidence: Evidence, today: Date) -> Status {
   claim if not was.is_in_force() {
     result == was
   } else if not is_sound {
-    result is :revoked(_)
+    result == :revoked(if evidence.is_safe_for(@days) { :over_limit } else { :faster_buildup })
   } else {
     result == if tests >= 2 { :confirmed } else { was }
   }
