@@ -201,6 +201,11 @@ pub fn State.judge_exception(edit self, edit tx: Tx, trap_id: Str) {
   if status != exception.status { @set_status(edit tx, trap_id, exception, status) }
 }
 
+// Judges the exception of each trap that had one of these cleanings.
+pub fn State.judge_exceptions(edit self, edit tx: Tx, cleanings: [(Text, Date)]) {
+  for (trap_id, _) in cleanings { @judge_exception(edit tx, trap_id) }
+}
+
 pub fn State.set_status(
   edit self,
   edit tx: Tx,
@@ -327,18 +332,35 @@ pub State is saved_state.Stored {
       before.exceptions,
       (trap_id, old_exception, new_exception) => {
         now = new_exception else return false
-        if old_exception is some(was) and now == Exception { ..was, status: now.status } {
-          now.status == after.judge(trap_id, was, today)
-            or (role == :supervisor and now.status == :revoked(:by_supervisor))
-        } else {
-          role == :supervisor and before.is_ready_to_grant(trap_id, now, today)
+        was_open = before.requests.get(now.request)?.outcome == :open
+        if was_open and requests.get(now.request)?.outcome == :granted {
+          return role == :supervisor and before.is_ready_to_grant(trap_id, now, today)
         }
+
+        was = old_exception else return false
+        may_revoke = role == :supervisor and was.status_on(today).is_in_force()
+        now == Exception { ..was, status: now.status }
+          and (now.status == after.judge(trap_id, was, today)
+            or (may_revoke and now.status == :revoked(:by_supervisor)))
       },
     )
-    tx.guard_rule(
+
+    kept_exceptions_are_earned = tx.keeps_rule(
       "an exception takes every approval, and then follows the evidence",
       exceptions_are_earned,
     )
+    proved require kept_exceptions_are_earned
+
+    grants_take_effect = requests.all_changes(before.requests, (id, _, new_request) => {
+      now = new_request else return true
+      now.outcome != :granted
+        or (exceptions.get(now.trap) is some(exception)
+          and exception.request == id
+          and exception.status == :trial)
+    })
+
+    kept_grants_take_effect = tx.keeps_rule("a granted request starts a trial", grants_take_effect)
+    proved require kept_grants_take_effect
 
     grants_are_safe =
       exceptions.all_changes(before.exceptions, (id, _, _) => after.has_safe_interval(id))
@@ -402,7 +424,8 @@ fn State.is_ready_to_grant(self, trap_id: Str, exception: Exception, today: Date
   recommended_days = request.recommended_days else return false
   request.trap == trap_id
     and request.stage(@blockages_below(trap_id, today)) == :awaiting_supervisor
-    and exception.days <= recommended_days
+    and @interval(trap_id, today) < exception.days <= recommended_days
+    and @evidence(trap_id).supportable_days() is not none
     and exception.status == :trial
     and exception.granted_on == today
 }

@@ -215,19 +215,35 @@ test "history is never rewritten" {
   expect who_may(state => state.history.remove(("trap", "1"))) == []
 }
 
-// The open request is recommended for 90 days, and the trap reaches its limit in 75.
+fn add_received_load(edit state: State, id: Str, on_day: Int) {
+  add_load(edit state, id, on_day)
+  receive(edit state, id)
+}
+
+// The open request is recommended for 90 days. The trap has two clear periods, and reaches its
+// limit in 75.
 fn ready_to_grant() -> State {
   var state = example()
-  add_load(edit state, "second", 30)
-  receive(edit state, "second")
+  add_received_load(edit state, "first", -30)
+  add_received_load(edit state, "third", 30)
   expect state.requests.update("open", request => { request.recommended_days = 90 })
   state
 }
 
-fn grant(edit state: State, days: Interval) {
+fn close_as_granted(edit state: State) {
   expect state.requests.update("open", request => { request.outcome = :granted })
-  state.exceptions.put("trap", Exception { request: "open", days, granted_on: day(400) })
 }
+
+fn trial_of(days: Interval) -> Exception {
+  Exception { request: "open", days, granted_on: day(400) }
+}
+
+fn grant_as(edit state: State, exception: Exception) {
+  close_as_granted(edit state)
+  state.exceptions.put("trap", exception)
+}
+
+fn grant(edit state: State, days: Interval) { grant_as(edit state, trial_of(days)) }
 
 test "a supervisor grants an exception, after the inspector and the engineer" {
   var before = ready_to_grant()
@@ -236,6 +252,43 @@ test "a supervisor grants an exception, after the inspector and the engineer" {
 
   before.blockages.insert("recent", blockage_on(399))
   expect who_may_after(before, state => grant(edit state, 75)) == []
+  expect before.requests.update("open", request => request.cleared.push("recent"))
+  expect who_may_after(before, state => grant(edit state, 75)) == ["supervisor"]
+
+  expect before.requests.update("open", request => {
+    request.recommended_days = each(some(74), none)
+  })
+
+  expect who_may_after(before, state => grant(edit state, 75)) == []
+}
+
+test "a grant needs two clear periods" {
+  var before = ready_to_grant()
+  add_load(edit before, "doubtful", 15)
+  expect who_may_after(before, state => grant(edit state, 75)) == []
+}
+
+test "a grant is longer than the interval in force" {
+  var before = ready_to_grant()
+  expect who_may_after(before, state => grant(edit state, 30)) == []
+  expect who_may_after(before, state => grant(edit state, 31)) == ["supervisor"]
+
+  before.exceptions.put("trap", Exception { ..trial_of(60), request: "closed", status: :confirmed })
+  expect who_may_after(before, state => grant(edit state, 60)) == []
+  expect who_may_after(before, state => grant(edit state, 61)) == ["supervisor"]
+}
+
+test "a grant closes its request and starts a trial today, both or neither" {
+  before = ready_to_grant()
+  expect who_may_after(before, state => close_as_granted(edit state)) == []
+  expect who_may_after(before, state => state.exceptions.put("trap", trial_of(75))) == []
+  for wrong in [
+    Exception { ..trial_of(75), status: :confirmed },
+    Exception { ..trial_of(75), granted_on: day(399) },
+    Exception { ..trial_of(75), request: "closed" },
+  ] {
+    expect who_may_after(before, state => grant_as(edit state, wrong)) == []
+  }
 }
 
 test "no exception is granted for longer than the days to the limit" {
@@ -268,4 +321,12 @@ test "nobody confirms a trial by hand, and only a supervisor revokes one" {
   expect who_may_after(on_trial(), state => set_status(edit state, :revoked(:by_supervisor)))
     == ["supervisor"]
   expect who_may_after(on_trial(), state => state.exceptions.remove("trap")) == []
+}
+
+test "an exception that has ended stays as it ended" {
+  var before = on_trial()
+  set_status(edit before, each(:lapsed, :revoked(:over_limit)))
+  for status in [Status.trial, :confirmed, :revoked(:by_supervisor)] {
+    expect who_may_after(before, state => set_status(edit state, status)) == []
+  }
 }

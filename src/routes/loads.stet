@@ -135,14 +135,12 @@ fn check_stop(state: State, stop: Stop, today: Date, visited: Set<Text>) {
 fn withdraw(caller: SignedIn<Text>, request: Request, id: Str) -> Response {
   database.write(request, caller, (state, tx) => {
     check_has_no_receipt(access.permit(state, tx.user_id, :haul).load(state, id))
-    for (trap_id, date) in state.cleanings_on(id) {
-      state.cleanings.remove((trap_id, date))
-
-      // Without that cleaning, a period may now be clear.
-      state.judge_exception(edit tx, trap_id)
-    }
-
+    cleanings = state.cleanings_on(id)
+    for key in cleanings { state.cleanings.remove(key) }
     state.loads.remove(id)
+
+    // Without those cleanings, a period may now be clear.
+    state.judge_exceptions(edit tx, cleanings)
     http.empty(204)
   })
 }
@@ -155,7 +153,7 @@ fn give_receipt(caller: SignedIn<Text>, request: Request, id: Str, new: NewRecei
     check_has_no_receipt(load)
     load.receipt = Receipt { liters: new.liters, by: tx.user_id, at: tx.now }
     state.loads.put(id, load)
-    for (trap_id, _) in state.cleanings_on(id) { state.judge_exception(edit tx, trap_id) }
+    state.judge_exceptions(edit tx, state.cleanings_on(id))
     http.json_of(200, view_of(state, id, load))
   })
 }
