@@ -71,3 +71,70 @@ proof fn periods_decide_tests(
     evidence_has_period(state, trap_id, evidence, period)
   }
 }
+
+// What's due for an exception doesn't depend on the other exceptions, or on the history.
+proof fn only_measurements_matter(was: State, now: State, today: Date) {
+  require now.has_same_measurements(was)
+  claim every trap_id: Text {
+    every exception: Exception {
+      now.status_due(trap_id, exception, today) == was.status_due(trap_id, exception, today)
+    }
+  } by {
+    prove every period: Period {
+      now.has_period(trap_id, period) == was.has_period(trap_id, period)
+    }
+
+    prove now.is_tested_twice(trap_id, exception) == was.is_tested_twice(trap_id, exception)
+    prove now.overflowed_after(trap_id, exception.granted_on)
+      == was.overflowed_after(trap_id, exception.granted_on)
+    prove now.is_safe_for(trap_id, exception.days) == was.is_safe_for(trap_id, exception.days)
+  }
+}
+
+proof fn judging_once_is_enough(state: State, trap_id: Str, exception: Exception, today: Date) {
+  spec judged = Exception { ..exception, status: state.status_due(trap_id, exception, today) }
+  claim state.status_due(trap_id, judged, today) == judged.status
+}
+
+// Whether each of the trap's credible cleanings was credible before, and the trap is no shallower.
+spec fn State.has_no_new_evidence(self, was: State, trap_id: Str) -> Bool {
+  @depth_mm(trap_id) >= was.depth_mm(trap_id) and every date: Date {
+    if @is_credible(trap_id, date) {
+      was.is_credible(trap_id, date) and @layers_mm(trap_id, date) == was.layers_mm(trap_id, date)
+    }
+  }
+}
+
+// Only new evidence can make an interval unsafe.
+proof fn stays_safe(was: State, now: State, trap_id: Str, days: Int) {
+  require now.has_no_new_evidence(was, trap_id), was.is_safe_for(trap_id, days)
+  claim now.is_safe_for(trap_id, days)
+}
+
+// Whether the trap's exception is safe, or else the change has given no cause to look at it again.
+spec fn State.is_safe_or_undisturbed(self, was: State, trap_id: Str) -> Bool {
+  @has_safe_exception(trap_id)
+    or (@exceptions.row(trap_id) is some(exception)
+      and was.exceptions.row(trap_id) is some(earlier)
+      and earlier.status.is_in_force()
+      and earlier.days == exception.days
+      and @has_no_new_evidence(was, trap_id))
+}
+
+proof fn exceptions_stay_safe(was: State, now: State) {
+  claim if was.has_only_safe_exceptions()
+      and every trap_id: Text { now.is_safe_or_undisturbed(was, trap_id) } {
+    now.has_only_safe_exceptions()
+  }
+
+  if was.has_only_safe_exceptions() {
+    prove every trap_id: Text {
+      if now.is_safe_or_undisturbed(was, trap_id) { now.has_safe_exception(trap_id) }
+    } by {
+      if not now.has_safe_exception(trap_id) and now.exceptions.row(trap_id) is some(exception) {
+        prove was.has_safe_exception(trap_id)
+        stays_safe(was, now, trap_id, exception.days)
+      }
+    }
+  }
+}

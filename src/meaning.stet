@@ -122,3 +122,25 @@ pub spec fn State.status_due(self, trap_id: Str, exception: Exception, today: Da
   if @overflowed_after(trap_id, exception.granted_on) { return :revoked(:over_limit) }
   if @is_tested_twice(trap_id, exception) { :confirmed } else { exception.status }
 }
+
+// Whether the trap's exception, if it has one in force, is within the days to the limit.
+pub spec fn State.has_safe_exception(self, trap_id: Str) -> Bool {
+  exception = @exceptions.row(trap_id) else return true
+  not exception.status.is_in_force() or @is_safe_for(trap_id, exception.days)
+}
+
+pub spec fn State.has_only_safe_exceptions(self) -> Bool {
+  every trap_id: Text { @has_safe_exception(trap_id) }
+}
+
+// Whether nothing is due for the trap's exception that hasn't been saved.
+pub spec fn State.is_judged(self, trap_id: Str, today: Date) -> Bool {
+  exception = @exceptions.row(trap_id) else return true
+  exception.status == @status_due(trap_id, exception, today)
+}
+
+pub spec fn State.has_same_measurements(self, other: State) -> Bool {
+  identical(@traps, other.traps)
+    and identical(@loads, other.loads)
+    and identical(@cleanings, other.cleanings)
+}

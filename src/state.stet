@@ -82,6 +82,8 @@ pub const database = saved_state.Database<State>.new()
 
 // Returns the trap and the date of each cleaning on a load.
 pub fn State.cleanings_on(self, load_id: Str) -> List<(Text, Date)> {
+  claim every key: (Text, Date) { result.has(key) == (@cleanings.row(key)?.load == load_id) }
+
   @cleanings.all_with_key(it => it.load, load_id).keys()
 }
 
@@ -150,6 +152,10 @@ pub fn State.interval(self, trap_id: Str, today: Date) -> Interval {
 pub fn State.facts(self, trap_id: Str, today: Date) -> Facts {
   claim result.today == today and result.current_days == @days_allowed(trap_id, today)
   claim @has_evidence(trap_id, result.evidence)
+  claim every days in 0..=units.max_interval {
+    result.evidence.is_safe_for(days) == @is_safe_for(trap_id, days)
+  }
+
   claim every id: Text {
     result.blockages.has(id) == @is_affected_by(trap_id, id, today)
   }
@@ -196,14 +202,40 @@ fn State.judge(self, trap_id: Str, exception: Exception, today: Date) -> Status 
 
 // Confirms, revokes or lapses a trap's exception, if that's due. Call it when its evidence changes.
 pub fn State.judge_exception(edit self, edit tx: Tx, trap_id: Str) {
+  claim @has_same_measurements(old self)
+  claim @is_judged(trap_id, time.date(tx.now))
+  claim every other: Text {
+    if other != trap_id { @exceptions.row(other) == (old @exceptions).row(other) }
+  }
+
   exception = @exceptions.get(trap_id) else return
   status = @judge(trap_id, exception, time.date(tx.now))
+  proof judging_once_is_enough(self, trap_id, exception, time.date(tx.now))
   if status != exception.status { @set_status(edit tx, trap_id, exception, status) }
+  proof only_measurements_matter(old self, self, time.date(tx.now))
 }
 
 // Judges the exception of each trap that had one of these cleanings.
 pub fn State.judge_exceptions(edit self, edit tx: Tx, cleanings: [(Text, Date)]) {
-  for (trap_id, _) in cleanings { @judge_exception(edit tx, trap_id) }
+  spec today = time.date((old tx).now)
+  claim @has_same_measurements(old self)
+  claim every (trap_id, _) in cleanings { @is_judged(trap_id, today) }
+  claim every trap_id: Text {
+    @is_judged(trap_id, today) or @exceptions.row(trap_id) == (old @exceptions).row(trap_id)
+  }
+
+  for done, (trap_id, _) in cleanings {
+    invariant tx.now == old tx.now
+    invariant @has_same_measurements(old self)
+    invariant every at in 0..done { @is_judged(cleanings[at].0, today) }
+    invariant every id: Text {
+      @is_judged(id, today) or @exceptions.row(id) == (old @exceptions).row(id)
+    }
+
+    spec was = self
+    @judge_exception(edit tx, trap_id)
+    proof only_measurements_matter(was, self, today)
+  }
 }
 
 pub fn State.set_status(
@@ -369,13 +401,23 @@ pub State is saved_state.Stored {
         or after.cleanings_on(id).all(((trap_id, _)) => after.has_safe_interval(trap_id))
     })
 
-    tx.guard_rule("no exception outlasts the days to the limit", grants_are_safe and stay_safe)
+    kept_safe =
+      tx.keeps_rule("no exception outlasts the days to the limit", grants_are_safe and stay_safe)
+    proved require kept_safe
 
     history_stays = events.all_old_rows(before.history, _ => false)
     kept_history_stays = tx.keeps_rule("history is never rewritten", history_stays)
     proved require kept_history_stays
+
+    // The rules above look only at what changed. This is about every trap, whatever changed.
+    if not tx.skips_proof {
+      proof exceptions_stay_safe(before, after)
+      proved require if before.has_only_safe_exceptions() { after.has_only_safe_exceptions() }
+    }
   }
 }
+
+pub proof fn new_state_is_safe() { claim State {}.has_only_safe_exceptions() }
 
 // Whether someone in `role` may turn the request `previous` into `now`.
 fn State.is_own_step(
@@ -431,6 +473,8 @@ fn State.is_ready_to_grant(self, trap_id: Str, exception: Exception, today: Date
 }
 
 fn State.has_safe_interval(self, trap_id: Str) -> Bool {
+  claim result == @has_safe_exception(trap_id)
+
   exception = @exceptions.get(trap_id) else return true
   not exception.status.is_in_force() or exception.days <= @evidence(trap_id).days_to_limit()
 }

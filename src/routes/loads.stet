@@ -97,7 +97,12 @@ fn record(caller: SignedIn<Text>, request: Request, new: NewLoad) -> Response {
 
     id = tx.new_id()
     var visited = Set<Text>()
+    spec earlier = state.cleanings
     for at, stop in new.cleanings {
+      invariant every key: (Text, Date) {
+        state.cleanings.row(key) == earlier.row(key) or state.cleanings.row(key)?.load == id
+      }
+
       check_stop(state, stop, time.date(tx.now), visited) catch e {
         fail error.with_field(e, "cleanings[{at}]")
       }
