@@ -396,14 +396,20 @@ pub State is saved_state.Stored {
 
     grants_are_safe =
       exceptions.all_changes(before.exceptions, (id, _, _) => after.has_safe_interval(id))
-    stay_safe = loads.all_changes(before.loads, (id, _, load) => {
-      load?.receipt is none
-        or after.cleanings_on(id).all(((trap_id, _)) => after.has_safe_interval(trap_id))
+    kept_safe = tx.keeps_rule("no exception is saved beyond the days to the limit", grants_are_safe)
+    proved require kept_safe
+
+    // A judged exception is within the days to the limit, so this keeps it there as evidence comes.
+    loads_are_judged = loads.all_changes(before.loads, (id, old_load, _) => {
+      old_load is none
+        or before.cleanings_on(id).all(((trap_id, _)) => after.is_up_to_date(trap_id, today))
     })
 
-    kept_safe =
-      tx.keeps_rule("no exception outlasts the days to the limit", grants_are_safe and stay_safe)
-    proved require kept_safe
+    kept_loads_are_judged = tx.keeps_rule(
+      "a receipt or a withdrawal saves each confirmation, revocation and lapse that's due",
+      loads_are_judged,
+    )
+    proved require kept_loads_are_judged
 
     history_stays = events.all_old_rows(before.history, _ => false)
     kept_history_stays = tx.keeps_rule("history is never rewritten", history_stays)
@@ -477,4 +483,11 @@ fn State.has_safe_interval(self, trap_id: Str) -> Bool {
 
   exception = @exceptions.get(trap_id) else return true
   not exception.status.is_in_force() or exception.days <= @evidence(trap_id).days_to_limit()
+}
+
+fn State.is_up_to_date(self, trap_id: Str, today: Date) -> Bool {
+  claim result == @is_judged(trap_id, today)
+
+  exception = @exceptions.get(trap_id) else return true
+  exception.status == @judge(trap_id, exception, today)
 }

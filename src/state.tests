@@ -315,6 +315,60 @@ test "a receipt that shows faster buildup has to revoke the exception" {
   }) == ["plant"]
 }
 
+// The trial was granted on day 200, so today it has 25 days left. The last cleaning was on day 200.
+fn late_in_trial() -> State {
+  var state = ready_to_grant()
+  receive(edit state, "pending")
+  grant_as(edit state, Exception { ..trial_of(75), granted_on: day(200) })
+  state
+}
+
+// Expects that only `account` may make the edit, and only if it gives the exception this status.
+fn expect_due(before: State, account: Str, due: Status, make_edit: fn(edit State)) {
+  for status in [
+    Status.trial,
+    :confirmed,
+    :lapsed,
+    :revoked(:faster_buildup),
+    :revoked(:over_limit),
+  ] {
+    allowed = who_may_after(before, state => {
+      make_edit(edit state)
+      set_status(edit state, status)
+    })
+
+    expect allowed.join(" ") == if status == due { account } else { "" }
+  }
+}
+
+test "a receipt has to confirm a trial that it completes" {
+  var before = late_in_trial()
+  add_received_load(edit before, "test", 275)
+  add_load(edit before, "last", 350)
+  expect_due(before, "plant", :confirmed, state => receive(edit state, "last"))
+  expect_due(before, "plant", :trial, state => receive(edit state, "last", 500))
+}
+
+test "a withdrawal has to confirm a trial that the load was holding up" {
+  var before = late_in_trial()
+  for on_day in [275, 350] { add_received_load(edit before, "test {on_day}", on_day) }
+  add_load(edit before, "mistake", 300)
+  expect_due(before, "hauler", :confirmed, state => remove_load(edit state, "mistake"))
+}
+
+test "a receipt has to revoke an exception if the trap was over the limit" {
+  var before = late_in_trial()
+  add_load(edit before, "late", 390)
+  expect before.cleanings.update(("trap", day(390)), cleaning => { cleaning.grease_mm = 211 })
+  expect_due(before, "plant", :revoked(:over_limit), state => receive(edit state, "late"))
+}
+
+test "a receipt has to save a lapse" {
+  var before = ready_to_grant()
+  grant_as(edit before, Exception { ..trial_of(75), granted_on: day(174) })
+  expect_due(before, "plant", :lapsed, state => receive(edit state, "pending"))
+}
+
 test "nobody confirms a trial by hand, and only a supervisor revokes one" {
   expect who_may_after(on_trial(), state => set_status(edit state, :confirmed)) == []
   expect who_may_after(on_trial(), state => set_status(edit state, :revoked(:over_limit))) == []

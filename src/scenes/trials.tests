@@ -1,5 +1,5 @@
 import server/scenarios
-import ./helpers { Stop, days_ago, haul, on_trial }
+import ./helpers { Stop, Town, days_ago, haul, on_trial }
 
 with scenarios
 
@@ -85,6 +85,68 @@ test "a doubtful cleaning holds up confirmation until it's withdrawn" {
     expect town.standing() == ("trial", 90)
     expect town.hauler.delete("/loads/{mistake}").status() == 204
     expect town.standing() == ("confirmed", 90)
+  })
+}
+
+// Returns the ids of the town's trap and of three more, which are all on the same trial.
+fn four_on_trial(town: Town) -> List<Text> {
+  others = List.filled_by(3, _ => town.add_trap("oak"))
+  for trap in others {
+    other = Town { ..town, trap }
+    other.gather_evidence()
+    expect other.grant(other.recommended(90), 90).status() == 200
+  }
+
+  [town.trap] + others
+}
+
+// Returns the last step in each trap's history, with the interval that the trap has now.
+fn outcomes(town: Town, traps: [Text]) -> List<(Text, Int)> {
+  traps.map(trap => {
+    each = Town { ..town, trap }
+    (each.steps().last() else "", each.standing().1)
+  })
+}
+
+test "withdrawing a load judges each of its traps by its own cleanings" {
+  on_trial(start => {
+    traps = four_on_trial(start)
+    town = start.after_days(180)
+    mistake = haul(town.hauler, traps.map(trap => Stop { trap, date: days_ago(10) })).text_at("id")
+
+    // The second trap has another doubtful cleaning, and the third has had only one period.
+    expect haul(town.hauler, [Stop { trap: traps[1], date: days_ago(20) }]).status() == 201
+    for at, trap in traps {
+      if at != 2 { Town { ..town, trap }.clean(90, 100) }
+      Town { ..town, trap }.clean(0, 100)
+    }
+
+    expect outcomes(town, traps).all(outcome => outcome == ("granted", 90))
+    expect town.hauler.delete("/loads/{mistake}").status() == 204
+    expect outcomes(town, traps)
+      == [("confirmed", 90), ("granted", 90), ("granted", 90), ("confirmed", 90)]
+  })
+}
+
+test "a receipt judges each of its traps by its own cleanings" {
+  on_trial(start => {
+    traps = four_on_trial(start)
+    town = start.after_days(180)
+    Town { ..town, trap: traps[0] }.clean(90, 100)
+    Town { ..town, trap: traps[1] }.clean(10, 100)
+
+    // The first is tested twice, the second fills too fast, and the last is over the limit.
+    layers = [100, 100, 100, 251]
+    stops = List.filled_by(4, at => Stop {
+      trap: traps[at],
+      date: days_ago(0),
+      grease_mm: layers[at],
+      solids_mm: 0,
+    })
+
+    expect town.receive(haul(town.hauler, stops).text_at("id"), 4_000).status() == 200
+    expect outcomes(town, traps)
+      == [("confirmed", 90), ("revoked", 30), ("granted", 90), ("revoked", 30)]
   })
 }
 
