@@ -138,3 +138,22 @@ proof fn exceptions_stay_safe(was: State, now: State) {
     }
   }
 }
+
+// Whether the history has all that `was` had, and beyond that has just the exceptions that changed.
+spec fn State.has_recorded_judgments(self, was: State, tx: Tx) -> Bool {
+  @history.has_same_origin(was.history)
+    and (every key: (Text, Text) {
+      if was.history.row(key) is not none {
+        @history.row(key) == was.history.row(key)
+      } else if @history.row(key) is some(event) {
+        event.by == tx.user_id and event.at == tx.now and @records_status(was, key.0, event)
+      }
+    })
+    and every trap_id: Text {
+      if @exceptions.row(trap_id) != was.exceptions.row(trap_id) {
+        any id: Text {
+          was.history.row((trap_id, id)) is none and @history.row((trap_id, id)) is not none
+        }
+      }
+    }
+}

@@ -204,6 +204,8 @@ fn State.judge(self, trap_id: Str, exception: Exception, today: Date) -> Status 
 pub fn State.judge_exception(edit self, edit tx: Tx, trap_id: Str) {
   claim @has_same_measurements(old self)
   claim @is_judged(trap_id, time.date(tx.now))
+  claim @has_recorded_judgments(old self, tx)
+  claim if (old self).is_judged(trap_id, time.date(tx.now)) { identical(self, old self) }
   claim every other: Text {
     if other != trap_id { @exceptions.row(other) == (old @exceptions).row(other) }
   }
@@ -219,13 +221,15 @@ pub fn State.judge_exception(edit self, edit tx: Tx, trap_id: Str) {
 pub fn State.judge_exceptions(edit self, edit tx: Tx, cleanings: [(Text, Date)]) {
   spec today = time.date((old tx).now)
   claim @has_same_measurements(old self)
+  claim @has_recorded_judgments(old self, tx)
   claim every (trap_id, _) in cleanings { @is_judged(trap_id, today) }
   claim every trap_id: Text {
     @is_judged(trap_id, today) or @exceptions.row(trap_id) == (old @exceptions).row(trap_id)
   }
 
   for done, (trap_id, _) in cleanings {
-    invariant tx.now == old tx.now
+    invariant tx.now == old tx.now and tx.user_id == old tx.user_id
+    invariant @has_recorded_judgments(old self, tx)
     invariant @has_same_measurements(old self)
     invariant every at in 0..done { @is_judged(cleanings[at].0, today) }
     invariant every id: Text {
@@ -236,6 +240,21 @@ pub fn State.judge_exceptions(edit self, edit tx: Tx, cleanings: [(Text, Date)])
     @judge_exception(edit tx, trap_id)
     proof only_measurements_matter(was, self, today)
   }
+}
+
+// Saves a load that now has its receipt, and acts on the new evidence.
+pub fn State.receive(edit self, edit tx: Tx, id: Str, load: Load) {
+  claim if (old self).has_only_safe_exceptions() { @has_only_safe_exceptions() }
+
+  @loads.put(id, load)
+  cleanings = @cleanings_on(id)
+  @judge_exceptions(edit tx, cleanings)
+  prove every trap_id: Text {
+    @is_judged(trap_id, time.date(tx.now)) or @has_no_new_evidence(old self, trap_id)
+  }
+
+  prove every trap_id: Text { @is_safe_or_undisturbed(old self, trap_id) }
+  proof exceptions_stay_safe(old self, self)
 }
 
 pub fn State.set_status(
@@ -415,6 +434,42 @@ pub State is saved_state.Stored {
     kept_history_stays = tx.keeps_rule("history is never rewritten", history_stays)
     proved require kept_history_stays
 
+    steps_are_recorded = requests.all_changes(before.requests, (id, old_request, new_request) => {
+      now = new_request else return false
+      after.has_new_event(before, now.trap, id, after.entry_for_step(old_request, now))
+    })
+
+    kept_steps_are_recorded =
+      tx.keeps_rule("each step on a request enters the history", steps_are_recorded)
+    proved require kept_steps_are_recorded
+
+    statuses_are_recorded = exceptions.all_changes(
+      before.exceptions,
+      (trap_id, _, new_exception) => {
+        now = new_exception else return false
+        now.status == :trial
+          or after.has_new_event(before, trap_id, now.request, history.entry_for(now.status))
+      },
+    )
+
+    kept_statuses_are_recorded = tx.keeps_rule(
+      "each confirmation, revocation and lapse enters the history",
+      statuses_are_recorded,
+    )
+    proved require kept_statuses_are_recorded
+
+    history_is_true = events.all_changes(before.history, ((trap_id, _), _, new_event) => {
+      event = new_event else return false
+      event.by == tx.user_id
+        and event.at == tx.now
+        and (after.records_step(before, trap_id, event)
+          or after.records_status(before, trap_id, event))
+    })
+
+    kept_history_is_true =
+      tx.keeps_rule("the history has only what was done, by whom and when", history_is_true)
+    proved require kept_history_is_true
+
     // The rules above look only at what changed. This is about every trap, whatever changed.
     if not tx.skips_proof {
       proof exceptions_stay_safe(before, after)
@@ -490,4 +545,55 @@ fn State.is_up_to_date(self, trap_id: Str, today: Date) -> Bool {
 
   exception = @exceptions.get(trap_id) else return true
   exception.status == @judge(trap_id, exception, today)
+}
+
+// Whether this change added the entry to the trap's history.
+fn State.has_new_event(self, before: State, trap_id: Str, request_id: Str, entry: Entry) -> Bool {
+  claim if @history.has_same_origin(before.history) {
+    every id: Text {
+      if before.history.row((trap_id, id)) is none
+          and @history.row((trap_id, id)) is some(event)
+          and event.records(request_id, entry) {
+        result
+      }
+    }
+  }
+
+  not @history.all_changes(before.history, ((id, _), _, event) => {
+    not (id == trap_id and event is some(added) and added.records(request_id, entry))
+  })
+}
+
+// Whether `event` is a step that this change took on one of the trap's requests.
+fn State.records_step(self, before: State, trap_id: Str, event: Event) -> Bool {
+  now = @requests.get(event.request) else return false
+  previous = before.requests.get(event.request)
+  now.trap == trap_id
+    and previous != now
+    and event.records(event.request, @entry_for_step(previous, now))
+}
+
+fn State.entry_for_step(self, previous: ExceptionRequest?, now: ExceptionRequest) -> Entry {
+  was = previous else return Entry { step: :requested, days: now.asked_days }
+  match now.outcome {
+    :open if was.recommended_days is none => Entry {
+      step: :recommended,
+      days: now.recommended_days,
+    }
+    :open => Entry {
+      step: :cleared,
+      blockages: now.cleared.last_items(max(now.cleared.size - was.cleared.size, 0)),
+    }
+    :withdrawn => Entry { step: :withdrawn }
+    :denied => Entry { step: :denied }
+    :granted => Entry { step: :granted, days: @exceptions.get(now.trap)?.days }
+  }
+}
+
+// Whether `event` is the status that this change gave the trap's exception.
+fn State.records_status(self, before: State, trap_id: Str, event: Event) -> Bool {
+  now = @exceptions.get(trap_id) else return false
+  now.status != :trial
+    and before.exceptions.get(trap_id) != now
+    and event.records(now.request, history.entry_for(now.status))
 }

@@ -73,11 +73,20 @@ fn example() -> State {
 // Returns the accounts that the rules allow to make this edit.
 fn who_may(make_edit: fn(edit State)) -> List<Text> { who_may_after(example(), make_edit) }
 
-// The edit is made on day 400.
+// The edit goes with the entries that the history needs for it.
 fn who_may_after(before: State, make_edit: fn(edit State)) -> List<Text> {
-  var after = copy before, allowed = List<Text>()
-  make_edit(edit after)
+  who_may_as(before, (state, account) => {
+    make_edit(edit state)
+    fill_in_history(before, edit state, account)
+  })
+}
+
+// The edit is given the account that's making it, on day 400.
+fn who_may_as(before: State, make_edit: fn(edit State, Str)) -> List<Text> {
+  var allowed = List<Text>()
   for id in before.roles.all().keys() + ["admin"] {
+    var after = copy before
+    make_edit(edit after, id)
     var tx =
       saved_state.fake_tx(id, day(400).start_of_day(), if id == "admin" { admin_role } else { 0 })
     saved_state.run_rules(before, after, edit tx)
@@ -85,6 +94,24 @@ fn who_may_after(before: State, make_edit: fn(edit State)) -> List<Text> {
   }
 
   allowed
+}
+
+fn event_by(account: Str, entry: Entry, request: Str = "open") -> Event {
+  Event { at: day(400).start_of_day(), by: account, request, entry }
+}
+
+fn fill_in_history(before: State, edit after: State, account: Str) {
+  for (id, request) in after.requests.all().to_list() {
+    if before.requests.get(id) == request { continue }
+    entry = after.entry_for_step(before.requests.get(id), request)
+    after.history.insert((request.trap, "step on {id}"), event_by(account, entry, id))
+  }
+
+  for (trap_id, exception) in after.exceptions.all().to_list() {
+    if before.exceptions.get(trap_id) == exception or exception.status == :trial { continue }
+    entry = history.entry_for(exception.status)
+    after.history.insert((trap_id, "status"), event_by(account, entry, exception.request))
+  }
 }
 
 test "only the administrator gives a role, and only once" {
@@ -382,5 +409,65 @@ test "an exception that has ended stays as it ended" {
   set_status(edit before, each(:lapsed, :revoked(:over_limit)))
   for status in [Status.trial, :confirmed, :revoked(:by_supervisor)] {
     expect who_may_after(before, state => set_status(edit state, status)) == []
+  }
+}
+
+// Returns who may make the edit while adding just these entries to the trap's history.
+fn who_may_record(before: State, entries: [Entry], make_edit: fn(edit State)) -> List<Text> {
+  who_may_as(before, (state, account) => {
+    make_edit(edit state)
+    for at, entry in entries {
+      state.history.insert(("trap", "new {at}"), event_by(account, entry))
+    }
+  })
+}
+
+fn recommend(edit state: State) {
+  expect state.requests.update("open", request => { request.recommended_days = 60 })
+}
+
+test "a step is saved with its own entry in the history, and no other" {
+  right = Entry { step: :recommended, days: 60, note: "It fills slowly." }
+  expect who_may_record(example(), [right], state => recommend(edit state)) == ["inspector"]
+  expect who_may_record(example(), [], state => recommend(edit state)) == []
+  expect who_may_record(example(), [right], _ => {}) == []
+  for wrong in [Entry { ..right, days: 90 }, Entry { step: :denied }, Entry { step: :confirmed }] {
+    expect who_may_record(example(), [wrong], state => recommend(edit state)) == []
+    expect who_may_record(example(), [right, wrong], state => recommend(edit state)) == []
+  }
+}
+
+test "an entry says who took the step, when, and on which trap's request" {
+  right = event_by("inspector", Entry { step: :recommended, days: 60 })
+  for (trap_id, event, allowed) in [
+    ("trap", right, "inspector"),
+    ("another", right, ""),
+    ("trap", Event { ..right, by: "supervisor" }, ""),
+    ("trap", Event { ..right, at: day(399).start_of_day() }, ""),
+    ("trap", Event { ..right, request: "closed" }, ""),
+  ] {
+    found = who_may_as(example(), (state, _) => {
+      recommend(edit state)
+      state.history.insert((trap_id, "new"), event)
+    })
+
+    expect found.join(" ") == allowed
+  }
+}
+
+test "a revocation is saved with its reason in the history" {
+  for (recorded, allowed) in [
+    (some(Entry { step: :revoked, reason: :by_supervisor }), "supervisor"),
+    (some(Entry { step: :revoked, reason: :over_limit }), ""),
+    (none, ""),
+  ] {
+    found = who_may_as(on_trial(), (state, account) => {
+      set_status(edit state, :revoked(:by_supervisor))
+      if recorded is some(entry) {
+        state.history.insert(("trap", "new"), event_by(account, entry))
+      }
+    })
+
+    expect found.join(" ") == allowed
   }
 }

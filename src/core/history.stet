@@ -24,6 +24,13 @@ pub data Entry {
 
 // Returns the entry for an exception that has just been given this status.
 pub fn entry_for(status: Status, take note: Note = "") -> Entry {
+  claim result == match status {
+    :trial => Entry { step: :granted, note: old note }
+    :confirmed => Entry { step: :confirmed, note: old note }
+    :lapsed => Entry { step: :lapsed, note: old note }
+    :revoked(reason) => Entry { step: :revoked, reason, note: old note }
+  }
+
   step: Step = match status {
     :trial => :granted
     :confirmed => :confirmed
@@ -36,3 +43,8 @@ pub fn entry_for(status: Status, take note: Note = "") -> Entry {
 
 // `by` is the account that made the change, and `request` is a request's id.
 pub data Event { at: Moment, by: Text, request: Text, entry: Entry }
+
+// Whether this is that request's `entry`, with any note.
+pub fn Event.records(self, request_id: Str, entry: Entry) -> Bool {
+  @request == request_id and @entry == Entry { ..entry, note: @entry.note }
+}

@@ -157,8 +157,7 @@ fn give_receipt(caller: SignedIn<Text>, request: Request, id: Str, new: NewRecei
     var load = access.permit(state, tx.user_id, :give_receipt).load(state, id)
     check_has_no_receipt(load)
     load.receipt = Receipt { liters: new.liters, by: tx.user_id, at: tx.now }
-    state.loads.put(id, load)
-    state.judge_exceptions(edit tx, state.cleanings_on(id))
+    state.receive(edit tx, id, load)
     http.json_of(200, view_of(state, id, load))
   })
 }
