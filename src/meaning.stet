@@ -144,3 +144,12 @@ pub spec fn State.has_same_measurements(self, other: State) -> Bool {
     and identical(@loads, other.loads)
     and identical(@cleanings, other.cleanings)
 }
+
+pub spec fn State.liters_on(self, load_id: Str) -> Int {
+  @cleanings.sum(cleaning => if cleaning.load == load_id { cleaning.liters } else { 0 })
+}
+
+// Whether the volume that each receipt is compared with is the total of that load's cleanings.
+pub spec fn State.has_true_volumes(self) -> Bool {
+  every id: Text { @liters_on(id) == (@loads.row(id)?.declared_liters else 0) }
+}

@@ -242,6 +242,66 @@ pub fn State.judge_exceptions(edit self, edit tx: Tx, cleanings: [(Text, Date)])
   }
 }
 
+// Adds the caller's load, whose volume is the total of these cleanings.
+pub fn State.add_load(edit self, tx: Tx, id: Str, rows: [((Text, Date), Cleaning)]) -> Load {
+  proved require every (_, cleaning) in rows { cleaning.load == id }
+  claim every (key, cleaning) in rows { @cleanings.row(key) == cleaning }
+  claim every key: (Text, Date) {
+    @cleanings.row(key) == (old @cleanings).row(key)
+      or ((old @cleanings).row(key) is none and any row in rows { row.0 == key })
+  }
+
+  claim if (old self).has_true_volumes() { @has_true_volumes() }
+
+  for done, (key, cleaning) in rows {
+    invariant every at in 0..done { @cleanings.row(rows[at].0) == rows[at].1 }
+    invariant every each: (Text, Date) {
+      @cleanings.row(each) == (old @cleanings).row(each)
+        or ((old @cleanings).row(each) is none and any at in 0..done { rows[at].0 == each })
+    }
+
+    invariant @liters_on(id) == (old self).liters_on(id) + rows[..done].sum(row => row.1.liters)
+    invariant every other: Text {
+      if other != id { @liters_on(other) == (old self).liters_on(other) }
+    }
+
+    @cleanings.insert(key, cleaning)
+  }
+
+  declared_liters = rows.sum(row => row.1.liters)
+  load = Load { hauler: tx.user_id, recorded_at: tx.now, declared_liters }
+  @loads.insert(id, load)
+  load
+}
+
+// Removes a load with its cleanings, and returns the trap and the date of each.
+pub fn State.remove_load(edit self, id: Str) -> List<(Text, Date)> {
+  claim every key: (Text, Date) { result.has(key) == ((old @cleanings).row(key)?.load == id) }
+  claim every key: (Text, Date) {
+    @cleanings.row(key) == if result.has(key) { none } else { (old @cleanings).row(key) }
+  }
+
+  claim if (old self).has_true_volumes() { @has_true_volumes() }
+
+  keys = @cleanings_on(id)
+  for done, key in keys {
+    invariant every each: (Text, Date) {
+      @cleanings.row(each) == if keys[..done].has(each) { none } else { (old @cleanings).row(each) }
+    }
+
+    invariant every other: Text {
+      if other != id { @liters_on(other) == (old self).liters_on(other) }
+    }
+
+    @cleanings.remove(key)
+  }
+
+  prove every key: (Text, Date) { @cleanings.row(key)?.load != id }
+  prove @liters_on(id) == 0
+  @loads.remove(id)
+  keys
+}
+
 // Saves a load that now has its receipt, and acts on the new evidence.
 pub fn State.receive(edit self, edit tx: Tx, id: Str, load: Load) {
   claim if (old self).has_only_safe_exceptions() { @has_only_safe_exceptions() }
@@ -354,10 +414,25 @@ pub State is saved_state.Stored {
       row => row.load,
       id => loads.has(id) and not before.loads.has(id),
     )
-    tx.guard_rule(
+
+    kept_cleanings_follow_loads = tx.keeps_rule(
       "a cleaning comes and goes only with its load",
       goes_with_load and comes_with_load,
     )
+    proved require kept_cleanings_follow_loads
+
+    // One that's dated ahead could confirm a trial that was granted after it was measured.
+    cleanings_are_possible = cleanings.all_changes(before.cleanings, ((trap_id, date), _, row) => {
+      cleaning = row else return true
+      trap = traps.get(trap_id) else return false
+      date <= today and cleaning.grease_mm + cleaning.solids_mm <= trap.depth_mm
+    })
+
+    kept_cleanings_are_possible = tx.keeps_rule(
+      "a cleaning's day has come, and its layers fit its trap",
+      cleanings_are_possible,
+    )
+    proved require kept_cleanings_are_possible
 
     loads_add_up = cleanings.totals_match(
       before.cleanings,
@@ -472,13 +547,16 @@ pub State is saved_state.Stored {
 
     // The rules above look only at what changed. This is about every trap, whatever changed.
     if not tx.skips_proof {
+      proved require if before.has_true_volumes() { after.has_true_volumes() }
       proof exceptions_stay_safe(before, after)
       proved require if before.has_only_safe_exceptions() { after.has_only_safe_exceptions() }
     }
   }
 }
 
-pub proof fn new_state_is_safe() { claim State {}.has_only_safe_exceptions() }
+pub proof fn new_state_is_valid() {
+  claim State {}.has_only_safe_exceptions() and State {}.has_true_volumes()
+}
 
 // Whether someone in `role` may turn the request `previous` into `now`.
 fn State.is_own_step(

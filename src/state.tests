@@ -163,6 +163,31 @@ test "a cleaning comes and goes only with its load, whose volume is their total"
   }) == []
 }
 
+test "a cleaning's day has come, and its layers fit its trap" {
+  expect who_may(state => add_load(edit state, "new", 400)) == ["hauler"]
+  expect who_may(state => add_load(edit state, "new", 401)) == []
+  for (grease_mm, allowed) in [(960, "hauler"), (961, "")] {
+    found = who_may(state => {
+      add_load(edit state, "new", 300)
+      expect state.cleanings.update(("trap", day(300)), row => { row.grease_mm = grease_mm })
+    })
+
+    expect found.join(" ") == allowed
+  }
+}
+
+test "the cleanings on a load with a receipt never change" {
+  key = ("trap", day(0))
+  expect who_may(state => {
+    expect state.cleanings.update(key, row => { row.grease_mm = 0 })
+  }) == []
+
+  expect who_may(state => {
+    state.cleanings.insert(("trap", day(1)), state.cleanings.get(key) else panic("it's there"))
+    state.cleanings.remove(key)
+  }) == []
+}
+
 test "only the plant gives a receipt, and then the load never changes" {
   expect who_may(state => receive(edit state, "pending")) == ["plant"]
   expect who_may(state => receive(edit state, "received", 2_000)) == []

@@ -95,28 +95,33 @@ fn record(caller: SignedIn<Text>, request: Request, new: NewLoad) -> Response {
       fail error.conflict("too many of your loads have no receipt", code: "over_quota")
     }
 
+    check_stops(state, new.cleanings, time.date(tx.now))
     id = tx.new_id()
-    var visited = Set<Text>()
-    spec earlier = state.cleanings
-    for at, stop in new.cleanings {
-      invariant every key: (Text, Date) {
-        state.cleanings.row(key) == earlier.row(key) or state.cleanings.row(key)?.load == id
-      }
-
-      check_stop(state, stop, time.date(tx.now), visited) catch e {
-        fail error.with_field(e, "cleanings[{at}]")
-      }
-
-      visited.add(stop.trap)
+    rows = new.cleanings.map(stop => {
       Stop { trap, date, grease_mm, solids_mm, liters } = stop
-      state.cleanings.insert((trap, date), Cleaning { load: id, grease_mm, solids_mm, liters })
-    }
+      key: (Text, Date) = (trap, date)
+      (key, Cleaning { load: id, grease_mm, solids_mm, liters })
+    })
 
-    declared_liters = new.cleanings.sum(stop => stop.liters)
-    load = Load { hauler: tx.user_id, recorded_at: tx.now, declared_liters }
-    state.loads.insert(id, load)
+    load = state.add_load(tx, id, rows)
     http.json_of(201, view_of(state, id, load))
   })
+}
+
+fn check_stops(state: State, stops: [Stop], today: Date) {
+  claim if succeeds {
+    every stop in stops {
+      stop.date <= today
+        and state.traps.row(stop.trap) is some(trap)
+        and stop.grease_mm + stop.solids_mm <= trap.depth_mm
+    }
+  }
+
+  var visited = Set<Text>()
+  for at, stop in stops {
+    check_stop(state, stop, today, visited) catch e { fail error.with_field(e, "cleanings[{at}]") }
+    visited.add(stop.trap)
+  }
 }
 
 fn check_stop(state: State, stop: Stop, today: Date, visited: Set<Text>) {
@@ -140,9 +145,7 @@ fn check_stop(state: State, stop: Stop, today: Date, visited: Set<Text>) {
 fn withdraw(caller: SignedIn<Text>, request: Request, id: Str) -> Response {
   database.write(request, caller, (state, tx) => {
     check_has_no_receipt(access.permit(state, tx.user_id, :haul).load(state, id))
-    cleanings = state.cleanings_on(id)
-    for key in cleanings { state.cleanings.remove(key) }
-    state.loads.remove(id)
+    cleanings = state.remove_load(id)
 
     // Without those cleanings, a period may now be clear.
     state.judge_exceptions(edit tx, cleanings)
