@@ -1,5 +1,5 @@
-// The stored data, and the rules that every change to it has to follow.
-part meaning, lemmas
+// The stored data, and the ways to read and change it. rules.stet has what every change must obey.
+part rules, meaning, lemmas
 
 import time { Date }
 import server/saved_state { Tx }
@@ -327,351 +327,4 @@ pub fn State.set_status(
 ) {
   @exceptions.put(trap_id, Exception { ..exception, status })
   @record(edit tx, trap_id, exception.request, history.entry_for(status, note))
-}
-
-pub State is saved_state.Stored {
-  keeps_members = true
-
-  // Every rule is checked before a change is saved. Those with `keeps_rule` are proved as well.
-  fn rules(before: State, after: State, edit tx: Tx) {
-    // A new table won't compile until it's listed here.
-    State {
-      roles,
-      segments,
-      blockages,
-      traps,
-      loads,
-      cleanings,
-      requests,
-      exceptions,
-      history: events,
-    } = after
-
-    role = before.roles.get(tx.user_id)
-    today = time.date(tx.now)
-
-    roles_are_given_once = roles.all_changes(before.roles, (_, old_role, _) => {
-      old_role is none and tx.role >= admin_role
-    })
-
-    kept_roles_are_given_once =
-      tx.keeps_rule("only the administrator gives a role, and only once", roles_are_given_once)
-    proved require kept_roles_are_given_once
-
-    engineers_map = segments.all_changes(before.segments, (_, _, _) => role == :engineer)
-    kept_engineers_map = tx.keeps_rule("only an engineer changes the map", engineers_map)
-    proved require kept_engineers_map
-
-    map_drains =
-      segments.all_changes(before.segments, (id, _, _) => sewer.route(segments, id) is not none)
-    kept_map_drains = tx.keeps_rule("every segment drains to the end of the map", map_drains)
-    proved require kept_map_drains
-
-    blockages_stay = blockages.all_changes(before.blockages, (_, old_blockage, _) => {
-      old_blockage is none and (role == :inspector or role == :engineer)
-    })
-
-    kept_blockages_stay =
-      tx.keeps_rule("an inspector or an engineer reports a blockage, and it stays", blockages_stay)
-    proved require kept_blockages_stay
-
-    // A new depth would change what the trap's old measurements mean.
-    traps_are_fixed = traps.all_changes(before.traps, (_, old_trap, new_trap) => {
-      match (old_trap, new_trap) {
-        (none, _) => role == :inspector
-        (some(was), some(now)) => role == :engineer and now == Trap { ..was, segment: now.segment }
-        (some(_), none) => false
-      }
-    })
-
-    kept_traps_are_fixed = tx.keeps_rule(
-      "an inspector adds a trap, and then only an engineer can reconnect it",
-      traps_are_fixed,
-    )
-    proved require kept_traps_are_fixed
-
-    receipts_are_final = loads.all_old_rows(before.loads, load => load.receipt is none)
-    kept_receipts_are_final =
-      tx.keeps_rule("a load with a receipt never changes", receipts_are_final)
-    proved require kept_receipts_are_final
-
-    loads_take_two = loads.all_changes(before.loads, (_, old_load, new_load) => {
-      match (old_load, new_load) {
-        (none, some(load)) | (some(load), none) =>
-          role == :hauler and load.hauler == tx.user_id and load.receipt is none
-        (some(was), some(now)) => role == :plant and now == Load { ..was, receipt: now.receipt }
-        (none, none) => true
-      }
-    })
-
-    kept_loads_take_two =
-      tx.keeps_rule("a load comes from its hauler, and its receipt from the plant", loads_take_two)
-    proved require kept_loads_take_two
-
-    goes_with_load = cleanings.all_old_rows(before.cleanings, row => not loads.has(row.load))
-    comes_with_load = cleanings.all_new_values(
-      before.cleanings,
-      row => row.load,
-      id => loads.has(id) and not before.loads.has(id),
-    )
-
-    kept_cleanings_follow_loads = tx.keeps_rule(
-      "a cleaning comes and goes only with its load",
-      goes_with_load and comes_with_load,
-    )
-    proved require kept_cleanings_follow_loads
-
-    // One that's dated ahead could confirm a trial that was granted after it was measured.
-    cleanings_are_possible = cleanings.all_changes(before.cleanings, ((trap_id, date), _, row) => {
-      cleaning = row else return true
-      trap = traps.get(trap_id) else return false
-      date <= today and cleaning.grease_mm + cleaning.solids_mm <= trap.depth_mm
-    })
-
-    kept_cleanings_are_possible = tx.keeps_rule(
-      "a cleaning's day has come, and its layers fit its trap",
-      cleanings_are_possible,
-    )
-    proved require kept_cleanings_are_possible
-
-    loads_add_up = cleanings.totals_match(
-      before.cleanings,
-      key: cleaning => cleaning.load,
-      amount: cleaning => cleaning.liters,
-      totals: loads,
-      totals_before: before.loads,
-      total: load => load.declared_liters,
-    )
-    tx.guard_rule("a load's volume is the total of its cleanings", loads_add_up)
-
-    requests_in_turn = requests.all_changes(before.requests, (_, old_request, new_request) => {
-      now = new_request else return false
-      is_owner = traps.get(now.trap)?.restaurant == tx.user_id
-      before.is_own_step(role, is_owner, old_request, now, today)
-    })
-
-    kept_requests_in_turn =
-      tx.keeps_rule("each person takes only their own step, on an open request", requests_in_turn)
-    proved require kept_requests_in_turn
-
-    exceptions_are_earned = exceptions.all_changes(
-      before.exceptions,
-      (trap_id, old_exception, new_exception) => {
-        now = new_exception else return false
-        was_open = before.requests.get(now.request)?.outcome == :open
-        if was_open and requests.get(now.request)?.outcome == :granted {
-          return role == :supervisor and before.is_ready_to_grant(trap_id, now, today)
-        }
-
-        was = old_exception else return false
-        may_revoke = role == :supervisor and was.status_on(today).is_in_force()
-        now == Exception { ..was, status: now.status }
-          and (now.status == after.judge(trap_id, was, today)
-            or (may_revoke and now.status == :revoked(:by_supervisor)))
-      },
-    )
-
-    kept_exceptions_are_earned = tx.keeps_rule(
-      "an exception takes every approval, and then follows the evidence",
-      exceptions_are_earned,
-    )
-    proved require kept_exceptions_are_earned
-
-    grants_take_effect = requests.all_changes(before.requests, (id, _, new_request) => {
-      now = new_request else return true
-      now.outcome != :granted
-        or (exceptions.get(now.trap) is some(exception)
-          and exception.request == id
-          and exception.status == :trial)
-    })
-
-    kept_grants_take_effect = tx.keeps_rule("a granted request starts a trial", grants_take_effect)
-    proved require kept_grants_take_effect
-
-    grants_are_safe =
-      exceptions.all_changes(before.exceptions, (id, _, _) => after.has_safe_interval(id))
-    kept_safe = tx.keeps_rule("no exception is saved beyond the days to the limit", grants_are_safe)
-    proved require kept_safe
-
-    // A judged exception is within the days to the limit, so this keeps it there as evidence comes.
-    loads_are_judged = loads.all_changes(before.loads, (id, old_load, _) => {
-      old_load is none
-        or before.cleanings_on(id).all(((trap_id, _)) => after.is_up_to_date(trap_id, today))
-    })
-
-    kept_loads_are_judged = tx.keeps_rule(
-      "a receipt or a withdrawal saves each confirmation, revocation and lapse that's due",
-      loads_are_judged,
-    )
-    proved require kept_loads_are_judged
-
-    history_stays = events.all_old_rows(before.history, _ => false)
-    kept_history_stays = tx.keeps_rule("history is never rewritten", history_stays)
-    proved require kept_history_stays
-
-    steps_are_recorded = requests.all_changes(before.requests, (id, old_request, new_request) => {
-      now = new_request else return false
-      after.has_new_event(before, now.trap, id, after.entry_for_step(old_request, now))
-    })
-
-    kept_steps_are_recorded =
-      tx.keeps_rule("each step on a request enters the history", steps_are_recorded)
-    proved require kept_steps_are_recorded
-
-    statuses_are_recorded = exceptions.all_changes(
-      before.exceptions,
-      (trap_id, _, new_exception) => {
-        now = new_exception else return false
-        now.status == :trial
-          or after.has_new_event(before, trap_id, now.request, history.entry_for(now.status))
-      },
-    )
-
-    kept_statuses_are_recorded = tx.keeps_rule(
-      "each confirmation, revocation and lapse enters the history",
-      statuses_are_recorded,
-    )
-    proved require kept_statuses_are_recorded
-
-    history_is_true = events.all_changes(before.history, ((trap_id, _), _, new_event) => {
-      event = new_event else return false
-      event.by == tx.user_id
-        and event.at == tx.now
-        and (after.records_step(before, trap_id, event)
-          or after.records_status(before, trap_id, event))
-    })
-
-    kept_history_is_true =
-      tx.keeps_rule("the history has only what was done, by whom and when", history_is_true)
-    proved require kept_history_is_true
-
-    // The rules above look only at what changed. This is about every trap, whatever changed.
-    if not tx.skips_proof {
-      proved require if before.has_true_volumes() { after.has_true_volumes() }
-      proof exceptions_stay_safe(before, after)
-      proved require if before.has_only_safe_exceptions() { after.has_only_safe_exceptions() }
-    }
-  }
-}
-
-pub proof fn new_state_is_valid() {
-  claim State {}.has_only_safe_exceptions() and State {}.has_true_volumes()
-}
-
-// Whether someone in `role` may turn the request `previous` into `now`.
-fn State.is_own_step(
-  self,
-  role: Role?,
-  is_owner: Bool,
-  previous: ExceptionRequest?,
-  now: ExceptionRequest,
-  today: Date,
-) -> Bool {
-  was = previous
-    else return is_owner and now == ExceptionRequest { trap: now.trap, asked_days: now.asked_days }
-  if was.outcome != :open { return false }
-
-  is_denial = now == ExceptionRequest { ..was, outcome: :denied }
-  match role {
-    some(:restaurant) => is_owner and now == ExceptionRequest { ..was, outcome: :withdrawn }
-    some(:inspector) => was.recommended_days is none and (is_denial or is_recommendation(was, now))
-    some(:engineer) => {
-      waiting_on = was.unreviewed(@blockages_below(was.trap, today))
-      was.recommended_days is not none
-        and not waiting_on.is_empty()
-        and (is_denial or is_review(was, now, waiting_on))
-    }
-    some(:supervisor) => is_denial or now == ExceptionRequest { ..was, outcome: :granted }
-    some(:hauler) | some(:plant) | none => false
-  }
-}
-
-fn is_recommendation(was: ExceptionRequest, now: ExceptionRequest) -> Bool {
-  now.recommended_days is some(days)
-    and days <= was.asked_days
-    and now == ExceptionRequest { ..was, recommended_days: days }
-}
-
-// A review keeps what was cleared before, and adds only blockages that the request is `waiting_on`.
-fn is_review(was: ExceptionRequest, now: ExceptionRequest, waiting_on: [Text]) -> Bool {
-  kept = was.cleared.size
-  now == ExceptionRequest { ..was, cleared: now.cleared }
-    and now.cleared.first_items(kept) == was.cleared
-    and Set.of(waiting_on).has_all(Set.of(now.cleared[kept..]))
-}
-
-fn State.is_ready_to_grant(self, trap_id: Str, exception: Exception, today: Date) -> Bool {
-  request = @requests.get(exception.request) else return false
-  recommended_days = request.recommended_days else return false
-  request.trap == trap_id
-    and request.stage(@blockages_below(trap_id, today)) == :awaiting_supervisor
-    and @interval(trap_id, today) < exception.days <= recommended_days
-    and @evidence(trap_id).supportable_days() is not none
-    and exception.status == :trial
-    and exception.granted_on == today
-}
-
-fn State.has_safe_interval(self, trap_id: Str) -> Bool {
-  claim result == @has_safe_exception(trap_id)
-
-  exception = @exceptions.get(trap_id) else return true
-  not exception.status.is_in_force() or exception.days <= @evidence(trap_id).days_to_limit()
-}
-
-fn State.is_up_to_date(self, trap_id: Str, today: Date) -> Bool {
-  claim result == @is_judged(trap_id, today)
-
-  exception = @exceptions.get(trap_id) else return true
-  exception.status == @judge(trap_id, exception, today)
-}
-
-// Whether this change added the entry to the trap's history.
-fn State.has_new_event(self, before: State, trap_id: Str, request_id: Str, entry: Entry) -> Bool {
-  claim if @history.has_same_origin(before.history) {
-    every id: Text {
-      if before.history.row((trap_id, id)) is none
-          and @history.row((trap_id, id)) is some(event)
-          and event.records(request_id, entry) {
-        result
-      }
-    }
-  }
-
-  not @history.all_changes(before.history, ((id, _), _, event) => {
-    not (id == trap_id and event is some(added) and added.records(request_id, entry))
-  })
-}
-
-// Whether `event` is a step that this change took on one of the trap's requests.
-fn State.records_step(self, before: State, trap_id: Str, event: Event) -> Bool {
-  now = @requests.get(event.request) else return false
-  previous = before.requests.get(event.request)
-  now.trap == trap_id
-    and previous != now
-    and event.records(event.request, @entry_for_step(previous, now))
-}
-
-fn State.entry_for_step(self, previous: ExceptionRequest?, now: ExceptionRequest) -> Entry {
-  was = previous else return Entry { step: :requested, days: now.asked_days }
-  match now.outcome {
-    :open if was.recommended_days is none => Entry {
-      step: :recommended,
-      days: now.recommended_days,
-    }
-    :open => Entry {
-      step: :cleared,
-      blockages: now.cleared.last_items(max(now.cleared.size - was.cleared.size, 0)),
-    }
-    :withdrawn => Entry { step: :withdrawn }
-    :denied => Entry { step: :denied }
-    :granted => Entry { step: :granted, days: @exceptions.get(now.trap)?.days }
-  }
-}
-
-// Whether `event` is the status that this change gave the trap's exception.
-fn State.records_status(self, before: State, trap_id: Str, event: Event) -> Bool {
-  now = @exceptions.get(trap_id) else return false
-  now.status != :trial
-    and before.exceptions.get(trap_id) != now
-    and event.records(now.request, history.entry_for(now.status))
 }
