@@ -44,11 +44,21 @@ pub check Viewer { id: Text, role: Role }
 
 // In a change, pass `tx.user_id`, so that a proof of the store's rules knows who it's for.
 pub fn permit(state: State, user_id: Str, action: Action) -> Viewer {
+  claim if succeeds {
+    result.id == user_id and state.roles.row(user_id) == result.role
+  }
+
   if state.roles.get(user_id) is some(role) and allowed_roles(action).has(role) {
     return Viewer { id: user_id, role }
   }
 
   fail error.forbidden("your role doesn't allow that", code: "not_allowed")
+}
+
+// Whether the trap isn't there, or the user is a restaurant and it's another's.
+pub spec fn is_hidden(state: State, user_id: Str, trap_id: Str) -> Bool {
+  trap = state.traps.row(trap_id) else return true
+  state.roles.row(user_id) == :restaurant and trap.restaurant != user_id
 }
 
 pub fn Viewer.may_see(self, trap: Trap) -> Bool { @role != :restaurant or trap.restaurant == @id }

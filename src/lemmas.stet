@@ -111,14 +111,15 @@ proof fn stays_safe(was: State, now: State, trap_id: Str, days: Int) {
   claim now.is_safe_for(trap_id, days)
 }
 
-// Whether the trap's exception is safe, or else the change has given no cause to look at it again.
+// Whether the trap's exception is safe, or else its days were safe and there's no new evidence.
 spec fn State.is_safe_or_undisturbed(self, was: State, trap_id: Str) -> Bool {
+  exception = @exceptions.row(trap_id) else return true
+  had_those_days = was.exceptions.row(trap_id) is some(earlier)
+    and earlier.status.is_in_force()
+    and earlier.days == exception.days
   @has_safe_exception(trap_id)
-    or (@exceptions.row(trap_id) is some(exception)
-      and was.exceptions.row(trap_id) is some(earlier)
-      and earlier.status.is_in_force()
-      and earlier.days == exception.days
-      and @has_no_new_evidence(was, trap_id))
+    or (@has_no_new_evidence(was, trap_id)
+      and (had_those_days or was.is_safe_for(trap_id, exception.days)))
 }
 
 proof fn exceptions_stay_safe(was: State, now: State) {

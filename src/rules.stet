@@ -217,7 +217,7 @@ pub State is saved_state.Stored {
       tx.keeps_rule("the history has only what was done, by whom and when", history_is_true)
     proved require kept_history_is_true
 
-    // The rules above look only at what changed. This is about every trap, whatever changed.
+    // The rules above look only at what changed. These are about every load and every trap.
     if not tx.skips_proof {
       proved require if before.has_true_volumes() { after.has_true_volumes() }
       proof exceptions_stay_safe(before, after)

@@ -38,6 +38,11 @@ pub spec fn is_route(segments: Segments, start: Str, ids: [Text]) -> Bool {
     and last.drains_to is none
 }
 
+// The store's rules refuse a segment that has none.
+pub spec fn has_route(segments: Segments, start: Str) -> Bool {
+  any ids: List<Text> { is_route(segments, start, ids) }
+}
+
 // Whether water from `start` passes through `id`, which may be `start` itself.
 pub spec fn drains_through(segments: Segments, start: Str, id: Text) -> Bool {
   any ids: List<Text> { is_route(segments, start, ids) and ids.has(id) }
@@ -60,9 +65,7 @@ pub fn route(segments: Segments, start: Str) -> List<Text>? {
 // Returns `id` and every segment that drains through it.
 pub fn catchment(segments: Segments, id: Text) -> Set<Text> {
   claim every start: Text {
-    if any ids: List<Text> { is_route(segments, start, ids) } {
-      result.has(start) == drains_through(segments, start, id)
-    }
+    if has_route(segments, start) { result.has(start) == drains_through(segments, start, id) }
   }
 
   var found = Set<Text>(), waiting: List<Text> = [id]

@@ -6,10 +6,10 @@ import server/http { Request, Response, SignedIn }
 import server/verbs { Verbs }
 import /src/access
 import /src/core/buildup { Period }
-import /src/core/history { Entry, Step }
+import /src/core/history { Entry, Event, Step }
 import /src/core/trial { Exception, Reason, Status }
 import /src/core/units { Interval, Note }
-import /src/state { database }
+import /src/state { database, State }
 import ./paging { Listing, Wanted }
 
 pub fn add_routes(edit router: http.Router<Text>) {
@@ -80,20 +80,34 @@ Assessment is Json { writes_null = true }
 
 fn show(caller: SignedIn<Text>, request: Request, id: Str) -> Assessment {
   today = time.date(Clock.now())
-  database.read(request, state => {
-    _ = access.permit(state, caller.id, :see_cases).trap(state, id)
-    evidence = state.evidence(id)
-    Assessment {
-      interval_days: state.interval(id, today),
-      exception: state.exceptions.get(id).map(exception => exception_view(exception, today)),
-      supportable_days: evidence.supportable_days(),
-      periods: evidence.periods.map(view_of),
-      doubtful_cleanings: state.visits(id)
-        .filter(visit => not visit.is_credible)
-        .map(visit => visit.date),
-      recent_blockages: state.blockages_below(id, today),
+  database.read(request, state => assess(state, caller.id, id, today))
+}
+
+fn assess(state: State, user_id: Str, id: Str, today: Date) -> Assessment {
+  claim if succeeds { not access.is_hidden(state, user_id, id) }
+  claim if succeeds { result.interval_days == state.days_allowed(id, today) }
+  claim if succeeds and result.supportable_days is some(longest) {
+    every days in 0..=units.max_interval { state.is_safe_for(id, days) == (days <= longest) }
+  }
+
+  claim if succeeds {
+    every blockage: Text {
+      result.recent_blockages.has(blockage) == state.is_affected_by(id, blockage, today)
     }
-  })
+  }
+
+  _ = access.permit(state, user_id, :see_cases).trap(state, id)
+  evidence = state.evidence(id)
+  Assessment {
+    interval_days: state.interval(id, today),
+    exception: state.exceptions.get(id).map(exception => exception_view(exception, today)),
+    supportable_days: evidence.supportable_days(),
+    periods: evidence.periods.map(view_of),
+    doubtful_cleanings: state.visits(id)
+      .filter(visit => not visit.is_credible)
+      .map(visit => visit.date),
+    recent_blockages: state.blockages_below(id, today),
+  }
 }
 
 data EventView is Json {
@@ -107,28 +121,43 @@ data EventView is Json {
   note: Note,
 }
 
+fn event_view(event: Event) -> EventView {
+  Entry { step, days, blockages, reason, note } = event.entry
+  EventView {
+    at: event.at,
+    by: event.by,
+    request: event.request,
+    step,
+    days,
+    blockages,
+    reason,
+    note,
+  }
+}
+
 fn list_history(
   caller: SignedIn<Text>,
   request: Request,
   id: Str,
   wanted: Wanted,
 ) -> Listing<EventView> {
-  database.read(request, state => {
-    _ = access.permit(state, caller.id, :see_cases).trap(state, id)
-    paging.listing(state.history.all().under(id).page(wanted.from, wanted.limit, (_, event) => {
-      Entry { step, days, blockages, reason, note } = event.entry
-      EventView {
-        at: event.at,
-        by: event.by,
-        request: event.request,
-        step,
-        days,
-        blockages,
-        reason,
-        note,
+  database.read(request, state => history_page(state, caller.id, id, wanted))
+}
+
+fn history_page(state: State, user_id: Str, id: Str, wanted: Wanted) -> Listing<EventView> {
+  claim if succeeds { not access.is_hidden(state, user_id, id) }
+  claim if succeeds {
+    every item in result.items {
+      any key: (Text, Text) {
+        key.0 == id and state.history.row(key) is some(event) and item == event_view(event)
       }
-    }))
-  })
+    }
+  }
+
+  _ = access.permit(state, user_id, :see_cases).trap(state, id)
+  paging.listing(
+    state.history.all().under(id).page(wanted.from, wanted.limit, (_, event) => event_view(event))
+  )
 }
 
 data Revocation is Json { note: Note = "" }

@@ -7,7 +7,7 @@ import server/verbs { Verbs }
 import /src/access
 import /src/core/sewer { Blockage, SegmentId }
 import /src/core/units { Note, RecordDate }
-import /src/state { database }
+import /src/state { database, State }
 import ./paging { Listing, Wanted }
 import ./segments
 import ./traps { TrapView }
@@ -56,13 +56,28 @@ fn list_upstream(
   id: Str,
   wanted: Wanted,
 ) -> Listing<TrapView> {
-  database.read(request, state => {
-    _ = access.permit(state, caller.id, :see_sewer)
-    upstream = sewer.catchment(state.segments, error.found(state.blockages.get(id)).segment)
-    paging.listing(state.traps.all().page(wanted.from, wanted.limit, (trap_id, trap) => {
-      if upstream.has(trap.segment) { traps.view_of(trap_id, trap) } else { none }
-    }))
-  })
+  database.read(request, state => upstream_page(state, caller.id, id, wanted))
+}
+
+fn upstream_page(state: State, user_id: Str, id: Str, wanted: Wanted) -> Listing<TrapView> {
+  claim if succeeds {
+    state.roles.row(user_id) is some(:inspector | :engineer | :supervisor)
+  }
+
+  claim if succeeds {
+    state.blockages.row(id) is some(blockage) and every item in result.items {
+      state.traps.row(item.id) is some(trap)
+        and if sewer.has_route(state.segments, trap.segment) {
+          sewer.drains_through(state.segments, trap.segment, blockage.segment)
+        }
+    }
+  }
+
+  _ = access.permit(state, user_id, :see_sewer)
+  upstream = sewer.catchment(state.segments, error.found(state.blockages.get(id)).segment)
+  paging.listing(state.traps.all().page(wanted.from, wanted.limit, (trap_id, trap) => {
+    if upstream.has(trap.segment) { traps.view_of(trap_id, trap) } else { none }
+  }))
 }
 
 data NewBlockage is Json { segment: SegmentId, date: RecordDate, note: Note = "" }

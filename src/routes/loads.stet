@@ -70,13 +70,30 @@ fn list(
   wanted: Wanted,
   filter: Filter,
 ) -> Listing<LoadView> {
-  database.read(request, state => {
-    viewer = access.permit(state, caller.id, :see_loads)
-    paging.listing(state.loads.all().reversed().page(wanted.from, wanted.limit, (id, load) => {
-      is_wanted = filter.standing is none or filter.standing == load.standing()
-      if is_wanted and viewer.may_see_load(load) { view_of(state, id, load) } else { none }
-    }))
-  })
+  database.read(request, state => page_for(state, caller.id, wanted, filter))
+}
+
+fn page_for(state: State, user_id: Str, wanted: Wanted, filter: Filter) -> Listing<LoadView> {
+  claim if succeeds { state.roles.row(user_id) != :restaurant }
+  claim if succeeds and state.roles.row(user_id) == :hauler {
+    every item in result.items { state.loads.row(item.id)?.hauler == user_id }
+  }
+
+  viewer = access.permit(state, user_id, :see_loads)
+  paging.listing(state.loads.all()
+    .reversed()
+    .page(wanted.from, wanted.limit, (id, load) => { list_item(state, viewer, filter, id, load) }))
+}
+
+fn list_item(
+  state: State,
+  viewer: access.Viewer,
+  filter: Filter,
+  id: Str,
+  load: Load,
+) -> LoadView? {
+  is_wanted = filter.standing is none or filter.standing == load.standing()
+  if is_wanted and viewer.may_see_load(load) { view_of(state, id, load) } else { none }
 }
 
 fn show(caller: SignedIn<Text>, request: Request, id: Str) -> LoadView {

@@ -38,6 +38,18 @@ data RequestView {
 RequestView is Json { writes_null = true }
 
 fn view_of(state: State, id: Str, case: ExceptionRequest, today: Date) -> RequestView {
+  claim result.id == id and result.trap == case.trap
+
+  // A request waits on just the recent blockages that its trap drains through.
+  claim every blockage: Text {
+    result.unreviewed_blockages.has(blockage)
+      == (case.outcome == :open
+        and state.is_affected_by(case.trap, blockage, today)
+        and not case.cleared.has(blockage))
+  }
+
+  claim if result.stage == :awaiting_engineer { result.unreviewed_blockages.size > 0 }
+
   blockages = if case.outcome == :open {
     state.blockages_below(case.trap, today)
   } else {
@@ -67,14 +79,40 @@ fn list(
   filter: Filter,
 ) -> Listing<RequestView> {
   today = time.date(Clock.now())
-  database.read(request, state => {
-    viewer = access.permit(state, caller.id, :see_cases)
-    paging.listing(state.requests.all().page(wanted.from, wanted.limit, (id, case) => {
-      if not viewer.may_see(state.trap(case.trap)) { return none }
-      view = view_of(state, id, case, today)
-      if filter.stage is none or filter.stage == view.stage { view } else { none }
-    }))
-  })
+  database.read(request, state => page_for(state, caller.id, wanted, filter, today))
+}
+
+fn page_for(
+  state: State,
+  user_id: Str,
+  wanted: Wanted,
+  filter: Filter,
+  today: Date,
+) -> Listing<RequestView> {
+  claim if succeeds {
+    every item in result.items {
+      state.requests.row(item.id)?.trap == item.trap
+        and not access.is_hidden(state, user_id, item.trap)
+    }
+  }
+
+  viewer = access.permit(state, user_id, :see_cases)
+  paging.listing(state.requests.all().page(wanted.from, wanted.limit, (id, case) => {
+    list_item(state, viewer, filter, id, case, today)
+  }))
+}
+
+fn list_item(
+  state: State,
+  viewer: access.Viewer,
+  filter: Filter,
+  id: Str,
+  case: ExceptionRequest,
+  today: Date,
+) -> RequestView? {
+  if not viewer.may_see(state.trap(case.trap)) { return none }
+  view = view_of(state, id, case, today)
+  if filter.stage is none or filter.stage == view.stage { view } else { none }
 }
 
 fn show(caller: SignedIn<Text>, request: Request, id: Str) -> RequestView {

@@ -6,7 +6,7 @@ import server/verbs { Verbs }
 import /src/access
 import /src/core/sewer { SegmentId }
 import /src/core/units { DepthMm, Interval }
-import /src/state { database, Name, Trap }
+import /src/state { database, Name, State, Trap }
 import ./paging { Listing, Wanted }
 import ./segments
 
@@ -32,12 +32,22 @@ pub fn view_of(id: Str, trap: Trap) -> TrapView {
 }
 
 fn list(caller: SignedIn<Text>, request: Request, wanted: Wanted) -> Listing<TrapView> {
-  database.read(request, state => {
-    viewer = access.permit(state, caller.id, :find_traps)
-    paging.listing(state.traps.all().page(wanted.from, wanted.limit, (id, trap) => {
-      if viewer.may_see(trap) { view_of(id, trap) } else { none }
-    }))
-  })
+  database.read(request, state => page_for(state, caller.id, wanted))
+}
+
+fn page_for(state: State, user_id: Str, wanted: Wanted) -> Listing<TrapView> {
+  claim if succeeds {
+    every item in result.items {
+      not access.is_hidden(state, user_id, item.id)
+        and state.traps.row(item.id) is some(trap)
+        and item == view_of(item.id, trap)
+    }
+  }
+
+  viewer = access.permit(state, user_id, :find_traps)
+  paging.listing(state.traps.all().page(wanted.from, wanted.limit, (id, trap) => {
+    if viewer.may_see(trap) { view_of(id, trap) } else { none }
+  }))
 }
 
 fn show(caller: SignedIn<Text>, request: Request, id: Str) -> TrapView {
