@@ -8,6 +8,7 @@ import server/config
 import server/http
 import server/members
 import server/saved_state
+import ./privacy
 import ./routes/accounts
 import ./routes/assessments
 import ./routes/blockages
