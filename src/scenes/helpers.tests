@@ -140,7 +140,7 @@ pub fn Town.ask(self, count: Int) -> Reply {
 
 // Returns the steps in the history of the town's trap.
 pub fn Town.steps(self) -> List<Text> {
-  history = @restaurant.get("/traps/{@trap}/history")
+  history = @restaurant.get("/traps/{@trap}/history?limit=200")
   List.filled_by(history.int_at("items.size"), at => history.text_at("items.{at}.step"))
 }
 

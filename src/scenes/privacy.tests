@@ -1,7 +1,7 @@
 // What one restaurant can learn of another, even from a count, an order or a refusal.
 import server/scenarios { Reply, anonymous }
 import server/two_worlds
-import ./helpers { Stop, Town, days_ago, haul, joined, new_town, trap_body, with_server }
+import ./helpers { Town, in_town, joined, new_town, trap_body, with_server }
 
 with scenarios
 
@@ -42,5 +42,35 @@ test "a restaurant can't tell that another was cleaned and granted a trial" {
   keeps_from_rival(town => {
     town.gather_evidence()
     town.grant(town.recommended(90), 90)
+  })
+}
+
+// Follows a list a page at a time, and returns the id of each item.
+fn ids_in(town: Town, path: Str) -> List<Text> {
+  var ids = List<Text>(), from = ""
+  loop {
+    page = town.restaurant.get("{path}?limit=1&from={from}")
+    ids.push(page.text_at("items.0.id"))
+    if page.json_at("next") == "null" { return ids }
+    from = page.text_at("next")
+  }
+}
+
+test "a restaurant's lists have all of its own, however many of another's are between them" {
+  in_town(town => {
+    rival = rival_in(town)
+    var traps: List<Text> = [town.trap], requests: List<Text> = [town.ask(90).text_at("id")]
+    for _ in 0..2 {
+      for _ in 0..3 {
+        expect Town { ..rival, trap: rival.add_trap("elm") }.ask(90).status() == 201
+      }
+
+      trap = town.add_trap("elm")
+      traps.push(trap)
+      requests.push(Town { ..town, trap }.ask(90).text_at("id"))
+    }
+
+    expect rival.ask(90).status() == 201
+    expect ids_in(town, "/traps") == traps and ids_in(town, "/requests") == requests
   })
 }

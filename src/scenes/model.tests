@@ -1,0 +1,301 @@
+// Runs generated actions on the server and on a plain model of NOTES.md, which shares no code with
+// it. So it also notices a fair request that's refused, which no rule of the store would.
+import json
+import server/scenarios
+import ./helpers { Stop, Town, days_ago, haul, in_town }
+
+with scenarios
+
+// Days are counted from the start of the scene. Each trap's limit is 250 mm.
+data Cleaning { load: Text, day: Int, layers_mm: Int, is_credible: Bool = false }
+data Period { to: Int, days: Int, layers_mm: Int, is_clear: Bool }
+data Trial { days: Int, granted_on: Int, status: Text = "trial" }
+data Case { id: Text, asked: Int, recommended: Int? = none, cleared: List<Text> = [] }
+data Blockage { id: Text, day: Int }
+
+// `blockages` are those that the trap drains through, and `steps` is its history.
+data Trap {
+  id: Text,
+  cleanings: List<Cleaning> = [],
+  blockages: List<Blockage> = [],
+  case: Case? = none,
+  trial: Trial? = none,
+  steps: List<Text> = [],
+}
+
+fn Trap.periods(self) -> List<Period> {
+  credible = @cleanings.filter(cleaning => cleaning.is_credible).sorted_by(cleaning => cleaning.day)
+  List.filled_by(max(credible.size - 1, 0), at => {
+    (from, to) = (credible[at].day, credible[at + 1].day)
+    is_clear = not @cleanings.any(cleaning => from < cleaning.day < to)
+    Period { to, days: to - from, layers_mm: credible[at + 1].layers_mm, is_clear }
+  })
+}
+
+fn Trap.days_to_limit(self) -> Int {
+  @periods().map(period => 250 * period.days / period.layers_mm).min() else 3_650
+}
+
+fn Trap.supportable(self) -> Int? {
+  if @periods().count(period => period.is_clear) >= 2 { @days_to_limit() } else { none }
+}
+
+fn Trap.status(self, today: Int) -> Text? {
+  trial = try @trial
+  if trial.status == "trial" and today > trial.granted_on + 3 * trial.days {
+    "lapsed"
+  } else {
+    trial.status
+  }
+}
+
+fn Trap.is_excepted(self, today: Int) -> Bool { @status(today) is some("trial" | "confirmed") }
+
+fn Trap.interval(self, today: Int) -> Int {
+  if @trial is some(trial) and @is_excepted(today) { trial.days } else { 30 }
+}
+
+fn Trap.recent(self, today: Int) -> List<Text> {
+  @blockages.filter(blockage => today - blockage.day <= 365).map(blockage => blockage.id)
+}
+
+fn Trap.unreviewed(self, case: Case, today: Int) -> List<Text> {
+  @recent(today).filter(id => not case.cleared.has(id))
+}
+
+fn Trap.allows(self, days: Int, at_most: Int, today: Int) -> Bool {
+  @interval(today) < days <= min(at_most, @supportable() else 0)
+}
+
+fn Trap.set_status(edit self, status: Str) {
+  edit trial = @trial else return
+  if trial.status == status { return }
+  trial.status = status
+  @steps.push(status)
+}
+
+fn Trap.judge(edit self, today: Int) {
+  trial = @trial else return
+  later = @periods().filter(period => period.to > trial.granted_on)
+  if not @is_excepted(today) {
+    @set_status(@status(today) else return)
+  } else if trial.days > @days_to_limit() or later.any(period => period.layers_mm > 250) {
+    @set_status("revoked")
+  } else if later.count(period => period.is_clear and 10 * period.days >= 8 * trial.days) >= 2 {
+    @set_status("confirmed")
+  }
+}
+
+table Days | count: Int {
+  standard | 30
+  short    | 40
+  medium   | 50
+  long     | 100
+}
+
+table Pause     | count: Int {
+  day           | 1
+  nearly_enough | 31
+  enough        | 40
+  season        | 120
+}
+
+table Layers | mm: Int {
+  thin       | 20
+  usual      | 75
+  full       | 250
+  over       | 251
+}
+
+type Truck = first | second | both
+type Segment = hill | elm | oak | main
+
+// The steps that a trap's request can take. `advance` takes all that are left, as far as it can.
+type Step =
+  | ask(Days)
+  | recommend(Days)
+  | review
+  | grant(Days)
+  | advance(Days)
+  | withdraw
+  | deny
+  | revoke
+
+// `visit` waits, and then cleans both traps with a good receipt, so that trials get far enough.
+type Action =
+  | visit(Pause, Layers)
+  | wait(Pause)
+  | haul(Truck, Pause, Layers)
+  | receive(Bool)
+  | withdraw_load
+  | block(Segment, Bool)
+  | first(Step)
+  | second(Step)
+
+// The first trap is on elm, and the second on oak. `pending` has each load without a receipt.
+data Model { town: Town, traps: List<Trap>, pending: List<Text> = [], today: Int = 0 }
+
+fn Model.wait(edit self, count: Int) {
+  @town = @town.after_days(count)
+  @today += count
+}
+
+fn Model.haul(edit self, truck: Truck, age: Int, layers_mm: Int) {
+  places = [0, 1].filter(at => truck == :both or at == Int(truck))
+  day = @today - age
+  reply = haul(@town.hauler, places.map(at => Stop {
+    trap: @traps[at].id,
+    date: days_ago(age),
+    grease_mm: layers_mm - 10,
+    liters: 1_000 / places.size,
+  }))
+
+  is_repeat = places.any(at => @traps[at].cleanings.any(cleaning => cleaning.day == day))
+  expect reply.status() == if is_repeat { 409 } else { 201 }
+  if is_repeat { return }
+
+  load = reply.text_at("id")
+  for at in places { @traps[at].cleanings.push(Cleaning { load, day, layers_mm }) }
+  @pending.push(load)
+}
+
+// The latest load gets a receipt that `agrees` or doesn't, or with none it's withdrawn.
+fn Model.settle(edit self, agrees: Bool?) {
+  load = @pending.pop() else return
+  if agrees is some(is_credible) {
+    expect @town.receive(load, if is_credible { 953 } else { 952 }).status() == 200
+  } else {
+    expect @town.hauler.delete("/loads/{load}").status() == 204
+  }
+
+  for edit trap in @traps {
+    at = trap.cleanings.find_where(cleaning => cleaning.load == load) else continue
+    if agrees is some(is_credible) {
+      trap.cleanings[at].is_credible = is_credible
+    } else {
+      trap.cleanings.remove(at)
+    }
+
+    trap.judge(@today)
+  }
+}
+
+fn Model.block(edit self, segment: Segment, age: Int) {
+  blockage = Blockage { id: @town.block(segment.name, age), day: @today - age }
+  if segment is :elm | :main { @traps[0].blockages.push(blockage) }
+  if segment is :oak | :main { @traps[1].blockages.push(blockage) }
+}
+
+// Expects the server to have accepted a step just if it's `fair`.
+fn accepts(reply: scenarios.Reply, is_fair: Bool) -> Bool {
+  expect if is_fair { 200 <= reply.status() < 300 } else { reply.status() == 409 }
+  is_fair
+}
+
+fn Trap.ask(edit self, town: Town, days: Int, today: Int) {
+  reply = town.ask(days)
+  if accepts(reply, @case is none and @status(today) != "trial" and days > @interval(today)) {
+    @judge(today)
+    @case = Case { id: reply.text_at("id"), asked: days }
+    @steps.push("requested")
+  }
+}
+
+fn Trap.close(edit self, step: Str) {
+  @case = none
+  @steps.push(step)
+}
+
+fn Trap.take_step(edit self, town: Town, step: Step, today: Int) {
+  match (step, @case) {
+    (:ask(days), _) => @ask(town, days.count, today)
+    (:advance(days), _) => for next in [Step.ask(days), :recommend(days), :review, :grant(days)] {
+      @take_step(town, next, today)
+    }
+    (:revoke, _) => {
+      reply = town.supervisor.post("/traps/{@id}/revocation", `{}`)
+      if accepts(reply, @is_excepted(today)) { @set_status("revoked") }
+    }
+    (_, none) => {}
+    (:recommend(days), some(case)) => {
+      is_fair = case.recommended is none and @allows(days.count, case.asked, today)
+      if accepts(town.recommend(case.id, days.count), is_fair) {
+        @case = Case { ..case, recommended: days.count }
+        @steps.push("recommended")
+      }
+    }
+    (:review, some(case)) => {
+      waiting = @unreviewed(case, today)
+      if accepts(town.review(case.id, waiting), case.recommended is not none and waiting.size > 0) {
+        @case = Case { ..case, cleared: case.cleared + waiting }
+        @steps.push("cleared")
+      }
+    }
+    (:grant(days), some(case)) => {
+      is_fair =
+        @unreviewed(case, today).is_empty() and @allows(days.count, case.recommended else 0, today)
+      if accepts(town.grant(case.id, days.count), is_fair) {
+        @trial = Trial { days: days.count, granted_on: today }
+        @close("granted")
+      }
+    }
+    (:withdraw, some(case)) => {
+      expect town.restaurant.post("/requests/{case.id}/withdrawal", `{}`).status() == 200
+      @close("withdrawn")
+    }
+    (:deny, some(case)) => {
+      is_their_turn = case.recommended is not none and @unreviewed(case, today).size > 0
+      reply = town.engineer.post("/requests/{case.id}/denial", `{}`)
+      if accepts(reply, is_their_turn) { @close("denied") }
+    }
+  }
+}
+
+fn Model.take_step(edit self, at: Int, step: Step) {
+  @traps[at].take_step(Town { ..@town, trap: @traps[at].id }, step, @today)
+}
+
+fn Model.act(edit self, action: Action) {
+  match action {
+    :visit(pause, layers) => {
+      @wait(pause.count)
+      @haul(:both, 0, layers.mm)
+      @settle(true)
+    }
+    :wait(pause) => @wait(pause.count)
+    :haul(truck, age, layers) => @haul(truck, age.count, layers.mm)
+    :receive(agrees) => @settle(agrees)
+    :withdraw_load => @settle(none)
+    :block(segment, is_old) => @block(segment, if is_old { 325 } else { 0 })
+    :first(step) => @take_step(0, step)
+    :second(step) => @take_step(1, step)
+  }
+}
+
+fn Model.compare(self) {
+  for trap in @traps {
+    town = Town { ..@town, trap: trap.id }
+    found = town.assessment()
+    expect found.int_at("interval_days") == trap.interval(@today)
+    expect found.json_at("supportable_days") == json.encode(trap.supportable())
+    expect json.decode<List<Text>>(found.json_at("recent_blockages")).sorted()
+      == trap.recent(@today).sorted()
+    if trap.status(@today) is some(status) { expect found.text_at("exception.status") == status }
+    expect town.steps() == trap.steps
+  }
+}
+
+// Each trap starts with two clear periods, and the first is on a trial of 40 days.
+test "the server agrees with a plain model" (actions: [Action; 30]) {
+  set_time_limit(5m)
+  in_town(town => {
+    var model = Model { town, traps: [Trap { id: town.trap }, Trap { id: town.add_trap("oak") }] }
+    for _ in 0..3 { model.act(:visit(:enough, :usual)) }
+    model.act(:first(:advance(:short)))
+
+    for action in actions {
+      model.act(action)
+      model.compare()
+    }
+  })
+}
