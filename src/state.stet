@@ -252,6 +252,7 @@ pub fn State.add_load(edit self, tx: Tx, id: Str, rows: [((Text, Date), Cleaning
   }
 
   claim if (old self).has_true_volumes() { @has_true_volumes() }
+  claim every trap_id: Text { @has_no_new_evidence(old self, trap_id) }
 
   for done, (key, cleaning) in rows {
     invariant every at in 0..done { @cleanings.row(rows[at].0) == rows[at].1 }
@@ -271,6 +272,12 @@ pub fn State.add_load(edit self, tx: Tx, id: Str, rows: [((Text, Date), Cleaning
   declared_liters = rows.sum(row => row.1.liters)
   load = Load { hauler: tx.user_id, recorded_at: tx.now, declared_liters }
   @loads.insert(id, load)
+
+  // The new cleanings are all on this load, which has no receipt.
+  prove every key: (Text, Date) {
+    @cleanings.row(key) == (old @cleanings).row(key) or @cleanings.row(key)?.load == id
+  }
+
   load
 }
 
@@ -282,6 +289,7 @@ pub fn State.remove_load(edit self, id: Str) -> List<(Text, Date)> {
   }
 
   claim if (old self).has_true_volumes() { @has_true_volumes() }
+  claim every trap_id: Text { @has_no_new_evidence(old self, trap_id) }
 
   keys = @cleanings_on(id)
   for done, key in keys {
