@@ -16,6 +16,8 @@ proof fn periods_decide_safety(state: State, trap_id: Str, evidence: Evidence, d
     } by {
       if evidence.periods.first_where(each => each.to == to) is some(period) {
         prove state.has_period(trap_id, period)
+
+        // No credible cleaning is inside a period, so it can't have started before `from`.
         prove not period.surrounds(from)
         prove period.days() <= time.days_between(from, to)
         prove evidence.depth_mm * period.days() <= evidence.depth_mm * time.days_between(from, to)
@@ -39,8 +41,6 @@ proof fn evidence_has_period(state: State, trap_id: Str, evidence: Evidence, per
   if evidence.periods.first_where(each => each.to == period.to) is some(found) {
     prove state.has_period(trap_id, found)
     prove not found.surrounds(period.from) and not period.surrounds(found.from)
-    time.epoch_day_round_trip(found.from)
-    time.epoch_day_round_trip(period.from)
     prove found.from == period.from
   }
 }
@@ -105,12 +105,6 @@ spec fn State.has_no_new_evidence(self, was: State, trap_id: Str) -> Bool {
   }
 }
 
-// Only new evidence can make an interval unsafe.
-proof fn stays_safe(was: State, now: State, trap_id: Str, days: Int) {
-  require now.has_no_new_evidence(was, trap_id), was.is_safe_for(trap_id, days)
-  claim now.is_safe_for(trap_id, days)
-}
-
 // Whether the trap's exception is safe, or else its days were safe and there's no new evidence.
 spec fn State.is_safe_or_undisturbed(self, was: State, trap_id: Str) -> Bool {
   exception = @exceptions.row(trap_id) else return true
@@ -122,6 +116,7 @@ spec fn State.is_safe_or_undisturbed(self, was: State, trap_id: Str) -> Bool {
       and (had_those_days or was.is_safe_for(trap_id, exception.days)))
 }
 
+// Only new evidence can make an interval unsafe.
 proof fn exceptions_stay_safe(was: State, now: State) {
   claim if was.has_only_safe_exceptions()
       and every trap_id: Text { now.is_safe_or_undisturbed(was, trap_id) } {
@@ -131,11 +126,6 @@ proof fn exceptions_stay_safe(was: State, now: State) {
   if was.has_only_safe_exceptions() {
     prove every trap_id: Text {
       if now.is_safe_or_undisturbed(was, trap_id) { now.has_safe_exception(trap_id) }
-    } by {
-      if not now.has_safe_exception(trap_id) and now.exceptions.row(trap_id) is some(exception) {
-        prove was.has_safe_exception(trap_id)
-        stays_safe(was, now, trap_id, exception.days)
-      }
     }
   }
 }

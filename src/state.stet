@@ -107,6 +107,8 @@ pub fn State.visits(self, trap_id: Str) -> List<Visit> {
     every at in 0..later { is_earlier(rows[at].0.1, rows[later].0.1) }
   } by {
     prove rows[at].0 < rows[later].0
+
+    // The keys' order by year, month and day is the calendar's.
     time.epoch_day_is_monotonic(rows[at].0.1, rows[later].0.1)
   }
 
@@ -182,7 +184,6 @@ fn State.judge(self, trap_id: Str, exception: Exception, today: Date) -> Status 
   evidence = @evidence(trap_id)
   proof periods_decide_overflow(self, trap_id, evidence, exception.granted_on)
   proof periods_decide_tests(self, trap_id, evidence, exception)
-  prove evidence.is_safe_for(exception.days) == @is_safe_for(trap_id, exception.days)
   prove @is_tested_twice(trap_id, exception)
     == (evidence.periods.count(period => {
       time.days_between(exception.granted_on, period.to) > 0
@@ -228,9 +229,7 @@ pub fn State.judge_exceptions(edit self, edit tx: Tx, cleanings: [(Text, Date)])
   }
 
   for done, (trap_id, _) in cleanings {
-    invariant tx.now == old tx.now and tx.user_id == old tx.user_id
     invariant @has_recorded_judgments(old self, tx)
-    invariant @has_same_measurements(old self)
     invariant every at in 0..done { @is_judged(cleanings[at].0, today) }
     invariant every id: Text {
       @is_judged(id, today) or @exceptions.row(id) == (old @exceptions).row(id)
@@ -255,7 +254,6 @@ pub fn State.add_load(edit self, tx: Tx, id: Str, rows: [((Text, Date), Cleaning
   claim every trap_id: Text { @has_no_new_evidence(old self, trap_id) }
 
   for done, (key, cleaning) in rows {
-    invariant every at in 0..done { @cleanings.row(rows[at].0) == rows[at].1 }
     invariant every each: (Text, Date) {
       @cleanings.row(each) == (old @cleanings).row(each)
         or ((old @cleanings).row(each) is none and any at in 0..done { rows[at].0 == each })
@@ -322,7 +320,6 @@ pub fn State.receive(edit self, edit tx: Tx, id: Str, load: Load) {
   }
 
   prove every trap_id: Text { @is_safe_or_undisturbed(old self, trap_id) }
-  proof exceptions_stay_safe(old self, self)
 }
 
 pub fn State.set_status(

@@ -56,8 +56,6 @@ pub fn periods_of(visits: [Visit]) -> List<Period> {
     invariant are_between(periods, visits[..at].filter(each => each.is_credible))
     invariant start == visits[..at].filter(each => each.is_credible).last()?.date
     invariant every period in periods { is_period_of(period, visits) }
-    invariant leave_none_out(periods, visits[..at])
-    invariant are_in_order(periods)
     invariant if start is some(from) {
       any i in 0..at { visits[i].is_credible and visits[i].date == from }
     }
