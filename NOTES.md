@@ -26,6 +26,7 @@ These are open too.
 5. A trial is confirmed only by measurements made after it was granted.
 6. Once the plant has given its receipt, nobody can change the receipt or the cleanings on that truckload.
 7. A restaurant sees and acts on its own traps only.
+8. Every step on a request, and every saved confirmation, revocation or lapse, is in the trap's history, and nothing else is.
 
 ## Other rules
 - A period's rate is the layers found at its end over its days. A period that isn't clear still limits the interval, but never counts toward a grant or a confirmation.

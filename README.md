@@ -90,28 +90,64 @@ to 200 items. A refusal gives an `error` code and a `message`. A write that repe
 
 ## How sure it is
 
-**Proved,** taking the store's library on trust:
-- A load is confirmed exactly when it has a receipt and its total is within 5% of it. A cleaning is
-  credible exactly when its load is confirmed, and rates run only between credible cleanings.
-- The days to the limit are the most whole days, up to 3,650, that keep the layers within a quarter
-  of the depth at every one of those rates.
-- The blockages found for a segment are exactly those of the last 365 days in it or downstream.
-- Given a trap's evidence and blockages, a grant succeeds exactly when the request is open and
-  recommended for at least that long, every blockage is cleared, there are two clear periods, and
-  the interval is longer than the current one and within the days to the limit.
-- Given its evidence, an exception is revoked exactly when it exceeds the days to the limit or a
-  later cleaning was over the limit. Otherwise a trial is confirmed exactly when two later clear
-  periods test it in time. Judging never brings back one that has ended.
-- No route changes a load that has a receipt, a closed request or the history. Only the right role
-  changes the accounts' roles, the map, a blockage, a trap, a load or a request.
-- Looking up a trap, a request or a load by id never gives a restaurant or a hauler another's.
+The numbers are those of the rules in NOTES.md. src/meaning.stet defines the claims' words in terms
+of the stored rows, apart from the code that works them out.
 
-**Checked before every change is saved,** and tested:
-- No exception in force exceeds the days to the limit, after a grant or after a receipt.
-- A new exception comes from a supervisor, after the recommendation and the reviews. Its status
-  then changes only as the evidence says, or by a supervisor's revocation.
-- Cleanings come and go only with their load, and add up to its total.
+**Proved about what's worked out from the stored data:**
+- (1) A load is confirmed exactly when it has a receipt and its total is within 5% of it. A cleaning
+  is credible exactly when its load is confirmed.
+- (1) A trap's periods run from each of its credible cleanings to the next, oldest first, with none
+  left out or repeated. One is clear exactly when no cleaning was recorded inside it.
+- (2) The days to the limit are the most whole days, up to 3,650, that keep the layers within a
+  quarter of the depth at the rate between any two of the trap's credible cleanings.
+- (3) A trap's blockages are exactly those of the last 365 days in its segment or downstream, and an
+  open request waits on just those that haven't been cleared.
+- (4) Given a trap's evidence, interval and blockages, a recommendation or a grant succeeds exactly
+  when it's in turn, there are two clear periods, and its days are more than the interval in force
+  and within both the step before and the days to the limit. A review succeeds exactly when it's in
+  turn, and names one or more blockages that the request is waiting on, and no others.
+- (5) An exception in force is due to be revoked exactly when it exceeds the days to the limit or a
+  later period ended over the limit. Otherwise a trial is due to be confirmed exactly when two later
+  clear periods test it, unless it has run out.
+- The interval in force is the exception's if that's confirmed or still on trial, and otherwise the
+  standard one.
 
-**Only tested:** that the routes hand those functions the right trap's records, in order of date,
-and send back their answers; which periods are clear; the list of traps upstream of a blockage; who
-may read what, including in lists; accounts; quotas; and races, crashes and disk faults.
+**Proved of every route,** and also checked before each change is saved:
+- (2) No trap is ever left with an exception in force beyond its days to the limit.
+- (4) An inspector recommends once, and no more than was asked. An engineer then clears only
+  blockages that the request is waiting on. Each may deny only in their turn.
+- (4) A new exception comes from a supervisor, with every recent blockage cleared and two clear
+  periods. It's longer than the interval in force and no longer than was recommended. It starts as a
+  trial that day, and is saved together with its granted request.
+- (5) Its status then changes only to the one that's due, or by a supervisor's revocation while it's
+  in force. A receipt or a withdrawal saves what's due for every trap on the load. No cleaning is
+  dated after the day that it's recorded.
+- (1, 6) Cleanings come and go only with their load, and add up to its total. A load with a receipt
+  never changes.
+- Each step on a request, and each saved confirmation, revocation or lapse, enters the history with
+  who did it and when. Nothing else does, and neither the history nor a closed request ever changes.
+- (7) Only a trap's restaurant makes or withdraws its requests. Only the right role changes the
+  accounts' roles, the map, a blockage, a trap or a load.
+
+**Proved about replies:**
+- (7) A restaurant's lists of traps and requests have only its own, and it gets an assessment or a
+  history only for its own trap. Looking up another's trap or request gives the same refusal as if
+  it weren't there. A hauler's list and lookup of loads give only their own.
+- An assessment's interval, recent blockages and any supportable days are those described above.
+- (3) The segments upstream of a blockage are exactly those that drain through it, and the list of
+  traps upstream has no others. That's for segments that drain to the end of the map, which every
+  change to the map is checked for.
+
+**Where the proofs stop.** They take the store's library and the clock on trust, and say nothing of
+a call that panics or never ends. That every exception is safe and every load adds up is proved
+starting from an empty store, and isn't checked when data is loaded. A proof about a reply ends at
+the record that a handler sends, and trusts the handler to pass the real caller and today's date.
+
+**Only tested:**
+- That the routes accept a fair request, and save the numbers that were sent. The server is compared
+  with a plain model, on generated actions.
+- That a list leaves nothing out, its filters and pages, and a reply's other fields.
+- That no count, order or id tells a restaurant about another's traps, cleanings or requests.
+- Which roles may read what, beyond the above, and accounts and quotas.
+- That a trap has one open request and none on trial, and that a new request saves a lapse.
+- Races, crashes and disk faults.
