@@ -46,8 +46,11 @@ pub fn join(url: Url, admin: web.Client, role: Str) -> (Text, web.Client) {
 
 data Stop is Json { trap: Text, date: Date, grease_mm: Int, solids_mm: Int = 0, liters: Int = 100 }
 
-pub fn clean_all(hauler: web.Client, plant: web.Client, traps: [Text], age: Int, grease_mm: Int) {
-  date = time.date(Clock.now()).plus_days(-age) else panic("that's a date")
+pub fn days_before(date: Date, days: Int) -> Date {
+  date.plus_days(-days) else panic("that's a date")
+}
+
+pub fn clean_all(hauler: web.Client, plant: web.Client, traps: [Text], date: Date, grease_mm: Int) {
   stops = traps.map(trap => Stop { trap, date, grease_mm })
   load = send(hauler, "POST", "/loads", json.object().put("cleanings", stops).finish())
   receipt = json.object().put("liters", 100 * traps.size).finish()

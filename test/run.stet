@@ -5,7 +5,7 @@ import exec
 import json
 import settings
 import time
-import ./calls { check_intervals, clean_all, join, log_in, send, start }
+import ./calls { check_intervals, clean_all, days_before, join, log_in, send, start }
 
 const traps_per_load = 100
 const weeks = 520
@@ -13,6 +13,7 @@ const sewer_length = 2_000
 
 fn main() {
   url = settings.url("URL") else panic("URL isn't set")
+  today = time.date(Clock.now())
   var server = start()
   admin = log_in(url, "admin")
   (restaurant_id, restaurant) = join(url, admin, "restaurant")
@@ -30,7 +31,7 @@ fn main() {
     )
   }
 
-  report = json.object().put("segment", "0").put("date", time.date(Clock.now())).finish()
+  report = json.object().put("segment", "0").put("date", today).finish()
   blockage = send(engineer, "POST", "/blockages", report).at("id").text()
   new_trap = json.object()
     .put("restaurant", restaurant_id)
@@ -41,7 +42,9 @@ fn main() {
     .finish()
   traps =
     List.filled_by(traps_per_load, _ => send(inspector, "POST", "/traps", new_trap).at("id").text())
-  for week in 1..=weeks { clean_all(hauler, plant, traps, 7 * week, 25) }
+  for week in 1..=weeks {
+    clean_all(hauler, plant, traps, days_before(today, 7 * week), 25)
+  }
 
   for trap in traps {
     id = send(restaurant, "POST", "/traps/{trap}/requests", `{"days":70}`).at("id").text()
@@ -58,7 +61,7 @@ fn main() {
   _ = exec.stop(server, :kill, 0s)
   server = start()
   check_intervals(restaurant, traps, 70)
-  clean_all(hauler, plant, traps, 0, 26)
+  clean_all(hauler, plant, traps, today, 26)
   check_intervals(restaurant, traps, 7)
 
   if exec.stop(server, :term, 10s) is not :exited(0) { panic("the server didn't stop cleanly") }
