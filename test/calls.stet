@@ -50,11 +50,16 @@ pub fn days_before(date: Date, days: Int) -> Date {
   date.plus_days(-days) else panic("that's a date")
 }
 
-pub fn clean_all(hauler: web.Client, plant: web.Client, traps: [Text], date: Date, grease_mm: Int) {
+// Records a cleaning of each trap, and returns the id of their load.
+pub fn haul(hauler: web.Client, traps: [Text], date: Date, grease_mm: Int) -> Text {
   stops = traps.map(trap => Stop { trap, date, grease_mm })
-  load = send(hauler, "POST", "/loads", json.object().put("cleanings", stops).finish())
+  send(hauler, "POST", "/loads", json.object().put("cleanings", stops).finish()).at("id").text()
+}
+
+pub fn clean_all(hauler: web.Client, plant: web.Client, traps: [Text], date: Date, grease_mm: Int) {
+  load = haul(hauler, traps, date, grease_mm)
   receipt = json.object().put("liters", 100 * traps.size).finish()
-  _ = send(plant, "POST", "/loads/{load.at("id").text()}/receipt", receipt)
+  _ = send(plant, "POST", "/loads/{load}/receipt", receipt)
 }
 
 pub fn check_intervals(restaurant: web.Client, traps: [Text], days: Int) {

@@ -1,11 +1,12 @@
 // Runs the built server on the most work that one change can be given: a full truck whose traps are
-// all on trial, and each have a cleaning on every day that the service takes.
+// all on trial, and each have a cleaning on every day that the service takes. Every
+// route that works out a trap's evidence has to succeed at that size.
 import exec
 import json
 import settings
 import tasks
 import time { Date }
-import ./calls { check_intervals, clean_all, days_before, join, log_in, send, start }
+import ./calls { check_intervals, clean_all, days_before, haul, join, log_in, send, start }
 
 const traps_per_load = 100
 
@@ -42,6 +43,9 @@ fn main() {
     _ = send(inspector, "POST", "/requests/{id}/recommendation", `{"days":70}`)
     _ = send(supervisor, "POST", "/requests/{id}/grant", `{"days":70}`)
   }
+
+  _ = send(hauler, "DELETE", "/loads/{haul(hauler, traps, today, 900)}")
+  check_intervals(restaurant, traps, 70)
 
   clean_all(hauler, plant, traps, today, 26)
   check_intervals(restaurant, traps, 7)
