@@ -14,8 +14,13 @@ pub fn add_routes(edit router: http.Router<Text>) {
   router.read("GET /loads", list)
   router.read("GET /loads/:id", show)
   router.write("POST /loads", record)
-  router.write("DELETE /loads/:id", withdraw)
-  router.write("POST /loads/:id/receipt", give_receipt)
+
+  // These judge up to 100 traps, each by all of its cleanings, which can take seconds. With a time
+  // limit of its own, a change shares its core instead of being refused after a second.
+  router.with(http.Options { time_limit: 60s }, group => {
+    group.write("DELETE /loads/:id", withdraw)
+    group.write("POST /loads/:id/receipt", give_receipt)
+  })
 }
 
 // With this, a hauler can't fill the server without the plant's help.
