@@ -62,6 +62,23 @@ pub State is saved_state.Stored {
     )
     proved require kept_traps_are_fixed
 
+    // A trap that's off the map has no route to look along, and such a blockage holds nobody up.
+    traps_are_mapped =
+      traps.all_new_values(before.traps, row => row.segment, id => segments.has(id))
+    blockages_are_mapped =
+      blockages.all_new_values(before.blockages, row => row.segment, id => segments.has(id))
+    kept_places_are_mapped = tx.keeps_rule(
+      "each trap and each blockage is on the map",
+      traps_are_mapped and blockages_are_mapped,
+    )
+    proved require kept_places_are_mapped
+
+    // One that's dated ahead would hold restaurants up before it happened.
+    blockages_are_past =
+      blockages.all_new_values(before.blockages, row => row.date, date => date <= today)
+    kept_blockages_are_past = tx.keeps_rule("a blockage's day has come", blockages_are_past)
+    proved require kept_blockages_are_past
+
     receipts_are_final = loads.all_old_rows(before.loads, load => load.receipt is none)
     kept_receipts_are_final =
       tx.keeps_rule("a load with a receipt never changes", receipts_are_final)
