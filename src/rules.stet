@@ -143,6 +143,21 @@ pub State is saved_state.Stored {
       tx.keeps_rule("each person takes only their own step, on an open request", requests_in_turn)
     proved require kept_requests_in_turn
 
+    // Otherwise a longer trial could replace one that nothing has confirmed, or hide its lapse.
+    requests_follow_trials = requests.all_changes(
+      before.requests,
+      (_, old_request, new_request) => {
+        now = new_request else return false
+        old_request is not none or exceptions.get(now.trap)?.status != :trial
+      },
+    )
+
+    kept_requests_follow_trials = tx.keeps_rule(
+      "a request is made only once the last trial's end is saved",
+      requests_follow_trials,
+    )
+    proved require kept_requests_follow_trials
+
     exceptions_are_earned = exceptions.all_changes(
       before.exceptions,
       (trap_id, old_exception, new_exception) => {

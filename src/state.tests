@@ -438,6 +438,18 @@ test "a receipt has to save a lapse" {
   expect_due(before, "plant", :lapsed, state => receive(edit state, "pending"))
 }
 
+fn ask(edit state: State) {
+  state.requests.insert("new", ExceptionRequest { trap: "trap", asked_days: 90 })
+}
+
+test "a request is made only once the last trial's end is saved" {
+  var before = on_trial()
+  expect who_may_after(before, state => ask(edit state)) == []
+
+  before.exceptions.put("trap", Exception { ..trial_of(75), granted_on: day(174) })
+  expect_due(before, "restaurant", :lapsed, state => ask(edit state))
+}
+
 test "nobody confirms a trial by hand, and only a supervisor revokes one" {
   expect who_may_after(on_trial(), state => set_status(edit state, :confirmed)) == []
   expect who_may_after(on_trial(), state => set_status(edit state, :revoked(:over_limit))) == []
