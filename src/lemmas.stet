@@ -130,7 +130,12 @@ proof fn exceptions_stay_safe(was: State, now: State) {
   }
 }
 
-// Whether the history has all that `was` had, and beyond that has just the exceptions that changed.
+spec fn State.has_added_event(self, was: State, key: (Text, Text)) -> Bool {
+  was.history.row(key) is none and @history.row(key) is not none
+}
+
+// Whether the history has all that `was` had, and beyond that just one event for each exception
+// that changed.
 spec fn State.has_recorded_judgments(self, was: State, tx: Tx) -> Bool {
   @history.has_same_origin(was.history)
     and (every key: (Text, Text) {
@@ -140,11 +145,14 @@ spec fn State.has_recorded_judgments(self, was: State, tx: Tx) -> Bool {
         event.by == tx.user_id and event.at == tx.now and @records_status(was, key.0, event)
       }
     })
+    and (every key: (Text, Text) {
+      every id: Text {
+        if @has_added_event(was, key) and @has_added_event(was, (key.0, id)) { id == key.1 }
+      }
+    })
     and every trap_id: Text {
       if @exceptions.row(trap_id) != was.exceptions.row(trap_id) {
-        any id: Text {
-          was.history.row((trap_id, id)) is none and @history.row((trap_id, id)) is not none
-        }
+        any id: Text { @has_added_event(was, (trap_id, id)) }
       }
     }
 }

@@ -249,6 +249,15 @@ pub State is saved_state.Stored {
       tx.keeps_rule("the history has only what was done, by whom and when", history_is_true)
     proved require kept_history_is_true
 
+    nothing_is_repeated = events.all_changes(before.history, (key, _, new_event) => {
+      events.all_changes(before.history, (other_key, _, other) => {
+        other_key == key or other_key.0 != key.0 or other?.entry.step != new_event?.entry.step
+      })
+    })
+
+    kept_nothing_is_repeated = tx.keeps_rule("a step enters the history once", nothing_is_repeated)
+    proved require kept_nothing_is_repeated
+
     // The rules above look only at what changed. These are about every load and every trap.
     if not tx.skips_proof {
       proved require if before.has_true_volumes() { after.has_true_volumes() }

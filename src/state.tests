@@ -485,6 +485,7 @@ test "a step is saved with its own entry in the history, and no other" {
   expect who_may_record(example(), [right], state => recommend(edit state)) == ["inspector"]
   expect who_may_record(example(), [], state => recommend(edit state)) == []
   expect who_may_record(example(), [right], _ => {}) == []
+  expect who_may_record(example(), [right, right], state => recommend(edit state)) == []
   for wrong in [Entry { ..right, days: 90 }, Entry { step: :denied }, Entry { step: :confirmed }] {
     expect who_may_record(example(), [wrong], state => recommend(edit state)) == []
     expect who_may_record(example(), [right, wrong], state => recommend(edit state)) == []
