@@ -123,6 +123,15 @@ pub State is saved_state.Stored {
     )
     proved require kept_cleanings_are_possible
 
+    // Otherwise a single receipt could vouch for a trap's whole history.
+    one_visit_each = loads.all_changes(before.loads, (id, _, _) => {
+      not has_a_trap_twice(after.cleanings_on(id).filter(key => not before.cleanings.has(key)))
+    })
+
+    kept_one_visit_each =
+      tx.keeps_rule("a load has one cleaning of each of its traps", one_visit_each)
+    proved require kept_one_visit_each
+
     loads_add_up = cleanings.totals_match(
       before.cleanings,
       key: cleaning => cleaning.load,
@@ -269,6 +278,26 @@ pub State is saved_state.Stored {
 
 pub proof fn new_state_is_valid() {
   claim State {}.has_only_safe_exceptions() and State {}.has_true_volumes()
+}
+
+// `keys` are those of cleanings.
+fn has_a_trap_twice(keys: [(Text, Date)]) -> Bool {
+  claim result == any first in keys {
+    any second in keys { first.0 == second.0 and first.1 != second.1 }
+  }
+
+  var dates = Map<Text, Date>()
+  for done, (trap_id, date) in keys {
+    invariant every at in 0..done { dates.get(keys[at].0) == keys[at].1 }
+    invariant every id: Text {
+      if dates.get(id) is some(found) { keys.has((id, found)) }
+    }
+
+    if dates.get(trap_id) is some(other) and other != date { return true }
+    dates[trap_id] = date
+  }
+
+  false
 }
 
 // Whether someone in `role` may turn the request `previous` into `now`.

@@ -180,6 +180,20 @@ test "a cleaning comes and goes only with its load, whose volume is their total"
   }) == []
 }
 
+test "a load has one cleaning of each of its traps" {
+  var before = example()
+  before.traps.insert("second", example_trap())
+  for (trap_id, allowed) in [("second", "hauler"), ("trap", "")] {
+    found = who_may_after(before, state => {
+      add_load(edit state, "new", 300)
+      extra = Cleaning { load: "new", grease_mm: 0, solids_mm: 0, liters: 0 }
+      state.cleanings.insert((trap_id, day(330)), extra)
+    })
+
+    expect found.join(" ") == allowed
+  }
+}
+
 test "a cleaning's day has come, and its layers fit its trap" {
   expect who_may(state => add_load(edit state, "new", 400)) == ["hauler"]
   expect who_may(state => add_load(edit state, "new", 401)) == []

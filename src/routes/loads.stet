@@ -139,8 +139,16 @@ fn check_stops(state: State, stops: [Stop], today: Date) {
     }
   }
 
+  claim if succeeds {
+    every later in 0..stops.size {
+      every at in 0..later { stops[at].trap != stops[later].trap }
+    }
+  }
+
   var visited = Set<Text>()
   for at, stop in stops {
+    invariant every earlier in 0..at { visited.has(stops[earlier].trap) }
+
     check_stop(state, stop, today, visited) catch e { fail error.with_field(e, "cleanings[{at}]") }
     visited.add(stop.trap)
   }
