@@ -5,7 +5,7 @@ import time { Date }
 import server/http { Request, Response, SignedIn }
 import server/verbs { Verbs }
 import /src/access
-import /src/core/buildup { Period }
+import /src/core/buildup { Evidence, Period }
 import /src/core/history { Entry, Event, Step }
 import /src/core/trial { Exception, Reason, Status }
 import /src/core/units { Interval, Note }
@@ -88,6 +88,13 @@ fn assess(state: State, user_id: Str, id: Str, today: Date) -> Assessment {
   claim if succeeds { result.interval_days == state.days_allowed(id, today) }
   claim if succeeds and result.supportable_days is some(longest) {
     every days in 0..=units.max_interval { state.is_safe_for(id, days) == (days <= longest) }
+  }
+
+  claim if succeeds {
+    any found: Evidence {
+      state.has_evidence(id, found)
+        and (result.supportable_days is none) == (found.periods.count(each => each.is_clear) < 2)
+    }
   }
 
   claim if succeeds {

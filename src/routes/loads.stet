@@ -102,9 +102,16 @@ fn list_item(
 }
 
 fn show(caller: SignedIn<Text>, request: Request, id: Str) -> LoadView {
-  database.read(request, state => {
-    view_of(state, id, access.permit(state, caller.id, :see_loads).load(state, id))
-  })
+  database.read(request, state => look_up(state, caller.id, id))
+}
+
+fn look_up(state: State, user_id: Str, id: Str) -> LoadView {
+  claim if succeeds { result.id == id and state.roles.row(user_id) != :restaurant }
+  claim if succeeds and state.roles.row(user_id) == :hauler {
+    state.loads.row(id)?.hauler == user_id
+  }
+
+  view_of(state, id, access.permit(state, user_id, :see_loads).load(state, id))
 }
 
 type Stops = List<Stop> where 1 <= it.size <= 100, "must have 1 to 100 cleanings"

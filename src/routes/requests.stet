@@ -117,9 +117,16 @@ fn list_item(
 
 fn show(caller: SignedIn<Text>, request: Request, id: Str) -> RequestView {
   today = time.date(Clock.now())
-  database.read(request, state => {
-    view_of(state, id, access.permit(state, caller.id, :see_cases).request(state, id), today)
-  })
+  database.read(request, state => look_up(state, caller.id, id, today))
+}
+
+fn look_up(state: State, user_id: Str, id: Str, today: Date) -> RequestView {
+  claim if succeeds {
+    state.requests.row(id)?.trap == result.trap
+      and not access.is_hidden(state, user_id, result.trap)
+  }
+
+  view_of(state, id, access.permit(state, user_id, :see_cases).request(state, id), today)
 }
 
 data Proposal is Json { days: Interval, note: Note = "" }

@@ -51,10 +51,17 @@ fn page_for(state: State, user_id: Str, wanted: Wanted) -> Listing<TrapView> {
 }
 
 fn show(caller: SignedIn<Text>, request: Request, id: Str) -> TrapView {
-  database.read(
-    request,
-    state => view_of(id, access.permit(state, caller.id, :find_traps).trap(state, id)),
-  )
+  database.read(request, state => look_up(state, caller.id, id))
+}
+
+fn look_up(state: State, user_id: Str, id: Str) -> TrapView {
+  claim if succeeds {
+    not access.is_hidden(state, user_id, id)
+      and state.traps.row(id) is some(trap)
+      and result == view_of(id, trap)
+  }
+
+  view_of(id, access.permit(state, user_id, :find_traps).trap(state, id))
 }
 
 data NewTrap is Json {
