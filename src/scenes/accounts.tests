@@ -1,4 +1,4 @@
-import server/scenarios { anonymous }
+import server/scenarios { anonymous, day, move_clock }
 import ./helpers { accept, invite, joined, log_in, try_log_in, with_server }
 
 with scenarios
@@ -60,6 +60,32 @@ test "a reset ends the old password and its sessions" {
     expect try_log_in("ann", "ann password").status() == 401
     expect accept(invitation, "another password").status() == 204
     expect try_log_in("ann", "another password").text_at("id") == ann.id
+  })
+}
+
+type Ending = replaced | disabled | expired
+
+test "a code ends when it's replaced, when its account is disabled, and after a week" {
+  with_server(() => {
+    admin = log_in("admin")
+    first = if each(true, false) {
+      invite(admin, "ann", "supervisor")
+    } else {
+      admin.post("/accounts/{joined(admin, "ann", "supervisor").id}/reset", "")
+    }
+
+    id = first.text_at("id")
+    match each(Ending.all) {
+      :replaced => expect admin.post("/accounts/{id}/reset", "").status() == 200
+      :disabled => {
+        expect admin.delete("/accounts/{id}").status() == 204
+        expect admin.post("/accounts/{id}/enable", "").status() == 204
+      }
+      :expired => move_clock(day * 7 + 1s)
+    }
+
+    expect accept(first, "a thief's password").status() == 403
+    expect try_log_in("ann", "a thief's password").status() == 401
   })
 }
 

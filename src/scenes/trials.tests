@@ -1,5 +1,5 @@
 import server/scenarios
-import ./helpers { Stop, Town, days_ago, haul, on_trial }
+import ./helpers { Stop, Town, days_ago, haul, joined, on_trial }
 
 with scenarios
 
@@ -84,6 +84,30 @@ test "a doubtful cleaning holds up confirmation until it's withdrawn" {
     for age in [90, 0] { town.clean(age, 100) }
     expect town.standing() == ("trial", 90)
     expect town.hauler.delete("/loads/{mistake}").status() == 204
+    expect town.standing() == ("confirmed", 90)
+  })
+}
+
+// This and the next test show what happens today. NOTES.md asks the owner about both.
+test "a disputed cleaning keeps its day, so a true one of that day can't revoke the trial" {
+  on_trial(start => {
+    rival = joined(start.admin, "rival", "hauler").client
+    town = start.after_days(10)
+    stop = Stop { trap: town.trap, date: days_ago(0) }
+    expect town.receive(haul(rival, [stop]).text_at("id"), 0).text_at("standing") == "disputed"
+
+    expect haul(town.hauler, [Stop { ..stop, grease_mm: 400 }]).text_at("error")
+      == "already_recorded"
+    expect town.standing() == ("trial", 90)
+    expect town.assessment().json_at("doubtful_cleanings") == "[\"{stop.date}\"]"
+  })
+}
+
+test "a confirmation stands when cleanings that are recorded late split its periods" {
+  on_trial(start => {
+    town = start.after_days(180)
+    for age in [90, 0] { town.clean(age, 75) }
+    for age in [150, 120, 60, 30] { town.clean(age, 75) }
     expect town.standing() == ("confirmed", 90)
   })
 }
