@@ -1,32 +1,37 @@
 # Notes
 
 ## Open questions
+These three can let a trap go too long between cleanings, so decide them first.
+
+- **Should a doubtful cleaning keep its day?** It does. Any hauler may record any trap, and the first record of a day refuses every later load that has that trap and day, even once the plant has disputed it. So a true reading that would revoke an exception can be shut out for good. Only its own hauler can withdraw a load, so disabling that account frees nothing, and one hauler can hold 100,000 such days. A supervisor can still revoke by hand. We could tie each trap to its haulers, let staff strike a doubtful load, or keep several records a day, which needs a rule for which one counts.
+- **Is every cleaning recorded, and how old may evidence be?** We assume that all are, and take any from 2000 on, even from before the trap was registered. One that's left out makes its period look slower than it was: three cleanings 13 years apart, with 200 mm each, support 3,650 days for a 1,000 mm trap. We could refuse to call a period clear if it's much longer than the interval then in force, or ask for recent ones.
+- **Should a confirmation be undone by late records?** It isn't. A restaurant that kept to 30 days has a 90-day trial confirmed if every third cleaning is recorded first, though in date order the trial would lapse. The late ones still count toward the fastest rate. We could put it back on trial, or confirm only on the trial's last day.
+
 SPEC.md gives no numbers, so these are our choices. The owner should confirm them. Each is a constant in src/core/.
 
 - **What is the limit?** Grease and solids together may fill 25% of a trap's depth.
 - **What is the tolerance?** A hauler's total may be off by 5% of the plant's figure, either way.
 - **How recent is recent?** A blockage counts for 365 days.
 - **How much evidence is enough?** Two clear periods. A period runs from one credible cleaning to the next, and is clear if no doubtful cleaning (one whose load is disputed or has no receipt) was recorded inside it.
-- **What confirms a trial?** Two clear periods that end after the day of the grant, each at least 80% as long as the granted interval. A trial that isn't confirmed within three intervals lapses.
+- **What confirms a trial?** Two clear periods that end after the day of the grant, each at least 80% as long as the granted interval. The first may have begun before the grant. A trial that isn't confirmed within three intervals lapses.
 
 These are open too.
 
-- **Should old rates expire, and can a confirmed mistake be corrected?** Neither, for now: the fastest credible rate ever recorded binds, even if it came from a typo, and a mistyped receipt stays. The only way to start afresh is for an inspector to register the trap again.
+- **Should old rates expire, and can a confirmed mistake be corrected?** Neither, for now: the fastest credible rate ever recorded binds, even if it came from a typo, and a mistyped receipt stays. The only way to start afresh is for an inspector to register the trap again, and the old one then stays, with any exception that it has.
 - **Should there be a longest interval?** Only staff's judgment sets one. A trap whose layers all measure 0 supports 3,650 days, which is the most that the service takes.
 - **Should a new blockage suspend the exceptions upstream?** It doesn't. Staff can list those traps, and a supervisor can revoke.
 - **Should an exception end when credible cleanings stop coming?** A trial lapses, but a confirmed exception stays until it's revoked.
-- **Is every cleaning recorded?** We assume so. One that's left out makes its period look slower than it was.
 - **Can a sewer split?** We assume not: a segment drains into at most one other.
 
 ## Rules that must always hold
 1. A cleaning counts as evidence only when the plant's receipt agrees with its truckload.
-2. Nobody is granted, or keeps, an interval longer than the whole days that their trap needs to reach the limit at its fastest credible rate.
+2. Nobody is granted, or keeps, an exception longer than the whole days that their trap needs to reach the limit at its fastest credible rate.
 3. A blockage holds up only the restaurants that drain through it.
 4. Nothing is granted without an inspector's recommendation, an engineer's review of each recent blockage downstream, and a supervisor's decision.
 5. A trial is confirmed only by measurements made after it was granted.
 6. Once the plant has given its receipt, nobody can change the receipt or the cleanings on that truckload.
 7. A restaurant sees and acts on its own traps only.
-8. Every step on a request, and every saved confirmation, revocation or lapse, is in the trap's history, and nothing else is.
+8. Every step on a request, and every saved confirmation, revocation or lapse, is in the trap's history once, and nothing else is.
 
 ## Other rules
 - A period's rate is the layers found at its end over its days. A period that isn't clear still limits the interval, but never counts toward a grant or a confirmation.
@@ -37,7 +42,7 @@ These are open too.
 - A blockage in a trap's own segment counts. The map as it is on the day decides, and a review holds for one request only.
 - An inspector or an engineer may deny only a request that's waiting for them. A supervisor may deny any open one.
 - A new grant replaces the trap's earlier exception. When an exception lapses or is revoked, the trap goes back to its standard interval.
-- A credible cleaning after the grant that finds the trap over the limit revokes the exception, even if the cleaning was late.
+- A credible cleaning after the day of the grant that finds the trap over the limit revokes the exception, even if the cleaning was late.
 - A receipt that comes after a trial's last day can't confirm it. The lapse shows at once in the assessment, and enters the history with the trap's next receipt, withdrawn load or request.
 - The standard interval stands even if the evidence supports less. The assessment shows both.
 - An account has one role for good. The administrator takes no part in decisions, but is trusted: whoever holds an invitation's or a reset's code can take that account.

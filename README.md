@@ -86,7 +86,8 @@ requests, and a hauler only their own loads. Bodies are JSON, and `?` marks an o
 
 A list gives `items` and `next`. Pass `next` as `from` for the following page, and `limit` for up
 to 200 items. A refusal gives an `error` code and a `message`. A write that repeats an
-`idempotency-key` header is done only once.
+`idempotency-key` header within a day is done only once. A route whose fields are all optional still
+needs `{}` as its body.
 
 ## How sure it is
 
@@ -114,6 +115,7 @@ of the stored rows, apart from the code that works them out.
 
 **Proved of every route,** and also checked before each change is saved:
 - (2) No trap is ever left with an exception in force beyond its days to the limit.
+- (3) Every trap and every blockage is put on a segment of the map, and no blockage is dated ahead.
 - (4) An inspector recommends once, and no more than was asked. An engineer then clears only
   blockages that the request is waiting on. Each may deny only in their turn.
 - (4) A new exception comes from a supervisor, with every recent blockage cleared and two clear
@@ -121,19 +123,24 @@ of the stored rows, apart from the code that works them out.
   trial that day, and is saved together with its granted request.
 - (5) Its status then changes only to the one that's due, or by a supervisor's revocation while it's
   in force. A receipt or a withdrawal saves what's due for every trap on the load. No cleaning is
-  dated after the day that it's recorded.
-- (1, 6) Cleanings come and go only with their load, and add up to its total. A load with a receipt
-  never changes.
-- Each step on a request, and each saved confirmation, revocation or lapse, enters the history with
-  who did it and when. Nothing else does, and neither the history nor a closed request ever changes.
+  dated after the day that it's recorded. No request is made during a trial, so one that follows a
+  lapse saves it.
+- (1, 6) Cleanings come and go only with their load, and add up to its total. A load has one
+  cleaning of each of its traps, and once it has a receipt it never changes.
+- Each step on a request, and each saved confirmation, revocation or lapse, enters the history once,
+  with who did it and when. Nothing else does, and neither the history nor a closed request ever
+  changes.
 - (7) Only a trap's restaurant makes or withdraws its requests. Only the right role changes the
   accounts' roles, the map, a blockage, a trap or a load.
 
 **Proved about replies:**
-- (7) A restaurant's lists of traps and requests have only its own, and it gets an assessment or a
-  history only for its own trap. Looking up another's trap or request gives the same refusal as if
-  it weren't there. A hauler's list and lookup of loads give only their own.
-- An assessment's interval, recent blockages and any supportable days are those described above.
+- (7) A restaurant's lists of traps and requests have only its own, and it gets a trap, a request,
+  an assessment or a history only if that's its own. A hauler's list and lookup of loads give only
+  their own.
+- (7) The lookups in src/access.stet refuse another restaurant's trap or request just as if it
+  weren't there. That every route makes them before it can give any other refusal is only tested.
+- An assessment's interval, recent blockages and supportable days are those described above. It has
+  supportable days exactly when there are two clear periods.
 - (3) The segments upstream of a blockage are exactly those that drain through it, and the list of
   traps upstream has no others. That's for segments that drain to the end of the map, which every
   change to the map is checked for.
@@ -149,5 +156,7 @@ the record that a handler sends, and trusts the handler to pass the real caller 
 - That a list leaves nothing out, its filters and pages, and a reply's other fields.
 - That no count, order or id tells a restaurant about another's traps, cleanings or requests.
 - Which roles may read what, beyond the above, and accounts and quotas.
-- That a trap has one open request and none on trial, and that a new request saves a lapse.
+- That a trap has one open request. The store also checks that before each change is saved.
+- That a receipt and a withdrawal finish for a full truck whose traps have a cleaning on every day
+  since 2000. That takes seconds, and other writes wait for it.
 - Races, crashes and disk faults.
