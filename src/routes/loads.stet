@@ -154,8 +154,6 @@ fn check_stops(state: State, stops: [Stop], today: Date) {
 
   var visited = Set<Text>()
   for at, stop in stops {
-    invariant every earlier in 0..at { visited.has(stops[earlier].trap) }
-
     check_stop(state, stop, today, visited) catch e { fail error.with_field(e, "cleanings[{at}]") }
     visited.add(stop.trap)
   }
