@@ -117,14 +117,28 @@ pub fn Town.receive(self, load: Str, liters: Int = 1_000) -> Reply {
   @plant.post("/loads/{load}/receipt", json.object().put("liters", liters).finish())
 }
 
-// Records a cleaning of the town's trap from `age` days ago, and the plant's receipt for it.
-pub fn Town.clean(self, age: Int, layers_mm: Int, received: Int = 1_000) {
+// Records a cleaning of the town's trap from `age` days ago, on a load of its own.
+pub fn Town.record(self, age: Int, layers_mm: Int) -> Reply {
   solids_mm = layers_mm / 3
   stop = Stop { trap: @trap, date: days_ago(age), grease_mm: layers_mm - solids_mm, solids_mm }
-  expect @receive(haul(@hauler, [stop]).text_at("id"), received).status() == 200
+  haul(@hauler, [stop])
+}
+
+// Records such a cleaning, and the plant's receipt for it.
+pub fn Town.clean(self, age: Int, layers_mm: Int, received: Int = 1_000) {
+  expect @receive(@record(age, layers_mm).text_at("id"), received).status() == 200
+}
+
+// Returns the same town, with a new account as its hauler.
+pub fn Town.with_rival_hauler(self) -> Town {
+  Town { ..self, hauler: joined(log_in("admin"), "rival", "hauler").client }
 }
 
 pub fn Town.assessment(self) -> Reply { @restaurant.get("/traps/{@trap}/assessment") }
+
+pub fn Town.doubtful_cleanings(self) -> List<Date> {
+  json.decode<List<Date>>(@assessment().json_at("doubtful_cleanings"))
+}
 
 // Reports a blockage from `age` days ago, and returns its id.
 pub fn Town.block(self, segment: Str, age: Int = 0) -> Text {

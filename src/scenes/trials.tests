@@ -1,5 +1,5 @@
 import server/scenarios
-import ./helpers { Stop, Town, days_ago, haul, joined, on_trial }
+import ./helpers { Stop, Town, days_ago, haul, on_trial }
 
 with scenarios
 
@@ -88,21 +88,7 @@ test "a doubtful cleaning holds up confirmation until it's withdrawn" {
   })
 }
 
-// This and the next test show what happens today. NOTES.md asks the owner about both.
-test "a disputed cleaning keeps its day, so a true one of that day can't revoke the trial" {
-  on_trial(start => {
-    rival = joined(start.admin, "rival", "hauler").client
-    town = start.after_days(10)
-    stop = Stop { trap: town.trap, date: days_ago(0) }
-    expect town.receive(haul(rival, [stop]).text_at("id"), 0).text_at("standing") == "disputed"
-
-    expect haul(town.hauler, [Stop { ..stop, grease_mm: 400 }]).text_at("error")
-      == "already_recorded"
-    expect town.standing() == ("trial", 90)
-    expect town.assessment().json_at("doubtful_cleanings") == "[\"{stop.date}\"]"
-  })
-}
-
+// This shows what happens today. NOTES.md asks the owner about it.
 test "a confirmation stands when cleanings that are recorded late split its periods" {
   on_trial(start => {
     town = start.after_days(180)
