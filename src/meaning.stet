@@ -3,6 +3,11 @@
 // own.
 part of state
 
+// Whether one of the hauler's loads, whatever its standing, has a record of the trap for that day.
+pub spec fn State.is_recorded_by(self, hauler: Str, trap_id: Str, date: Date) -> Bool {
+  @cleanings.row((trap_id, date)) is some(cleaning) and @loads.row(cleaning.load)?.hauler == hauler
+}
+
 // Whether the trap was cleaned that day, and the plant confirmed the load.
 pub spec fn State.is_credible(self, trap_id: Str, date: Date) -> Bool {
   @cleanings.row((trap_id, date)) is some(cleaning)

@@ -124,7 +124,7 @@ fn record(caller: SignedIn<Text>, request: Request, new: NewLoad) -> Response {
       fail error.conflict("too many of your loads have no receipt", code: "over_quota")
     }
 
-    check_stops(state, new.cleanings, time.date(tx.now))
+    check_stops(state, tx.user_id, new.cleanings, time.date(tx.now))
     id = tx.new_id()
     rows = new.cleanings.map(stop => {
       Stop { trap, date, grease_mm, solids_mm, liters } = stop
@@ -137,20 +137,18 @@ fn record(caller: SignedIn<Text>, request: Request, new: NewLoad) -> Response {
   })
 }
 
-fn check_stops(state: State, stops: [Stop], today: Date) {
-  claim if succeeds {
-    every stop in stops {
+fn check_stops(state: State, hauler: Str, stops: [Stop], today: Date) {
+  // So nothing that another hauler has recorded can keep a load out.
+  claim succeeds
+    == ((every stop in stops {
       stop.date <= today
         and state.traps.row(stop.trap) is some(trap)
         and stop.grease_mm + stop.solids_mm <= trap.depth_mm
-    }
-  }
-
-  claim if succeeds {
-    every later in 0..stops.size {
-      every at in 0..later { stops[at].trap != stops[later].trap }
-    }
-  }
+        and not state.is_recorded_by(hauler, stop.trap, stop.date)
+    })
+      and every later in 0..stops.size {
+        every at in 0..later { stops[at].trap != stops[later].trap }
+      })
 
   var visited = Set<Text>()
   for at, stop in stops {

@@ -1,13 +1,15 @@
 // Runs generated actions on the server and on a plain model of NOTES.md, which shares no code with
 // it. So it also notices a fair request that's refused, which no rule of the store would.
 import json
-import server/scenarios
-import ./helpers { Stop, Town, days_ago, haul, in_town }
+import server/scenarios { TestClient }
+import ./helpers { Stop, Town, days_ago, haul, in_town, log_in }
 
 with scenarios
 
+type Hauler = usual | rival
+
 // Days are counted from the start of the scene. Each trap's limit is 250 mm.
-data Cleaning { load: Text, day: Int, layers_mm: Int, is_credible: Bool = false }
+data Record { hauler: Hauler, load: Text, day: Int, layers_mm: Int, is_confirmed: Bool = false }
 data Period { to: Int, days: Int, layers_mm: Int, is_clear: Bool }
 data Trial { days: Int, granted_on: Int, status: Text = "trial" }
 data Case { id: Text, asked: Int, recommended: Int? = none, cleared: List<Text> = [] }
@@ -16,19 +18,33 @@ data Blockage { id: Text, day: Int }
 // `blockages` are those that the trap drains through, and `steps` is its history.
 data Trap {
   id: Text,
-  cleanings: List<Cleaning> = [],
+  records: List<Record> = [],
   blockages: List<Blockage> = [],
   case: Case? = none,
   trial: Trial? = none,
   steps: List<Text> = [],
 }
 
+fn Trap.cleaning_days(self) -> List<Int> {
+  Set.of(@records.map(record => record.day)).keys().sorted()
+}
+
+// Returns none unless the day's cleaning is credible.
+fn Trap.layers_on(self, day: Int) -> Int? {
+  @records
+    .filter(record => record.day == day and record.is_confirmed)
+    .map(record => record.layers_mm)
+    .max()
+}
+
+fn Trap.doubtful_days(self) -> List<Int> { @cleaning_days().filter(day => @layers_on(day) is none) }
+
 fn Trap.periods(self) -> List<Period> {
-  credible = @cleanings.filter(cleaning => cleaning.is_credible).sorted_by(cleaning => cleaning.day)
+  credible = @cleaning_days().filter_map(day => @layers_on(day).map(layers_mm => (day, layers_mm)))
+  doubtful = @doubtful_days()
   List.filled_by(max(credible.size - 1, 0), at => {
-    (from, to) = (credible[at].day, credible[at + 1].day)
-    is_clear = not @cleanings.any(cleaning => from < cleaning.day < to)
-    Period { to, days: to - from, layers_mm: credible[at + 1].layers_mm, is_clear }
+    (from, (to, layers_mm)) = (credible[at].0, credible[at + 1])
+    Period { to, days: to - from, layers_mm, is_clear: not doubtful.any(day => from < day < to) }
   })
 }
 
@@ -122,10 +138,12 @@ type Step =
   | revoke
 
 // `visit` waits, and then cleans both traps with a good receipt, so that trials get far enough.
+// `repeat` records the day of the last such visit again.
 type Action =
   | visit(Pause, Layers)
   | wait(Pause)
-  | haul(Truck, Pause, Layers)
+  | haul(Hauler, Truck, Pause, Layers)
+  | repeat(Hauler, Layers)
   | receive(Bool)
   | withdraw_load
   | block(Segment, Bool)
@@ -133,47 +151,67 @@ type Action =
   | second(Step)
 
 // The first trap is on elm, and the second on oak. `pending` has each load without a receipt.
-data Model { town: Town, traps: List<Trap>, pending: List<Text> = [], today: Int = 0 }
+data Model {
+  town: Town,
+  rival: TestClient,
+  traps: List<Trap>,
+  pending: List<(Hauler, Text)> = [],
+  today: Int = 0,
+  last_visit: Int = 0,
+}
 
 fn Model.wait(edit self, count: Int) {
   @town = @town.after_days(count)
+  @rival = log_in("rival")
   @today += count
 }
 
-fn Model.haul(edit self, truck: Truck, age: Int, layers_mm: Int) {
+fn Model.client(self, hauler: Hauler) -> TestClient {
+  if hauler == :rival { @rival } else { @town.hauler }
+}
+
+fn Model.haul(edit self, hauler: Hauler, truck: Truck, age: Int, layers_mm: Int) {
   places = [0, 1].filter(at => truck == :both or at == Int(truck))
   day = @today - age
-  reply = haul(@town.hauler, places.map(at => Stop {
-    trap: @traps[at].id,
-    date: days_ago(age),
-    grease_mm: layers_mm - 10,
-    liters: 1_000 / places.size,
-  }))
+  reply = haul(
+    @client(hauler),
+    places.map(at => Stop {
+      trap: @traps[at].id,
+      date: days_ago(age),
+      grease_mm: layers_mm - 10,
+      liters: 1_000 / places.size,
+    }),
+  )
 
-  is_repeat = places.any(at => @traps[at].cleanings.any(cleaning => cleaning.day == day))
+  is_repeat = places.any(
+    at => @traps[at].records.any(record => record.hauler == hauler and record.day == day)
+  )
   expect reply.status() == if is_repeat { 409 } else { 201 }
   if is_repeat { return }
 
   load = reply.text_at("id")
-  for at in places { @traps[at].cleanings.push(Cleaning { load, day, layers_mm }) }
-  @pending.push(load)
+  for at in places {
+    @traps[at].records.push(Record { hauler, load, day, layers_mm })
+  }
+
+  @pending.push((hauler, load))
 }
 
 // The latest load gets a receipt that `agrees` or doesn't, or with none it's withdrawn.
 fn Model.settle(edit self, agrees: Bool?) {
-  load = @pending.pop() else return
-  if agrees is some(is_credible) {
-    expect @town.receive(load, if is_credible { 953 } else { 952 }).status() == 200
+  (hauler, load) = @pending.pop() else return
+  if agrees is some(is_confirmed) {
+    expect @town.receive(load, if is_confirmed { 953 } else { 952 }).status() == 200
   } else {
-    expect @town.hauler.delete("/loads/{load}").status() == 204
+    expect @client(hauler).delete("/loads/{load}").status() == 204
   }
 
   for edit trap in @traps {
-    at = trap.cleanings.find_where(cleaning => cleaning.load == load) else continue
-    if agrees is some(is_credible) {
-      trap.cleanings[at].is_credible = is_credible
+    at = trap.records.find_where(record => record.load == load) else continue
+    if agrees is some(is_confirmed) {
+      trap.records[at].is_confirmed = is_confirmed
     } else {
-      trap.cleanings.remove(at)
+      trap.records.remove(at)
     }
 
     trap.judge(@today)
@@ -259,11 +297,13 @@ fn Model.act(edit self, action: Action) {
   match action {
     :visit(pause, layers) => {
       @wait(pause.count)
-      @haul(:both, 0, layers.mm)
+      @last_visit = @today
+      @haul(:usual, :both, 0, layers.mm)
       @settle(true)
     }
     :wait(pause) => @wait(pause.count)
-    :haul(truck, age, layers) => @haul(truck, age.count, layers.mm)
+    :haul(hauler, truck, age, layers) => @haul(hauler, truck, age.count, layers.mm)
+    :repeat(hauler, layers) => @haul(hauler, :both, @today - @last_visit, layers.mm)
     :receive(agrees) => @settle(agrees)
     :withdraw_load => @settle(none)
     :block(segment, is_old) => @block(segment, if is_old { 325 } else { 0 })
@@ -278,6 +318,11 @@ fn Model.compare(self) {
     found = town.assessment()
     expect found.int_at("interval_days") == trap.interval(@today)
     expect found.json_at("supportable_days") == json.encode(trap.supportable())
+    expect List.filled_by(
+      found.int_at("periods.size"),
+      at => found.int_at("periods.{at}.layers_mm"),
+    ) == trap.periods().map(period => period.layers_mm)
+    expect town.doubtful_cleanings() == trap.doubtful_days().map(day => days_ago(@today - day))
     expect json.decode<List<Text>>(found.json_at("recent_blockages")).sorted()
       == trap.recent(@today).sorted()
     if trap.status(@today) is some(status) { expect found.text_at("exception.status") == status }
@@ -289,7 +334,12 @@ fn Model.compare(self) {
 test "the server agrees with a plain model" (actions: [Action; 30]) {
   set_time_limit(5m)
   in_town(town => {
-    var model = Model { town, traps: [Trap { id: town.trap }, Trap { id: town.add_trap("oak") }] }
+    var model = Model {
+      town,
+      rival: town.with_rival_hauler().hauler,
+      traps: [Trap { id: town.trap }, Trap { id: town.add_trap("oak") }],
+    }
+
     for _ in 0..3 { model.act(:visit(:enough, :usual)) }
     model.act(:first(:advance(:short)))
 
