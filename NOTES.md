@@ -1,9 +1,8 @@
 # Notes
 
 ## Open questions
-These three can let a trap go too long between cleanings, so decide them first.
+These two can let a trap go too long between cleanings, so decide them first.
 
-- **Should a doubtful cleaning keep its day?** It does. Any hauler may record any trap, and the first record of a day refuses every later load that has that trap and day, even once the plant has disputed it. So a true reading that would revoke an exception can be shut out for good. Only its own hauler can withdraw a load, so disabling that account frees nothing, and one hauler can hold 100,000 such days. A supervisor can still revoke by hand. We could tie each trap to its haulers, let staff strike a doubtful load, or keep several records a day, which needs a rule for which one counts.
 - **Is every cleaning recorded, and how old may evidence be?** We assume that all are, and take any from 2000 on, even from before the trap was registered. One that's left out makes its period look slower than it was: three cleanings 13 years apart, with 200 mm each, support 3,650 days for a 1,000 mm trap. We could refuse to call a period clear if it's much longer than the interval then in force, or ask for recent ones.
 - **Should a confirmation be undone by late records?** It isn't. A restaurant that kept to 30 days has a 90-day trial confirmed if every third cleaning is recorded first, though in date order the trial would lapse. The late ones still count toward the fastest rate. We could put it back on trial, or confirm only on the trial's last day.
 
@@ -12,7 +11,7 @@ SPEC.md gives no numbers, so these are our choices. The owner should confirm the
 - **What is the limit?** Grease and solids together may fill 25% of a trap's depth.
 - **What is the tolerance?** A hauler's total may be off by 5% of the plant's figure, either way.
 - **How recent is recent?** A blockage counts for 365 days.
-- **How much evidence is enough?** Two clear periods. A period runs from one credible cleaning to the next, and is clear if no doubtful cleaning (one whose load is disputed or has no receipt) was recorded inside it.
+- **How much evidence is enough?** Two clear periods. A period runs from one credible cleaning to the next, and is clear if no doubtful cleaning (a day that has records, but none on a confirmed load) is inside it.
 - **What confirms a trial?** Two clear periods that end after the day of the grant, each at least 80% as long as the granted interval. The first may have begun before the grant. A trial that isn't confirmed within three intervals lapses.
 
 These are open too.
@@ -32,11 +31,13 @@ These are open too.
 6. Once the plant has given its receipt, nobody can change the receipt or the cleanings on that truckload.
 7. A restaurant sees and acts on its own traps only.
 8. Every step on a request, and every saved confirmation, revocation or lapse, is in the trap's history once, and nothing else is.
+9. No hauler's record keeps out, removes or lowers another hauler's credible reading.
 
 ## Other rules
 - A period's rate is the layers found at its end over its days. A period that isn't clear still limits the interval, but never counts toward a grant or a confirmation.
 - Dates are days in UTC. A cleaning or a blockage may be from any day from 2000 to today.
-- Any hauler may record a cleaning of any trap. A trap has at most one cleaning a day, and one on each load. Its layers can't be deeper than the trap.
+- Any hauler may record a cleaning of any trap. Each may have one record of a trap for a day, whatever its load's standing, and a load has one of each of its traps. The layers can't be deeper than the trap.
+- A trap's records of one day are one cleaning. It's credible if any is on a confirmed load, and its layers are the greatest total of grease and solids among those. Each load still shows and adds up its own records, and withdrawing it removes only those.
 - A trap has one open request at a time, and none while it's on trial.
 - A request, a recommendation and a grant each have to be longer than the interval in force, and no longer than the step before.
 - A blockage in a trap's own segment counts. The map as it is on the day decides, and a review holds for one request only.

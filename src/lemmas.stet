@@ -9,8 +9,10 @@ proof fn periods_decide_safety(state: State, trap_id: Str, evidence: Evidence, d
   if evidence.is_safe_for(days) {
     prove every from: Date {
       every to: Date {
-        if state.is_measured(trap_id, from, to) {
-          4 * state.layers_mm(trap_id, to) * days <= evidence.depth_mm * time.days_between(from, to)
+        every id: Text {
+          if state.is_measured(trap_id, from, to) and state.reading(trap_id, to, id) is some(mm) {
+            4 * mm * days <= evidence.depth_mm * time.days_between(from, to)
+          }
         }
       }
     } by {
@@ -96,11 +98,11 @@ proof fn judging_once_is_enough(state: State, trap_id: Str, exception: Exception
   claim state.status_due(trap_id, judged, today) == judged.status
 }
 
-// Whether each of the trap's credible cleanings was credible before, and the trap is no shallower.
+// Whether each of the trap's readings was there before, and the trap is no shallower.
 spec fn State.has_no_new_evidence(self, was: State, trap_id: Str) -> Bool {
   @depth_mm(trap_id) >= was.depth_mm(trap_id) and every date: Date {
-    if @is_credible(trap_id, date) {
-      was.is_credible(trap_id, date) and @layers_mm(trap_id, date) == was.layers_mm(trap_id, date)
+    every id: Text {
+      if @reading(trap_id, date, id) is some(found) { was.reading(trap_id, date, id) == found }
     }
   }
 }

@@ -3,21 +3,34 @@
 // own.
 part of state
 
+pub spec fn State.is_recorded(self, trap_id: Str, date: Date) -> Bool {
+  any id: Text { @cleanings.row((trap_id, date, id)) is not none }
+}
+
 // Whether one of the hauler's loads, whatever its standing, has a record of the trap for that day.
 pub spec fn State.is_recorded_by(self, hauler: Str, trap_id: Str, date: Date) -> Bool {
-  @cleanings.row((trap_id, date)) is some(cleaning) and @loads.row(cleaning.load)?.hauler == hauler
+  any id: Text {
+    @cleanings.row((trap_id, date, id)) is some(cleaning)
+      and @loads.row(cleaning.load)?.hauler == hauler
+  }
 }
 
-// Whether the trap was cleaned that day, and the plant confirmed the load.
+// The grease and solids in one record, if it's there and the plant confirmed its load.
+pub spec fn State.reading(self, trap_id: Str, date: Date, id: Str) -> Int? {
+  cleaning = try @cleanings.row((trap_id, date, id))
+  load = try @loads.row(cleaning.load)
+  if load.standing() == :confirmed { cleaning.grease_mm + cleaning.solids_mm } else { none }
+}
+
 pub spec fn State.is_credible(self, trap_id: Str, date: Date) -> Bool {
-  @cleanings.row((trap_id, date)) is some(cleaning)
-    and @loads.row(cleaning.load) is some(load)
-    and load.standing() == :confirmed
+  any id: Text { @reading(trap_id, date, id) is not none }
 }
 
-pub spec fn State.layers_mm(self, trap_id: Str, date: Date) -> Int {
-  cleaning = @cleanings.row((trap_id, date)) else return 0
-  cleaning.grease_mm + cleaning.solids_mm
+// Whether `layers_mm` is the greatest of that day's readings.
+pub spec fn State.has_layers(self, trap_id: Str, date: Date, layers_mm: Int) -> Bool {
+  (any id: Text { @reading(trap_id, date, id) == layers_mm }) and every id: Text {
+    if @reading(trap_id, date, id) is some(found) { found <= layers_mm }
+  }
 }
 
 pub spec fn State.depth_mm(self, trap_id: Str) -> Int { @traps.row(trap_id)?.depth_mm else 0 }
@@ -31,12 +44,12 @@ pub spec fn State.is_measured(self, trap_id: Str, from: Date, to: Date) -> Bool 
 // no cleaning at all was recorded inside it.
 pub spec fn State.has_period(self, trap_id: Str, period: Period) -> Bool {
   @is_measured(trap_id, period.from, period.to)
-    and period.layers_mm == @layers_mm(trap_id, period.to)
+    and @has_layers(trap_id, period.to, period.layers_mm)
     and (every date: Date {
       if period.surrounds(date) { not @is_credible(trap_id, date) }
     })
     and period.is_clear == every date: Date {
-      if period.surrounds(date) { @cleanings.row((trap_id, date)) is none }
+      if period.surrounds(date) { not @is_recorded(trap_id, date) }
     }
 }
 
@@ -55,12 +68,15 @@ pub spec fn State.has_evidence(self, trap_id: Str, evidence: Evidence) -> Bool {
 }
 
 // Whether the layers stay within a quarter of the trap's depth for `days`, at the rate between any
-// two of its credible cleanings. This doesn't depend on how the cleanings are cut into periods.
+// two of its credible cleanings, by every hauler's reading. This doesn't depend on how a day's
+// records are merged, or how the cleanings are cut into periods.
 pub spec fn State.is_safe_for(self, trap_id: Str, days: Int) -> Bool {
   every from: Date {
     every to: Date {
-      if @is_measured(trap_id, from, to) {
-        4 * @layers_mm(trap_id, to) * days <= @depth_mm(trap_id) * time.days_between(from, to)
+      every id: Text {
+        if @is_measured(trap_id, from, to) and @reading(trap_id, to, id) is some(layers_mm) {
+          4 * layers_mm * days <= @depth_mm(trap_id) * time.days_between(from, to)
+        }
       }
     }
   }
@@ -89,9 +105,9 @@ pub spec fn State.is_affected_by(self, trap_id: Str, id: Text, today: Date) -> B
 pub spec fn State.overflowed_after(self, trap_id: Str, date: Date) -> Bool {
   any from: Date {
     any to: Date {
-      @is_measured(trap_id, from, to)
-        and is_earlier(date, to)
-        and 4 * @layers_mm(trap_id, to) > @depth_mm(trap_id)
+      @is_measured(trap_id, from, to) and is_earlier(date, to) and any id: Text {
+        @reading(trap_id, to, id) is some(layers_mm) and 4 * layers_mm > @depth_mm(trap_id)
+      }
     }
   }
 }

@@ -111,11 +111,14 @@ pub State is saved_state.Stored {
     proved require kept_cleanings_follow_loads
 
     // One that's dated ahead could confirm a trial that was granted after it was measured.
-    cleanings_are_possible = cleanings.all_changes(before.cleanings, ((trap_id, date), _, row) => {
-      cleaning = row else return true
-      trap = traps.get(trap_id) else return false
-      date <= today and cleaning.grease_mm + cleaning.solids_mm <= trap.depth_mm
-    })
+    cleanings_are_possible = cleanings.all_changes(
+      before.cleanings,
+      ((trap_id, date, _), _, row) => {
+        cleaning = row else return true
+        trap = traps.get(trap_id) else return false
+        date <= today and cleaning.grease_mm + cleaning.solids_mm <= trap.depth_mm
+      },
+    )
 
     kept_cleanings_are_possible = tx.keeps_rule(
       "a cleaning's day has come, and its layers fit its trap",
@@ -131,6 +134,14 @@ pub State is saved_state.Stored {
     kept_one_visit_each =
       tx.keeps_rule("a load has one cleaning of each of its traps", one_visit_each)
     proved require kept_one_visit_each
+
+    one_record_each = cleanings.all_changes(before.cleanings, ((trap_id, date, _), _, row) => {
+      row is none or not before.haulers_on(trap_id, date).has(tx.user_id)
+    })
+
+    kept_one_record_each =
+      tx.keeps_rule("a hauler has one record of a trap for a day", one_record_each)
+    proved require kept_one_record_each
 
     loads_add_up = cleanings.totals_match(
       before.cleanings,
@@ -209,7 +220,7 @@ pub State is saved_state.Stored {
     // A judged exception is within the days to the limit, so this keeps it there as evidence comes.
     loads_are_judged = loads.all_changes(before.loads, (id, old_load, _) => {
       old_load is none
-        or before.cleanings_on(id).all(((trap_id, _)) => after.is_up_to_date(trap_id, today))
+        or before.cleanings_on(id).all(((trap_id, _, _)) => after.is_up_to_date(trap_id, today))
     })
 
     kept_loads_are_judged = tx.keeps_rule(
@@ -280,21 +291,20 @@ pub proof fn new_state_is_valid() {
   claim State {}.has_only_safe_exceptions() and State {}.has_true_volumes()
 }
 
-// `keys` are those of cleanings.
-fn has_a_trap_twice(keys: [(Text, Date)]) -> Bool {
+fn has_a_trap_twice(keys: [CleaningKey]) -> Bool {
   claim result == any first in keys {
-    any second in keys { first.0 == second.0 and first.1 != second.1 }
+    any second in keys { first.0 == second.0 and first != second }
   }
 
-  var dates = Map<Text, Date>()
-  for done, (trap_id, date) in keys {
-    invariant every at in 0..done { dates.get(keys[at].0) == keys[at].1 }
+  var by_trap = Map<Text, CleaningKey>()
+  for done, key in keys {
+    invariant every at in 0..done { by_trap.get(keys[at].0) == keys[at] }
     invariant every id: Text {
-      if dates.get(id) is some(found) { keys.has((id, found)) }
+      if by_trap.get(id) is some(found) { found.0 == id and keys.has(found) }
     }
 
-    if dates.get(trap_id) is some(other) and other != date { return true }
-    dates[trap_id] = date
+    if by_trap.get(key.0) is some(other) and other != key { return true }
+    by_trap[key.0] = key
   }
 
   false

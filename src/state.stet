@@ -40,10 +40,13 @@ pub LoadIndexes is store.Indexes<Text, Load> {
   }
 }
 
+// A trap, a date, and an id that only tells that day's records apart.
+pub type CleaningKey = (Text, Date, Text)
+
 pub data CleaningIndexes { load: store.Index<Text> }
 
-pub CleaningIndexes is store.Indexes<(Text, Date), Cleaning> {
-  fn add_keys(edit self, _key: (Text, Date), cleaning: Cleaning) { @load.add(cleaning.load) }
+pub CleaningIndexes is store.Indexes<CleaningKey, Cleaning> {
+  fn add_keys(edit self, _key: CleaningKey, cleaning: Cleaning) { @load.add(cleaning.load) }
 }
 
 // Both are by trap, and a trap has at most one open request.
@@ -63,8 +66,8 @@ pub type State {
   pub traps: store.Table<Text, Trap> = store.Table(),
   pub loads: store.Table<Text, Load, store.InMemory, LoadIndexes> = store.Table(),
 
-  // By trap and date.
-  pub cleanings: store.Table<(Text, Date), Cleaning, store.InMemory, CleaningIndexes> =
+  // Each hauler's own record of a cleaning.
+  pub cleanings: store.Table<CleaningKey, Cleaning, store.InMemory, CleaningIndexes> =
     store.Table(),
 
   pub requests: store.Table<Text, ExceptionRequest, store.InMemory, RequestIndexes> = store.Table(),
@@ -76,35 +79,48 @@ pub type State {
   pub history: store.Table<(Text, Text), Event> = store.Table(),
 }
 
-pub State is store.Tables
+pub State is store.Tables { cleanings as store.key_version(2, by: with_record_id) }
+
+// Keys without an id are from when a day had only one record, so any id will do.
+fn with_record_id(key: (Text, Date)) -> CleaningKey? { (key.0, key.1, "") }
 
 pub const database = saved_state.Database<State>.new()
 
-// Returns the trap and the date of each cleaning on a load.
-pub fn State.cleanings_on(self, load_id: Str) -> List<(Text, Date)> {
-  claim every key: (Text, Date) { result.has(key) == (@cleanings.row(key)?.load == load_id) }
+// Returns the key of each cleaning on a load.
+pub fn State.cleanings_on(self, load_id: Str) -> List<CleaningKey> {
+  claim every key: CleaningKey { result.has(key) == (@cleanings.row(key)?.load == load_id) }
 
   @cleanings.all_with_key(it => it.load, load_id).keys()
 }
 
-// Returns a trap's cleanings, oldest first.
+// Returns the hauler of each of a trap's records for one day.
+pub fn State.haulers_on(self, trap_id: Str, date: Date) -> List<Text> {
+  claim every hauler: Text { result.has(hauler) == @is_recorded_by(hauler, trap_id, date) }
+
+  @cleanings.all().under((trap_id, date)).values().map(cleaning => @load_of(cleaning).hauler)
+}
+
+fn State.load_of(self, cleaning: Cleaning) -> Load {
+  @loads.get(cleaning.load) else panic("a cleaning goes when its load does")
+}
+
+// Returns a trap's cleanings, one for each day that has records, oldest first.
 pub fn State.visits(self, trap_id: Str) -> List<Visit> {
   claim every visit in result {
-    @cleanings.row((trap_id, visit.date)) is some(cleaning)
-      and visit.layers_mm == cleaning.grease_mm + cleaning.solids_mm
-      and @loads.row(cleaning.load) is some(load)
-      and visit.is_credible == (load.standing() == :confirmed)
+    @is_recorded(trap_id, visit.date)
+      and visit.is_credible == @is_credible(trap_id, visit.date)
+      and if visit.is_credible { @has_layers(trap_id, visit.date, visit.layers_mm) }
   }
 
   claim every date: Date {
-    if @cleanings.row((trap_id, date)) is not none { result.any(visit => visit.date == date) }
+    if @is_recorded(trap_id, date) { result.any(visit => visit.date == date) }
   }
 
   claim buildup.are_oldest_first(result)
 
   rows = @cleanings.all().under(trap_id).to_list()
   prove every later in 0..rows.size {
-    every at in 0..later { is_earlier(rows[at].0.1, rows[later].0.1) }
+    every at in 0..later { not is_earlier(rows[later].0.1, rows[at].0.1) }
   } by {
     prove rows[at].0 < rows[later].0
 
@@ -112,14 +128,11 @@ pub fn State.visits(self, trap_id: Str) -> List<Visit> {
     time.epoch_day_is_monotonic(rows[at].0.1, rows[later].0.1)
   }
 
-  rows.map((((_, date), cleaning)) => {
-    load = @loads.get(cleaning.load) else panic("a cleaning goes when its load does")
-    Visit {
-      date,
-      layers_mm: cleaning.grease_mm + cleaning.solids_mm,
-      is_credible: load.standing() == :confirmed,
-    }
-  })
+  buildup.visits_of(rows.map((((_, date, _), cleaning)) => Visit {
+    date,
+    layers_mm: cleaning.grease_mm + cleaning.solids_mm,
+    is_credible: @load_of(cleaning).standing() == :confirmed,
+  }))
 }
 
 pub fn State.evidence(self, trap_id: Str) -> Evidence {
@@ -219,16 +232,16 @@ pub fn State.judge_exception(edit self, edit tx: Tx, trap_id: Str) {
 }
 
 // Judges the exception of each trap that had one of these cleanings.
-pub fn State.judge_exceptions(edit self, edit tx: Tx, cleanings: [(Text, Date)]) {
+pub fn State.judge_exceptions(edit self, edit tx: Tx, cleanings: [CleaningKey]) {
   spec today = time.date((old tx).now)
   claim @has_same_measurements(old self)
   claim @has_recorded_judgments(old self, tx)
-  claim every (trap_id, _) in cleanings { @is_judged(trap_id, today) }
+  claim every (trap_id, _, _) in cleanings { @is_judged(trap_id, today) }
   claim every trap_id: Text {
     @is_judged(trap_id, today) or @exceptions.row(trap_id) == (old @exceptions).row(trap_id)
   }
 
-  for done, (trap_id, _) in cleanings {
+  for done, (trap_id, _, _) in cleanings {
     invariant @has_recorded_judgments(old self, tx)
     invariant every at in 0..done { @is_judged(cleanings[at].0, today) }
     invariant every id: Text {
@@ -242,10 +255,10 @@ pub fn State.judge_exceptions(edit self, edit tx: Tx, cleanings: [(Text, Date)])
 }
 
 // Adds the caller's load, whose volume is the total of these cleanings.
-pub fn State.add_load(edit self, tx: Tx, id: Str, rows: [((Text, Date), Cleaning)]) -> Load {
+pub fn State.add_load(edit self, tx: Tx, id: Str, rows: [(CleaningKey, Cleaning)]) -> Load {
   proved require every (_, cleaning) in rows { cleaning.load == id }
   claim every (key, cleaning) in rows { @cleanings.row(key) == cleaning }
-  claim every key: (Text, Date) {
+  claim every key: CleaningKey {
     @cleanings.row(key) == (old @cleanings).row(key)
       or ((old @cleanings).row(key) is none and any row in rows { row.0 == key })
   }
@@ -254,7 +267,7 @@ pub fn State.add_load(edit self, tx: Tx, id: Str, rows: [((Text, Date), Cleaning
   claim every trap_id: Text { @has_no_new_evidence(old self, trap_id) }
 
   for done, (key, cleaning) in rows {
-    invariant every each: (Text, Date) {
+    invariant every each: CleaningKey {
       @cleanings.row(each) == (old @cleanings).row(each)
         or ((old @cleanings).row(each) is none and any at in 0..done { rows[at].0 == each })
     }
@@ -272,17 +285,17 @@ pub fn State.add_load(edit self, tx: Tx, id: Str, rows: [((Text, Date), Cleaning
   @loads.insert(id, load)
 
   // The new cleanings are all on this load, which has no receipt.
-  prove every key: (Text, Date) {
+  prove every key: CleaningKey {
     @cleanings.row(key) == (old @cleanings).row(key) or @cleanings.row(key)?.load == id
   }
 
   load
 }
 
-// Removes a load with its cleanings, and returns the trap and the date of each.
-pub fn State.remove_load(edit self, id: Str) -> List<(Text, Date)> {
-  claim every key: (Text, Date) { result.has(key) == ((old @cleanings).row(key)?.load == id) }
-  claim every key: (Text, Date) {
+// Removes a load with its cleanings, and returns the key of each.
+pub fn State.remove_load(edit self, id: Str) -> List<CleaningKey> {
+  claim every key: CleaningKey { result.has(key) == ((old @cleanings).row(key)?.load == id) }
+  claim every key: CleaningKey {
     @cleanings.row(key) == if result.has(key) { none } else { (old @cleanings).row(key) }
   }
 
@@ -291,7 +304,7 @@ pub fn State.remove_load(edit self, id: Str) -> List<(Text, Date)> {
 
   keys = @cleanings_on(id)
   for done, key in keys {
-    invariant every each: (Text, Date) {
+    invariant every each: CleaningKey {
       @cleanings.row(each) == if keys[..done].has(each) { none } else { (old @cleanings).row(each) }
     }
 
@@ -302,7 +315,7 @@ pub fn State.remove_load(edit self, id: Str) -> List<(Text, Date)> {
     @cleanings.remove(key)
   }
 
-  prove every key: (Text, Date) { @cleanings.row(key)?.load != id }
+  prove every key: CleaningKey { @cleanings.row(key)?.load != id }
   prove @liters_on(id) == 0
   @loads.remove(id)
   keys

@@ -13,6 +13,8 @@ fn example_trap() -> Trap {
 
 fn day(number: Int) -> Date { Date.from_day_number(20_000 + number) }
 
+fn key_on(on_day: Int) -> CleaningKey { ("trap", day(on_day), "") }
+
 fn blockage_on(on_day: Int) -> sewer.Blockage {
   sewer.Blockage { segment: "main", date: day(on_day), note: "", reported_by: "engineer" }
 }
@@ -25,7 +27,7 @@ fn add_load(edit state: State, id: Str, on_day: Int) {
     declared_liters: 1_000,
   })
 
-  state.cleanings.insert(("trap", day(on_day)), Cleaning {
+  state.cleanings.insert(key_on(on_day), Cleaning {
     load: id,
     grease_mm: 60,
     solids_mm: 40,
@@ -167,11 +169,9 @@ test "only its hauler adds or withdraws a load" {
 
 test "a cleaning comes and goes only with its load, whose volume is their total" {
   extra = Cleaning { load: "pending", grease_mm: 0, solids_mm: 0, liters: 0 }
-  expect who_may(state => state.cleanings.insert(("trap", day(300)), extra)) == []
-  expect who_may(state => state.cleanings.put(("trap", day(200)), Cleaning {
-    ..extra,
-    liters: 1_000,
-  })) == []
+  expect who_may(state => state.cleanings.insert(key_on(300), extra)) == []
+  expect who_may(state => state.cleanings.put(key_on(200), Cleaning { ..extra, liters: 1_000 }))
+    == []
 
   expect who_may(state => state.loads.remove("pending")) == []
   expect who_may(state => {
@@ -183,11 +183,27 @@ test "a cleaning comes and goes only with its load, whose volume is their total"
 test "a load has one cleaning of each of its traps" {
   var before = example()
   before.traps.insert("second", example_trap())
+  on_day = each(300, 330)
   for (trap_id, allowed) in [("second", "hauler"), ("trap", "")] {
     found = who_may_after(before, state => {
       add_load(edit state, "new", 300)
       extra = Cleaning { load: "new", grease_mm: 0, solids_mm: 0, liters: 0 }
-      state.cleanings.insert((trap_id, day(330)), extra)
+      state.cleanings.insert((trap_id, day(on_day), "extra"), extra)
+    })
+
+    expect found.join(" ") == allowed
+  }
+}
+
+test "a hauler has one record of a trap for a day, whatever another has recorded" {
+  var before = example()
+  before.roles.insert("rival", :hauler)
+  on_day = each(0, 200)
+  for (hauler, allowed) in [("rival", "rival"), ("hauler", "")] {
+    found = who_may_after(before, state => {
+      state.loads.insert("new", Load { hauler, recorded_at: Moment.epoch(), declared_liters: 0 })
+      extra = Cleaning { load: "new", grease_mm: 0, solids_mm: 0, liters: 0 }
+      state.cleanings.insert(("trap", day(on_day), "new"), extra)
     })
 
     expect found.join(" ") == allowed
@@ -200,7 +216,7 @@ test "a cleaning's day has come, and its layers fit its trap" {
   for (grease_mm, allowed) in [(960, "hauler"), (961, "")] {
     found = who_may(state => {
       add_load(edit state, "new", 300)
-      expect state.cleanings.update(("trap", day(300)), row => { row.grease_mm = grease_mm })
+      expect state.cleanings.update(key_on(300), row => { row.grease_mm = grease_mm })
     })
 
     expect found.join(" ") == allowed
@@ -208,13 +224,13 @@ test "a cleaning's day has come, and its layers fit its trap" {
 }
 
 test "the cleanings on a load with a receipt never change" {
-  key = ("trap", day(0))
+  key = key_on(0)
   expect who_may(state => {
     expect state.cleanings.update(key, row => { row.grease_mm = 0 })
   }) == []
 
   expect who_may(state => {
-    state.cleanings.insert(("trap", day(1)), state.cleanings.get(key) else panic("it's there"))
+    state.cleanings.insert(key_on(1), state.cleanings.get(key) else panic("it's there"))
     state.cleanings.remove(key)
   }) == []
 }
@@ -442,7 +458,7 @@ test "a withdrawal has to confirm a trial that the load was holding up" {
 test "a receipt has to revoke an exception if the trap was over the limit" {
   var before = late_in_trial()
   add_load(edit before, "late", 390)
-  expect before.cleanings.update(("trap", day(390)), cleaning => { cleaning.grease_mm = 211 })
+  expect before.cleanings.update(key_on(390), cleaning => { cleaning.grease_mm = 211 })
   expect_due(before, "plant", :revoked(:over_limit), state => receive(edit state, "late"))
 }
 

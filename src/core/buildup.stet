@@ -13,7 +13,7 @@ const min_clear_periods = 2
 
 pub type TotalMm = Int where 0 <= it <= 40_000
 
-// A recorded cleaning. It's credible if the plant confirmed its load.
+// A cleaning, or one hauler's record of it. A record is credible if the plant confirmed its load.
 pub data Visit { date: Date, layers_mm: TotalMm, is_credible: Bool }
 
 // The time from one credible visit to the next, and the layers found at its end.
@@ -39,6 +39,37 @@ pub spec fn are_oldest_first(visits: [Visit]) -> Bool {
   every later in 0..visits.size {
     every at in 0..later { is_earlier(visits[at].date, visits[later].date) }
   }
+}
+
+// A trap's records of one day are one cleaning, which goes by the deepest credible reading.
+pub fn visits_of(records: [Visit]) -> List<Visit> {
+  proved require every later in 0..records.size {
+    every at in 0..later { not is_earlier(records[later].date, records[at].date) }
+  }
+
+  claim are_oldest_first(result)
+  claim every visit in result { records.has(visit) }
+  claim every record in records {
+    any visit in result { visit.covers(record) }
+  }
+
+  var visits = List<Visit>()
+  for record in records {
+    if visits.last() is some(last) and last.date == record.date {
+      if record.is_credible and (not last.is_credible or record.layers_mm > last.layers_mm) {
+        visits[visits.size - 1] = record
+      }
+    } else {
+      visits.push(record)
+    }
+  }
+
+  visits
+}
+
+// Whether the visit is of the record's day, and neither hides nor lowers a credible reading.
+pub spec fn Visit.covers(self, record: Visit) -> Bool {
+  @date == record.date and if record.is_credible { @is_credible and @layers_mm >= record.layers_mm }
 }
 
 // `visits` are one trap's.

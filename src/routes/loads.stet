@@ -7,7 +7,7 @@ import server/verbs { Verbs }
 import /src/access
 import /src/core/hauling { Cleaning, Load, Receipt, Standing }
 import /src/core/units { LayerMm, Liters, RecordDate }
-import /src/state { database, State }
+import /src/state { database, CleaningKey, State }
 import ./paging { Listing, Wanted }
 
 pub fn add_routes(edit router: http.Router<Text>) {
@@ -51,7 +51,7 @@ LoadView is Json { writes_null = true }
 
 fn view_of(state: State, id: Str, load: Load) -> LoadView {
   cleanings = state.cleanings.all_with_key(it => it.load, id).map(row => {
-    (trap, date) = row.key()
+    (trap, date, _) = row.key()
     Cleaning { grease_mm, solids_mm, liters, .. } = row.value()
     Stop { trap, date, grease_mm, solids_mm, liters }
   })
@@ -128,7 +128,7 @@ fn record(caller: SignedIn<Text>, request: Request, new: NewLoad) -> Response {
     id = tx.new_id()
     rows = new.cleanings.map(stop => {
       Stop { trap, date, grease_mm, solids_mm, liters } = stop
-      key: (Text, Date) = (trap, date)
+      key: CleaningKey = (trap, date, id)
       (key, Cleaning { load: id, grease_mm, solids_mm, liters })
     })
 
@@ -152,12 +152,15 @@ fn check_stops(state: State, hauler: Str, stops: [Stop], today: Date) {
 
   var visited = Set<Text>()
   for at, stop in stops {
-    check_stop(state, stop, today, visited) catch e { fail error.with_field(e, "cleanings[{at}]") }
+    check_stop(state, hauler, stop, today, visited) catch e {
+      fail error.with_field(e, "cleanings[{at}]")
+    }
+
     visited.add(stop.trap)
   }
 }
 
-fn check_stop(state: State, stop: Stop, today: Date, visited: Set<Text>) {
+fn check_stop(state: State, hauler: Str, stop: Stop, today: Date, visited: Set<Text>) {
   trap = state.traps.get(stop.trap)
     else fail error.bad_request("there's no such trap", code: "unknown_trap")
   error.check(stop.date <= today, "the date is in the future", code: "future_date")
@@ -169,8 +172,8 @@ fn check_stop(state: State, stop: Stop, today: Date, visited: Set<Text>) {
 
   // Otherwise a single receipt could vouch for a trap's whole history.
   error.check(not visited.has(stop.trap), "the trap is on this load twice", code: "repeated_trap")
-  if state.cleanings.has((stop.trap, stop.date)) {
-    fail error.conflict("the trap already has a cleaning on that day", code: "already_recorded")
+  if state.haulers_on(stop.trap, stop.date).has(hauler) {
+    fail error.conflict("you've already recorded the trap for that day", code: "already_recorded")
   }
 }
 

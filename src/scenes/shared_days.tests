@@ -1,4 +1,5 @@
 // Several haulers record the same trap on the same day.
+import tasks
 import server/scenarios
 import ./helpers { days_ago, on_trial }
 
@@ -21,5 +22,67 @@ test "a true reading revokes a trial, whatever another hauler recorded for that 
     expect town.assessment().text_at("exception.reason") == "faster_buildup"
     expect town.assessment().int_at("supportable_days") == 6
     expect town.doubtful_cleanings() == []
+  })
+}
+
+test "a day's records are one cleaning, with the greater reading, in either order" {
+  is_greater_first = each(true, false)
+  on_trial(start => {
+    town = start.after_days(30)
+    rival = town.with_rival_hauler()
+    if is_greater_first { rival.clean(0, 120) }
+    town.clean(0, 60)
+    if not is_greater_first { rival.clean(0, 120) }
+
+    found = town.assessment()
+    expect found.int_at("periods.size") == 3
+    expect (found.int_at("periods.2.days"), found.int_at("periods.2.layers_mm")) == (30, 120)
+    expect found.int_at("supportable_days") == 62
+    expect found.text_at("exception.reason") == "faster_buildup"
+  })
+}
+
+test "a disputed record of a credible day neither counts nor casts doubt" {
+  is_disputed_first = each(true, false)
+  on_trial(start => {
+    town = start.after_days(30)
+    rival = town.with_rival_hauler()
+    if is_disputed_first { rival.clean(0, 120, received: 0) }
+    town.clean(0, 60)
+    if not is_disputed_first { rival.clean(0, 120, received: 0) }
+
+    found = town.assessment()
+    expect found.int_at("periods.2.layers_mm") == 60
+    expect found.json_at("periods.2.is_clear") == "true"
+    expect found.int_at("supportable_days") == 100
+    expect town.standing() == ("trial", 90) and town.doubtful_cleanings() == []
+  })
+}
+
+test "each hauler has one record of a day, and withdraws only that" {
+  on_trial(start => {
+    town = start.after_days(10)
+    rival = town.with_rival_hauler()
+    (own, other) = (town.record(0, 30), rival.record(0, 60))
+    expect own.int_at("cleanings.size") == 1 and other.int_at("cleanings.size") == 1
+    again = town.record(0, 30)
+    expect again.status() == 409 and again.text_at("error") == "already_recorded"
+
+    expect rival.hauler.delete("/loads/{other.text_at("id")}").status() == 204
+    expect town.hauler.get("/loads/{own.text_at("id")}").body == own.body
+    expect town.doubtful_cleanings() == [days_ago(0)]
+
+    expect town.receive(own.text_at("id"), 0).text_at("standing") == "disputed"
+    expect town.record(0, 30).text_at("error") == "already_recorded"
+  })
+}
+
+test "when two haulers each send a day twice at once, each gets one record" {
+  on_trial(start => {
+    town = start.after_days(10)
+    towns = [town, town.with_rival_hauler()]
+    statuses =
+      simulate(only: [], () => tasks.map_index(4, i => towns[i / 2].record(0, 30).status()))
+    expect statuses[..2].sorted() == [201, 409] and statuses[2..].sorted() == [201, 409]
   })
 }
