@@ -1,0 +1,60 @@
+// Opens data that an earlier release saved, when a day had only one record. old_data/store has the
+// files from a scene on that release, and old_data/replies.txt has some of its last replies, each
+// after its path. Neither can be made again by this program.
+import server/scenarios { checkpoint, move_clock, power_loss, start, write_file }
+import /src/main
+import ./helpers { Town, days_ago, log_in, try_log_in }
+
+with scenarios
+
+const store: [(Str, [u8])] = embed "old_data/store/"
+const replies: Str = embed "old_data/replies.txt"
+const saved_at_ms = 1_820_307_601_660
+
+// This trap is on day 10 of a 90-day trial, and the rival hauler's record of that day is disputed.
+const trial_trap = "0676c6398a92e8f0af569eac31181c25"
+
+fn on_old_data(scene: fn(Town)) {
+  scenarios.run(main.main, autostart: false, () => {
+    for (name, contents) in store { write_file("data/{name}", contents) }
+    move_clock(Duration.from_ms(saved_at_ms - checkpoint().at))
+    start([])
+    scene(Town {
+      admin: log_in("admin"),
+      restaurant: log_in("restaurant"),
+      hauler: log_in("hauler"),
+      plant: log_in("plant"),
+      inspector: log_in("inspector"),
+      engineer: log_in("engineer"),
+      supervisor: log_in("supervisor"),
+      restaurant_id: try_log_in("restaurant", "restaurant password").text_at("id"),
+      trap: trial_trap,
+    })
+  })
+}
+
+test "old data gives the same loads, assessments and histories" {
+  on_old_data(town => {
+    for line in replies.lines() {
+      (path, body) = line.cut(' ')
+      expect town.supervisor.get(path).body == body
+    }
+  })
+}
+
+test "an old record still keeps out its own hauler, and no other" {
+  on_old_data(town => {
+    expect Town { ..town, hauler: log_in("rival") }.record(0, 20).text_at("error")
+      == "already_recorded"
+
+    load = town.record(0, 400).text_at("id")
+    power_loss()
+    start([])
+    expect town.standing() == ("trial", 90) and town.doubtful_cleanings() == [days_ago(0)]
+
+    expect town.receive(load).status() == 200
+    expect town.standing() == ("revoked", 30) and town.doubtful_cleanings() == []
+    expect town.assessment().text_at("exception.reason") == "faster_buildup"
+    expect town.assessment().int_at("supportable_days") == 6
+  })
+}

@@ -1,0 +1,2 @@
+
+1270164293 32517 93 2 4974
