@@ -1,26 +1,7 @@
 # Notes
 
 ## Open questions
-These two can let a trap go too long between cleanings, so decide them first.
-
-- **Is every cleaning recorded, and how old may evidence be?** We assume that all are, and take any from 2000 on, even from before the trap was registered. One that's left out makes its period look slower than it was: three cleanings 13 years apart, with 200 mm each, support 3,650 days for a 1,000 mm trap. We could refuse to call a period clear if it's much longer than the interval then in force, or ask for recent ones.
-- **Should a confirmation be undone by late records?** It isn't. A restaurant that kept to 30 days has a 90-day trial confirmed if every third cleaning is recorded first, though in date order the trial would lapse. The late ones still count toward the fastest rate. We could put it back on trial, or confirm only on the trial's last day.
-
-SPEC.md gives no numbers, so these are our choices. The owner should confirm them. Each is a constant in src/core/.
-
-- **What is the limit?** Grease and solids together may fill 25% of a trap's depth.
-- **What is the tolerance?** A hauler's total may be off by 5% of the plant's figure, either way.
-- **How recent is recent?** A blockage counts for 365 days.
-- **How much evidence is enough?** Two clear periods. A period runs from one credible cleaning to the next, and is clear if no doubtful cleaning (a day that has records, but none on a confirmed load) is inside it.
-- **What confirms a trial?** Two clear periods that end after the day of the grant, each at least 80% as long as the granted interval. The first may have begun before the grant. A trial that isn't confirmed within three intervals lapses.
-
-These are open too.
-
-- **Should old rates expire, and can a confirmed mistake be corrected?** Neither, for now: the fastest credible rate ever recorded binds, even if it came from a typo, and a mistyped receipt stays. The only way to start afresh is for an inspector to register the trap again, and the old one then stays, with any exception that it has.
-- **Should there be a longest interval?** Only staff's judgment sets one. A trap whose layers all measure 0 supports 3,650 days, which is the most that the service takes.
-- **Should a new blockage suspend the exceptions upstream?** It doesn't. Staff can list those traps, and a supervisor can revoke.
-- **Should an exception end when credible cleanings stop coming?** A trial lapses, but a confirmed exception stays until it's revoked.
-- **Can a sewer split?** We assume not: a segment drains into at most one other.
+- **What of an exception that an earlier release left confirmed, though late records show that it wasn't tried?** The ticket revokes at a receipt, but that receipt has already come, and rule 11 allows no wait for the next. So the service revokes it as `untested` when it starts, and the history's entry has an empty `by`. If those restaurants should keep it until their next receipt, say so before this is deployed.
 
 ## Rules that must always hold
 1. A cleaning counts as evidence only when the plant's receipt agrees with its truckload.
@@ -32,10 +13,23 @@ These are open too.
 7. A restaurant sees and acts on its own traps only.
 8. Every step on a request, and every saved confirmation, revocation or lapse, is in the trap's history once, and nothing else is.
 9. No hauler's record keeps out, removes or lowers another hauler's credible reading.
+10. Nothing is recommended or granted without two clear periods that began in the last 730 days.
+11. An exception stays confirmed only while its credible cleanings show that the longer interval was really tried.
 
 ## Other rules
+- Grease and solids together may fill 25% of a trap's depth.
+- A hauler's total may be off by 5% of the plant's figure, either way.
+- A blockage counts for 365 days. A new one doesn't suspend the exceptions upstream, but staff can list those traps, and a supervisor can revoke.
+- A sewer doesn't split: a segment drains into at most one other.
+- A period runs from one credible cleaning to the next. It's clear if no doubtful cleaning is inside it, which is a day that has records but none on a confirmed load.
+- Supportable days, a recommendation and a grant need two clear periods that each began at most 730 days before today. Older periods are still listed. Age alone never ends an exception, and plays no part in confirming one.
+- Rates never expire: the fastest credible one ever recorded binds, even if it came from a typo, and a mistyped receipt stays. The only way to start afresh is for an inspector to register the trap again, and the old one then stays, with any exception that it has.
+- Only staff's judgment sets a longest interval. A trap whose layers all measure 0 supports 3,650 days, which is the most that the service takes.
+- A trial is confirmed by two clear periods that end after the day of the grant, each at least 80% as long as the granted interval. The first may have begun before the grant. A trial that isn't confirmed within three intervals lapses.
+- When a receipt leaves a confirmed exception with fewer than two periods that end after the day of the grant and are that long, clear or not, it's revoked as `untested`. `faster_buildup` and then `over_limit` come first where they also apply. An open request stays open, and the restaurant may ask again.
+- A confirmed exception doesn't end because credible cleanings stop coming.
 - A period's rate is the layers found at its end over its days. A period that isn't clear still limits the interval, but never counts toward a grant or a confirmation.
-- Dates are days in UTC. A cleaning or a blockage may be from any day from 2000 to today.
+- Dates are days in UTC. A cleaning or a blockage may be from any day from 2000 to today, even from before the trap was registered.
 - Any hauler may record a cleaning of any trap. Each may have one record of a trap for a day, whatever its load's standing, and a load has one of each of its traps. The layers can't be deeper than the trap.
 - A trap's records of one day are one cleaning. It's credible if any is on a confirmed load, and its layers are the greatest total of grease and solids among those. Each load still shows and adds up its own records, and withdrawing it removes only those.
 - A trap has one open request at a time, and none while it's on trial.
