@@ -163,6 +163,21 @@ pub State is saved_state.Stored {
       tx.keeps_rule("each person takes only their own step, on an open request", requests_in_turn)
     proved require kept_requests_in_turn
 
+    recommendations_have_evidence = requests.all_changes(
+      before.requests,
+      (_, old_request, new_request) => {
+        now = new_request else return false
+        now.recommended_days == old_request?.recommended_days
+          or before.evidence(now.trap).supportable_days(today) is not none
+      },
+    )
+
+    kept_recommendations_have_evidence = tx.keeps_rule(
+      "a recommendation takes two recent clear periods",
+      recommendations_have_evidence,
+    )
+    proved require kept_recommendations_have_evidence
+
     // Otherwise a longer trial could replace one that nothing has confirmed, or hide its lapse.
     requests_follow_trials = requests.all_changes(
       before.requests,
@@ -358,7 +373,7 @@ fn State.is_ready_to_grant(self, trap_id: Str, exception: Exception, today: Date
   request.trap == trap_id
     and request.stage(@blockages_below(trap_id, today)) == :awaiting_supervisor
     and @interval(trap_id, today) < exception.days <= recommended_days
-    and @evidence(trap_id).supportable_days() is not none
+    and @evidence(trap_id).supportable_days(today) is not none
     and exception.status == :trial
     and exception.granted_on == today
 }

@@ -265,8 +265,7 @@ test "only its restaurant withdraws a request, and a closed one never changes" {
 
 // The open request is recommended, and waits on the blockage "recent". "elsewhere" is on a branch.
 fn awaiting_review() -> State {
-  var state = example()
-  expect state.requests.update("open", request => { request.recommended_days = 90 })
+  var state = ready_to_grant()
   link(edit state, "branch", "main")
   state.blockages.insert("recent", blockage_on(399))
   state.blockages.insert("elsewhere", sewer.Blockage { ..blockage_on(399), segment: "branch" })
@@ -278,9 +277,13 @@ fn who_may_edit_after(before: State, make_edit: fn(edit ExceptionRequest)) -> Li
 }
 
 test "an inspector recommends once, and no more than was asked" {
-  expect who_may_edit("open", request => { request.recommended_days = 90 }) == ["inspector"]
-  expect who_may_edit("open", request => { request.recommended_days = 91 }) == []
-  expect who_may_edit("closed", request => { request.recommended_days = 60 }) == []
+  for (id, days, allowed) in [("open", 90, "inspector"), ("open", 91, ""), ("closed", 60, "")] {
+    found = who_may_after(with_evidence(), state => {
+      expect state.requests.update(id, request => { request.recommended_days = days })
+    })
+
+    expect found.join(" ") == allowed
+  }
 
   days: Interval? = each(some(60), none)
   expect who_may_edit_after(awaiting_review(), request => { request.recommended_days = days }) == []
@@ -319,12 +322,18 @@ fn add_received_load(edit state: State, id: Str, on_day: Int) {
   receive(edit state, id)
 }
 
-// The open request is recommended for 90 days. The trap has two clear periods, and reaches its
-// limit in 75.
-fn ready_to_grant() -> State {
+// The trap has two clear periods, of which the first began on `first_day`. It reaches its limit in
+// 75 days.
+fn with_evidence(first_day: Int = -30) -> State {
   var state = example()
-  add_received_load(edit state, "first", -30)
+  add_received_load(edit state, "first", first_day)
   add_received_load(edit state, "third", 30)
+  state
+}
+
+// The open request is also recommended for 90 days.
+fn ready_to_grant(first_day: Int = -30) -> State {
+  var state = with_evidence(first_day)
   expect state.requests.update("open", request => { request.recommended_days = 90 })
   state
 }
@@ -365,6 +374,13 @@ test "a grant needs two clear periods" {
   var before = ready_to_grant()
   add_load(edit before, "doubtful", 15)
   expect who_may_after(before, state => grant(edit state, 75)) == []
+}
+
+test "a recommendation and a grant need two periods that began in the last 730 days" {
+  expect who_may_after(with_evidence(-330), state => recommend(edit state)) == ["inspector"]
+  expect who_may_after(with_evidence(-331), state => recommend(edit state)) == []
+  expect who_may_after(ready_to_grant(-330), state => grant(edit state, 75)) == ["supervisor"]
+  expect who_may_after(ready_to_grant(-331), state => grant(edit state, 75)) == []
 }
 
 test "a grant is longer than the interval in force" {
@@ -511,14 +527,15 @@ fn recommend(edit state: State) {
 }
 
 test "a step is saved with its own entry in the history, and no other" {
+  before = with_evidence()
   right = Entry { step: :recommended, days: 60, note: "It fills slowly." }
-  expect who_may_record(example(), [right], state => recommend(edit state)) == ["inspector"]
-  expect who_may_record(example(), [], state => recommend(edit state)) == []
-  expect who_may_record(example(), [right], _ => {}) == []
-  expect who_may_record(example(), [right, right], state => recommend(edit state)) == []
+  expect who_may_record(before, [right], state => recommend(edit state)) == ["inspector"]
+  expect who_may_record(before, [], state => recommend(edit state)) == []
+  expect who_may_record(before, [right], _ => {}) == []
+  expect who_may_record(before, [right, right], state => recommend(edit state)) == []
   for wrong in [Entry { ..right, days: 90 }, Entry { step: :denied }, Entry { step: :confirmed }] {
-    expect who_may_record(example(), [wrong], state => recommend(edit state)) == []
-    expect who_may_record(example(), [right, wrong], state => recommend(edit state)) == []
+    expect who_may_record(before, [wrong], state => recommend(edit state)) == []
+    expect who_may_record(before, [right, wrong], state => recommend(edit state)) == []
   }
 }
 
@@ -531,7 +548,7 @@ test "an entry says who took the step, when, and on which trap's request" {
     ("trap", Event { ..right, at: day(399).start_of_day() }, ""),
     ("trap", Event { ..right, request: "closed" }, ""),
   ] {
-    found = who_may_as(example(), (state, _) => {
+    found = who_may_as(with_evidence(), (state, _) => {
       recommend(edit state)
       state.history.insert((trap_id, "new"), event)
     })

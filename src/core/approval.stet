@@ -68,7 +68,7 @@ pub table Refusal         | message: Literal {
   not_longer              | "the trap's interval is already that long"
   longer_than_asked       | "that's longer than the restaurant asked for"
   longer_than_recommended | "that's longer than the inspector recommended"
-  too_little_evidence     | "the trap has too few clear periods between credible cleanings"
+  too_little_evidence     | "the trap has too few recent clear periods between credible cleanings"
   unsupported             | "the trap would pass the limit sooner at its fastest credible rate"
 }
 
@@ -91,8 +91,8 @@ pub fn check_longer(days: Interval, current_days: Interval) {
   if days <= current_days { fail Refusal.not_longer }
 }
 
-fn check_supported(days: Interval, evidence: Evidence) {
-  supportable = evidence.supportable_days() else fail Refusal.too_little_evidence
+fn check_supported(days: Interval, evidence: Evidence, today: Date) {
+  supportable = evidence.supportable_days(today) else fail Refusal.too_little_evidence
   if days > supportable { fail Refusal.unsupported }
 }
 
@@ -101,6 +101,7 @@ pub fn ExceptionRequest.recommend(
   days: Interval,
   current_days: Interval,
   evidence: Evidence,
+  today: Date,
 ) {
   claim if succeeds {
     @recommended_days == days and days <= @asked_days and evidence.is_safe_for(days)
@@ -110,7 +111,7 @@ pub fn ExceptionRequest.recommend(
     == (@outcome == :open
       and old @recommended_days is none
       and current_days < days <= @asked_days
-      and evidence.periods.count(period => period.is_clear) >= 2
+      and evidence.is_enough(today)
       and evidence.is_safe_for(days))
 
   claim self
@@ -120,7 +121,7 @@ pub fn ExceptionRequest.recommend(
   if @recommended_days is not none { fail Refusal.already_recommended }
   check_longer(days, current_days)
   if days > @asked_days { fail Refusal.longer_than_asked }
-  check_supported(days, evidence)
+  check_supported(days, evidence, today)
   @recommended_days = days
 }
 
@@ -155,7 +156,7 @@ pub fn ExceptionRequest.grant(edit self, id: Str, days: Interval, facts: Facts) 
       and @recommended_days is some(recommended)
       and facts.current_days < days <= recommended
       and (every blockage in facts.blockages { @cleared.has(blockage) })
-      and facts.evidence.periods.count(period => period.is_clear) >= 2
+      and facts.evidence.is_enough(facts.today)
       and facts.evidence.is_safe_for(days))
 
   claim if succeeds {
@@ -169,7 +170,7 @@ pub fn ExceptionRequest.grant(edit self, id: Str, days: Interval, facts: Facts) 
   if @stage(facts.blockages) == :awaiting_engineer { fail Refusal.needs_review }
   check_longer(days, facts.current_days)
   if days > recommended_days { fail Refusal.longer_than_recommended }
-  check_supported(days, facts.evidence)
+  check_supported(days, facts.evidence, facts.today)
   @outcome = :granted
   Exception { request: id, days, granted_on: facts.today }
 }

@@ -8,8 +8,9 @@ import ./units { DepthMm, max_interval }
 // Grease and solids together may fill this much of a trap's depth.
 const limit_percent = 25
 
-// How many clear periods it takes to support any interval.
+// It takes this many clear periods to support any interval, each begun at most this long ago.
 const min_clear_periods = 2
+const max_age_days = 730
 
 pub type TotalMm = Int where 0 <= it <= 40_000
 
@@ -183,9 +184,15 @@ pub fn Evidence.days_to_limit(self) -> Int {
   shortest
 }
 
-// Returns the longest interval that may be granted, or none if there's too little evidence.
-pub fn Evidence.supportable_days(self) -> Int? {
-  claim (result is none) == (@periods.count(period => period.is_clear) < 2)
+// Whether two clear periods began in the last 730 days.
+pub spec fn Evidence.is_enough(self, today: Date) -> Bool {
+  @periods.count(period => period.is_clear and days_between(period.from, today) <= 730) >= 2
+}
+
+// Returns the longest interval that may be granted, or none if there's too little recent evidence.
+// Older periods still limit it.
+pub fn Evidence.supportable_days(self, today: Date) -> Int? {
+  claim (result is not none) == @is_enough(today)
   claim if result is some(days) { days == @days_to_limit() }
 
   // A trap that was found over the limit after so many days is never left that long again.
@@ -195,6 +202,8 @@ pub fn Evidence.supportable_days(self) -> Int? {
     }
   }
 
-  if @periods.count(period => period.is_clear) < min_clear_periods { return none }
+  recent =
+    @periods.count(period => period.is_clear and days_between(period.from, today) <= max_age_days)
+  if recent < min_clear_periods { return none }
   @days_to_limit()
 }

@@ -93,7 +93,7 @@ fn assess(state: State, user_id: Str, id: Str, today: Date) -> Assessment {
   claim if succeeds {
     any found: Evidence {
       state.has_evidence(id, found)
-        and (result.supportable_days is none) == (found.periods.count(each => each.is_clear) < 2)
+        and (result.supportable_days is not none) == found.is_enough(today)
     }
   }
 
@@ -108,7 +108,7 @@ fn assess(state: State, user_id: Str, id: Str, today: Date) -> Assessment {
   Assessment {
     interval_days: state.interval(id, today),
     exception: state.exceptions.get(id).map(exception => exception_view(exception, today)),
-    supportable_days: evidence.supportable_days(),
+    supportable_days: evidence.supportable_days(today),
     periods: evidence.periods.map(view_of),
     doubtful_cleanings: state.visits(id)
       .filter(visit => not visit.is_credible)

@@ -177,8 +177,9 @@ fn withdraw(caller: SignedIn<Text>, request: Request, id: Str, remark: Remark) -
 fn recommend(caller: SignedIn<Text>, request: Request, id: Str, proposal: Proposal) -> Response {
   database.write(request, caller, (state, tx) => {
     var case = access.permit(state, tx.user_id, :recommend).request(state, id)
-    current_days = state.interval(case.trap, time.date(tx.now))
-    case.recommend(proposal.days, current_days, state.evidence(case.trap)) catch e {
+    today = time.date(tx.now)
+    current_days = state.interval(case.trap, today)
+    case.recommend(proposal.days, current_days, state.evidence(case.trap), today) catch e {
       fail conflict(e)
     }
 

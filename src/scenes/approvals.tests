@@ -122,3 +122,20 @@ test "when a grant and a withdrawal race, only one succeeds" {
       | ([409, 200], 30)
   })
 }
+
+test "evidence can grow too old between a recommendation and its grant" {
+  in_town(start => {
+    for age in [730, 700, 670] { start.clean(age, 75) }
+    expect start.assessment().int_at("supportable_days") == 100
+    id = start.recommended(90)
+
+    town = start.after_days(1)
+    expect town.assessment().int_at("periods.size") == 2
+    expect town.assessment().json_at("supportable_days") == "null"
+    refusal = town.grant(id, 90)
+    expect refusal.status() == 409 and refusal.text_at("error") == "too_little_evidence"
+
+    expect town.restaurant.post("/requests/{id}/withdrawal", `{}`).status() == 200
+    expect town.recommend(town.ask(90).text_at("id"), 90).text_at("error") == "too_little_evidence"
+  })
+}

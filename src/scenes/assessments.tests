@@ -31,3 +31,11 @@ test "cleanings may be recorded in any order, and count for their own trap only"
     expect town.hauler.get("/traps/{town.trap}/assessment").status() == 403
   })
 }
+
+test "an old rate still limits the interval" {
+  in_town(town => {
+    for age in [1_000, 990] { town.clean(age, 50) }
+    town.gather_evidence()
+    expect town.assessment().int_at("supportable_days") == 50
+  })
+}

@@ -52,8 +52,9 @@ fn Trap.days_to_limit(self) -> Int {
   @periods().map(period => 250 * period.days / period.layers_mm).min() else 3_650
 }
 
-fn Trap.supportable(self) -> Int? {
-  if @periods().count(period => period.is_clear) >= 2 { @days_to_limit() } else { none }
+fn Trap.supportable(self, today: Int) -> Int? {
+  recent = @periods().filter(period => period.to - period.days >= today - 730)
+  if recent.count(period => period.is_clear) >= 2 { @days_to_limit() } else { none }
 }
 
 fn Trap.status(self, today: Int) -> Text? {
@@ -80,7 +81,7 @@ fn Trap.unreviewed(self, case: Case, today: Int) -> List<Text> {
 }
 
 fn Trap.allows(self, days: Int, at_most: Int, today: Int) -> Bool {
-  @interval(today) < days <= min(at_most, @supportable() else 0)
+  @interval(today) < days <= min(at_most, @supportable(today) else 0)
 }
 
 fn Trap.set_status(edit self, status: Str) {
@@ -114,6 +115,7 @@ table Pause     | count: Int {
   nearly_enough | 31
   enough        | 40
   season        | 120
+  years         | 650
 }
 
 table Layers | mm: Int {
@@ -317,7 +319,7 @@ fn Model.compare(self) {
     town = Town { ..@town, trap: trap.id }
     found = town.assessment()
     expect found.int_at("interval_days") == trap.interval(@today)
-    expect found.json_at("supportable_days") == json.encode(trap.supportable())
+    expect found.json_at("supportable_days") == json.encode(trap.supportable(@today))
     expect List.filled_by(
       found.int_at("periods.size"),
       at => found.int_at("periods.{at}.layers_mm"),

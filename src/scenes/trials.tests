@@ -1,5 +1,5 @@
 import server/scenarios
-import ./helpers { Stop, Town, days_ago, haul, on_trial }
+import ./helpers { Stop, Town, days_ago, haul, in_town, on_trial }
 
 with scenarios
 
@@ -16,6 +16,20 @@ test "two periods near the new interval confirm a trial, which then outlives its
     expect town.ask(90).text_at("error") == "not_longer"
     expect town.grant(town.recommended(100), 100).status() == 200
     expect town.standing() == ("trial", 100)
+  })
+}
+
+test "periods of any age confirm a trial, and age doesn't end the exception" {
+  in_town(start => {
+    for age in [60, 30, 0] { start.clean(age, 10) }
+    expect start.grant(start.recommended(700), 700).status() == 200
+
+    town = start.after_days(2_100)
+    for age in [1_400, 800] { town.clean(age, 100) }
+    expect town.standing() == ("confirmed", 700)
+    town.clean(0, 100)
+    expect town.standing() == ("confirmed", 700)
+    expect town.assessment().json_at("supportable_days") == "null"
   })
 }
 
