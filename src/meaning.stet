@@ -112,10 +112,11 @@ pub spec fn State.overflowed_after(self, trap_id: Str, date: Date) -> Bool {
   }
 }
 
-// Whether a period is clear, ends after the day of the grant, and is at least 80% of the interval.
+// Whether a period ends after the day of the grant, and is at least 80% of the interval. Until the
+// exception is confirmed, it also has to be clear.
 pub spec fn is_test_of(exception: Exception, period: Period) -> Bool {
   is_earlier(exception.granted_on, period.to)
-    and period.is_clear
+    and (period.is_clear or exception.status == :confirmed)
     and 5 * period.days() >= 4 * exception.days
 }
 
@@ -141,7 +142,8 @@ pub spec fn State.status_due(self, trap_id: Str, exception: Exception, today: Da
   if has_run_out(exception, today) { return :lapsed }
   if not @is_safe_for(trap_id, exception.days) { return :revoked(:faster_buildup) }
   if @overflowed_after(trap_id, exception.granted_on) { return :revoked(:over_limit) }
-  if @is_tested_twice(trap_id, exception) { :confirmed } else { exception.status }
+  if @is_tested_twice(trap_id, exception) { return :confirmed }
+  if exception.status == :confirmed { :revoked(:untested) } else { :trial }
 }
 
 // Whether the trap's exception, if it has one in force, is within the days to the limit.

@@ -200,7 +200,7 @@ fn State.judge(self, trap_id: Str, exception: Exception, today: Date) -> Status 
   prove @is_tested_twice(trap_id, exception)
     == (evidence.periods.count(period => {
       time.days_between(exception.granted_on, period.to) > 0
-        and period.is_clear
+        and (period.is_clear or exception.status == :confirmed)
         and 5 * period.days() >= 4 * exception.days
     }) >= 2)
 

@@ -446,6 +446,7 @@ fn expect_due(before: State, account: Str, due: Status, make_edit: fn(edit State
     :lapsed,
     :revoked(:faster_buildup),
     :revoked(:over_limit),
+    :revoked(:untested),
   ] {
     allowed = who_may_after(before, state => {
       make_edit(edit state)
@@ -476,6 +477,15 @@ test "a receipt has to revoke an exception if the trap was over the limit" {
   add_load(edit before, "late", 390)
   expect before.cleanings.update(key_on(390), cleaning => { cleaning.grease_mm = 211 })
   expect_due(before, "plant", :revoked(:over_limit), state => receive(edit state, "late"))
+}
+
+test "a receipt has to revoke a confirmed exception that it shows to be untested" {
+  var before = late_in_trial()
+  for on_day in [275, 360] { add_received_load(edit before, "test {on_day}", on_day) }
+  set_status(edit before, :confirmed)
+  add_load(edit before, "late", 320)
+  expect_due(before, "plant", :revoked(:untested), state => receive(edit state, "late"))
+  expect_due(before, "plant", :confirmed, state => receive(edit state, "late", 500))
 }
 
 test "a receipt has to save a lapse" {

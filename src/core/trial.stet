@@ -6,11 +6,11 @@ import ./units { Interval }
 // A trial lasts this many of its intervals.
 const trial_intervals = 3
 
-// It's confirmed by this many periods, each at least this share of its interval.
+// It's confirmed, and stays so, by this many periods, each at least this share of its interval.
 const confirming_periods = 2
 const confirming_percent = 80
 
-pub type Reason = faster_buildup | over_limit | by_supervisor
+pub type Reason = faster_buildup | over_limit | by_supervisor | untested
 pub type Status = trial | confirmed | lapsed | revoked(Reason)
 
 pub fn Status.is_in_force(self) -> Bool {
@@ -55,15 +55,19 @@ pub fn Exception.judge(self, evidence: Evidence, today: Date) -> Status {
   }
 
   spec tests = evidence.periods.count(period => {
-    days_between(@granted_on, period.to) > 0 and period.is_clear and 5 * period.days() >= 4 * @days
+    days_between(@granted_on, period.to) > 0
+      and (period.is_clear or @status == :confirmed)
+      and 5 * period.days() >= 4 * @days
   })
 
   claim if not was.is_in_force() {
     result == was
   } else if not is_sound {
     result == :revoked(if evidence.is_safe_for(@days) { :over_limit } else { :faster_buildup })
+  } else if tests >= 2 {
+    result == :confirmed
   } else {
-    result == if tests >= 2 { :confirmed } else { was }
+    result == if was == :confirmed { :revoked(:untested) } else { :trial }
   }
 
   // The measurements that won a trial can't also confirm it.
@@ -80,6 +84,8 @@ pub fn Exception.judge(self, evidence: Evidence, today: Date) -> Status {
 
   if evidence.periods.count(period => @is_tested_by(period)) >= confirming_periods {
     :confirmed
+  } else if status == :confirmed {
+    :revoked(:untested)
   } else {
     status
   }
@@ -87,7 +93,10 @@ pub fn Exception.judge(self, evidence: Evidence, today: Date) -> Status {
 
 fn Exception.came_before(self, period: Period) -> Bool { days_between(@granted_on, period.to) > 0 }
 
-// A restaurant that keeps to its old schedule hasn't shown that the new one works.
+// A restaurant that keeps to its old schedule hasn't shown that the new one works. A doubtful
+// cleaning can hold up a confirmation, but can't undo one.
 fn Exception.is_tested_by(self, period: Period) -> Bool {
-  @came_before(period) and period.is_clear and period.days() * 100 >= @days * confirming_percent
+  @came_before(period)
+    and (period.is_clear or @status == :confirmed)
+    and period.days() * 100 >= @days * confirming_percent
 }

@@ -94,11 +94,14 @@ fn Trap.set_status(edit self, status: Str) {
 fn Trap.judge(edit self, today: Int) {
   trial = @trial else return
   later = @periods().filter(period => period.to > trial.granted_on)
+  long = later.filter(period => 10 * period.days >= 8 * trial.days)
   if not @is_excepted(today) {
     @set_status(@status(today) else return)
   } else if trial.days > @days_to_limit() or later.any(period => period.layers_mm > 250) {
     @set_status("revoked")
-  } else if later.count(period => period.is_clear and 10 * period.days >= 8 * trial.days) >= 2 {
+  } else if trial.status == "confirmed" and long.size < 2 {
+    @set_status("revoked")
+  } else if long.count(period => period.is_clear) >= 2 {
     @set_status("confirmed")
   }
 }
@@ -332,8 +335,9 @@ fn Model.compare(self) {
   }
 }
 
-// Each trap starts with two clear periods, and the first is on a trial of 40 days.
-test "the server agrees with a plain model" (actions: [Action; 30]) {
+// Each trap starts with two clear periods, and the first is on a trial of 40 days. That may begin
+// confirmed, since few generated trials get so far and are then split by a late record.
+test "the server agrees with a plain model" (is_confirmed: Bool, actions: [Action; 30]) {
   set_time_limit(5m)
   in_town(town => {
     var model = Model {
@@ -344,6 +348,9 @@ test "the server agrees with a plain model" (actions: [Action; 30]) {
 
     for _ in 0..3 { model.act(:visit(:enough, :usual)) }
     model.act(:first(:advance(:short)))
+    if is_confirmed {
+      for _ in 0..2 { model.act(:visit(:enough, :thin)) }
+    }
 
     for action in actions {
       model.act(action)

@@ -102,13 +102,69 @@ test "a doubtful cleaning holds up confirmation until it's withdrawn" {
   })
 }
 
-// This shows what happens today. NOTES.md asks the owner about it.
-test "a confirmation stands when cleanings that are recorded late split its periods" {
+test "a restaurant that kept its old schedule loses its confirmation once that's recorded" {
   on_trial(start => {
     town = start.after_days(180)
     for age in [90, 0] { town.clean(age, 75) }
-    for age in [150, 120, 60, 30] { town.clean(age, 75) }
     expect town.standing() == ("confirmed", 90)
+    for age in [150, 120, 60, 30] { town.clean(age, 75) }
+    expect town.standing() == ("revoked", 30)
+    expect town.assessment().text_at("exception.reason") == "untested"
+  })
+}
+
+// Runs a scene on day 180 of an exception that the cleanings of days 90 and 180 confirmed. Another
+// hauler's record of day 30 has since been disputed.
+fn once_confirmed(scene: fn(Town)) {
+  on_trial(start => {
+    town = start.after_days(180)
+    town.clean(90, 75)
+    town.clean(0, 40)
+    town.with_rival_hauler().clean(150, 75, received: 0)
+    expect town.standing() == ("confirmed", 90)
+    scene(town)
+  })
+}
+
+test "a receipt that leaves one long period revokes the exception as untested" {
+  once_confirmed(town => {
+    load = town.record(19, 75).text_at("id")
+    expect town.standing() == ("confirmed", 90)
+
+    expect town.receive(load).status() == 200
+    expect town.standing() == ("revoked", 30)
+    expect town.assessment().text_at("exception.reason") == "untested"
+    expect town.assessment().int_at("supportable_days") == 100
+    expect town.steps() == ["requested", "recommended", "granted", "confirmed", "revoked"]
+    expect town.restaurant.get("/traps/{town.trap}/history").text_at("items.4.reason") == "untested"
+    expect town.ask(90).status() == 201
+  })
+}
+
+test "two periods of 80% keep a confirmation, even if one isn't clear" {
+  once_confirmed(town => {
+    town.clean(18, 75)
+    expect town.standing() == ("confirmed", 90)
+
+    found = town.assessment()
+    expect (found.int_at("periods.2.days"), found.json_at("periods.2.is_clear")) == (90, "false")
+    expect found.int_at("periods.3.days") == 72
+  })
+}
+
+test "faster buildup comes before untested" {
+  once_confirmed(town => {
+    town.clean(60, 90)
+    expect town.assessment().text_at("exception.reason") == "faster_buildup"
+    expect town.assessment().int_at("supportable_days") == 83
+  })
+}
+
+test "an open request outlasts a revocation as untested" {
+  once_confirmed(town => {
+    id = town.recommended(100)
+    town.clean(19, 75)
+    expect town.standing() == ("revoked", 30) and town.stage(id) == "awaiting_supervisor"
   })
 }
 
