@@ -3,10 +3,12 @@
 import cores
 import settings
 import system
+import time
 import server/auth
 import server/config
 import server/http
 import server/members
+import server/rules
 import server/saved_state
 import ./privacy
 import ./routes/accounts
@@ -33,6 +35,17 @@ fn sign_in(request: http.SignInRequest) -> auth.SignIn<Text> {
   members.identify_caller(request, database.members())
 }
 
+// Earlier releases never revoked an exception as untested, so their data may have some that are
+// due.
+fn revoke_untested_exceptions() {
+  for trap_id in database.state().wrongly_confirmed(time.date(Clock.now())) {
+    database.change(rules.no_caller(), (state, tx) => {
+      tx.allow_when_full()
+      state.judge_exception(edit tx, trap_id)
+    })
+  }
+}
+
 pub fn main() {
   system.private_file_modes()  // so that this machine's other users can't read what it saves
   host = settings.host("HOST") else "127.0.0.1"
@@ -43,6 +56,7 @@ pub fn main() {
   http_config.validate(host)
   with saved_state.Store = database.open() {
     members.add_admin_from_env("ADMIN_NAME", "ADMIN_PASSWORD", database, role: admin_role)
+    revoke_untested_exceptions()
     cores.each(config.core_count(port), _ => {
       http.serve(
         host,

@@ -254,6 +254,19 @@ pub fn State.judge_exceptions(edit self, edit tx: Tx, cleanings: [CleaningKey]) 
   }
 }
 
+// Returns the traps whose exception is saved as confirmed, though their cleanings don't bear it
+// out.
+pub fn State.wrongly_confirmed(self, today: Date) -> List<Text> {
+  claim every trap_id: Text {
+    result.has(trap_id)
+      == (@exceptions.row(trap_id)?.status == :confirmed and not @is_judged(trap_id, today))
+  }
+
+  @exceptions.all().keys().filter(trap_id => {
+    @exceptions.get(trap_id)?.status == :confirmed and not @is_up_to_date(trap_id, today)
+  })
+}
+
 // Adds the caller's load, whose volume is the total of these cleanings.
 pub fn State.add_load(edit self, tx: Tx, id: Str, rows: [(CleaningKey, Cleaning)]) -> Load {
   proved require every (_, cleaning) in rows { cleaning.load == id }

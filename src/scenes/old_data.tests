@@ -14,6 +14,11 @@ const saved_at_ms = 1_820_307_601_660
 // This trap is on day 10 of a 90-day trial, and the rival hauler's record of that day is disputed.
 const trial_trap = "0676c6398a92e8f0af569eac31181c25"
 
+// Both were saved as confirmed for 90 days, but late records had shown that the second was cleaned
+// every 30.
+const tested_trap = "0668a13e0f37c02281deb4bb7c387efc"
+const untested_trap = "0668a13e0bdc602b49e70c356dbdc729"
+
 fn on_old_data(scene: fn(Town)) {
   scenarios.run(main.main, autostart: false, () => {
     for (name, contents) in store { write_file("data/{name}", contents) }
@@ -56,5 +61,21 @@ test "an old record still keeps out its own hauler, and no other" {
     expect town.standing() == ("revoked", 30) and town.doubtful_cleanings() == []
     expect town.assessment().text_at("exception.reason") == "faster_buildup"
     expect town.assessment().int_at("supportable_days") == 6
+  })
+}
+
+test "an old confirmation that was never tested is revoked at the start, once" {
+  on_old_data(town => {
+    untested = Town { ..town, trap: untested_trap }
+    for _ in 0..2 {
+      expect Town { ..town, trap: tested_trap }.standing() == ("confirmed", 90)
+      expect untested.standing() == ("revoked", 30)
+      expect untested.steps() == ["requested", "recommended", "granted", "confirmed", "revoked"]
+
+      history = town.supervisor.get("/traps/{untested_trap}/history")
+      expect (history.text_at("items.4.reason"), history.text_at("items.4.by")) == ("untested", "")
+      power_loss()
+      start([])
+    }
   })
 }
