@@ -22,6 +22,13 @@ pub spec fn State.reading(self, trap_id: Str, date: Date, id: Str) -> Int? {
   if load.standing() == :confirmed { cleaning.grease_mm + cleaning.solids_mm } else { none }
 }
 
+// Whether `record` shows the row with this id, and is credible just if that has a reading.
+spec fn State.has_record(self, trap_id: Str, id: Str, record: Visit) -> Bool {
+  @cleanings.row((trap_id, record.date, id)) is not none
+    and @reading(trap_id, record.date, id)
+      == if record.is_credible { record.layers_mm } else { none }
+}
+
 pub spec fn State.is_credible(self, trap_id: Str, date: Date) -> Bool {
   any id: Text { @reading(trap_id, date, id) is not none }
 }

@@ -97,11 +97,50 @@ pub fn State.cleanings_on(self, load_id: Str) -> List<CleaningKey> {
 pub fn State.haulers_on(self, trap_id: Str, date: Date) -> List<Text> {
   claim every hauler: Text { result.has(hauler) == @is_recorded_by(hauler, trap_id, date) }
 
-  @cleanings.all().under((trap_id, date)).values().map(cleaning => @load_of(cleaning).hauler)
+  rows = @cleanings.all().under((trap_id, date)).to_list()
+  prove every (key, cleaning) in rows { @cleanings.row(key) == cleaning }
+  prove every (key, _) in rows { key.0 == trap_id }
+  prove every (key, _) in rows { key.1 == date }
+  prove every (key, cleaning) in rows { @cleanings.row((trap_id, date, key.2)) == cleaning }
+  rows.map(((_, cleaning)) => @load_of(cleaning).hauler)
 }
 
 fn State.load_of(self, cleaning: Cleaning) -> Load {
   @loads.get(cleaning.load) else panic("a cleaning goes when its load does")
+}
+
+// Returns every hauler's records of a trap, oldest first.
+fn State.records(self, trap_id: Str) -> List<Visit> {
+  claim every record in result {
+    any id: Text { @has_record(trap_id, id, record) }
+  }
+
+  claim every date: Date {
+    every id: Text {
+      if @cleanings.row((trap_id, date, id)) is not none {
+        any record in result { record.date == date and @has_record(trap_id, id, record) }
+      }
+    }
+  }
+
+  claim buildup.are_by_date(result)
+
+  rows = @cleanings.all().under(trap_id).to_list()
+  prove every later in 0..rows.size {
+    every at in 0..later { not is_earlier(rows[later].0.1, rows[at].0.1) }
+  } by {
+    prove rows[at].0 < rows[later].0
+
+    // The keys' order by year, month and day is the calendar's.
+    time.epoch_day_is_monotonic(rows[at].0.1, rows[later].0.1)
+  }
+
+  prove every (key, cleaning) in rows { @cleanings.row((trap_id, key.1, key.2)) == cleaning }
+  rows.map((((_, date, _), cleaning)) => Visit {
+    date,
+    layers_mm: cleaning.grease_mm + cleaning.solids_mm,
+    is_credible: @load_of(cleaning).standing() == :confirmed,
+  })
 }
 
 // Returns a trap's cleanings, one for each day that has records, oldest first.
@@ -118,21 +157,15 @@ pub fn State.visits(self, trap_id: Str) -> List<Visit> {
 
   claim buildup.are_oldest_first(result)
 
-  rows = @cleanings.all().under(trap_id).to_list()
-  prove every later in 0..rows.size {
-    every at in 0..later { not is_earlier(rows[later].0.1, rows[at].0.1) }
-  } by {
-    prove rows[at].0 < rows[later].0
-
-    // The keys' order by year, month and day is the calendar's.
-    time.epoch_day_is_monotonic(rows[at].0.1, rows[later].0.1)
+  records = @records(trap_id)
+  visits = buildup.visits_of(records)
+  prove every visit in visits {
+    every record in records {
+      if record.date == visit.date { visit.covers(record) }
+    }
   }
 
-  buildup.visits_of(rows.map((((_, date, _), cleaning)) => Visit {
-    date,
-    layers_mm: cleaning.grease_mm + cleaning.solids_mm,
-    is_credible: @load_of(cleaning).standing() == :confirmed,
-  }))
+  visits
 }
 
 pub fn State.evidence(self, trap_id: Str) -> Evidence {

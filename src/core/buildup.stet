@@ -42,11 +42,16 @@ pub spec fn are_oldest_first(visits: [Visit]) -> Bool {
   }
 }
 
-// A trap's records of one day are one cleaning, which goes by the deepest credible reading.
-pub fn visits_of(records: [Visit]) -> List<Visit> {
-  proved require every later in 0..records.size {
+// Oldest first, but several may share a day.
+pub spec fn are_by_date(records: [Visit]) -> Bool {
+  every later in 0..records.size {
     every at in 0..later { not is_earlier(records[later].date, records[at].date) }
   }
+}
+
+// A trap's records of one day are one cleaning, which goes by the deepest credible reading.
+pub fn visits_of(records: [Visit]) -> List<Visit> {
+  proved require are_by_date(records)
 
   claim are_oldest_first(result)
   claim every visit in result { records.has(visit) }
@@ -55,7 +60,13 @@ pub fn visits_of(records: [Visit]) -> List<Visit> {
   }
 
   var visits = List<Visit>()
-  for record in records {
+  for done, record in records {
+    invariant are_oldest_first(visits)
+    invariant every visit in visits { records[..done].has(visit) }
+    invariant every each in records[..done] {
+      any visit in visits { visit.covers(each) }
+    }
+
     if visits.last() is some(last) and last.date == record.date {
       if record.is_credible and (not last.is_credible or record.layers_mm > last.layers_mm) {
         visits[visits.size - 1] = record

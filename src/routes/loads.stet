@@ -152,6 +152,10 @@ fn check_stops(state: State, hauler: Str, stops: [Stop], today: Date) {
 
   var visited = Set<Text>()
   for at, stop in stops {
+    invariant every trap: Text {
+      visited.has(trap) == any done in 0..at { stops[done].trap == trap }
+    }
+
     check_stop(state, hauler, stop, today, visited) catch e {
       fail error.with_field(e, "cleanings[{at}]")
     }
