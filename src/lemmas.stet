@@ -75,7 +75,7 @@ proof fn periods_decide_tests(
 }
 
 // What's due for an exception doesn't depend on the other exceptions, or on the history.
-proof fn only_measurements_matter(was: State, now: State, today: Date) {
+pub proof fn only_measurements_matter(was: State, now: State, today: Date) {
   require now.has_same_measurements(was)
   claim every trap_id: Text {
     every exception: Exception {
@@ -98,11 +98,11 @@ proof fn judging_once_is_enough(state: State, trap_id: Str, exception: Exception
   claim state.status_due(trap_id, judged, today) == judged.status
 }
 
-// Whether each of the trap's readings was there before, and the trap is no shallower.
-spec fn State.has_no_new_evidence(self, was: State, trap_id: Str) -> Bool {
+// Whether the trap has just the readings that it had, and is no shallower.
+spec fn State.has_same_evidence(self, was: State, trap_id: Str) -> Bool {
   @depth_mm(trap_id) >= was.depth_mm(trap_id) and every date: Date {
     every id: Text {
-      if @reading(trap_id, date, id) is some(found) { was.reading(trap_id, date, id) == found }
+      @reading(trap_id, date, id) == was.reading(trap_id, date, id)
     }
   }
 }
@@ -114,7 +114,7 @@ spec fn State.is_safe_or_undisturbed(self, was: State, trap_id: Str) -> Bool {
     and earlier.status.is_in_force()
     and earlier.days == exception.days
   @has_safe_exception(trap_id)
-    or (@has_no_new_evidence(was, trap_id)
+    or (@has_same_evidence(was, trap_id)
       and (had_those_days or was.is_safe_for(trap_id, exception.days)))
 }
 
@@ -128,6 +128,52 @@ proof fn exceptions_stay_safe(was: State, now: State) {
   if was.has_only_safe_exceptions() {
     prove every trap_id: Text {
       if now.is_safe_or_undisturbed(was, trap_id) { now.has_safe_exception(trap_id) }
+    }
+  }
+}
+
+// A period has no credible cleaning inside it, so every earlier one is at least that far back.
+proof fn judged_exception_was_tried(state: State, trap_id: Str, today: Date) {
+  claim if state.is_judged(trap_id, today) { state.has_tried_exception(trap_id) }
+
+  if state.exceptions.row(trap_id) is some(exception) {
+    prove every period: Period {
+      if state.has_period(trap_id, period) and is_test_of(exception, period) {
+        state.ends_long_wait(trap_id, exception, period.to)
+      }
+    }
+  }
+}
+
+// Whether the trap's exception isn't confirmed, or has been judged, or has nothing new to judge.
+spec fn State.is_tried_or_undisturbed(self, was: State, trap_id: Str, today: Date) -> Bool {
+  exception = @exceptions.row(trap_id) else return true
+  exception.status != :confirmed
+    or @is_judged(trap_id, today)
+    or (was.exceptions.row(trap_id) == exception and @has_same_evidence(was, trap_id))
+}
+
+// Only new evidence can show that an exception wasn't tried.
+proof fn exceptions_stay_tried(was: State, now: State, today: Date) {
+  claim if was.has_only_tried_exceptions()
+      and every trap_id: Text { now.is_tried_or_undisturbed(was, trap_id, today) } {
+    now.has_only_tried_exceptions()
+  }
+
+  if was.has_only_tried_exceptions() {
+    prove every trap_id: Text {
+      if now.is_tried_or_undisturbed(was, trap_id, today) { now.has_tried_exception(trap_id) }
+    } by {
+      judged_exception_was_tried(now, trap_id, today)
+      if now.has_same_evidence(was, trap_id) and now.exceptions.row(trap_id) is some(exception) {
+        prove every date: Date {
+          now.is_credible(trap_id, date) == was.is_credible(trap_id, date)
+        }
+
+        prove every to: Date {
+          now.ends_long_wait(trap_id, exception, to) == was.ends_long_wait(trap_id, exception, to)
+        }
+      }
     }
   }
 }

@@ -163,6 +163,39 @@ pub spec fn State.has_only_safe_exceptions(self) -> Bool {
   every trap_id: Text { @has_safe_exception(trap_id) }
 }
 
+// Whether a credible cleaning on `to` came after the day of the grant, and at least 80% of the
+// interval after every earlier one. This doesn't depend on periods, or on doubtful records.
+pub spec fn State.ends_long_wait(self, trap_id: Str, exception: Exception, to: Date) -> Bool {
+  is_earlier(exception.granted_on, to)
+    and (any from: Date { @is_measured(trap_id, from, to) })
+    and every from: Date {
+      if @is_measured(trap_id, from, to) { 5 * time.days_between(from, to) >= 4 * exception.days }
+    }
+}
+
+// Whether the trap's exception, if it has one that's confirmed, was really tried twice.
+pub spec fn State.has_tried_exception(self, trap_id: Str) -> Bool {
+  exception = @exceptions.row(trap_id) else return true
+  exception.status != :confirmed or any first: Date {
+    any second: Date {
+      is_earlier(first, second)
+        and @ends_long_wait(trap_id, exception, first)
+        and @ends_long_wait(trap_id, exception, second)
+    }
+  }
+}
+
+pub spec fn State.has_only_tried_exceptions(self) -> Bool {
+  every trap_id: Text { @has_tried_exception(trap_id) }
+}
+
+// Whether each reading in `was` is still there, and the same.
+pub spec fn State.keeps_readings_of(self, was: State) -> Bool {
+  every key: CleaningKey {
+    if was.reading(key.0, key.1, key.2) is some(found) { @reading(key.0, key.1, key.2) == found }
+  }
+}
+
 // Whether nothing is due for the trap's exception that hasn't been saved.
 pub spec fn State.is_judged(self, trap_id: Str, today: Date) -> Bool {
   exception = @exceptions.row(trap_id) else return true

@@ -298,12 +298,16 @@ pub State is saved_state.Stored {
       proved require if before.has_true_volumes() { after.has_true_volumes() }
       proof exceptions_stay_safe(before, after)
       proved require if before.has_only_safe_exceptions() { after.has_only_safe_exceptions() }
+      proof exceptions_stay_tried(before, after, today)
+      proved require if before.has_only_tried_exceptions() { after.has_only_tried_exceptions() }
+      proved require after.keeps_readings_of(before)
     }
   }
 }
 
 pub proof fn new_state_is_valid() {
   claim State {}.has_only_safe_exceptions() and State {}.has_true_volumes()
+  claim State {}.has_only_tried_exceptions()
 }
 
 fn has_a_trap_twice(keys: [CleaningKey]) -> Bool {

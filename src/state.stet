@@ -310,7 +310,7 @@ pub fn State.add_load(edit self, tx: Tx, id: Str, rows: [(CleaningKey, Cleaning)
   }
 
   claim if (old self).has_true_volumes() { @has_true_volumes() }
-  claim every trap_id: Text { @has_no_new_evidence(old self, trap_id) }
+  claim every trap_id: Text { @has_same_evidence(old self, trap_id) }
 
   for done, (key, cleaning) in rows {
     invariant every each: CleaningKey {
@@ -346,7 +346,9 @@ pub fn State.remove_load(edit self, id: Str) -> List<CleaningKey> {
   }
 
   claim if (old self).has_true_volumes() { @has_true_volumes() }
-  claim every trap_id: Text { @has_no_new_evidence(old self, trap_id) }
+  claim if (old @loads).row(id)?.receipt is none {
+    every trap_id: Text { @has_same_evidence(old self, trap_id) }
+  }
 
   keys = @cleanings_on(id)
   for done, key in keys {
@@ -370,12 +372,15 @@ pub fn State.remove_load(edit self, id: Str) -> List<CleaningKey> {
 // Saves a load that now has its receipt, and acts on the new evidence.
 pub fn State.receive(edit self, edit tx: Tx, id: Str, load: Load) {
   claim if (old self).has_only_safe_exceptions() { @has_only_safe_exceptions() }
+  claim every trap_id: Text {
+    @is_tried_or_undisturbed(old self, trap_id, time.date(tx.now))
+  }
 
   @loads.put(id, load)
   cleanings = @cleanings_on(id)
   @judge_exceptions(edit tx, cleanings)
   prove every trap_id: Text {
-    @is_judged(trap_id, time.date(tx.now)) or @has_no_new_evidence(old self, trap_id)
+    @is_judged(trap_id, time.date(tx.now)) or @has_same_evidence(old self, trap_id)
   }
 
   prove every trap_id: Text { @is_safe_or_undisturbed(old self, trap_id) }

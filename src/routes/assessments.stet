@@ -98,6 +98,13 @@ fn assess(state: State, user_id: Str, id: Str, today: Date) -> Assessment {
   }
 
   claim if succeeds {
+    every date: Date {
+      result.doubtful_cleanings.has(date)
+        == (state.is_recorded(id, date) and not state.is_credible(id, date))
+    }
+  }
+
+  claim if succeeds {
     every blockage: Text {
       result.recent_blockages.has(blockage) == state.is_affected_by(id, blockage, today)
     }

@@ -9,7 +9,7 @@ import /src/access
 import /src/core/approval { ExceptionRequest, Refusal, Stage }
 import /src/core/history { Entry }
 import /src/core/units { Interval, Note }
-import /src/state { database, State }
+import /src/state { database, only_measurements_matter, State }
 import ./paging { Listing, Wanted }
 
 pub fn add_routes(edit router: http.Router<Text>) {
@@ -151,6 +151,7 @@ fn ask(caller: SignedIn<Text>, request: Request, id: Str, asked: Proposal) -> Re
       fail error.conflict("the trap has had too many requests", code: "over_quota")
     }
 
+    spec judged = state
     request_id = tx.new_id()
     case = ExceptionRequest { trap: id, asked_days: asked.days }
     state.requests.insert(request_id, case)
@@ -160,6 +161,7 @@ fn ask(caller: SignedIn<Text>, request: Request, id: Str, asked: Proposal) -> Re
       note: asked.note,
     })
 
+    proof only_measurements_matter(judged, state, today)
     http.json_of(201, view_of(state, request_id, case, today))
   })
 }
