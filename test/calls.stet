@@ -35,13 +35,14 @@ pub fn log_in(url: Url, name: Str) -> web.Client {
   web.Client { site: web.site(url), auth: web.bearer_from_secret(copy token, url) }
 }
 
-// Returns the id and the client of a new account, which is named for its role.
-pub fn join(url: Url, admin: web.Client, role: Str) -> (Text, web.Client) {
+// Returns the id and the client of a new account, whose name is `prefix` and then its role.
+pub fn join(url: Url, admin: web.Client, role: Str, prefix: Str = "") -> (Text, web.Client) {
+  name = "{prefix}{role}"
   invitation =
-    send(admin, "POST", "/accounts", json.object().put("name", role).put("role", role).finish())
-  form = json.object().put("code", invitation.at("code").text()).put("password", "{role} password")
+    send(admin, "POST", "/accounts", json.object().put("name", name).put("role", role).finish())
+  form = json.object().put("code", invitation.at("code").text()).put("password", "{name} password")
   _ = send(web.Client { site: web.site(url) }, "POST", "/join", form.finish())
-  (invitation.at("id").text(), log_in(url, role))
+  (invitation.at("id").text(), log_in(url, name))
 }
 
 data Stop is Json { trap: Text, date: Date, grease_mm: Int, solids_mm: Int = 0, liters: Int = 100 }

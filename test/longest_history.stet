@@ -1,6 +1,6 @@
-// Runs the built server on the most work that one change can be given: a full truck whose traps are
-// all on trial, and each have a cleaning on every day that the service takes. Every
-// route that works out a trap's evidence has to succeed at that size.
+// Runs the built server on the longest history: a full truck whose traps are all on trial, and each
+// have a cleaning on every day that the service takes. A second hauler has recorded the last year
+// too. Every route that works out a trap's evidence has to succeed at that size.
 import exec
 import json
 import settings
@@ -9,6 +9,7 @@ import time { Date }
 import ./calls { check_intervals, clean_all, days_before, haul, join, log_in, send, start }
 
 const traps_per_load = 100
+const shared_days = 365
 
 fn main() {
   url = settings.url("URL") else panic("URL isn't set")
@@ -19,6 +20,7 @@ fn main() {
   (hauler, plant) = (join(url, admin, "hauler").1, join(url, admin, "plant").1)
   (inspector, engineer) = (join(url, admin, "inspector").1, join(url, admin, "engineer").1)
   supervisor = join(url, admin, "supervisor").1
+  rival = join(url, admin, "hauler", "rival ").1
 
   _ = send(engineer, "PUT", "/segments/main", `{"drains_to":null}`)
   new_trap = json.object()
@@ -36,6 +38,12 @@ fn main() {
     days,
     max_tasks: 8,
     at => clean_all(hauler, plant, traps, days_before(today, days - at), 1),
+  )
+
+  _ = tasks.map_index(
+    shared_days,
+    max_tasks: 8,
+    age => clean_all(rival, plant, traps, days_before(today, age), 2),
   )
 
   for trap in traps {
