@@ -143,12 +143,14 @@ type Step =
   | revoke
 
 // `visit` waits, and then cleans both traps with a good receipt, so that trials get far enough.
-// `repeat` records the day of the last such visit again.
+// `repeat` records the day of the last such visit again, and `catch_up` records an earlier cleaning
+// with a good receipt, which may split a period.
 type Action =
   | visit(Pause, Layers)
   | wait(Pause)
   | haul(Hauler, Truck, Pause, Layers)
   | repeat(Hauler, Layers)
+  | catch_up(Hauler, Pause)
   | receive(Bool)
   | withdraw_load
   | block(Segment, Bool)
@@ -309,6 +311,10 @@ fn Model.act(edit self, action: Action) {
     :wait(pause) => @wait(pause.count)
     :haul(hauler, truck, age, layers) => @haul(hauler, truck, age.count, layers.mm)
     :repeat(hauler, layers) => @haul(hauler, :both, @today - @last_visit, layers.mm)
+    :catch_up(hauler, age) => {
+      @haul(hauler, :both, age.count, Layers.thin.mm)
+      @settle(true)
+    }
     :receive(agrees) => @settle(agrees)
     :withdraw_load => @settle(none)
     :block(segment, is_old) => @block(segment, if is_old { 325 } else { 0 })
