@@ -6,7 +6,10 @@ Haulers record each truckload's cleanings, and the disposal plant gives a receip
 cleanings that the receipts bear out, the service works out how fast each trap fills, and the
 longest interval that it supports. A restaurant asks, an inspector recommends, an engineer reviews
 any recent blockage downstream, and a supervisor grants a trial. Later cleanings confirm or revoke
-it. NOTES.md has the numbers that this goes by, and the open questions.
+it. NOTES.md has the rules and the numbers that this goes by.
+
+The service can't know of a cleaning that nobody recorded. One that's left out makes its period look
+slower than it was, so the trap may seem to support a longer interval than it does.
 
 ## Running it
 
@@ -15,6 +18,9 @@ it. NOTES.md has the numbers that this goes by, and the open questions.
 
 It listens on `HOST` (127.0.0.1) and `PORT` (8080), and keeps its data in the folder `DATA` (data).
 The administrator is added on the first start, and invites everyone else.
+
+Data from earlier releases opens as it is, but they can't open it afterward, so take a backup first.
+If one left an exception confirmed that its cleanings show to be untested, it's revoked at the start.
 
 This takes one trap from its registration to a trial. It needs curl, jq and GNU date.
 
@@ -68,9 +74,9 @@ requests, and a hauler only their own loads. Bodies are JSON, and `?` marks an o
 | `POST /traps` | inspector | `restaurant` (an account's id), `name`, `segment`, `depth_mm`, `standard_days` |
 | `PUT /traps/:id/segment` | engineer | `segment` |
 | `GET /traps`, `/traps/:id` | restaurant, hauler, staff | |
-| `GET /traps/:id/assessment` | restaurant, staff | The interval in force, the exception, the supportable days, each period's rate, doubtful cleanings and recent blockages |
+| `GET /traps/:id/assessment` | restaurant, staff | The interval in force, the exception, the supportable days, each period's rate, the days of doubtful cleanings, and recent blockages. A revoked exception's `reason` is `faster_buildup`, `over_limit`, `untested` or `by_supervisor` |
 | `GET /traps/:id/history` | restaurant, staff | Each step that was taken, with its note |
-| `POST /loads` | hauler | `cleanings`, each with `trap`, `date`, `grease_mm`, `solids_mm`, `liters` |
+| `POST /loads` | hauler | `cleanings`, each with `trap`, `date`, `grease_mm`, `solids_mm`, `liters`. Each hauler may record a trap once for a day |
 | `DELETE /loads/:id` | hauler | Withdraws a load that has no receipt |
 | `POST /loads/:id/receipt` | plant | `liters` |
 | `GET /loads`, `/loads/:id` | hauler, plant, staff | Filter by `standing`: `awaiting_receipt`, `confirmed` or `disputed` |
@@ -95,30 +101,41 @@ The numbers are those of the rules in NOTES.md. src/meaning.stet defines the cla
 of the stored rows, apart from the code that works them out.
 
 **Proved about what's worked out from the stored data:**
-- (1) A load is confirmed exactly when it has a receipt and its total is within 5% of it. A cleaning
-  is credible exactly when its load is confirmed.
+- (1) A load is confirmed exactly when it has a receipt and its total is within 5% of it.
+- (1, 9) A trap's records of one day are one cleaning. It's credible exactly when one of them is on
+  a confirmed load, and its layers are the greatest among those.
+- (9) A load's cleanings pass their check exactly when each fits a trap that's there, none is dated
+  ahead, no trap comes twice, and that same hauler hasn't recorded the trap for that day.
 - (1) A trap's periods run from each of its credible cleanings to the next, oldest first, with none
   left out or repeated. One is clear exactly when no cleaning was recorded inside it.
 - (2) The days to the limit are the most whole days, up to 3,650, that keep the layers within a
-  quarter of the depth at the rate between any two of the trap's credible cleanings.
+  quarter of the depth at the rate between any two of the trap's credible cleanings, however old,
+  and by every hauler's credible reading.
 - (3) A trap's blockages are exactly those of the last 365 days in its segment or downstream, and an
   open request waits on just those that haven't been cleared.
-- (4) Given a trap's evidence, interval and blockages, a recommendation or a grant succeeds exactly
-  when it's in turn, there are two clear periods, and its days are more than the interval in force
-  and within both the step before and the days to the limit. A review succeeds exactly when it's in
-  turn, and names one or more blockages that the request is waiting on, and no others.
-- (5) An exception in force is due to be revoked exactly when it exceeds the days to the limit or a
-  later period ended over the limit. Otherwise a trial is due to be confirmed exactly when two later
-  clear periods test it, unless it has run out.
+- (4, 10) Given a trap's evidence, interval and blockages, a recommendation or a grant succeeds
+  exactly when it's in turn, two clear periods began in the last 730 days, and its days are more
+  than the interval in force and within both the step before and the days to the limit. A review
+  succeeds exactly when it's in turn, and names one or more blockages that the request is waiting
+  on, and no others.
+- (5, 11) A trial that has run out is due to lapse. Any other exception in force is due to be
+  revoked if it exceeds the days to the limit, or else if a later period ended over the limit.
+  Otherwise a trial is due to be confirmed exactly when two later clear periods test it, and a
+  confirmed one is due to be revoked exactly when fewer than two do, clear or not.
 - The interval in force is the exception's if that's confirmed or still on trial, and otherwise the
   standard one.
 
 **Proved of every route,** and also checked before each change is saved:
 - (2) No trap is ever left with an exception in force beyond its days to the limit.
+- (11) No exception is left confirmed unless two credible cleanings after its grant each came at
+  least 80% of its interval after the one before.
+- (9) No credible reading is ever removed or changed, and no hauler adds a record of a trap for a
+  day that they had already recorded.
 - (3) Every trap and every blockage is put on a segment of the map, and no blockage is dated ahead.
-- (4) An inspector recommends once, and no more than was asked. An engineer then clears only
-  blockages that the request is waiting on. Each may deny only in their turn.
-- (4) A new exception comes from a supervisor, with every recent blockage cleared and two clear
+- (4, 10) An inspector recommends once, no more than was asked, and only with two clear periods that
+  began in the last 730 days. An engineer then clears only blockages that the request is waiting on.
+  Each may deny only in their turn.
+- (4, 10) A new exception comes from a supervisor, with every recent blockage cleared and two such
   periods. It's longer than the interval in force and no longer than was recommended. It starts as a
   trial that day, and is saved together with its granted request.
 - (5) Its status then changes only to the one that's due, or by a supervisor's revocation while it's
@@ -140,23 +157,28 @@ of the stored rows, apart from the code that works them out.
 - (7) The lookups in src/access.stet refuse another restaurant's trap or request just as if it
   weren't there. That every route makes them before it can give any other refusal is only tested.
 - An assessment's interval, recent blockages and supportable days are those described above. It has
-  supportable days exactly when there are two clear periods.
+  supportable days exactly when two clear periods began in the last 730 days. Its doubtful cleanings
+  are exactly the days that have records but no credible one.
 - (3) The segments upstream of a blockage are exactly those that drain through it, and the list of
   traps upstream has no others. That's for segments that drain to the end of the map, which every
   change to the map is checked for.
 
 **Where the proofs stop.** They take the store's library and the clock on trust, and say nothing of
-a call that panics or never ends. That every exception is safe and every load adds up is proved
-starting from an empty store, and isn't checked when data is loaded. A proof about a reply ends at
-the record that a handler sends, and trusts the handler to pass the real caller and today's date.
+a call that panics or never ends. That every exception is safe, every confirmed one was tried and
+every load adds up is proved starting from an empty store. Of those, only the confirmations are
+checked when data is loaded. A proof about a reply ends at the record that a handler sends, and
+trusts the handler to pass the real caller and today's date.
 
 **Only tested:**
 - That the routes accept a fair request, and save the numbers that were sent. The server is compared
   with a plain model, on generated actions.
-- That a list leaves nothing out, its filters and pages, and a reply's other fields.
+- That a list leaves nothing out, its filters and pages, and a reply's other fields. That a doubtful
+  day is listed only once.
+- That the last release's data opens with nothing lost, and its untested confirmations are revoked.
 - That no count, order or id tells a restaurant about another's traps, cleanings or requests.
 - Which roles may read what, beyond the above, and accounts and quotas.
 - That a trap has one open request. The store also checks that before each change is saved.
 - That a receipt and a withdrawal finish for a full truck whose traps have a cleaning on every day
-  since 2000. That takes seconds, and other writes wait for it.
+  since 2000. That takes seconds, and other writes wait for it. The time grows with the records: by
+  hand, it was 6 s with five haulers' records of every day, and those routes are allowed 60 s.
 - Races, crashes and disk faults.
