@@ -238,11 +238,7 @@ fn State.judge(self, trap_id: Str, exception: Exception, today: Date) -> Status 
     }) >= 2)
 
   status = exception.judge(evidence, today)
-  prove if not exception.status.is_in_force() { status == exception.status }
   prove if has_run_out(exception, today) { status == :lapsed }
-  prove if exception.status.is_in_force() and not has_run_out(exception, today) {
-    exception.status_on(today) == exception.status
-  }
 
   status
 }

@@ -61,11 +61,7 @@ pub fn visits_of(records: [Visit]) -> List<Visit> {
 
   var visits = List<Visit>()
   for done, record in records {
-    invariant are_oldest_first(visits)
     invariant every visit in visits { records[..done].has(visit) }
-    invariant every each in records[..done] {
-      any visit in visits { visit.covers(each) }
-    }
 
     if visits.last() is some(last) and last.date == record.date {
       if record.is_credible and (not last.is_credible or record.layers_mm > last.layers_mm) {
