@@ -1,7 +1,7 @@
 # Notes
 
 ## Open questions
-- **What of an exception that an earlier release left confirmed, though late records show that it wasn't tried?** The ticket revokes at a receipt, but that receipt has already come, and rule 11 allows no wait for the next. So the service revokes it as `untested` when it starts, and the history's entry has an empty `by`. If those restaurants should keep it until their next receipt, say so before this is deployed.
+None.
 
 ## Rules that must always hold
 1. A cleaning counts as evidence only when the plant's receipt agrees with its truckload.
@@ -15,6 +15,9 @@
 9. No hauler's record keeps out, removes or lowers another hauler's credible reading.
 10. Nothing is recommended or granted without two clear periods that began in the last 730 days.
 11. An exception stays confirmed only while its credible cleanings show that the longer interval was really tried.
+12. Only a credible cleaning, or a change in the interval in force, moves a trap's due date.
+13. Lateness revokes an exception only after a notice and its full 30 days. No exception outlasts a notice that's missed while it's in force, and none that has ended ever comes back.
+14. Nothing is granted to an overdue trap.
 
 ## Other rules
 - Grease and solids together may fill 25% of a trap's depth.
@@ -27,7 +30,11 @@
 - Only staff's judgment sets a longest interval. A trap whose layers all measure 0 supports 3,650 days, which is the most that the service takes.
 - A trial is confirmed by two clear periods that end after the day of the grant, each at least 80% as long as the granted interval. The first may have begun before the grant. A trial that isn't confirmed within three intervals lapses.
 - When a receipt leaves a confirmed exception with fewer than two periods that end after the day of the grant and are that long, clear or not, it's revoked as `untested`. `faster_buildup` and then `over_limit` come first where they also apply. An open request stays open, and the restaurant may ask again.
-- A confirmed exception doesn't end because credible cleanings stop coming.
+- When the service starts, it revokes as `untested` any such confirmation that an earlier release left. The history's entry has an empty `by`.
+- A trap is due on the day of its latest credible cleaning plus the interval in force today, so it may be overdue as soon as its exception ends. It's current through that day. With no credible cleaning it's never cleaned, and has no due date.
+- An inspector may serve a notice on a trap that isn't current and has no open notice. It's open for 30 days after the day that it's served. It's answered as soon as a receipt in that time leaves the trap current, by the interval in force after that receipt, and otherwise it's missed. Both are final. Notices aren't in the history.
+- Missing a notice revokes the exception then in force as `overdue`, before whatever a later receipt finds. An unconfirmed trial whose last day is no later than the notice's lapses instead. Without a notice, a confirmed exception doesn't end because credible cleanings stop coming.
+- A grant goes by the interval in force before it to tell whether the trap is overdue, and every other refusal comes first. An overdue trap's requests, recommendations and reviews go on.
 - A period's rate is the layers found at its end over its days. A period that isn't clear still limits the interval, but never counts toward a grant or a confirmation.
 - Dates are days in UTC. A cleaning or a blockage may be from any day from 2000 to today, even from before the trap was registered.
 - Any hauler may record a cleaning of any trap. Each may have one record of a trap for a day, whatever its load's standing, and a load has one of each of its traps. The layers can't be deeper than the trap.
@@ -38,7 +45,8 @@
 - An inspector or an engineer may deny only a request that's waiting for them. A supervisor may deny any open one.
 - A new grant replaces the trap's earlier exception. When an exception lapses or is revoked, the trap goes back to its standard interval.
 - A credible cleaning after the day of the grant that finds the trap over the limit revokes the exception, even if the cleaning was late.
-- A receipt that comes after a trial's last day can't confirm it. The lapse shows at once in the assessment, and enters the history with the trap's next receipt, withdrawn load or request.
+- A receipt that comes after a trial's last day can't confirm it.
+- A lapse, or a revocation for a missed notice, shows at once everywhere. It enters the history with the trap's next receipt, withdrawn load, request or notice.
 - The standard interval stands even if the evidence supports less. The assessment shows both.
 - An account has one role for good. The administrator takes no part in decisions, but is trusted: whoever holds an invitation's or a reset's code can take that account.
 - A load has at most 100 cleanings, a hauler 1,000 loads without a receipt, and a trap 1,000 requests. A body may be 64 KiB.
