@@ -1,12 +1,13 @@
-// Opens data that an earlier release saved, when a day had only one record. old_data/store has the
-// files from a scene on that release, and old_data/replies.txt has some of its last replies, each
-// after its path. Neither can be made again by this program.
+// Opens data that earlier releases saved. Each store has the files from a scene on its release, and
+// goes with some of that scene's last replies, each after its path. Neither can be made again by
+// this program.
 import server/scenarios { checkpoint, move_clock, power_loss, start, write_file }
 import /src/main
 import ./helpers { Town, days_ago, log_in, try_log_in }
 
 with scenarios
 
+// These are from when a day had only one record.
 const store: [(Str, [u8])] = embed "old_data/store/"
 const replies: Str = embed "old_data/replies.txt"
 const saved_at_ms = 1_820_307_601_660
@@ -19,10 +20,17 @@ const trial_trap = "0676c6398a92e8f0af569eac31181c25"
 const tested_trap = "0668a13e0f37c02281deb4bb7c387efc"
 const untested_trap = "0668a13e0bdc602b49e70c356dbdc729"
 
-fn on_old_data(scene: fn(Town)) {
+// These are from before there were notices. The trap is confirmed for 90 days, and was last cleaned
+// on day 180 of its exception. It's now day 400.
+const late_store: [(Str, [u8])] = embed "old_data/late_store/"
+const late_replies: Str = embed "old_data/late_replies.txt"
+const late_saved_at_ms = 1_838_451_600_841
+const late_trap = "0668a13e0bdc602b49e70c356dbdc729"
+
+fn on_store(files: [(Str, [u8])], at_ms: Int, trap: Str, scene: fn(Town)) {
   scenarios.run(main.main, autostart: false, () => {
-    for (name, contents) in store { write_file("data/{name}", contents) }
-    move_clock(Duration.from_ms(saved_at_ms - checkpoint().at))
+    for (name, contents) in files { write_file("data/{name}", contents) }
+    move_clock(Duration.from_ms(at_ms - checkpoint().at))
     start([])
     scene(Town {
       admin: log_in("admin"),
@@ -33,17 +41,28 @@ fn on_old_data(scene: fn(Town)) {
       engineer: log_in("engineer"),
       supervisor: log_in("supervisor"),
       restaurant_id: try_log_in("restaurant", "restaurant password").text_at("id"),
-      trap: trial_trap,
+      trap,
     })
   })
 }
 
+fn on_old_data(scene: fn(Town)) { on_store(store, saved_at_ms, trial_trap, scene) }
+
+fn expect_same_replies(town: Town, saved: Str) {
+  for line in saved.lines() {
+    (path, body) = line.cut(' ')
+    expect town.supervisor.get(path).body == body
+  }
+}
+
 test "old data gives the same loads, assessments and histories" {
-  on_old_data(town => {
-    for line in replies.lines() {
-      (path, body) = line.cut(' ')
-      expect town.supervisor.get(path).body == body
-    }
+  on_old_data(town => expect_same_replies(town, replies))
+}
+
+test "a trap that was late before there were notices keeps its exception" {
+  on_store(late_store, late_saved_at_ms, late_trap, town => {
+    expect_same_replies(town, late_replies)
+    expect town.standing() == ("confirmed", 90)
   })
 }
 
