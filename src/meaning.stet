@@ -102,6 +102,25 @@ pub spec fn State.days_allowed(self, trap_id: Str, today: Date) -> Int {
   @traps.row(trap_id)?.standard_days else 0
 }
 
+// Whether `last` is the day of the trap's latest credible cleaning, or is none and there's been
+// none.
+pub spec fn State.is_last_cleaned(self, trap_id: Str, last: Date?) -> Bool {
+  (if last is some(found) { @is_credible(trap_id, found) }) and every date: Date {
+    if @is_credible(trap_id, date) { last is some(found) and not is_earlier(found, date) }
+  }
+}
+
+// Whether the trap has had a credible cleaning within the interval in force.
+pub spec fn State.is_current(self, trap_id: Str, today: Date) -> Bool {
+  any date: Date {
+    @is_credible(trap_id, date) and time.days_between(date, today) <= @days_allowed(trap_id, today)
+  }
+}
+
+pub spec fn State.is_overdue(self, trap_id: Str, today: Date) -> Bool {
+  (any date: Date { @is_credible(trap_id, date) }) and not @is_current(trap_id, today)
+}
+
 // Whether `id` is a blockage of the last 365 days that the trap drains through.
 pub spec fn State.is_affected_by(self, trap_id: Str, id: Text, today: Date) -> Bool {
   @traps.row(trap_id) is some(trap)

@@ -6,6 +6,7 @@ import server/saved_state { Tx }
 import server/store
 import ./core/approval { ExceptionRequest, Facts }
 import ./core/buildup { Evidence, Period, Visit, is_earlier }
+import ./core/due { Due }
 import ./core/hauling { Cleaning, Load }
 import ./core/history { Entry, Event }
 import ./core/sewer { SegmentId }
@@ -195,6 +196,35 @@ pub fn State.interval(self, trap_id: Str, today: Date) -> Interval {
   }
 
   @trap(trap_id).standard_days
+}
+
+// Returns the day of a trap's latest credible cleaning. It reads no further back, since the
+// schedule asks this of every trap.
+fn State.last_cleaned(self, trap_id: Str) -> Date? {
+  claim @is_last_cleaned(trap_id, result)
+
+  for row in @cleanings.all().under(trap_id).reversed() {
+    if @load_of(row.value()).standing() == :confirmed { return row.key().1 }
+  }
+
+  none
+}
+
+pub fn State.due(self, trap_id: Str, today: Date) -> Due {
+  claim @is_last_cleaned(trap_id, result.last_cleaned)
+  claim result.interval_days == @days_allowed(trap_id, today)
+
+  Due { last_cleaned: @last_cleaned(trap_id), interval_days: @interval(trap_id, today) }
+}
+
+// Whether a load with no receipt has a record of the trap after `date`, or with none, at all.
+pub fn State.awaits_receipt_after(self, trap_id: Str, date: Date?) -> Bool {
+  for row in @cleanings.all().under(trap_id).reversed() {
+    if date is some(last) and row.key().1 <= last { break }
+    if @load_of(row.value()).standing() == :awaiting_receipt { return true }
+  }
+
+  false
 }
 
 pub fn State.facts(self, trap_id: Str, today: Date) -> Facts {

@@ -26,6 +26,16 @@ pub fn Status.reason(self) -> Reason? {
   if self is :revoked(reason) { reason } else { none }
 }
 
+// A status without its reason.
+pub type StatusName = trial | confirmed | lapsed | revoked
+
+pub table name_of(status: Status) -> StatusName {
+  :trial      => :trial
+  :confirmed  => :confirmed
+  :lapsed     => :lapsed
+  :revoked(_) => :revoked
+}
+
 // `request` is the id of the request that was granted. Read `status` through `status_on`.
 pub data Exception { request: Text, days: Interval, granted_on: Date, status: Status = :trial }
 

@@ -7,10 +7,11 @@ import server/verbs { Verbs }
 import /src/access
 import /src/core/buildup { Evidence, Period }
 import /src/core/history { Entry, Event, Step }
-import /src/core/trial { Exception, Reason, Status }
+import /src/core/trial { Exception, Reason, StatusName }
 import /src/core/units { Interval, Note }
 import /src/state { database, State }
 import ./paging { Listing, Wanted }
+import ./schedule { ScheduleItem }
 
 pub fn add_routes(edit router: http.Router<Text>) {
   router.read("GET /traps/:id/assessment", show)
@@ -37,15 +38,6 @@ fn view_of(period: Period) -> PeriodView {
   PeriodView { from, to, days, layers_mm, mm_per_day, is_clear }
 }
 
-type StatusName = trial | confirmed | lapsed | revoked
-
-table name_of(status: Status) -> StatusName {
-  :trial      => :trial
-  :confirmed  => :confirmed
-  :lapsed     => :lapsed
-  :revoked(_) => :revoked
-}
-
 data ExceptionView is Json {
   request: Text,
   days: Interval,
@@ -60,7 +52,7 @@ fn exception_view(exception: Exception, today: Date) -> ExceptionView {
   ExceptionView {
     request,
     days,
-    status: name_of(exception.status_on(today)),
+    status: trial.name_of(exception.status_on(today)),
     reason: exception.status.reason(),
     granted_on,
     trial_ends: exception.trial_ends(),
@@ -74,6 +66,7 @@ data Assessment {
   periods: List<PeriodView>,
   doubtful_cleanings: List<Date>,
   recent_blockages: List<Text>,
+  schedule: ScheduleItem,
 }
 
 Assessment is Json { writes_null = true }
@@ -86,6 +79,10 @@ fn show(caller: SignedIn<Text>, request: Request, id: Str) -> Assessment {
 fn assess(state: State, user_id: Str, id: Str, today: Date) -> Assessment {
   claim if succeeds { not access.is_hidden(state, user_id, id) }
   claim if succeeds { result.interval_days == state.days_allowed(id, today) }
+  claim if succeeds {
+    result.schedule.trap == id and result.schedule.is_true(state, today)
+  }
+
   claim if succeeds and result.supportable_days is some(longest) {
     every days in 0..=units.max_interval { state.is_safe_for(id, days) == (days <= longest) }
   }
@@ -121,6 +118,7 @@ fn assess(state: State, user_id: Str, id: Str, today: Date) -> Assessment {
       .filter(visit => not visit.is_credible)
       .map(visit => visit.date),
     recent_blockages: state.blockages_below(id, today),
+    schedule: schedule.item_of(state, id, today),
   }
 }
 

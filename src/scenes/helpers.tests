@@ -190,6 +190,19 @@ pub fn Town.standing(self) -> (Text, Int) {
   (assessment.text_at("exception.status"), assessment.int_at("interval_days"))
 }
 
+// Returns the trap's state in the schedule, and the days from today until it's due.
+pub fn Town.due(self) -> (Text, Int) {
+  assessment = @assessment()
+  due_on = json.decode<Date>(assessment.json_at("schedule.due_on"))
+  days_left = time.days_between(days_ago(0), due_on)
+  expect assessment.int_at("schedule.days_overdue") == max(-days_left, 0)
+  (assessment.text_at("schedule.state"), days_left)
+}
+
+pub fn Town.awaits_receipt(self) -> Bool {
+  json.decode<Bool>(@assessment().json_at("schedule.awaiting_receipt"))
+}
+
 // Lets days pass, and returns the town with everyone signed in again, since sessions expire.
 pub fn Town.after_days(self, count: Int) -> Town {
   move_clock(day * count)

@@ -72,6 +72,15 @@ fn Trap.interval(self, today: Int) -> Int {
   if @trial is some(trial) and @is_excepted(today) { trial.days } else { 30 }
 }
 
+fn Trap.last_cleaned(self) -> Int? {
+  @records.filter(record => record.is_confirmed).map(record => record.day).max()
+}
+
+// Every trap in the model has been cleaned.
+fn Trap.days_left(self, today: Int) -> Int {
+  (@last_cleaned() else panic("it starts with three cleanings")) + @interval(today) - today
+}
+
 fn Trap.recent(self, today: Int) -> List<Text> {
   @blockages.filter(blockage => today - blockage.day <= 365).map(blockage => blockage.id)
 }
@@ -338,6 +347,13 @@ fn Model.compare(self) {
       == trap.recent(@today).sorted()
     if trap.status(@today) is some(status) { expect found.text_at("exception.status") == status }
     expect town.steps() == trap.steps
+
+    days_left = trap.days_left(@today)
+    expect town.due() == (if days_left < 0 { "overdue" } else { "current" }, days_left)
+    expect town.awaits_receipt() == trap.records.any(record => {
+      @pending.any(((_, load)) => load == record.load)
+        and trap.records.all(other => not other.is_confirmed or other.day < record.day)
+    })
   }
 }
 

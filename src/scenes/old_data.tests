@@ -48,10 +48,18 @@ fn on_store(files: [(Str, [u8])], at_ms: Int, trap: Str, scene: fn(Town)) {
 
 fn on_old_data(scene: fn(Town)) { on_store(store, saved_at_ms, trial_trap, scene) }
 
+// An assessment has since gained a last field, `schedule`.
 fn expect_same_replies(town: Town, saved: Str) {
   for line in saved.lines() {
     (path, body) = line.cut(' ')
-    expect town.supervisor.get(path).body == body
+    reply = town.supervisor.get(path)
+    added = if path.ends_with("/assessment") {
+      ",\"schedule\":{reply.json_at("schedule")}"
+    } else {
+      ""
+    }
+
+    expect reply.body.strip_suffix("{added}}") == body?.strip_suffix("}")
   }
 }
 
@@ -62,7 +70,7 @@ test "old data gives the same loads, assessments and histories" {
 test "a trap that was late before there were notices keeps its exception" {
   on_store(late_store, late_saved_at_ms, late_trap, town => {
     expect_same_replies(town, late_replies)
-    expect town.standing() == ("confirmed", 90)
+    expect town.standing() == ("confirmed", 90) and town.due() == ("overdue", -130)
   })
 }
 
