@@ -16,6 +16,7 @@ import ./routes/assessments
 import ./routes/blockages
 import ./routes/loads
 import ./routes/requests
+import ./routes/schedule
 import ./routes/segments
 import ./routes/traps
 import ./state { admin_role, database }
@@ -26,6 +27,7 @@ fn add_routes(edit router: http.Router<Text>) {
   traps.add_routes(edit router)
   loads.add_routes(edit router)
   assessments.add_routes(edit router)
+  schedule.add_routes(edit router)
   blockages.add_routes(edit router)
   requests.add_routes(edit router)
   router.health("/healthz", () => true)

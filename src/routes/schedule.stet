@@ -1,10 +1,16 @@
 // When each trap is due.
 import json { Json }
 import time { Date, days_between }
+import server/http { Request, SignedIn }
+import server/verbs { Verbs }
+import /src/access
 import /src/core/due { Due, DueState }
 import /src/core/trial { StatusName }
 import /src/core/units { Interval }
-import /src/state { Name, State }
+import /src/state { database, Name, State }
+import ./paging { Listing, Wanted }
+
+pub fn add_routes(edit router: http.Router<Text>) { router.read("GET /schedule", list) }
 
 pub data ScheduleItem {
   trap: Text,
@@ -50,4 +56,74 @@ pub fn item_of(state: State, id: Str, today: Date) -> ScheduleItem {
     days_overdue: found.days_overdue(today),
     awaiting_receipt: state.awaits_receipt_after(id, found.last_cleaned),
   }
+}
+
+// The schedule's order. The never cleaned come first, and ties go by id, as in the list of traps.
+data Place { due_day: Int, trap: Text }
+Place is Ordered
+
+fn ScheduleItem.place(self) -> Place {
+  due_day = if @due_on is some(date) { date.day_number() } else { Int.min_value() }
+  Place { due_day, trap: @trap }
+}
+
+// A cursor holds the last item's place and not its position, so that a trap which is cleaned
+// between two pages makes no other trap repeat or go missing.
+fn Place.cursor(self) -> Text { "{@due_day}_{@trap}" }
+
+// Returns none for anything but a cursor, which then gets the first page, as in the other lists.
+fn place_of(cursor: Str) -> Place? {
+  (day, trap) = cursor.cut('_')
+  Place { due_day: try day.to_int(), trap: try trap }
+}
+
+data Filter is http.Query { state: DueState?, due_by: Date? }
+
+fn Filter.keeps(self, item: ScheduleItem) -> Bool {
+  is_later = @due_by is some(due_by) and item.due_on is some(due_on) and due_on > due_by
+  not is_later and (@state is none or @state == item.state)
+}
+
+fn list(
+  caller: SignedIn<Text>,
+  request: Request,
+  wanted: Wanted,
+  filter: Filter,
+) -> Listing<ScheduleItem> {
+  today = time.date(Clock.now())
+  database.read(request, state => page_for(state, caller.id, wanted, filter, today))
+}
+
+fn page_for(
+  state: State,
+  user_id: Str,
+  wanted: Wanted,
+  filter: Filter,
+  today: Date,
+) -> Listing<ScheduleItem> {
+  claim if succeeds {
+    every item in result.items {
+      not access.is_hidden(state, user_id, item.trap) and item.is_true(state, today)
+    }
+  }
+
+  viewer = access.permit(state, user_id, :see_cases)
+  start = place_of(wanted.from)
+  var items = List<ScheduleItem>()
+  for (id, trap) in state.traps.all().to_list() {
+    if not viewer.may_see(trap) { continue }
+    item = item_of(state, id, today)
+    is_sent = start is some(last) and item.place() <= last
+    if filter.keeps(item) and not is_sent { items.push(item) }
+  }
+
+  items.sort_by(item => item.place())
+  next: Text? = if items.size > wanted.limit {
+    items[wanted.limit - 1].place().cursor()
+  } else {
+    none
+  }
+
+  items.truncate(wanted.limit)
+  Listing { items, next }
 }

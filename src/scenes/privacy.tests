@@ -28,7 +28,10 @@ fn keeps_from_rival(make_secret: fn(Town) -> Reply) {
 
     // So the rival has rows on both sides of the secret, and is sent ids that were made after it.
     expect Town { ..rival, trap: rival.add_trap("oak") }.ask(60).status() == 201
-    worlds.also_get(["/traps?limit=1", "/requests?limit=1", "/requests?stage=granted"])
+    worlds.also_get([
+      "/traps?limit=1", "/requests?limit=1", "/requests?stage=granted", "/schedule?limit=1",
+      "/schedule?state=current",
+    ])
   })
 }
 

@@ -33,6 +33,7 @@ test "each route refuses every role but its own" {
       ("GET", "/traps/x/assessment", "", "restaurant {city}"),
       ("GET", "/traps/x/history", "", "restaurant {city}"),
       ("POST", "/traps/x/revocation", `{}`, "supervisor"),
+      ("GET", "/schedule", "", "restaurant {city}"),
       ("GET", "/loads", "", "hauler plant {city}"),
       ("GET", "/loads/x", "", "hauler plant {city}"),
       (
