@@ -378,6 +378,7 @@ fn State.is_ready_to_grant(self, trap_id: Str, exception: Exception, today: Date
     and request.stage(@blockages_below(trap_id, today)) == :awaiting_supervisor
     and @interval(trap_id, today) < exception.days <= recommended_days
     and @evidence(trap_id).supportable_days(today) is not none
+    and @due_state(trap_id, today) != :overdue
     and exception.status == :trial
     and exception.granted_on == today
 }

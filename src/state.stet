@@ -6,7 +6,7 @@ import server/saved_state { Tx }
 import server/store
 import ./core/approval { ExceptionRequest, Facts }
 import ./core/buildup { Evidence, Period, Visit, is_earlier }
-import ./core/due { Due }
+import ./core/due { Due, DueState }
 import ./core/hauling { Cleaning, Load }
 import ./core/history { Entry, Event }
 import ./core/sewer { SegmentId }
@@ -217,6 +217,13 @@ pub fn State.due(self, trap_id: Str, today: Date) -> Due {
   Due { last_cleaned: @last_cleaned(trap_id), interval_days: @interval(trap_id, today) }
 }
 
+pub fn State.due_state(self, trap_id: Str, today: Date) -> DueState {
+  claim (result == :current) == @is_current(trap_id, today)
+  claim (result == :overdue) == @is_overdue(trap_id, today)
+
+  @due(trap_id, today).state(today)
+}
+
 // Whether a load with no receipt has a record of the trap after `date`, or with none, at all.
 pub fn State.awaits_receipt_after(self, trap_id: Str, date: Date?) -> Bool {
   for row in @cleanings.all().under(trap_id).reversed() {
@@ -229,6 +236,7 @@ pub fn State.awaits_receipt_after(self, trap_id: Str, date: Date?) -> Bool {
 
 pub fn State.facts(self, trap_id: Str, today: Date) -> Facts {
   claim result.today == today and result.current_days == @days_allowed(trap_id, today)
+  claim result.is_overdue == @is_overdue(trap_id, today)
   claim @has_evidence(trap_id, result.evidence)
   claim every days in 0..=units.max_interval {
     result.evidence.is_safe_for(days) == @is_safe_for(trap_id, days)
@@ -241,6 +249,7 @@ pub fn State.facts(self, trap_id: Str, today: Date) -> Facts {
   Facts {
     today,
     current_days: @interval(trap_id, today),
+    is_overdue: @due_state(trap_id, today) == :overdue,
     evidence: @evidence(trap_id),
     blockages: @blockages_below(trap_id, today),
   }

@@ -332,9 +332,16 @@ fn with_evidence(first_day: Int = -30) -> State {
 }
 
 // The open request is also recommended for 90 days.
-fn ready_to_grant(first_day: Int = -30) -> State {
+fn recommended(first_day: Int = -30) -> State {
   var state = with_evidence(first_day)
   expect state.requests.update("open", request => { request.recommended_days = 90 })
+  state
+}
+
+// The trap is also current, and due today. Its last period isn't clear.
+fn ready_to_grant(first_day: Int = -30) -> State {
+  var state = recommended(first_day)
+  add_received_load(edit state, "latest", 370)
   state
 }
 
@@ -393,6 +400,16 @@ test "a grant is longer than the interval in force" {
   expect who_may_after(before, state => grant(edit state, 61)) == ["supervisor"]
 }
 
+test "nothing is granted to a trap that's overdue by the interval that it had" {
+  var before = recommended()
+  add_received_load(edit before, "latest", 369)
+  add_load(edit before, "unconfirmed", 400)
+  expect who_may_after(before, state => grant(edit state, 75)) == []
+
+  before.exceptions.put("trap", Exception { ..trial_of(31), request: "closed", status: :confirmed })
+  expect who_may_after(before, state => grant(edit state, 75)) == ["supervisor"]
+}
+
 test "a grant closes its request and starts a trial today, both or neither" {
   before = ready_to_grant()
   expect who_may_after(before, state => close_as_granted(edit state)) == []
@@ -432,7 +449,7 @@ test "a receipt that shows faster buildup has to revoke the exception" {
 
 // The trial was granted on day 200, so today it has 25 days left. The last cleaning was on day 200.
 fn late_in_trial() -> State {
-  var state = ready_to_grant()
+  var state = recommended()
   receive(edit state, "pending")
   grant_as(edit state, Exception { ..trial_of(75), granted_on: day(200) })
   state

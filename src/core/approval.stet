@@ -70,6 +70,7 @@ pub table Refusal         | message: Literal {
   longer_than_recommended | "that's longer than the inspector recommended"
   too_little_evidence     | "the trap has too few recent clear periods between credible cleanings"
   unsupported             | "the trap would pass the limit sooner at its fastest credible rate"
+  overdue                 | "the trap is overdue for a cleaning"
 }
 
 fn ExceptionRequest.check_open(self) {
@@ -147,7 +148,13 @@ pub fn ExceptionRequest.clear(edit self, reviewed: [Text], blockages: [Text]) {
 }
 
 // What's known on the day of a decision, which may be more than the inspector knew.
-pub data Facts { today: Date, current_days: Interval, evidence: Evidence, blockages: List<Text> }
+pub data Facts {
+  today: Date,
+  current_days: Interval,
+  is_overdue: Bool,
+  evidence: Evidence,
+  blockages: List<Text>,
+}
 
 // `id` is this request's.
 pub fn ExceptionRequest.grant(edit self, id: Str, days: Interval, facts: Facts) -> Exception {
@@ -157,7 +164,8 @@ pub fn ExceptionRequest.grant(edit self, id: Str, days: Interval, facts: Facts) 
       and facts.current_days < days <= recommended
       and (every blockage in facts.blockages { @cleared.has(blockage) })
       and facts.evidence.is_enough(facts.today)
-      and facts.evidence.is_safe_for(days))
+      and facts.evidence.is_safe_for(days)
+      and not facts.is_overdue)
 
   claim if succeeds {
     result == Exception { request: id, days, granted_on: facts.today, status: :trial }
@@ -171,6 +179,7 @@ pub fn ExceptionRequest.grant(edit self, id: Str, days: Interval, facts: Facts) 
   check_longer(days, facts.current_days)
   if days > recommended_days { fail Refusal.longer_than_recommended }
   check_supported(days, facts.evidence, facts.today)
+  if facts.is_overdue { fail Refusal.overdue }
   @outcome = :granted
   Exception { request: id, days, granted_on: facts.today }
 }

@@ -139,3 +139,46 @@ test "evidence can grow too old between a recommendation and its grant" {
     expect town.recommend(town.ask(90).text_at("id"), 90).text_at("error") == "too_little_evidence"
   })
 }
+
+test "an overdue trap's grant is refused last, and waits for a credible cleaning" {
+  in_town(start => {
+    start.gather_evidence()
+    town = start.after_days(31)
+    id = town.recommended(90)
+    expect town.grant(id, 91).text_at("error") == "longer_than_recommended"
+    expect town.grant(id, 30).text_at("error") == "not_longer"
+
+    blockage = town.block("main")
+    expect town.grant(id, 90).text_at("error") == "needs_review"
+    expect town.review(id, [blockage]).status() == 200
+
+    load = town.record(0, 75).text_at("id")
+    refusal = town.grant(id, 90)
+    expect refusal.status() == 409 and refusal.text_at("error") == "overdue"
+    expect town.stage(id) == "awaiting_supervisor"
+
+    expect town.receive(load).status() == 200
+    expect town.grant(id, 90).status() == 200
+    expect town.due() == ("current", 90)
+  })
+}
+
+test "an unsupported grant is refused as that, though the trap is overdue too" {
+  in_town(start => {
+    start.gather_evidence()
+    town = start.after_days(60)
+    id = town.recommended(90)
+    town.clean(50, 50)
+    expect town.grant(id, 51).text_at("error") == "unsupported"
+    expect town.grant(id, 50).text_at("error") == "overdue"
+  })
+}
+
+test "a grant on the due date needs no new cleaning" {
+  in_town(start => {
+    start.gather_evidence()
+    town = start.after_days(30)
+    expect town.grant(town.recommended(90), 90).status() == 200
+    expect town.due() == ("current", 60)
+  })
+}

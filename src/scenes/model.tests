@@ -286,8 +286,9 @@ fn Trap.take_step(edit self, town: Town, step: Step, today: Int) {
       }
     }
     (:grant(days), some(case)) => {
-      is_fair =
-        @unreviewed(case, today).is_empty() and @allows(days.count, case.recommended else 0, today)
+      is_fair = @unreviewed(case, today).is_empty()
+        and @allows(days.count, case.recommended else 0, today)
+        and @days_left(today) >= 0
       if accepts(town.grant(case.id, days.count), is_fair) {
         @trial = Trial { days: days.count, granted_on: today }
         @close("granted")

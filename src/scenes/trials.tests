@@ -14,7 +14,10 @@ test "two periods near the new interval confirm a trial, which then outlives its
     town = town.after_days(400)
     expect town.standing() == ("confirmed", 90)
     expect town.ask(90).text_at("error") == "not_longer"
-    expect town.grant(town.recommended(100), 100).status() == 200
+    id = town.recommended(100)
+    expect town.grant(id, 100).text_at("error") == "overdue"
+    town.clean(0, 200)
+    expect town.grant(id, 100).status() == 200
     expect town.standing() == ("trial", 100)
   })
 }
