@@ -19,6 +19,7 @@ pub type Action =
   | review
   | deny
   | decide
+  | serve_notice
 
 fn allowed_roles(action: Action) -> List<Role> {
   match action {
@@ -36,6 +37,7 @@ fn allowed_roles(action: Action) -> List<Role> {
     :review => [:engineer]
     :deny => [:inspector, :engineer, :supervisor]
     :decide => [:supervisor]
+    :serve_notice => [:inspector]
   }
 }
 

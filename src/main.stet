@@ -15,6 +15,7 @@ import ./routes/accounts
 import ./routes/assessments
 import ./routes/blockages
 import ./routes/loads
+import ./routes/notices
 import ./routes/requests
 import ./routes/schedule
 import ./routes/segments
@@ -28,6 +29,7 @@ fn add_routes(edit router: http.Router<Text>) {
   loads.add_routes(edit router)
   assessments.add_routes(edit router)
   schedule.add_routes(edit router)
+  notices.add_routes(edit router)
   blockages.add_routes(edit router)
   requests.add_routes(edit router)
   router.health("/healthz", () => true)

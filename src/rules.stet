@@ -17,6 +17,7 @@ pub State is saved_state.Stored {
       requests,
       exceptions,
       history: events,
+      notices,
     } = after
 
     role = before.roles.get(tx.user_id)
@@ -244,6 +245,31 @@ pub State is saved_state.Stored {
     )
     proved require kept_loads_are_judged
 
+    notices_are_fair = notices.all_changes(
+      before.notices,
+      ((trap_id, _), old_notice, new_notice) => {
+        now = new_notice else return false
+        old_notice is none
+          and role == :inspector
+          and now == Notice { by: tx.user_id, served_on: today, note: now.note }
+          and before.is_ready_to_serve(trap_id, today)
+      },
+    )
+
+    kept_notices_are_fair = tx.keeps_rule(
+      "an inspector serves one notice at a time on a trap that isn't current, and it stays",
+      notices_are_fair,
+    )
+    proved require kept_notices_are_fair
+
+    notices_are_judged = notices.all_changes(before.notices, ((trap_id, _), old_notice, _) => {
+      old_notice is not none or after.is_up_to_date(trap_id, today)
+    })
+
+    kept_notices_are_judged =
+      tx.keeps_rule("a notice saves the lapse or the revocation that's due", notices_are_judged)
+    proved require kept_notices_are_judged
+
     history_stays = events.all_old_rows(before.history, _ => false)
     kept_history_stays = tx.keeps_rule("history is never rewritten", history_stays)
     proved require kept_history_stays
@@ -381,6 +407,12 @@ fn State.is_ready_to_grant(self, trap_id: Str, exception: Exception, today: Date
     and @due_state(trap_id, today) != :overdue
     and exception.status == :trial
     and exception.granted_on == today
+}
+
+fn State.is_ready_to_serve(self, trap_id: Str, today: Date) -> Bool {
+  @traps.has(trap_id)
+    and @due_state(trap_id, today) != :current
+    and not @has_open_notice(trap_id, today)
 }
 
 fn State.has_safe_interval(self, trap_id: Str) -> Bool {

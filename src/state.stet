@@ -9,6 +9,7 @@ import ./core/buildup { Evidence, Period, Visit, is_earlier }
 import ./core/due { Due, DueState }
 import ./core/hauling { Cleaning, Load }
 import ./core/history { Entry, Event }
+import ./core/notice { Notice }
 import ./core/sewer { SegmentId }
 import ./core/trial { Exception, Status }
 import ./core/units { DepthMm, Interval, Note }
@@ -78,6 +79,9 @@ pub type State {
 
   // By trap, and then in the order that things happened.
   pub history: store.Table<(Text, Text), Event> = store.Table(),
+
+  // By trap, and then in the order that they were served.
+  pub notices: store.Table<(Text, Text), Notice> = store.Table(),
 }
 
 pub State is store.Tables { cleanings as store.key_version(2, by: with_record_id) }
@@ -185,6 +189,25 @@ pub fn State.blockages_below(self, trap_id: Str, today: Date) -> List<Text> {
   claim every id: Text { result.has(id) == @is_affected_by(trap_id, id, today) }
 
   sewer.recent_blockages(@segments, @blockages, @trap(trap_id).segment, today)
+}
+
+// Returns a trap's notices, oldest first.
+pub fn State.notices_on(self, trap_id: Str) -> List<Notice> {
+  claim every notice in result {
+    any id: Text { @notices.row((trap_id, id)) == notice }
+  }
+
+  claim every id: Text {
+    if @notices.row((trap_id, id)) is some(notice) { result.has(notice) }
+  }
+
+  @notices.all().under(trap_id).values()
+}
+
+pub fn State.has_open_notice(self, trap_id: Str, today: Date) -> Bool {
+  claim result == any id: Text { @notices.row((trap_id, id))?.status_on(today) == :open }
+
+  @notices_on(trap_id).any(notice => notice.status_on(today) == :open)
 }
 
 // Returns the most days that a trap may go between cleanings.

@@ -600,3 +600,40 @@ test "a revocation is saved with its reason in the history" {
     expect found.join(" ") == allowed
   }
 }
+
+fn notice_on(on_day: Int) -> Notice { Notice { by: "inspector", served_on: day(on_day), note: "" } }
+
+fn serve(edit state: State, on_day: Int = 400) {
+  state.notices.insert(("trap", "{on_day}"), notice_on(on_day))
+}
+
+test "only an inspector serves a notice, in their own name, today, on a trap that isn't current" {
+  expect who_may(state => serve(edit state)) == ["inspector"]
+  expect who_may_after(ready_to_grant(), state => serve(edit state)) == []
+  for (trap_id, notice) in [
+    ("trap", notice_on(399)),
+    ("trap", notice_on(401)),
+    ("trap", Notice { ..notice_on(400), by: "supervisor" }),
+    ("unknown", notice_on(400)),
+  ] {
+    expect who_may(state => state.notices.insert((trap_id, "new"), notice)) == []
+  }
+}
+
+test "a trap is served again only once its notice has closed, and a notice stays" {
+  for (on_day, allowed) in [(369, "inspector"), (370, "")] {
+    var before = example()
+    serve(edit before, on_day)
+    expect who_may_after(before, state => serve(edit state)).join(" ") == allowed
+
+    key = ("trap", "{on_day}")
+    expect who_may_after(before, state => state.notices.put(key, notice_on(400))) == []
+    expect who_may_after(before, state => state.notices.remove(key)) == []
+  }
+}
+
+test "a notice has to save a lapse" {
+  var before = recommended()
+  grant_as(edit before, Exception { ..trial_of(75), granted_on: day(174) })
+  expect_due(before, "inspector", :lapsed, state => serve(edit state))
+}

@@ -5,6 +5,7 @@ import server/http { Request, SignedIn }
 import server/verbs { Verbs }
 import /src/access
 import /src/core/due { Due, DueState }
+import /src/core/notice { NoticeStatus }
 import /src/core/trial { StatusName }
 import /src/core/units { Interval }
 import /src/state { database, Name, State }
@@ -22,6 +23,7 @@ pub data ScheduleItem {
   state: DueState,
   days_overdue: Int,
   awaiting_receipt: Bool,
+  notice: NoticeStatus?,
 }
 
 pub ScheduleItem is Json { writes_null = true }
@@ -55,6 +57,7 @@ pub fn item_of(state: State, id: Str, today: Date) -> ScheduleItem {
     state: found.state(today),
     days_overdue: found.days_overdue(today),
     awaiting_receipt: state.awaits_receipt_after(id, found.last_cleaned),
+    notice: state.notices_on(id).last()?.status_on(today),
   }
 }
 

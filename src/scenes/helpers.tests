@@ -203,6 +203,16 @@ pub fn Town.awaits_receipt(self) -> Bool {
   json.decode<Bool>(@assessment().json_at("schedule.awaiting_receipt"))
 }
 
+pub fn Town.serve(self) -> Reply { @inspector.post("/traps/{@trap}/notices", `{}`) }
+
+// Returns the status of each of the trap's notices, oldest first.
+pub fn Town.notices(self) -> List<Text> {
+  page = @restaurant.get("/traps/{@trap}/notices?limit=200")
+  found = List.filled_by(page.int_at("items.size"), at => page.text_at("items.{at}.status"))
+  expect @assessment().json_at("schedule.notice") == json.encode(found.last())
+  found
+}
+
 // Lets days pass, and returns the town with everyone signed in again, since sessions expire.
 pub fn Town.after_days(self, count: Int) -> Town {
   move_clock(day * count)

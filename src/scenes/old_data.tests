@@ -71,6 +71,7 @@ test "a trap that was late before there were notices keeps its exception" {
   on_store(late_store, late_saved_at_ms, late_trap, town => {
     expect_same_replies(town, late_replies)
     expect town.standing() == ("confirmed", 90) and town.due() == ("overdue", -130)
+    expect town.notices() == [] and town.serve().status() == 201
   })
 }
 

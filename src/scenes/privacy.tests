@@ -41,6 +41,10 @@ test "a restaurant can't tell that another has a trap" {
 
 test "a restaurant can't tell that another has asked" { keeps_from_rival(town => town.ask(90)) }
 
+test "a restaurant can't tell that another was served a notice" {
+  keeps_from_rival(town => town.serve())
+}
+
 test "a restaurant can't tell that another was cleaned and granted a trial" {
   keeps_from_rival(town => {
     town.gather_evidence()

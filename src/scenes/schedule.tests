@@ -9,7 +9,7 @@ test "an assessment shows when the trap is due, with null for what it has none o
       == "\{\"trap\":\"{town.trap}\","
         + `"name":"Diner","interval_days":30,"exception":null,`
         + `"last_cleaned":null,"due_on":null,"state":"never_cleaned","days_overdue":0,`
-        + `"awaiting_receipt":false}`
+        + `"awaiting_receipt":false,"notice":null}`
 
     town.clean(10, 75)
     expect town.assessment().text_at("schedule.last_cleaned") == "{days_ago(10)}"
@@ -141,6 +141,7 @@ test "a restaurant's schedule has only its own traps" {
   with_five_traps((town, other) => {
     expect pages(other) == ["P S"] and pages(other, "limit=1") == ["P", "S"]
     expect pages(other, "state=overdue") == [""]
+    expect other.get("/traps/{town.trap}/notices").status() == 404
     expect town.hauler.get("/schedule").status() == 403
   })
 }

@@ -34,6 +34,8 @@ test "each route refuses every role but its own" {
       ("GET", "/traps/x/history", "", "restaurant {city}"),
       ("POST", "/traps/x/revocation", `{}`, "supervisor"),
       ("GET", "/schedule", "", "restaurant {city}"),
+      ("GET", "/traps/x/notices", "", "restaurant {city}"),
+      ("POST", "/traps/x/notices", `{}`, "inspector"),
       ("GET", "/loads", "", "hauler plant {city}"),
       ("GET", "/loads/x", "", "hauler plant {city}"),
       (
@@ -69,9 +71,12 @@ test "each route refuses every role but its own" {
   })
 }
 
-// A customer is a restaurant. Its trap is on trial, and its second trap has an open request.
+// A customer is a restaurant. Its trap has a notice and is on trial, and its second trap has an
+// open request.
 fn set_up_customer(name: Str) -> Customer {
   town = new_town(name)
+  note = json.object().put("note", "{name} was never cleaned").finish()
+  expect town.inspector.post("/traps/{town.trap}/notices", note).status() == 201
   town.gather_evidence()
   expect link(town.engineer, name, "main").status() == 201
   outlet = json.object().put("segment", name).finish()
@@ -81,16 +86,28 @@ fn set_up_customer(name: Str) -> Customer {
   expect town.review(id, [town.block(name)]).status() == 200
   expect town.grant(id, 90).status() == 200
   _ = haul(town.hauler, [Stop { trap: town.trap, date: days_ago(5) }])
-  _ = Town { ..town, trap: town.add_trap("oak") }.ask(60)
+  second = Town { ..town, trap: town.add_trap("oak") }
+  withdrawal = "/requests/{second.ask(60).text_at("id")}/withdrawal"
+  expect town.restaurant.post(withdrawal, `{"note":"Not yet."}`).status() == 200
+  _ = second.ask(60)
 
   spare = joined(town.admin, "{name}spare", "supervisor")
   Customer {
     people: [town.restaurant],
     staff: [town.supervisor, town.engineer, town.inspector, town.plant, town.hauler, town.admin],
     staff_only: [
-      "/accounts/*", "/segments/*", "/blockages/*", "/loads/*", "POST /traps", "/traps/:id/segment",
-      "/traps/:id/revocation", "/requests/:id/recommendation", "/requests/:id/review",
-      "/requests/:id/denial", "/requests/:id/grant",
+      "/accounts/*",
+      "/segments/*",
+      "/blockages/*",
+      "/loads/*",
+      "POST /traps",
+      "/traps/:id/segment",
+      "/traps/:id/revocation",
+      "/requests/:id/recommendation",
+      "/requests/:id/review",
+      "/requests/:id/denial",
+      "/requests/:id/grant",
+      "POST /traps/:id/notices",
     ],
     leavers: [(spare.client, town.admin.new_request("DELETE", "/accounts/{spare.id}", ""))],
   }

@@ -1,0 +1,23 @@
+// An inspector's notice that a trap has to be cleaned.
+import time { Date, days_between }
+import ./units { Note }
+
+const days_to_answer = 30
+
+pub type NoticeStatus = open | missed
+
+// `by` is the inspector's account.
+pub data Notice { by: Text, served_on: Date, note: Note }
+
+// Returns the last day on which it's open.
+pub fn Notice.answer_by(self) -> Date {
+  claim days_between(@served_on, result) == 30
+
+  @served_on.plus_days(days_to_answer) else panic("the clock is far short of the year 9999")
+}
+
+pub fn Notice.status_on(self, today: Date) -> NoticeStatus {
+  claim result == if days_between(@served_on, today) > 30 { :missed } else { :open }
+
+  if days_between(@answer_by(), today) > 0 { :missed } else { :open }
+}
