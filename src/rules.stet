@@ -249,18 +249,33 @@ pub State is saved_state.Stored {
       before.notices,
       ((trap_id, _), old_notice, new_notice) => {
         now = new_notice else return false
-        old_notice is none
-          and role == :inspector
-          and now == Notice { by: tx.user_id, served_on: today, note: now.note }
-          and before.is_ready_to_serve(trap_id, today)
+        was = old_notice
+          else return role == :inspector
+            and now == Notice { by: tx.user_id, served_on: today, note: now.note }
+            and before.is_ready_to_serve(trap_id, today)
+        role == :plant
+          and was.status_on(today) == :open
+          and now == Notice { ..was, is_answered: true }
+          and after.due_state(trap_id, today) == :current
       },
     )
 
     kept_notices_are_fair = tx.keeps_rule(
-      "an inspector serves one notice at a time on a trap that isn't current, and it stays",
+      "an inspector serves a trap that isn't current, and the plant answers for one that is",
       notices_are_fair,
     )
     proved require kept_notices_are_fair
+
+    // Otherwise a restaurant that cleaned its trap in time could still lose its exception.
+    receipts_answer = loads.all_changes(before.loads, (id, _, new_load) => {
+      new_load?.receipt is none or before.cleanings_on(id).all(((trap_id, _, _)) => {
+        not after.has_open_notice(trap_id, today) or after.due_state(trap_id, today) != :current
+      })
+    })
+
+    kept_receipts_answer =
+      tx.keeps_rule("a receipt that leaves a trap current answers its open notice", receipts_answer)
+    proved require kept_receipts_answer
 
     notices_are_judged = notices.all_changes(before.notices, ((trap_id, _), old_notice, _) => {
       old_notice is not none or after.is_up_to_date(trap_id, today)

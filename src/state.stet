@@ -427,6 +427,19 @@ pub fn State.remove_load(edit self, id: Str) -> List<CleaningKey> {
   keys
 }
 
+// Answers the open notice of each trap that had one of these cleanings, if the trap is current.
+fn State.answer_notices(edit self, cleanings: [CleaningKey], today: Date) {
+  for (key, notice) in cleanings.flat_map(((trap_id, _, _)) => @notices_to_answer(trap_id, today)) {
+    @notices.put(key, Notice { ..notice, is_answered: true })
+  }
+}
+
+fn State.notices_to_answer(self, trap_id: Str, today: Date) -> List<((Text, Text), Notice)> {
+  @notices.all().under(trap_id).to_list().filter(((_, notice)) => {
+    notice.status_on(today) == :open and @due_state(trap_id, today) == :current
+  })
+}
+
 // Saves a load that now has its receipt, and acts on the new evidence.
 pub fn State.receive(edit self, edit tx: Tx, id: Str, load: Load) {
   claim if (old self).has_only_safe_exceptions() { @has_only_safe_exceptions() }
@@ -437,6 +450,9 @@ pub fn State.receive(edit self, edit tx: Tx, id: Str, load: Load) {
   @loads.put(id, load)
   cleanings = @cleanings_on(id)
   @judge_exceptions(edit tx, cleanings)
+
+  // This comes second, as it goes by the interval that's in force after the receipt.
+  @answer_notices(cleanings, time.date(tx.now))
   prove every trap_id: Text {
     @is_judged(trap_id, time.date(tx.now)) or @has_same_evidence(old self, trap_id)
   }

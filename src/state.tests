@@ -614,6 +614,7 @@ test "only an inspector serves a notice, in their own name, today, on a trap tha
     ("trap", notice_on(399)),
     ("trap", notice_on(401)),
     ("trap", Notice { ..notice_on(400), by: "supervisor" }),
+    ("trap", Notice { ..notice_on(400), is_answered: true }),
     ("unknown", notice_on(400)),
   ] {
     expect who_may(state => state.notices.insert((trap_id, "new"), notice)) == []
@@ -636,4 +637,35 @@ test "a notice has to save a lapse" {
   var before = recommended()
   grant_as(edit before, Exception { ..trial_of(75), granted_on: day(174) })
   expect_due(before, "inspector", :lapsed, state => serve(edit state))
+}
+
+fn answer(edit state: State, served_day: Int) {
+  expect state.notices.update(("trap", "{served_day}"), notice => { notice.is_answered = true })
+}
+
+test "a receipt answers a notice just if that's open and the trap is then current" {
+  for (served_day, cleaned_day, is_due) in [
+    (370, 370, true),
+    (369, 370, false),
+    (370, 369, false),
+  ] {
+    var before = example()
+    serve(edit before, served_day)
+    add_load(edit before, "new", cleaned_day)
+    for is_answered in [true, false] {
+      found = who_may_after(before, state => {
+        receive(edit state, "new")
+        if is_answered { answer(edit state, served_day) }
+      })
+
+      expect found.join(" ") == if is_answered == is_due { "plant" } else { "" }
+    }
+  }
+}
+
+test "an answer is final" {
+  var before = ready_to_grant()
+  serve(edit before, 390)
+  answer(edit before, 390)
+  expect who_may_after(before, state => state.notices.put(("trap", "390"), notice_on(390))) == []
 }

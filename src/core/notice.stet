@@ -4,10 +4,10 @@ import ./units { Note }
 
 const days_to_answer = 30
 
-pub type NoticeStatus = open | missed
+pub type NoticeStatus = open | answered | missed
 
-// `by` is the inspector's account.
-pub data Notice { by: Text, served_on: Date, note: Note }
+// `by` is the inspector's account. A miss isn't stored, since it only takes time to pass.
+pub data Notice { by: Text, served_on: Date, note: Note, is_answered: Bool = false }
 
 // Returns the last day on which it's open.
 pub fn Notice.answer_by(self) -> Date {
@@ -17,7 +17,9 @@ pub fn Notice.answer_by(self) -> Date {
 }
 
 pub fn Notice.status_on(self, today: Date) -> NoticeStatus {
-  claim result == if days_between(@served_on, today) > 30 { :missed } else { :open }
+  claim (result == :answered) == @is_answered
+  claim (result == :missed) == (not @is_answered and days_between(@served_on, today) > 30)
 
+  if @is_answered { return :answered }
   if days_between(@answer_by(), today) > 0 { :missed } else { :open }
 }

@@ -1,7 +1,7 @@
 import json
 import tasks
 import server/scenarios
-import ./helpers { days_ago, in_town, on_trial, try_log_in }
+import ./helpers { Stop, Town, days_ago, haul, in_town, on_trial, try_log_in }
 
 with scenarios
 
@@ -67,5 +67,59 @@ test "of two notices at once, one is served" {
   in_town(town => {
     statuses = simulate(only: [], () => tasks.map_index(2, _ => town.serve().status()))
     expect statuses.sorted() == [201, 409] and town.notices() == ["open"]
+  })
+}
+
+test "only a receipt that leaves the trap current answers its notice, and that's final" {
+  in_town(start => {
+    start.clean(0, 75)
+    var town = start.after_days(30)
+    expect town.due() == ("current", 0) and town.serve().text_at("error") == "not_overdue"
+
+    town = town.after_days(1)
+    load = town.record(0, 75).text_at("id")
+    expect town.due() == ("overdue", -1) and town.awaits_receipt()
+    expect town.serve().text_at("answer_by") == "{days_ago(-30)}"
+    expect town.serve().text_at("error") == "already_served"
+
+    expect town.receive(load, 0).text_at("standing") == "disputed"
+    expect not town.awaits_receipt() and town.notices() == ["open"]
+    town.clean(40, 75)
+    expect town.notices() == ["open"]
+
+    town.with_rival_hauler().clean(0, 75)
+    expect town.notices() == ["answered"] and town.due() == ("current", 30)
+
+    town = town.after_days(31)
+    expect town.serve().status() == 201 and town.notices() == ["answered", "open"]
+  })
+}
+
+test "a receipt answers each of its traps' notices, by the interval in force after it" {
+  on_trial(start => {
+    town = start.after_days(131)
+    others = List.filled_by(3, _ => Town { ..town, trap: town.add_trap("oak") })
+    for served in [town] + others { expect served.serve().status() == 201 }
+
+    // The first would be current for 90 days, but this reading revokes its trial.
+    load = haul(town.hauler, [
+      Stop { trap: town.trap, date: days_ago(31), grease_mm: 900 },
+      Stop { trap: others[0].trap, date: days_ago(30) },
+      Stop { trap: others[1].trap, date: days_ago(0) },
+    ])
+    expect town.receive(load.text_at("id"), 3_000).status() == 200
+    expect town.notices() == ["open"] and town.due() == ("overdue", -1)
+    expect others.flat_map(other => other.notices()) == ["answered", "answered", "open"]
+  })
+}
+
+test "when a notice races with a receipt, a current trap is left with no open notice" {
+  in_town(town => {
+    load = town.record(0, 75).text_at("id")
+    statuses = simulate(only: [], () => tasks.map_index(2, i => {
+      if i == 0 { town.receive(load).status() } else { town.serve().status() }
+    }))
+
+    expect (statuses, town.notices().join(" ")[..]) is ([200, 201], "answered") | ([200, 409], "")
   })
 }
