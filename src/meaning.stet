@@ -89,14 +89,39 @@ pub spec fn State.is_safe_for(self, trap_id: Str, days: Int) -> Bool {
   }
 }
 
-// The exception's days if it's confirmed, or on a trial that hasn't run out. Otherwise it's the
-// trap's standard interval.
+// Whether a notice that was served on that day has gone unanswered for its 30 days.
+pub spec fn State.has_missed(self, trap_id: Str, served_on: Date, today: Date) -> Bool {
+  time.days_between(served_on, today) > 30 and any id: Text {
+    @notices.row((trap_id, id)) is some(notice)
+      and notice.served_on == served_on
+      and not notice.is_answered
+  }
+}
+
+// Whether the exception was granted by the last day of a missed notice, and would still have been
+// in force on the next.
+pub spec fn State.is_forfeited(self, trap_id: Str, exception: Exception, today: Date) -> Bool {
+  any served_on: Date {
+    last_day = time.days_between(exception.granted_on, served_on) + 30
+    @has_missed(trap_id, served_on, today)
+      and last_day >= 0
+      and (exception.status == :confirmed
+        or (exception.status == :trial and last_day < 3 * exception.days))
+  }
+}
+
+// The saved status, unless time has ended the exception since.
+pub spec fn State.status_today(self, trap_id: Str, exception: Exception, today: Date) -> Status {
+  if @is_forfeited(trap_id, exception, today) { return :revoked(:overdue) }
+  if has_run_out(exception, today) { :lapsed } else { exception.status }
+}
+
+// The exception's days if it's confirmed or on trial today. Otherwise it's the trap's standard
+// interval.
 pub spec fn State.days_allowed(self, trap_id: Str, today: Date) -> Int {
-  if @exceptions.row(trap_id) is some(exception) {
-    is_running = time.days_between(exception.granted_on, today) <= 3 * exception.days
-    if exception.status == :confirmed or (exception.status == :trial and is_running) {
-      return exception.days
-    }
+  if @exceptions.row(trap_id) is some(exception)
+      and @status_today(trap_id, exception, today) is :trial | :confirmed {
+    return exception.days
   }
 
   @traps.row(trap_id)?.standard_days else 0
@@ -162,9 +187,10 @@ pub spec fn has_run_out(exception: Exception, today: Date) -> Bool {
   exception.status == :trial and time.days_between(exception.granted_on, today) > 3 * exception.days
 }
 
-// The status that the trap's cleanings call for.
+// The status that the trap's notices and cleanings call for.
 pub spec fn State.status_due(self, trap_id: Str, exception: Exception, today: Date) -> Status {
   if not exception.status.is_in_force() { return exception.status }
+  if @is_forfeited(trap_id, exception, today) { return :revoked(:overdue) }
   if has_run_out(exception, today) { return :lapsed }
   if not @is_safe_for(trap_id, exception.days) { return :revoked(:faster_buildup) }
   if @overflowed_after(trap_id, exception.granted_on) { return :revoked(:over_limit) }

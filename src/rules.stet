@@ -179,17 +179,19 @@ pub State is saved_state.Stored {
     )
     proved require kept_recommendations_have_evidence
 
-    // Otherwise a longer trial could replace one that nothing has confirmed, or hide its lapse.
+    // Otherwise a longer trial could replace one that nothing has confirmed, or hide how one ended.
     requests_follow_trials = requests.all_changes(
       before.requests,
       (_, old_request, new_request) => {
         now = new_request else return false
-        old_request is not none or exceptions.get(now.trap)?.status != :trial
+        last = exceptions.get(now.trap) else return true
+        old_request is not none
+          or (last.status != :trial and last.status == after.status_of(now.trap, last, today))
       },
     )
 
     kept_requests_follow_trials = tx.keeps_rule(
-      "a request is made only once the last trial's end is saved",
+      "a request is made outside a trial, and saves the lapse or the revocation that's due",
       requests_follow_trials,
     )
     proved require kept_requests_follow_trials
@@ -204,7 +206,7 @@ pub State is saved_state.Stored {
         }
 
         was = old_exception else return false
-        may_revoke = role == :supervisor and was.status_on(today).is_in_force()
+        may_revoke = role == :supervisor and before.status_of(trap_id, was, today).is_in_force()
         now == Exception { ..was, status: now.status }
           and (now.status == after.judge(trap_id, was, today)
             or (may_revoke and now.status == :revoked(:by_supervisor)))

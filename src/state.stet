@@ -210,11 +210,19 @@ pub fn State.has_open_notice(self, trap_id: Str, today: Date) -> Bool {
   @notices_on(trap_id).any(notice => notice.status_on(today) == :open)
 }
 
+// Returns the status that the trap's exception has today, which may not have been saved yet.
+pub fn State.status_of(self, trap_id: Str, exception: Exception, today: Date) -> Status {
+  claim result == @status_today(trap_id, exception, today)
+
+  exception.status_on(@notices_on(trap_id), today)
+}
+
 // Returns the most days that a trap may go between cleanings.
 pub fn State.interval(self, trap_id: Str, today: Date) -> Interval {
   claim result == @days_allowed(trap_id, today)
 
-  if @exceptions.get(trap_id) is some(exception) and exception.status_on(today).is_in_force() {
+  if @exceptions.get(trap_id) is some(exception)
+      and @status_of(trap_id, exception, today).is_in_force() {
     return exception.days
   }
 
@@ -299,10 +307,7 @@ fn State.judge(self, trap_id: Str, exception: Exception, today: Date) -> Status 
         and 5 * period.days() >= 4 * exception.days
     }) >= 2)
 
-  status = exception.judge(evidence, today)
-  prove if has_run_out(exception, today) { status == :lapsed }
-
-  status
+  exception.judge(evidence, @notices_on(trap_id), today)
 }
 
 // Confirms, revokes or lapses a trap's exception, if that's due. Call it when its evidence changes.
@@ -345,16 +350,19 @@ pub fn State.judge_exceptions(edit self, edit tx: Tx, cleanings: [CleaningKey]) 
   }
 }
 
-// Returns the traps whose exception is saved as confirmed, though their cleanings don't bear it
-// out.
+// Returns the traps whose exception is confirmed today, though their cleanings don't bear it out.
 pub fn State.wrongly_confirmed(self, today: Date) -> List<Text> {
   claim every trap_id: Text {
     result.has(trap_id)
-      == (@exceptions.row(trap_id)?.status == :confirmed and not @is_judged(trap_id, today))
+      == (@exceptions.row(trap_id) is some(exception)
+        and @status_today(trap_id, exception, today) == :confirmed
+        and not @is_judged(trap_id, today))
   }
 
   @exceptions.all().keys().filter(trap_id => {
-    @exceptions.get(trap_id)?.status == :confirmed and not @is_up_to_date(trap_id, today)
+    @exceptions.get(trap_id) is some(exception)
+      and @status_of(trap_id, exception, today) == :confirmed
+      and not @is_up_to_date(trap_id, today)
   })
 }
 

@@ -464,6 +464,7 @@ fn expect_due(before: State, account: Str, due: Status, make_edit: fn(edit State
     :revoked(:faster_buildup),
     :revoked(:over_limit),
     :revoked(:untested),
+    :revoked(:overdue),
   ] {
     allowed = who_may_after(before, state => {
       make_edit(edit state)
@@ -668,4 +669,33 @@ test "an answer is final" {
   serve(edit before, 390)
   answer(edit before, 390)
   expect who_may_after(before, state => state.notices.put(("trap", "390"), notice_on(390))) == []
+}
+
+// The exception is confirmed, and the trap has been overdue since day 321.
+fn confirmed_and_served(served_day: Int) -> State {
+  var state = recommended()
+  for on_day in [110, 245] { add_received_load(edit state, "test {on_day}", on_day) }
+  grant_as(edit state, Exception { ..trial_of(75), granted_on: day(30), status: :confirmed })
+  serve(edit state, served_day)
+  state
+}
+
+test "a missed notice's revocation has to be saved, and comes before any other" {
+  var before = confirmed_and_served(369)
+  add_load(edit before, "fast", 246)
+  due = Status.revoked(:overdue)
+  expect_due(before, "plant", due, state => receive(edit state, "fast"))
+  expect_due(before, "hauler", due, state => remove_load(edit state, "fast"))
+  expect_due(before, "restaurant", due, state => ask(edit state))
+  expect_due(before, "inspector", due, state => serve(edit state))
+  expect who_may_after(before, state => set_status(edit state, :revoked(:by_supervisor))) == []
+}
+
+test "nothing revokes an exception for lateness while its notice is open, or once it's answered" {
+  var before = confirmed_and_served(370)
+  expect_due(before, "hauler", :confirmed, state => remove_load(edit state, "pending"))
+
+  before = confirmed_and_served(369)
+  answer(edit before, 369)
+  expect_due(before, "hauler", :confirmed, state => remove_load(edit state, "pending"))
 }

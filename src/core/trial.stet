@@ -1,6 +1,7 @@
 // A granted exception, which begins as a trial that later measurements confirm or revoke.
 import time { Date, days_between }
 import ./buildup { Evidence, Period }
+import ./notice { Notice }
 import ./units { Interval }
 
 // A trial lasts this many of its intervals.
@@ -10,7 +11,7 @@ const trial_intervals = 3
 const confirming_periods = 2
 const confirming_percent = 80
 
-pub type Reason = faster_buildup | over_limit | by_supervisor | untested
+pub type Reason = faster_buildup | over_limit | by_supervisor | untested | overdue
 pub type Status = trial | confirmed | lapsed | revoked(Reason)
 
 pub fn Status.is_in_force(self) -> Bool {
@@ -45,21 +46,40 @@ pub fn Exception.trial_ends(self) -> Date {
     else panic("the clock is far short of the year 9999")
 }
 
-// A trial that runs out has lapsed, whether or not that's been saved yet.
-pub fn Exception.status_on(self, today: Date) -> Status {
+// Whether the notice has been missed, and the exception was in force on the day after its last.
+fn Exception.is_revoked_by(self, notice: Notice, today: Date) -> Bool {
+  answer_by = notice.answer_by()
+  outlasts =
+    @status == :confirmed or (@status == :trial and days_between(answer_by, @trial_ends()) > 0)
+  notice.status_on(today) == :missed and days_between(@granted_on, answer_by) >= 0 and outlasts
+}
+
+// A missed notice revokes an exception, and a trial that runs out has lapsed, whether or not that's
+// been saved yet. `notices` are all of the trap's.
+pub fn Exception.status_on(self, notices: [Notice], today: Date) -> Status {
+  spec is_forfeited = any notice in notices {
+    last_day = days_between(@granted_on, notice.served_on) + 30
+    not notice.is_answered
+      and 0 <= last_day < days_between(@granted_on, today)
+      and (@status == :confirmed or (@status == :trial and last_day < 3 * @days))
+  }
+
   claim result
-    == if @status == :trial and days_between(@granted_on, today) > 3 * @days {
+    == if is_forfeited {
+      :revoked(:overdue)
+    } else if @status == :trial and days_between(@granted_on, today) > 3 * @days {
       :lapsed
     } else {
       @status
     }
 
+  if notices.any(notice => @is_revoked_by(notice, today)) { return :revoked(:overdue) }
   if @status == :trial and days_between(@trial_ends(), today) > 0 { :lapsed } else { @status }
 }
 
-// Returns the status that the trap's evidence calls for.
-pub fn Exception.judge(self, evidence: Evidence, today: Date) -> Status {
-  spec was = @status_on(today)
+// Returns the status that the trap's notices and then its evidence call for.
+pub fn Exception.judge(self, evidence: Evidence, notices: [Notice], today: Date) -> Status {
+  spec was = @status_on(notices, today)
   spec is_sound = evidence.is_safe_for(@days) and every period in evidence.periods {
     if days_between(@granted_on, period.to) > 0 { 4 * period.layers_mm <= evidence.depth_mm }
   }
@@ -85,7 +105,7 @@ pub fn Exception.judge(self, evidence: Evidence, today: Date) -> Status {
     any period in evidence.periods { days_between(@granted_on, period.to) > 0 }
   }
 
-  status = @status_on(today)
+  status = @status_on(notices, today)
   if not status.is_in_force() { return status }
   if @days > evidence.days_to_limit() { return :revoked(:faster_buildup) }
   if evidence.periods.any(period => @came_before(period) and evidence.is_over_limit(period)) {

@@ -7,7 +7,7 @@ import server/verbs { Verbs }
 import /src/access
 import /src/core/buildup { Evidence, Period }
 import /src/core/history { Entry, Event, Step }
-import /src/core/trial { Exception, Reason, StatusName }
+import /src/core/trial { Exception, Reason, Status, StatusName }
 import /src/core/units { Interval, Note }
 import /src/state { database, State }
 import ./paging { Listing, Wanted }
@@ -47,13 +47,14 @@ data ExceptionView is Json {
   trial_ends: Date,
 }
 
-fn exception_view(exception: Exception, today: Date) -> ExceptionView {
+// `status` is today's, which may not have been saved yet.
+fn exception_view(exception: Exception, status: Status) -> ExceptionView {
   Exception { request, days, granted_on, .. } = exception
   ExceptionView {
     request,
     days,
-    status: trial.name_of(exception.status_on(today)),
-    reason: exception.status.reason(),
+    status: trial.name_of(status),
+    reason: status.reason(),
     granted_on,
     trial_ends: exception.trial_ends(),
   }
@@ -111,7 +112,8 @@ fn assess(state: State, user_id: Str, id: Str, today: Date) -> Assessment {
   evidence = state.evidence(id)
   Assessment {
     interval_days: state.interval(id, today),
-    exception: state.exceptions.get(id).map(exception => exception_view(exception, today)),
+    exception: state.exceptions.get(id)
+      .map(exception => exception_view(exception, state.status_of(id, exception, today))),
     supportable_days: evidence.supportable_days(today),
     periods: evidence.periods.map(view_of),
     doubtful_cleanings: state.visits(id)
@@ -179,7 +181,7 @@ fn revoke(caller: SignedIn<Text>, request: Request, id: Str, revocation: Revocat
   database.write(request, caller, (state, tx) => {
     _ = access.permit(state, tx.user_id, :decide).trap(state, id)
     if state.exceptions.get(id) is some(exception)
-        and exception.status_on(time.date(tx.now)).is_in_force() {
+        and state.status_of(id, exception, time.date(tx.now)).is_in_force() {
       state.set_status(edit tx, id, exception, :revoked(:by_supervisor), revocation.note)
       return http.empty(204)
     }

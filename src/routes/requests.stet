@@ -136,7 +136,8 @@ fn ask(caller: SignedIn<Text>, request: Request, id: Str, asked: Proposal) -> Re
     _ = access.permit(state, tx.user_id, :ask).trap(state, id)
     today = time.date(tx.now)
 
-    // This puts a lapsed trial in the history before another can replace it.
+    // This puts a lapse or a missed notice's revocation in the history before a grant can replace
+    // it.
     state.judge_exception(edit tx, id)
     if state.exceptions.get(id)?.status == :trial {
       fail error.conflict("the trap is still on trial", code: "on_trial")
