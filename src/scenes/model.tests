@@ -11,7 +11,8 @@ type Hauler = usual | rival
 // Days are counted from the start of the scene. Each trap's limit is 250 mm.
 data Record { hauler: Hauler, load: Text, day: Int, layers_mm: Int, is_confirmed: Bool = false }
 data Period { to: Int, days: Int, layers_mm: Int, is_clear: Bool }
-data Trial { days: Int, granted_on: Int, status: Text = "trial" }
+data Trial { days: Int, granted_on: Int, status: Text = "trial", is_forfeited: Bool = false }
+data Notice { answer_by: Int, status: Text = "open" }
 data Case { id: Text, asked: Int, recommended: Int? = none, cleared: List<Text> = [] }
 data Blockage { id: Text, day: Int }
 
@@ -22,6 +23,7 @@ data Trap {
   blockages: List<Blockage> = [],
   case: Case? = none,
   trial: Trial? = none,
+  notices: List<Notice> = [],
   steps: List<Text> = [],
 }
 
@@ -59,6 +61,7 @@ fn Trap.supportable(self, today: Int) -> Int? {
 
 fn Trap.status(self, today: Int) -> Text? {
   trial = try @trial
+  if trial.is_forfeited { return "revoked" }
   if trial.status == "trial" and today > trial.granted_on + 3 * trial.days {
     "lapsed"
   } else {
@@ -115,6 +118,20 @@ fn Trap.judge(edit self, today: Int) {
   }
 }
 
+// The server works out what has been missed when it's asked, but the model notes it each morning.
+fn Trap.begin_day(edit self, today: Int) {
+  edit notice = @notices.last() else return
+  if notice.status != "open" or today <= notice.answer_by { return }
+  notice.status = "missed"
+  if @is_excepted(today) and edit @trial is some(trial) { trial.is_forfeited = true }
+}
+
+fn Trap.answer_notice(edit self, today: Int) {
+  if @notices.last()?.status == "open" and @days_left(today) >= 0 {
+    @notices[@notices.size - 1].status = "answered"
+  }
+}
+
 table Days | count: Int {
   standard | 30
   short    | 40
@@ -124,6 +141,7 @@ table Days | count: Int {
 
 table Pause     | count: Int {
   day           | 1
+  month         | 30
   nearly_enough | 31
   enough        | 40
   season        | 120
@@ -140,7 +158,7 @@ table Layers | mm: Int {
 type Truck = first | second | both
 type Segment = hill | elm | oak | main
 
-// The steps that a trap's request can take. `advance` takes all that are left, as far as it can.
+// The steps that a trap's case can take. `advance` takes all that are left, as far as it can.
 type Step =
   | ask(Days)
   | recommend(Days)
@@ -150,13 +168,15 @@ type Step =
   | withdraw
   | deny
   | revoke
+  | serve
 
 // `visit` waits, and then cleans both traps with a good receipt, so that trials get far enough.
 // `repeat` records the day of the last such visit again, and `catch_up` records an earlier cleaning
-// with a good receipt, which may split a period.
+// with a good receipt, which may split a period. `inspect` waits, and then tries to serve both.
 type Action =
   | visit(Pause, Layers)
   | wait(Pause)
+  | inspect(Pause)
   | haul(Hauler, Truck, Pause, Layers)
   | repeat(Hauler, Layers)
   | catch_up(Hauler, Pause)
@@ -179,7 +199,10 @@ data Model {
 fn Model.wait(edit self, count: Int) {
   @town = @town.after_days(count)
   @rival = log_in("rival")
-  @today += count
+  for _ in 0..count {
+    @today += 1
+    for edit trap in @traps { trap.begin_day(@today) }
+  }
 }
 
 fn Model.client(self, hauler: Hauler) -> TestClient {
@@ -231,6 +254,7 @@ fn Model.settle(edit self, agrees: Bool?) {
     }
 
     trap.judge(@today)
+    if agrees is not none { trap.answer_notice(@today) }
   }
 }
 
@@ -269,6 +293,13 @@ fn Trap.take_step(edit self, town: Town, step: Step, today: Int) {
     (:revoke, _) => {
       reply = town.supervisor.post("/traps/{@id}/revocation", `{}`)
       if accepts(reply, @is_excepted(today)) { @set_status("revoked") }
+    }
+    (:serve, _) => if accepts(
+      town.serve(),
+      @days_left(today) < 0 and @notices.last()?.status != "open",
+    ) {
+      @judge(today)
+      @notices.push(Notice { answer_by: today + 30 })
     }
     (_, none) => {}
     (:recommend(days), some(case)) => {
@@ -319,6 +350,10 @@ fn Model.act(edit self, action: Action) {
       @settle(true)
     }
     :wait(pause) => @wait(pause.count)
+    :inspect(pause) => {
+      @wait(pause.count)
+      for at in 0..2 { @take_step(at, :serve) }
+    }
     :haul(hauler, truck, age, layers) => @haul(hauler, truck, age.count, layers.mm)
     :repeat(hauler, layers) => @haul(hauler, :both, @today - @last_visit, layers.mm)
     :catch_up(hauler, age) => {
@@ -348,6 +383,7 @@ fn Model.compare(self) {
       == trap.recent(@today).sorted()
     if trap.status(@today) is some(status) { expect found.text_at("exception.status") == status }
     expect town.steps() == trap.steps
+    expect town.notices() == trap.notices.map(notice => notice.status)
 
     days_left = trap.days_left(@today)
     expect town.due() == (if days_left < 0 { "overdue" } else { "current" }, days_left)
@@ -359,8 +395,13 @@ fn Model.compare(self) {
 }
 
 // Each trap starts with two clear periods, and the first is on a trial of 40 days. That may begin
-// confirmed, since few generated trials get so far and are then split by a late record.
-test "the server agrees with a plain model" (is_confirmed: Bool, actions: [Action; 30]) {
+// confirmed, since few generated trials get so far and are then split by a late record. For the
+// same reason it may begin overdue, on the last day of a notice.
+test "the server agrees with a plain model" (
+  is_confirmed: Bool,
+  is_served: Bool,
+  actions: [Action; 30],
+) {
   set_time_limit(5m)
   in_town(town => {
     var model = Model {
@@ -373,6 +414,13 @@ test "the server agrees with a plain model" (is_confirmed: Bool, actions: [Actio
     model.act(:first(:advance(:short)))
     if is_confirmed {
       for _ in 0..2 { model.act(:visit(:enough, :thin)) }
+    }
+
+    if is_served {
+      model.act(:wait(:day))
+      model.act(:inspect(:enough))
+      model.act(:wait(:month))
+      model.compare()
     }
 
     for action in actions {
