@@ -33,6 +33,9 @@ fn main() {
   traps =
     List.filled_by(traps_per_load, _ => send(inspector, "POST", "/traps", new_trap).at("id").text())
 
+  // These stay open through the receipts, until one makes their traps current.
+  for trap in traps { _ = send(inspector, "POST", "/traps/{trap}/notices", `{}`) }
+
   days = time.days_between(Date { year: 2000, month: 1, day: 1 }, today)
   _ = tasks.map_index(
     days,
@@ -57,6 +60,12 @@ fn main() {
 
   clean_all(hauler, plant, traps, today, 26)
   check_intervals(restaurant, traps, 7)
+
+  schedule = send(inspector, "GET", "/schedule?limit=200")
+  notices = schedule.at("items").items().map(item => copy item.at("notice").text())
+  if notices.count(status => status == "answered") != traps_per_load {
+    panic("a notice wasn't answered")
+  }
 
   if exec.stop(server, :term, 10s) is not :exited(0) { panic("the server didn't stop cleanly") }
 }
