@@ -74,28 +74,105 @@ proof fn periods_decide_tests(
   }
 }
 
-// What's due for an exception doesn't depend on the other exceptions, or on the history.
-pub proof fn only_measurements_matter(was: State, now: State, today: Date) {
+proof fn tests_carry_over(was: State, now: State, trap_id: Str, exception: Exception) {
+  require now.has_same_measurements(was)
+  claim if was.is_tested_twice(trap_id, exception) { now.is_tested_twice(trap_id, exception) }
+
+  prove every first: Period {
+    every second: Period {
+      if was.has_period(trap_id, first)
+          and was.has_period(trap_id, second)
+          and is_earlier(first.to, second.to)
+          and is_test_of(exception, first)
+          and is_test_of(exception, second) {
+        now.is_tested_twice(trap_id, exception)
+      }
+    }
+  } by {
+    prove now.has_period(trap_id, first)
+    prove now.has_period(trap_id, second)
+  }
+}
+
+proof fn only_measurements_matter(was: State, now: State) {
   require now.has_same_measurements(was)
   claim every trap_id: Text {
     every exception: Exception {
-      now.status_due(trap_id, exception, today) == was.status_due(trap_id, exception, today)
+      now.status_measured(trap_id, exception) == was.status_measured(trap_id, exception)
     }
   } by {
-    prove every period: Period {
-      now.has_period(trap_id, period) == was.has_period(trap_id, period)
-    }
-
-    prove now.is_tested_twice(trap_id, exception) == was.is_tested_twice(trap_id, exception)
+    tests_carry_over(was, now, trap_id, exception)
+    tests_carry_over(now, was, trap_id, exception)
     prove now.overflowed_after(trap_id, exception.granted_on)
       == was.overflowed_after(trap_id, exception.granted_on)
     prove now.is_safe_for(trap_id, exception.days) == was.is_safe_for(trap_id, exception.days)
   }
 }
 
+// Whether the two have the same missed notices.
+spec fn State.has_same_misses(self, was: State, today: Date) -> Bool {
+  every key: (Text, Text) {
+    @notices.row(key) == was.notices.row(key)
+      or (@notices.row(key)?.status_on(today) != :missed
+        and was.notices.row(key)?.status_on(today) != :missed)
+  }
+}
+
+proof fn only_misses_matter(was: State, now: State, today: Date) {
+  require now.has_same_misses(was, today)
+  claim every trap_id: Text {
+    every exception: Exception {
+      now.is_forfeited(trap_id, exception, today) == was.is_forfeited(trap_id, exception, today)
+    }
+  } by {
+    prove every served_on: Date {
+      now.has_missed(trap_id, served_on, today) == was.has_missed(trap_id, served_on, today)
+    }
+  }
+}
+
+// What's due for an exception doesn't depend on the other exceptions, on the history, or on a
+// notice that hasn't been missed.
+pub proof fn same_status_is_due(was: State, now: State, today: Date) {
+  require now.has_same_measurements(was), now.has_same_misses(was, today)
+  claim every trap_id: Text {
+    every exception: Exception {
+      now.status_due(trap_id, exception, today) == was.status_due(trap_id, exception, today)
+    }
+  }
+
+  only_measurements_matter(was, now)
+  only_misses_matter(was, now, today)
+}
+
+proof fn same_traps_are_current(was: State, now: State, today: Date) {
+  require now.has_same_measurements(was),
+    now.has_same_misses(was, today),
+    identical(now.exceptions, was.exceptions)
+  claim every trap_id: Text {
+    now.is_current(trap_id, today) == was.is_current(trap_id, today)
+  } by {
+    prove now.days_allowed(trap_id, today) == was.days_allowed(trap_id, today)
+    prove every date: Date {
+      now.is_credible(trap_id, date) == was.is_credible(trap_id, date)
+    }
+  }
+
+  only_misses_matter(was, now, today)
+}
+
 proof fn judging_once_is_enough(state: State, trap_id: Str, exception: Exception, today: Date) {
   spec judged = Exception { ..exception, status: state.status_due(trap_id, exception, today) }
   claim state.status_due(trap_id, judged, today) == judged.status
+}
+
+// Whether the trap's exception is as it was, or else has just the status that was due for it.
+spec fn State.is_kept_or_judged(self, was: State, trap_id: Str, today: Date) -> Bool {
+  @exceptions.row(trap_id) == was.exceptions.row(trap_id)
+    or (was.exceptions.row(trap_id) is some(earlier)
+      and @exceptions.row(trap_id)
+        == Exception { ..earlier, status: @status_due(trap_id, earlier, today) }
+      and @is_judged(trap_id, today))
 }
 
 // Whether the trap has just the readings that it had, and is no shallower.

@@ -191,7 +191,11 @@ pub spec fn has_run_out(exception: Exception, today: Date) -> Bool {
 pub spec fn State.status_due(self, trap_id: Str, exception: Exception, today: Date) -> Status {
   if not exception.status.is_in_force() { return exception.status }
   if @is_forfeited(trap_id, exception, today) { return :revoked(:overdue) }
-  if has_run_out(exception, today) { return :lapsed }
+  if has_run_out(exception, today) { :lapsed } else { @status_measured(trap_id, exception) }
+}
+
+// The status that the cleanings call for, of an exception that time hasn't ended.
+spec fn State.status_measured(self, trap_id: Str, exception: Exception) -> Status {
   if not @is_safe_for(trap_id, exception.days) { return :revoked(:faster_buildup) }
   if @overflowed_after(trap_id, exception.granted_on) { return :revoked(:over_limit) }
   if @is_tested_twice(trap_id, exception) { return :confirmed }
@@ -260,4 +264,18 @@ pub spec fn State.liters_on(self, load_id: Str) -> Int {
 // Whether the volume that each receipt is compared with is the total of that load's cleanings.
 pub spec fn State.has_true_volumes(self) -> Bool {
   every id: Text { @liters_on(id) == (@loads.row(id)?.declared_liters else 0) }
+}
+
+// Whether the notice is open, though its trap is current.
+pub spec fn State.is_answerable(self, key: (Text, Text), today: Date) -> Bool {
+  @notices.row(key)?.status_on(today) == :open and @is_current(key.0, today)
+}
+
+// Whether no trap on the load has such a notice.
+pub spec fn State.is_all_answered(self, load_id: Str, today: Date) -> Bool {
+  every key: CleaningKey {
+    every id: Text {
+      if @cleanings.row(key)?.load == load_id { not @is_answerable((key.0, id), today) }
+    }
+  }
 }

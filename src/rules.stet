@@ -270,9 +270,7 @@ pub State is saved_state.Stored {
 
     // Otherwise a restaurant that cleaned its trap in time could still lose its exception.
     receipts_answer = loads.all_changes(before.loads, (id, _, new_load) => {
-      new_load?.receipt is none or before.cleanings_on(id).all(((trap_id, _, _)) => {
-        not after.has_open_notice(trap_id, today) or after.due_state(trap_id, today) != :current
-      })
+      new_load?.receipt is none or after.has_answered_all(id, today)
     })
 
     kept_receipts_answer =
@@ -430,6 +428,16 @@ fn State.is_ready_to_serve(self, trap_id: Str, today: Date) -> Bool {
   @traps.has(trap_id)
     and @due_state(trap_id, today) != :current
     and not @has_open_notice(trap_id, today)
+}
+
+fn State.has_answered_all(self, load_id: Str, today: Date) -> Bool {
+  claim result == @is_all_answered(load_id, today)
+
+  for (trap_id, _, _) in @cleanings_on(load_id) {
+    if @has_open_notice(trap_id, today) and @due_state(trap_id, today) == :current { return false }
+  }
+
+  true
 }
 
 fn State.has_safe_interval(self, trap_id: Str) -> Bool {

@@ -201,7 +201,9 @@ pub fn State.notices_on(self, trap_id: Str) -> List<Notice> {
     if @notices.row((trap_id, id)) is some(notice) { result.has(notice) }
   }
 
-  @notices.all().under(trap_id).values()
+  rows = @notices.all().under(trap_id).to_list()
+  prove every (key, notice) in rows { @notices.row((trap_id, key.1)) == notice }
+  rows.map(((_, notice)) => copy notice)
 }
 
 pub fn State.has_open_notice(self, trap_id: Str, today: Date) -> Bool {
@@ -235,7 +237,25 @@ fn State.last_cleaned(self, trap_id: Str) -> Date? {
   claim @is_last_cleaned(trap_id, result)
 
   for row in @cleanings.all().under(trap_id).reversed() {
-    if @load_of(row.value()).standing() == :confirmed { return row.key().1 }
+    invariant every date: Date {
+      every id: Text {
+        if @reading(trap_id, date, id) is not none {
+          _rest.rows_left().get((trap_id, date, id)) is not none
+        }
+      }
+    }
+
+    (_, date, id) = row.key()
+    if @load_of(row.value()).standing() == :confirmed {
+      prove @reading(trap_id, date, id) is not none
+      prove every other: Date {
+        if @is_credible(trap_id, other) { not is_earlier(date, other) }
+      } by {
+        time.epoch_day_is_monotonic(date, other)
+      }
+
+      return date
+    }
   }
 
   none
@@ -314,6 +334,7 @@ fn State.judge(self, trap_id: Str, exception: Exception, today: Date) -> Status 
 pub fn State.judge_exception(edit self, edit tx: Tx, trap_id: Str) {
   claim @has_same_measurements(old self)
   claim @is_judged(trap_id, time.date(tx.now))
+  claim @is_kept_or_judged(old self, trap_id, time.date(tx.now))
   claim @has_recorded_judgments(old self, tx)
   claim if (old self).is_judged(trap_id, time.date(tx.now)) { identical(self, old self) }
   claim every other: Text {
@@ -324,7 +345,7 @@ pub fn State.judge_exception(edit self, edit tx: Tx, trap_id: Str) {
   status = @judge(trap_id, exception, time.date(tx.now))
   proof judging_once_is_enough(self, trap_id, exception, time.date(tx.now))
   if status != exception.status { @set_status(edit tx, trap_id, exception, status) }
-  proof only_measurements_matter(old self, self, time.date(tx.now))
+  proof same_status_is_due(old self, self, time.date(tx.now))
 }
 
 // Judges the exception of each trap that had one of these cleanings.
@@ -333,20 +354,16 @@ pub fn State.judge_exceptions(edit self, edit tx: Tx, cleanings: [CleaningKey]) 
   claim @has_same_measurements(old self)
   claim @has_recorded_judgments(old self, tx)
   claim every (trap_id, _, _) in cleanings { @is_judged(trap_id, today) }
-  claim every trap_id: Text {
-    @is_judged(trap_id, today) or @exceptions.row(trap_id) == (old @exceptions).row(trap_id)
-  }
+  claim every trap_id: Text { @is_kept_or_judged(old self, trap_id, today) }
 
   for done, (trap_id, _, _) in cleanings {
     invariant @has_recorded_judgments(old self, tx)
     invariant every at in 0..done { @is_judged(cleanings[at].0, today) }
-    invariant every id: Text {
-      @is_judged(id, today) or @exceptions.row(id) == (old @exceptions).row(id)
-    }
+    invariant every id: Text { @is_kept_or_judged(old self, id, today) }
 
     spec was = self
     @judge_exception(edit tx, trap_id)
-    proof only_measurements_matter(was, self, today)
+    proof same_status_is_due(was, self, today)
   }
 }
 
@@ -437,19 +454,58 @@ pub fn State.remove_load(edit self, id: Str) -> List<CleaningKey> {
 
 // Answers the open notice of each trap that had one of these cleanings, if the trap is current.
 fn State.answer_notices(edit self, cleanings: [CleaningKey], today: Date) {
-  for (key, notice) in cleanings.flat_map(((trap_id, _, _)) => @notices_to_answer(trap_id, today)) {
-    @notices.put(key, Notice { ..notice, is_answered: true })
+  claim every key: (Text, Text) {
+    if (any cleaning in cleanings { cleaning.0 == key.0 })
+        and (old self).is_answerable(key, today) {
+      (old @notices).row(key) is some(notice)
+        and @notices.row(key) == Notice { ..notice, is_answered: true }
+    } else {
+      @notices.row(key) == (old @notices).row(key)
+    }
+  }
+
+  keys = cleanings.flat_map(((trap_id, _, _)) => @notices_to_answer(trap_id, today))
+  for done, key in keys {
+    invariant every each: (Text, Text) {
+      if keys[..done].has(each) and (old @notices).row(each) is some(notice) {
+        @notices.row(each) == Notice { ..notice, is_answered: true }
+      } else {
+        @notices.row(each) == (old @notices).row(each)
+      }
+    }
+
+    _ = @notices.update(key, notice => { notice.is_answered = true })
   }
 }
 
-fn State.notices_to_answer(self, trap_id: Str, today: Date) -> List<((Text, Text), Notice)> {
-  @notices.all().under(trap_id).to_list().filter(((_, notice)) => {
-    notice.status_on(today) == :open and @due_state(trap_id, today) == :current
+fn State.notices_to_answer(self, trap_id: Str, today: Date) -> List<(Text, Text)> {
+  claim every key: (Text, Text) {
+    result.has(key) == (key.0 == trap_id and @is_answerable(key, today))
+  }
+
+  @notices.all().under(trap_id).keys().filter(key => {
+    @notices.get(key)?.status_on(today) == :open and @due_state(trap_id, today) == :current
   })
 }
 
 // Saves a load that now has its receipt, and acts on the new evidence.
 pub fn State.receive(edit self, edit tx: Tx, id: Str, load: Load) {
+  spec today = time.date((old tx).now)
+  claim @has_recorded_judgments(old self, tx)
+  claim every trap_id: Text { @is_kept_or_judged(old self, trap_id, today) }
+  claim every key: CleaningKey {
+    if @cleanings.row(key)?.load == id { @is_judged(key.0, today) }
+  }
+
+  claim @is_all_answered(id, today)
+  claim every key: (Text, Text) {
+    @notices.row(key) == (old @notices).row(key)
+      or ((old @notices).row(key) is some(notice)
+        and notice.status_on(today) == :open
+        and @notices.row(key) == Notice { ..notice, is_answered: true }
+        and @is_current(key.0, today))
+  }
+
   claim if (old self).has_only_safe_exceptions() { @has_only_safe_exceptions() }
   claim every trap_id: Text {
     @is_tried_or_undisturbed(old self, trap_id, time.date(tx.now))
@@ -460,7 +516,10 @@ pub fn State.receive(edit self, edit tx: Tx, id: Str, load: Load) {
   @judge_exceptions(edit tx, cleanings)
 
   // This comes second, as it goes by the interval that's in force after the receipt.
+  spec judged = self
   @answer_notices(cleanings, time.date(tx.now))
+  proof same_status_is_due(judged, self, time.date(tx.now))
+  proof same_traps_are_current(judged, self, time.date(tx.now))
   prove every trap_id: Text {
     @is_judged(trap_id, time.date(tx.now)) or @has_same_evidence(old self, trap_id)
   }

@@ -52,20 +52,16 @@ fn page_for(
   claim if succeeds { not access.is_hidden(state, user_id, id) }
   claim if succeeds {
     every item in result.items {
-      any key: (Text, Text) {
-        key.0 == id
-          and state.notices.row(key) is some(notice)
-          and item == view_of(key, notice, today)
-      }
+      item.trap == id
+        and state.notices.row((id, item.id)) is some(notice)
+        and item.status == notice.status_on(today)
     }
   }
 
   _ = access.permit(state, user_id, :see_cases).trap(state, id)
-  paging.listing(
-    state.notices.all()
-      .under(id)
-      .page(wanted.from, wanted.limit, (key, notice) => view_of(key, notice, today))
-  )
+  page =
+    state.notices.all().under(id).page(wanted.from, wanted.limit, (key, notice) => (key, notice))
+  Listing { items: page.items.map(((key, notice)) => view_of(key, notice, today)), next: page.next }
 }
 
 data NewNotice is Json { note: Note = "" }
@@ -82,12 +78,12 @@ fn serve(caller: SignedIn<Text>, request: Request, id: Str, new: NewNotice) -> R
       fail error.conflict("the trap already has an open notice", code: "already_served")
     }
 
-    // If the exception has ended since it was last judged, this puts that in the history.
-    state.judge_exception(edit tx, id)
-
     key: (Text, Text) = (id, tx.new_id())
     notice = Notice { by: tx.user_id, served_on: today, note: new.note }
     state.notices.insert(key, notice)
+
+    // If the exception has ended since it was last judged, this puts that in the history.
+    state.judge_exception(edit tx, id)
     http.json_of(201, view_of(key, notice, today))
   })
 }

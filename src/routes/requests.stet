@@ -9,7 +9,7 @@ import /src/access
 import /src/core/approval { ExceptionRequest, Refusal, Stage }
 import /src/core/history { Entry }
 import /src/core/units { Interval, Note }
-import /src/state { database, only_measurements_matter, State }
+import /src/state { database, same_status_is_due, State }
 import ./paging { Listing, Wanted }
 
 pub fn add_routes(edit router: http.Router<Text>) {
@@ -162,7 +162,7 @@ fn ask(caller: SignedIn<Text>, request: Request, id: Str, asked: Proposal) -> Re
       note: asked.note,
     })
 
-    proof only_measurements_matter(judged, state, today)
+    proof same_status_is_due(judged, state, today)
     http.json_of(201, view_of(state, request_id, case, today))
   })
 }

@@ -115,6 +115,10 @@ fn page_for(
   start = place_of(wanted.from)
   var items = List<ScheduleItem>()
   for (id, trap) in state.traps.all().to_list() {
+    invariant every item in items {
+      not access.is_hidden(state, user_id, item.trap) and item.is_true(state, today)
+    }
+
     if not viewer.may_see(trap) { continue }
     item = item_of(state, id, today)
     is_sent = start is some(last) and item.place() <= last
