@@ -109,15 +109,6 @@ proof fn only_measurements_matter(was: State, now: State) {
   }
 }
 
-// Whether the two have the same missed notices.
-spec fn State.has_same_misses(self, was: State, today: Date) -> Bool {
-  every key: (Text, Text) {
-    @notices.row(key) == was.notices.row(key)
-      or (@notices.row(key)?.status_on(today) != :missed
-        and was.notices.row(key)?.status_on(today) != :missed)
-  }
-}
-
 proof fn only_misses_matter(was: State, now: State, today: Date) {
   require now.has_same_misses(was, today)
   claim every trap_id: Text {

@@ -245,10 +245,26 @@ pub spec fn State.keeps_readings_of(self, was: State) -> Bool {
   }
 }
 
+// Whether the two have the same missed notices.
+pub spec fn State.has_same_misses(self, was: State, today: Date) -> Bool {
+  every key: (Text, Text) {
+    @notices.row(key) == was.notices.row(key)
+      or (@notices.row(key)?.status_on(today) != :missed
+        and was.notices.row(key)?.status_on(today) != :missed)
+  }
+}
+
 // Whether nothing is due for the trap's exception that hasn't been saved.
 pub spec fn State.is_judged(self, trap_id: Str, today: Date) -> Bool {
   exception = @exceptions.row(trap_id) else return true
   exception.status == @status_due(trap_id, exception, today)
+}
+
+// Whether that's so of each trap that the load had in `was`.
+pub spec fn State.is_all_judged(self, was: State, load_id: Str, today: Date) -> Bool {
+  every key: CleaningKey {
+    if was.cleanings.row(key)?.load == load_id { @is_judged(key.0, today) }
+  }
 }
 
 pub spec fn State.has_same_measurements(self, other: State) -> Bool {

@@ -237,8 +237,7 @@ pub State is saved_state.Stored {
 
     // A judged exception is within the days to the limit, so this keeps it there as evidence comes.
     loads_are_judged = loads.all_changes(before.loads, (id, old_load, _) => {
-      old_load is none
-        or before.cleanings_on(id).all(((trap_id, _, _)) => after.is_up_to_date(trap_id, today))
+      old_load is none or after.has_judged_all(before, id, today)
     })
 
     kept_loads_are_judged = tx.keeps_rule(
@@ -342,6 +341,7 @@ pub State is saved_state.Stored {
       proof exceptions_stay_tried(before, after, today)
       proved require if before.has_only_tried_exceptions() { after.has_only_tried_exceptions() }
       proved require after.keeps_readings_of(before)
+      proved require after.has_same_misses(before, today)
     }
   }
 }
@@ -349,6 +349,56 @@ pub State is saved_state.Stored {
 pub proof fn new_state_is_valid() {
   claim State {}.has_only_safe_exceptions() and State {}.has_true_volumes()
   claim State {}.has_only_tried_exceptions()
+}
+
+// Nobody loses an exception for lateness unless they had a notice, and 30 days to answer it.
+pub proof fn lateness_takes_a_notice(
+  state: State,
+  trap_id: Str,
+  exception: Exception,
+  today: Date,
+) {
+  require exception.status != :revoked(:overdue)
+  claim if state.status_today(trap_id, exception, today) == :revoked(:overdue)
+      or state.status_due(trap_id, exception, today) == :revoked(:overdue) {
+    any id: Text {
+      state.notices.row((trap_id, id)) is some(notice)
+        and not notice.is_answered
+        and time.days_between(notice.served_on, today) > 30
+    }
+  }
+}
+
+// Only a grant that comes after a missed notice's last day can lengthen the trap's interval.
+pub proof fn no_exception_outlasts_a_miss(state: State, trap_id: Str, id: Str, today: Date) {
+  claim if state.notices.row((trap_id, id)) is some(notice)
+      and not notice.is_answered
+      and time.days_between(notice.served_on, today) > 30
+      and state.exceptions.row(trap_id) is some(exception)
+      and time.days_between(notice.served_on, exception.granted_on) <= 30 {
+    state.status_today(trap_id, exception, today) is :lapsed | :revoked(_)
+      and state.days_allowed(trap_id, today) == (state.traps.row(trap_id)?.standard_days else 0)
+  }
+}
+
+// Neither a change today nor any later day alters how an exception ended, though that isn't saved.
+pub proof fn endings_are_final(
+  was: State,
+  now: State,
+  trap_id: Str,
+  exception: Exception,
+  today: Date,
+  later: Date,
+) {
+  require now.has_same_misses(was, today), not is_earlier(later, today)
+
+  spec ending = was.status_today(trap_id, exception, today)
+  claim if ending is :lapsed | :revoked(_) {
+    now.status_today(trap_id, exception, later) == ending
+      and now.status_due(trap_id, exception, later) == ending
+  }
+
+  only_misses_matter(was, now, today)
 }
 
 fn has_a_trap_twice(keys: [CleaningKey]) -> Bool {
@@ -452,6 +502,12 @@ fn State.is_up_to_date(self, trap_id: Str, today: Date) -> Bool {
 
   exception = @exceptions.get(trap_id) else return true
   exception.status == @judge(trap_id, exception, today)
+}
+
+fn State.has_judged_all(self, before: State, load_id: Str, today: Date) -> Bool {
+  claim result == @is_all_judged(before, load_id, today)
+
+  before.cleanings_on(load_id).all(((trap_id, _, _)) => @is_up_to_date(trap_id, today))
 }
 
 // Whether this change added the entry to the trap's history.

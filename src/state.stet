@@ -493,10 +493,7 @@ pub fn State.receive(edit self, edit tx: Tx, id: Str, load: Load) {
   spec today = time.date((old tx).now)
   claim @has_recorded_judgments(old self, tx)
   claim every trap_id: Text { @is_kept_or_judged(old self, trap_id, today) }
-  claim every key: CleaningKey {
-    if @cleanings.row(key)?.load == id { @is_judged(key.0, today) }
-  }
-
+  claim @is_all_judged(old self, id, today)
   claim @is_all_answered(id, today)
   claim every key: (Text, Text) {
     @notices.row(key) == (old @notices).row(key)

@@ -21,5 +21,5 @@ pub fn Notice.status_on(self, today: Date) -> NoticeStatus {
   claim (result == :missed) == (not @is_answered and days_between(@served_on, today) > 30)
 
   if @is_answered { return :answered }
-  if days_between(@answer_by(), today) > 0 { :missed } else { :open }
+  if days_between(@served_on, today) > days_to_answer { :missed } else { :open }
 }
