@@ -33,6 +33,7 @@ None.
 - When the service starts, it revokes as `untested` any such confirmation that an earlier release left. The history's entry has an empty `by`.
 - A trap is due on the day of its latest credible cleaning plus the interval in force today, so it may be overdue as soon as its exception ends. It's current through that day. With no credible cleaning it's never cleaned, and has no due date.
 - An inspector may serve a notice on a trap that isn't current and has no open notice. It's open for 30 days after the day that it's served. It's answered as soon as a receipt in that time leaves the trap current, by the interval in force after that receipt, and otherwise it's missed. Both are final. Notices aren't in the history.
+- A notice's `note` is empty if none was given, as in the history.
 - Missing a notice revokes the exception then in force as `overdue`, before whatever a later receipt finds. An unconfirmed trial whose last day is no later than the notice's lapses instead. Without a notice, a confirmed exception doesn't end because credible cleanings stop coming.
 - A grant goes by the interval in force before it to tell whether the trap is overdue, and every other refusal comes first. An overdue trap's requests, recommendations and reviews go on.
 - A period's rate is the layers found at its end over its days. A period that isn't clear still limits the interval, but never counts toward a grant or a confirmation.

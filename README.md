@@ -6,7 +6,9 @@ Haulers record each truckload's cleanings, and the disposal plant gives a receip
 cleanings that the receipts bear out, the service works out how fast each trap fills, and the
 longest interval that it supports. A restaurant asks, an inspector recommends, an engineer reviews
 any recent blockage downstream, and a supervisor grants a trial. Later cleanings confirm or revoke
-it. NOTES.md has the rules and the numbers that this goes by.
+it. A schedule shows when each trap is due. An inspector may serve notice on one that's overdue, and
+if no credible cleaning makes it current within 30 days, it loses its exception. NOTES.md has the
+rules and the numbers that this goes by.
 
 The service can't know of a cleaning that nobody recorded. One that's left out makes its period look
 slower than it was, so the trap may seem to support a longer interval than it does.
@@ -74,8 +76,11 @@ requests, and a hauler only their own loads. Bodies are JSON, and `?` marks an o
 | `POST /traps` | inspector | `restaurant` (an account's id), `name`, `segment`, `depth_mm`, `standard_days` |
 | `PUT /traps/:id/segment` | engineer | `segment` |
 | `GET /traps`, `/traps/:id` | restaurant, hauler, staff | |
-| `GET /traps/:id/assessment` | restaurant, staff | The interval in force, the exception, the supportable days, each period's rate, the days of doubtful cleanings, and recent blockages. A revoked exception's `reason` is `faster_buildup`, `over_limit`, `untested` or `by_supervisor` |
+| `GET /traps/:id/assessment` | restaurant, staff | The interval in force, the exception, the supportable days, each period's rate, the days of doubtful cleanings, recent blockages, and its item in the `schedule`. A revoked exception's `reason` is `faster_buildup`, `over_limit`, `untested`, `overdue` or `by_supervisor` |
 | `GET /traps/:id/history` | restaurant, staff | Each step that was taken, with its note |
+| `GET /schedule` | restaurant, staff | When each trap is due: the never cleaned, and then the earliest first. Filter by `state`: `current`, `overdue` or `never_cleaned`, and by `due_by`, a date, which keeps the never cleaned too |
+| `POST /traps/:id/notices` | inspector | `note?`. For a trap that isn't current and has no open notice. Gives `answer_by` |
+| `GET /traps/:id/notices` | restaurant, staff | Oldest first. A `status` is `open`, `answered` or `missed` |
 | `POST /loads` | hauler | `cleanings`, each with `trap`, `date`, `grease_mm`, `solids_mm`, `liters`. Each hauler may record a trap once for a day |
 | `DELETE /loads/:id` | hauler | Withdraws a load that has no receipt |
 | `POST /loads/:id/receipt` | plant | `liters` |
@@ -84,7 +89,7 @@ requests, and a hauler only their own loads. Bodies are JSON, and `?` marks an o
 | `POST /requests/:id/withdrawal` | restaurant | `note?` |
 | `POST /requests/:id/recommendation` | inspector | `days`, `note?` |
 | `POST /requests/:id/review` | engineer | `blockages` to clear, from the request's `unreviewed_blockages`, and `note?` |
-| `POST /requests/:id/grant` | supervisor | `days`, `note?` |
+| `POST /requests/:id/grant` | supervisor | `days`, `note?`. An overdue trap is refused |
 | `POST /requests/:id/denial` | staff | `note?` |
 | `GET /requests`, `/requests/:id` | restaurant, staff | Filter by `stage`: `awaiting_inspector`, `awaiting_engineer`, `awaiting_supervisor`, `granted`, `denied` or `withdrawn` |
 | `POST /traps/:id/revocation` | supervisor | `note?` |
@@ -94,6 +99,11 @@ A list gives `items` and `next`. Pass `next` as `from` for the following page, a
 to 200 items. A refusal gives an `error` code and a `message`. A write that repeats an
 `idempotency-key` header within a day is done only once. A route whose fields are all optional still
 needs `{}` as its body.
+
+An item in the schedule has `trap`, `name`, `interval_days`, the `exception`'s status,
+`last_cleaned`, `due_on`, `state`, `days_overdue` and the latest `notice`'s status. Its
+`awaiting_receipt` hints that a later cleaning is on a load with no receipt yet. A trap whose due
+date moves while you page through the schedule may be on two pages, or on none.
 
 ## How sure it is
 
@@ -113,17 +123,24 @@ of the stored rows, apart from the code that works them out.
   and by every hauler's credible reading.
 - (3) A trap's blockages are exactly those of the last 365 days in its segment or downstream, and an
   open request waits on just those that haven't been cleared.
-- (4, 10) Given a trap's evidence, interval and blockages, a recommendation or a grant succeeds
+- (4, 10, 14) Given a trap's evidence, interval and blockages, a recommendation or a grant succeeds
   exactly when it's in turn, two clear periods began in the last 730 days, and its days are more
-  than the interval in force and within both the step before and the days to the limit. A review
-  succeeds exactly when it's in turn, and names one or more blockages that the request is waiting
-  on, and no others.
-- (5, 11) A trial that has run out is due to lapse. Any other exception in force is due to be
-  revoked if it exceeds the days to the limit, or else if a later period ended over the limit.
+  than the interval in force and within both the step before and the days to the limit. A grant also
+  needs a trap that isn't overdue. A review succeeds exactly when it's in turn, and names one or
+  more blockages that the request is waiting on, and no others.
+- (13) An exception is revoked as overdue exactly when a notice has gone unanswered for its 30 days,
+  and the exception was granted by the last of them and would have been in force on the next. Only a
+  grant after that last day can give the trap more than its standard interval.
+- (5, 11) Otherwise a trial that has run out is due to lapse. Any other exception in force is due to
+  be revoked if it exceeds the days to the limit, or else if a later period ended over the limit.
   Otherwise a trial is due to be confirmed exactly when two later clear periods test it, and a
   confirmed one is due to be revoked exactly when fewer than two do, clear or not.
 - The interval in force is the exception's if that's confirmed or still on trial, and otherwise the
   standard one.
+- (12) A trap is due on the day of its latest credible cleaning plus the interval in force. It's
+  current through that day, and overdue after it. With no credible cleaning it's neither.
+- (13) An exception that has lapsed or been revoked, even if that isn't saved yet, has the same
+  status on every later day, whatever notices are served or answered.
 
 **Proved of every route,** and also checked before each change is saved:
 - (2) No trap is ever left with an exception in force beyond its days to the limit.
@@ -135,13 +152,18 @@ of the stored rows, apart from the code that works them out.
 - (4, 10) An inspector recommends once, no more than was asked, and only with two clear periods that
   began in the last 730 days. An engineer then clears only blockages that the request is waiting on.
   Each may deny only in their turn.
-- (4, 10) A new exception comes from a supervisor, with every recent blockage cleared and two such
-  periods. It's longer than the interval in force and no longer than was recommended. It starts as a
-  trial that day, and is saved together with its granted request.
-- (5) Its status then changes only to the one that's due, or by a supervisor's revocation while it's
-  in force. A receipt or a withdrawal saves what's due for every trap on the load. No cleaning is
-  dated after the day that it's recorded. No request is made during a trial, so one that follows a
-  lapse saves it.
+- (4, 10, 14) A new exception comes from a supervisor, with every recent blockage cleared and two
+  such periods, for a trap that isn't overdue. It's longer than the interval in force and no longer
+  than was recommended. It starts as a trial that day, and is saved together with its granted
+  request.
+- (5, 13) Its status then changes only to the one that's due, or by a supervisor's revocation while
+  it's in force. A receipt or a withdrawal saves what's due for every trap on the load, and a notice
+  for its trap. No cleaning is dated after the day that it's recorded. No request is made during a
+  trial, and one that follows a lapse or a missed notice's revocation saves it.
+- (13) Only an inspector serves a notice, dated that day, on a trap that isn't current and has no
+  open one. A receipt that leaves one of its traps current answers that trap's open notice. Only the
+  plant answers a notice, and only one that's open on a trap that's then current. A notice is never
+  removed or changed in any other way, so one that's answered or missed stays so.
 - (1, 6) Cleanings come and go only with their load, and add up to its total. A load has one
   cleaning of each of its traps, and once it has a receipt it never changes.
 - Each step on a request, and each saved confirmation, revocation or lapse, enters the history once,
@@ -151,31 +173,41 @@ of the stored rows, apart from the code that works them out.
   accounts' roles, the map, a blockage, a trap or a load.
 
 **Proved about replies:**
-- (7) A restaurant's lists of traps and requests have only its own, and it gets a trap, a request,
-  an assessment or a history only if that's its own. A hauler's list and lookup of loads give only
-  their own.
+- (7) A restaurant's schedule and its lists of traps and requests have only its own, and it gets a
+  trap, a request, an assessment, a history or notices only if they're its own. A hauler's list and
+  lookup of loads give only their own.
 - (7) The lookups in src/access.stet refuse another restaurant's trap or request just as if it
   weren't there. That every route makes them before it can give any other refusal is only tested.
 - An assessment's interval, recent blockages and supportable days are those described above. It has
   supportable days exactly when two clear periods began in the last 730 days. Its doubtful cleanings
   are exactly the days that have records but no credible one.
+- (12) In the schedule and in an assessment, a trap's interval, last cleaning, due date, state and
+  days overdue are those described above.
 - (3) The segments upstream of a blockage are exactly those that drain through it, and the list of
   traps upstream has no others. That's for segments that drain to the end of the map, which every
   change to the map is checked for.
 
 **Where the proofs stop.** They take the store's library and the clock on trust, and say nothing of
-a call that panics or never ends. That every exception is safe, every confirmed one was tried and
-every load adds up is proved starting from an empty store. Of those, only the confirmations are
-checked when data is loaded. A proof about a reply ends at the record that a handler sends, and
-trusts the handler to pass the real caller and today's date.
+a call that panics or never ends. If the clock is set back, a missed notice shows as open again, and
+a lapse or a revocation that wasn't saved yet is undone until the clock catches up. That every
+exception is safe, every confirmed one was tried and every load adds up is proved starting from an
+empty store. Of those, only the confirmations are checked when data is loaded. A proof about a reply
+ends at the record that a handler sends, and trusts the handler to pass the real caller and today's
+date.
 
 **Only tested:**
 - That the routes accept a fair request, and save the numbers that were sent. The server is compared
   with a plain model, on generated actions.
 - That a list leaves nothing out, its filters and pages, and a reply's other fields. That a doubtful
-  day is listed only once.
+  day is listed only once. The schedule's order, and its `exception`, `awaiting_receipt` and
+  `notice`. That `overdue` is a grant's last refusal.
+- That a grant never replaces an exception whose revocation is still to enter the history.
+- That a page of the schedule takes under a second with 3,000 traps of 36 cleanings each. It takes
+  about 30 ms. It reads each trap back to its latest credible cleaning, so by hand it was 2 s with a
+  million records that were all disputed.
 - That the last release's data opens with nothing lost, and its untested confirmations are revoked.
-- That no count, order or id tells a restaurant about another's traps, cleanings or requests.
+- That no count, order or id tells a restaurant about another's traps, cleanings, requests or
+  notices.
 - Which roles may read what, beyond the above, and accounts and quotas.
 - That a trap has one open request. The store also checks that before each change is saved.
 - That a receipt and a withdrawal finish for a full truck whose traps have a cleaning on every day
