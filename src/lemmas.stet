@@ -142,11 +142,6 @@ proof fn same_traps_are_current(was: State, now: State, today: Date) {
     identical(now.exceptions, was.exceptions)
   claim every trap_id: Text {
     now.is_current(trap_id, today) == was.is_current(trap_id, today)
-  } by {
-    prove now.days_allowed(trap_id, today) == was.days_allowed(trap_id, today)
-    prove every date: Date {
-      now.is_credible(trap_id, date) == was.is_credible(trap_id, date)
-    }
   }
 
   only_misses_matter(was, now, today)
