@@ -1,7 +1,7 @@
 # Notes
 
 ## Open questions
-None.
+- Should canceling a missed notice give back the exception that it revoked? The ticket says that a canceled notice no longer counts against the trap, but rule 13 says that no exception that has ended ever comes back, and the ticket doesn't lift that. So the notice is canceled, the exception stays revoked as `overdue`, and the restaurant has to ask again. To give it back, the owner would have to change rule 13.
 
 ## Rules that must always hold
 1. A cleaning counts as evidence only when the plant's receipt agrees with its truckload.
@@ -18,6 +18,8 @@ None.
 12. Only a credible cleaning, or a change in the interval in force, moves a trap's due date.
 13. Lateness revokes an exception only after a notice and its full 30 days. No exception outlasts a notice that's missed while it's in force, and none that has ended ever comes back.
 14. Nothing is granted to an overdue trap.
+15. Only a supervisor cancels a notice, and never one that was answered.
+16. A canceled notice stays in the trap's list, with who canceled it and when, and never changes again.
 
 ## Other rules
 - Grease and solids together may fill 25% of a trap's depth.
@@ -32,9 +34,11 @@ None.
 - When a receipt leaves a confirmed exception with fewer than two periods that end after the day of the grant and are that long, clear or not, it's revoked as `untested`. `faster_buildup` and then `over_limit` come first where they also apply. An open request stays open, and the restaurant may ask again.
 - When the service starts, it revokes as `untested` any such confirmation that an earlier release left. The history's entry has an empty `by`.
 - A trap is due on the day of its latest credible cleaning plus the interval in force today, so it may be overdue as soon as its exception ends. It's current through that day. With no credible cleaning it's never cleaned, and has no due date.
-- An inspector may serve a notice on a trap that isn't current and has no open notice. It's open for 30 days after the day that it's served. It's answered as soon as a receipt in that time leaves the trap current, by the interval in force after that receipt, and otherwise it's missed. Both are final. Notices aren't in the history.
-- A notice's `note` is empty if none was given, as in the history.
+- An inspector may serve a notice on a trap that isn't current and has no open notice. It's open for 30 days after the day that it's served. It's answered as soon as a receipt in that time leaves the trap current, by the interval in force after that receipt, and otherwise it's missed. An answer is final, and no receipt answers a missed notice.
+- A supervisor may cancel any notice that's open or missed, however old. It's then never open, missed or answered, and doesn't stand in the way of a new one. Notices and cancellations aren't in the history.
+- A notice's or a cancellation's `note` is empty if none was given, as in the history.
 - Missing a notice revokes the exception then in force as `overdue`, before whatever a later receipt finds. An unconfirmed trial whose last day is no later than the notice's lapses instead. Without a notice, a confirmed exception doesn't end because credible cleanings stop coming.
+- A notice that's canceled by its last day revokes nothing. Canceling it later doesn't undo a revocation, even one that has yet to enter the history.
 - A grant goes by the interval in force before it to tell whether the trap is overdue, and every other refusal comes first. An overdue trap's requests, recommendations and reviews go on.
 - A period's rate is the layers found at its end over its days. A period that isn't clear still limits the interval, but never counts toward a grant or a confirmation.
 - Dates are days in UTC. A cleaning or a blockage may be from any day from 2000 to today, even from before the trap was registered.
