@@ -1,5 +1,5 @@
 // Opens data that earlier releases saved. Each store has the files from a scene on its release, and
-// goes with some of that scene's last replies, each after its path. Neither can be made again by
+// goes with some of that scene's last replies, each after its path. None can be made again by
 // this program.
 import server/scenarios { checkpoint, move_clock, power_loss, start, write_file }
 import /src/main
@@ -26,6 +26,18 @@ const late_store: [(Str, [u8])] = embed "old_data/late_store/"
 const late_replies: Str = embed "old_data/late_replies.txt"
 const late_saved_at_ms = 1_838_451_600_841
 const late_trap = "0668a13e0bdc602b49e70c356dbdc729"
+
+// These are from before a notice could be canceled. The first three traps have no exception, and an
+// open, an answered and a missed notice. The last one's notice was missed today, which revoked its
+// confirmed exception, though that's not in the history yet.
+const served_store: [(Str, [u8])] = embed "old_data/served_store/"
+const served_replies: Str = embed "old_data/served_replies.txt"
+const served_saved_at_ms = 1_829_984_400_981
+
+const served_traps: List<Text> = [
+  "067decd511fe405e606217d7fa20e379", "067decd5121998007db55b929dc146cb",
+  "067decd51238d802035b0145d585635f", "0668a13e0bdc602b49e70c356dbdc729",
+]
 
 fn on_store(files: [(Str, [u8])], at_ms: Int, trap: Str, scene: fn(Town)) {
   scenarios.run(main.main, autostart: false, () => {
@@ -72,6 +84,15 @@ test "a trap that was late before there were notices keeps its exception" {
     expect_same_replies(town, late_replies)
     expect town.standing() == ("confirmed", 90) and town.due() == ("overdue", -130)
     expect town.notices() == [] and town.serve().status() == 201
+  })
+}
+
+test "old notices are as they were" {
+  on_store(served_store, served_saved_at_ms, served_traps[3], town => {
+    expect_same_replies(town, served_replies)
+    expect served_traps.flat_map(trap => Town { ..town, trap }.notices())
+      == ["open", "answered", "missed", "missed"]
+    expect town.standing() == ("revoked", 30)
   })
 }
 
