@@ -252,8 +252,16 @@ pub State is saved_state.Stored {
         now = new_notice else return false
         was = old_notice
           else return role == :inspector
-            and now == Notice { by: tx.user_id, served_on: today, note: now.note }
+            and now
+              == Notice { by: tx.user_id, served_on: today, note: now.note, cancellation: none }
             and before.is_ready_to_serve(trap_id, today)
+        if now.cancellation is some(Cancellation { note, .. }) {
+          cancellation = Cancellation { by: tx.user_id, on: today, note }
+          return role == :supervisor
+            and was.status_on(today) is :open | :missed
+            and now == Notice { ..was, cancellation }
+        }
+
         role == :plant
           and was.status_on(today) == :open
           and now == Notice { ..was, is_answered: true }
@@ -262,10 +270,18 @@ pub State is saved_state.Stored {
     )
 
     kept_notices_are_fair = tx.keeps_rule(
-      "an inspector serves a trap that isn't current, and the plant answers for one that is",
+      "an inspector serves a notice, and then the plant answers it or a supervisor cancels it",
       notices_are_fair,
     )
     proved require kept_notices_are_fair
+
+    closed_notices_stay = notices.all_old_rows(before.notices, notice => {
+      not notice.is_answered and notice.cancellation is none
+    })
+
+    kept_closed_notices_stay =
+      tx.keeps_rule("an answered or a canceled notice never changes", closed_notices_stay)
+    proved require kept_closed_notices_stay
 
     // Otherwise a restaurant that cleaned its trap in time could still lose its exception.
     receipts_answer = loads.all_changes(before.loads, (id, _, new_load) => {

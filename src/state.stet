@@ -9,7 +9,7 @@ import ./core/buildup { Evidence, Period, Visit, is_earlier }
 import ./core/due { Due, DueState }
 import ./core/hauling { Cleaning, Load }
 import ./core/history { Entry, Event }
-import ./core/notice { Notice }
+import ./core/notice { Cancellation, Notice }
 import ./core/sewer { SegmentId }
 import ./core/trial { Exception, Status }
 import ./core/units { DepthMm, Interval, Note }

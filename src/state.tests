@@ -604,6 +604,10 @@ test "a revocation is saved with its reason in the history" {
 
 fn notice_on(on_day: Int) -> Notice { Notice { by: "inspector", served_on: day(on_day), note: "" } }
 
+fn cancellation_on(on_day: Int) -> Cancellation {
+  Cancellation { by: "supervisor", on: day(on_day), note: "" }
+}
+
 fn serve(edit state: State, on_day: Int = 400) {
   state.notices.insert(("trap", "{on_day}"), notice_on(on_day))
 }
@@ -616,6 +620,7 @@ test "only an inspector serves a notice, in their own name, today, on a trap tha
     ("trap", notice_on(401)),
     ("trap", Notice { ..notice_on(400), by: "supervisor" }),
     ("trap", Notice { ..notice_on(400), is_answered: true }),
+    ("trap", Notice { ..notice_on(400), cancellation: cancellation_on(400) }),
     ("unknown", notice_on(400)),
   ] {
     expect who_may(state => state.notices.insert((trap_id, "new"), notice)) == []
@@ -671,6 +676,46 @@ test "an answer is final" {
   expect who_may_after(before, state => state.notices.put(("trap", "390"), notice_on(390))) == []
 }
 
+fn cancel(edit state: State, served_day: Int, on_day: Int = 400, by: Str = "supervisor") {
+  cancellation = Cancellation { ..cancellation_on(on_day), by }
+  expect state.notices.update(("trap", "{served_day}"), notice => {
+    notice.cancellation = cancellation
+  })
+}
+
+test "only a supervisor cancels a notice, in their own name, today, and changes nothing else" {
+  served_day = each(100, 390)
+  var before = example()
+  serve(edit before, served_day)
+  expect who_may_as(before, (state, account) => cancel(edit state, served_day, by: account))
+    == ["supervisor"]
+
+  right = Notice { ..notice_on(served_day), cancellation: cancellation_on(400) }
+  for wrong in [
+    Notice { ..right, cancellation: cancellation_on(399) },
+    Notice { ..right, cancellation: cancellation_on(401) },
+    Notice { ..right, cancellation: Cancellation { ..cancellation_on(400), by: "inspector" } },
+    Notice { ..right, served_on: day(400) },
+    Notice { ..right, note: "Never mind." },
+    Notice { ..right, is_answered: true },
+  ] {
+    expect who_may_after(before, state => state.notices.put(("trap", "{served_day}"), wrong)) == []
+  }
+}
+
+test "an answered notice isn't canceled, and a canceled one never changes" {
+  var before = ready_to_grant()
+  for served_day in [380, 390] { serve(edit before, served_day) }
+  answer(edit before, 380)
+  cancel(edit before, 390, on_day: 395)
+
+  expect who_may_after(before, state => cancel(edit state, 380)) == []
+  expect who_may_after(before, state => cancel(edit state, 390)) == []
+  expect who_may_after(before, state => answer(edit state, 390)) == []
+  expect who_may_after(before, state => state.notices.put(("trap", "390"), notice_on(390))) == []
+  expect who_may_after(before, state => state.notices.remove(("trap", "390"))) == []
+}
+
 // The exception is confirmed, and the trap has been overdue since day 321.
 fn confirmed_and_served(served_day: Int) -> State {
   var state = recommended()
@@ -698,4 +743,12 @@ test "nothing revokes an exception for lateness while its notice is open, or onc
   before = confirmed_and_served(369)
   answer(edit before, 369)
   expect_due(before, "hauler", :confirmed, state => remove_load(edit state, "pending"))
+}
+
+test "a canceled notice's revocation is still due, but only if the notice had been missed" {
+  for (canceled_day, due) in [(360, Status.confirmed), (361, :revoked(:overdue))] {
+    var before = confirmed_and_served(330)
+    cancel(edit before, 330, on_day: canceled_day)
+    expect_due(before, "hauler", due, state => remove_load(edit state, "pending"))
+  }
 }

@@ -46,12 +46,12 @@ pub fn Exception.trial_ends(self) -> Date {
     else panic("the clock is far short of the year 9999")
 }
 
-// Whether the notice has been missed, and the exception was in force on the day after its last.
+// Whether the notice was missed, and the exception was in force on the day after its last.
 fn Exception.is_revoked_by(self, notice: Notice, today: Date) -> Bool {
   answer_by = notice.answer_by()
   outlasts =
     @status == :confirmed or (@status == :trial and days_between(answer_by, @trial_ends()) > 0)
-  notice.status_on(today) == :missed and days_between(@granted_on, answer_by) >= 0 and outlasts
+  notice.was_missed(today) and days_between(@granted_on, answer_by) >= 0 and outlasts
 }
 
 // A missed notice revokes an exception, and a trial that runs out has lapsed, whether or not that's
@@ -59,7 +59,7 @@ fn Exception.is_revoked_by(self, notice: Notice, today: Date) -> Bool {
 pub fn Exception.status_on(self, notices: [Notice], today: Date) -> Status {
   spec is_forfeited = any notice in notices {
     last_day = days_between(@granted_on, notice.served_on) + 30
-    not notice.is_answered
+    notice.was_missed(today)
       and 0 <= last_day < days_between(@granted_on, today)
       and (@status == :confirmed or (@status == :trial and last_day < 3 * @days))
   }

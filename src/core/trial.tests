@@ -1,4 +1,5 @@
 import ./buildup
+import ./notice { Cancellation }
 
 fn date_of(day: Int) -> Date { Date.from_day_number(20_000 + day) }
 
@@ -27,4 +28,24 @@ test "a missed notice doesn't touch an exception that was granted after its last
   expect exception.status_on(notices, date_of(31)) == exception.status
   expect Exception { ..exception, granted_on: date_of(30) }.status_on(notices, date_of(31))
     == :revoked(:overdue)
+}
+
+test "a notice that's canceled by its last day revokes nothing, and a later one undoes nothing" {
+  exception = Exception {
+    request: "",
+    days: 90,
+    granted_on: date_of(-100),
+    status: each(:trial, :confirmed),
+  }
+
+  for (canceled_on, status) in [
+    (0, exception.status),
+    (30, exception.status),
+    (31, :revoked(:overdue)),
+  ] {
+    cancellation = Cancellation { by: "", on: date_of(canceled_on), note: "" }
+    notice = Notice { by: "", served_on: date_of(0), note: "", cancellation }
+    expect notice.status_on(date_of(31)) == :canceled
+    expect exception.status_on([notice], date_of(31)) == status
+  }
 }

@@ -5,7 +5,7 @@ import time { Date }
 import server/http { Request, Response, SignedIn }
 import server/verbs { Verbs }
 import /src/access
-import /src/core/notice { Notice, NoticeStatus }
+import /src/core/notice { Cancellation, Notice, NoticeStatus }
 import /src/core/units { Note }
 import /src/state { database, State }
 import ./paging { Listing, Wanted }
@@ -15,7 +15,7 @@ pub fn add_routes(edit router: http.Router<Text>) {
   router.write("POST /traps/:id/notices", serve)
 }
 
-data NoticeView is Json {
+data NoticeView {
   id: Text,
   trap: Text,
   by: Text,
@@ -23,7 +23,10 @@ data NoticeView is Json {
   answer_by: Date,
   status: NoticeStatus,
   note: Note,
+  cancellation: Cancellation?,
 }
+
+NoticeView is Json { writes_null = true }
 
 fn view_of(key: (Text, Text), notice: Notice, today: Date) -> NoticeView {
   NoticeView {
@@ -34,6 +37,7 @@ fn view_of(key: (Text, Text), notice: Notice, today: Date) -> NoticeView {
     answer_by: notice.answer_by(),
     status: notice.status_on(today),
     note: notice.note,
+    cancellation: notice.cancellation,
   }
 }
 

@@ -23,6 +23,7 @@ test "an inspector serves a notice on a trap that has never been cleaned" {
         .put("answer_by", days_ago(-30))
         .put("status", "open")
         .put("note", "Please call a hauler.")
+        .raw("cancellation", "null")
         .finish()
     expect town.restaurant.get(path).json_at("items.0") == served.body
     expect town.steps() == []

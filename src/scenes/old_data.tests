@@ -60,7 +60,7 @@ fn on_store(files: [(Str, [u8])], at_ms: Int, trap: Str, scene: fn(Town)) {
 
 fn on_old_data(scene: fn(Town)) { on_store(store, saved_at_ms, trial_trap, scene) }
 
-// An assessment has since gained a last field, `schedule`.
+// An assessment has since gained a last field, `schedule`, and a notice a null `cancellation`.
 fn expect_same_replies(town: Town, saved: Str) {
   for line in saved.lines() {
     (path, body) = line.cut(' ')
@@ -71,7 +71,13 @@ fn expect_same_replies(town: Town, saved: Str) {
       ""
     }
 
-    expect reply.body.strip_suffix("{added}}") == body?.strip_suffix("}")
+    expected = if path.ends_with("/notices") {
+      body?.replace("}]", `,"cancellation":null}]`)
+    } else {
+      body.map(text => copy text)
+    }
+
+    expect reply.body.strip_suffix("{added}}") == expected?.strip_suffix("}")
   }
 }
 
