@@ -20,6 +20,7 @@ pub type Action =
   | deny
   | decide
   | serve_notice
+  | cancel_notice
 
 fn allowed_roles(action: Action) -> List<Role> {
   match action {
@@ -38,6 +39,7 @@ fn allowed_roles(action: Action) -> List<Role> {
     :deny => [:inspector, :engineer, :supervisor]
     :decide => [:supervisor]
     :serve_notice => [:inspector]
+    :cancel_notice => [:supervisor]
   }
 }
 

@@ -51,3 +51,19 @@ pub fn Notice.was_missed(self, today: Date) -> Bool {
 fn Notice.is_past_last_day(self, date: Date) -> Bool {
   days_between(@served_on, date) > days_to_answer
 }
+
+pub table Refusal  | message: Literal {
+  already_answered | "the notice has been answered"
+  already_canceled | "the notice has already been canceled"
+}
+
+pub fn Notice.cancel(edit self, take cancellation: Cancellation) {
+  claim succeeds == ((old self).status_on((old cancellation).on) is :open | :missed)
+  claim if succeeds {
+    self == Notice { ..old self, cancellation: old cancellation }
+  }
+
+  if @cancellation is not none { fail Refusal.already_canceled }
+  if @is_answered { fail Refusal.already_answered }
+  @cancellation = cancellation
+}

@@ -1,4 +1,4 @@
-// The notices that inspectors serve on traps that aren't current.
+// The notices that inspectors serve on traps that aren't current, and that supervisors cancel.
 import error
 import json { Json }
 import time { Date }
@@ -13,6 +13,7 @@ import ./paging { Listing, Wanted }
 pub fn add_routes(edit router: http.Router<Text>) {
   router.read("GET /traps/:id/notices", list)
   router.write("POST /traps/:id/notices", serve)
+  router.write("POST /traps/:id/notices/:notice/cancellation", cancel)
 }
 
 data NoticeView {
@@ -68,9 +69,9 @@ fn page_for(
   Listing { items: page.items.map(((key, notice)) => view_of(key, notice, today)), next: page.next }
 }
 
-data NewNotice is Json { note: Note = "" }
+data Remark is Json { note: Note = "" }
 
-fn serve(caller: SignedIn<Text>, request: Request, id: Str, new: NewNotice) -> Response {
+fn serve(caller: SignedIn<Text>, request: Request, id: Str, remark: Remark) -> Response {
   database.write(request, caller, (state, tx) => {
     _ = access.permit(state, tx.user_id, :serve_notice).trap(state, id)
     today = time.date(tx.now)
@@ -83,11 +84,32 @@ fn serve(caller: SignedIn<Text>, request: Request, id: Str, new: NewNotice) -> R
     }
 
     key: (Text, Text) = (id, tx.new_id())
-    notice = Notice { by: tx.user_id, served_on: today, note: new.note }
+    notice = Notice { by: tx.user_id, served_on: today, note: remark.note }
     state.notices.insert(key, notice)
 
     // If the exception has ended since it was last judged, this puts that in the history.
     state.judge_exception(edit tx, id)
     http.json_of(201, view_of(key, notice, today))
+  })
+}
+
+fn cancel(
+  caller: SignedIn<Text>,
+  request: Request,
+  id: Str,
+  notice: Str,
+  remark: Remark,
+) -> Response {
+  database.write(request, caller, (state, tx) => {
+    _ = access.permit(state, tx.user_id, :cancel_notice).trap(state, id)
+    today = time.date(tx.now)
+    key: (Text, Text) = (id, notice)
+    var found = error.found(state.notices.get(key))
+    found.cancel(Cancellation { by: tx.user_id, on: today, note: remark.note }) catch e {
+      fail error.conflict("{e.message}", code: "{e}")
+    }
+
+    state.notices.put(key, found)
+    http.json_of(200, view_of(key, found, today))
   })
 }

@@ -205,6 +205,10 @@ pub fn Town.awaits_receipt(self) -> Bool {
 
 pub fn Town.serve(self) -> Reply { @inspector.post("/traps/{@trap}/notices", `{}`) }
 
+pub fn Town.cancel(self, notice: Str, body: Str = `{}`) -> Reply {
+  @supervisor.post("/traps/{@trap}/notices/{notice}/cancellation", body)
+}
+
 // Returns the status of each of the trap's notices, oldest first.
 pub fn Town.notices(self) -> List<Text> {
   page = @restaurant.get("/traps/{@trap}/notices?limit=200")

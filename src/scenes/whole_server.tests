@@ -36,6 +36,7 @@ test "each route refuses every role but its own" {
       ("GET", "/schedule", "", "restaurant {city}"),
       ("GET", "/traps/x/notices", "", "restaurant {city}"),
       ("POST", "/traps/x/notices", `{}`, "inspector"),
+      ("POST", "/traps/x/notices/x/cancellation", `{}`, "supervisor"),
       ("GET", "/loads", "", "hauler plant {city}"),
       ("GET", "/loads/x", "", "hauler plant {city}"),
       (
@@ -71,11 +72,12 @@ test "each route refuses every role but its own" {
   })
 }
 
-// A customer is a restaurant. Its trap has a notice and is on trial, and its second trap has an
-// open request.
+// A customer is a restaurant. Its trap has a canceled notice and an answered one, and is on trial.
+// Its second trap has an open request.
 fn set_up_customer(name: Str) -> Customer {
   town = new_town(name)
   note = json.object().put("note", "{name} was never cleaned").finish()
+  expect town.cancel(town.serve().text_at("id"), note).status() == 200
   expect town.inspector.post("/traps/{town.trap}/notices", note).status() == 201
   town.gather_evidence()
   expect link(town.engineer, name, "main").status() == 201
@@ -108,6 +110,7 @@ fn set_up_customer(name: Str) -> Customer {
       "/requests/:id/denial",
       "/requests/:id/grant",
       "POST /traps/:id/notices",
+      "/traps/:id/notices/:notice/cancellation",
     ],
     leavers: [(spare.client, town.admin.new_request("DELETE", "/accounts/{spare.id}", ""))],
   }
