@@ -1,6 +1,6 @@
 // What a notice does to an exception. Days are counted from its grant.
 import server/scenarios { power_loss, start }
-import ./helpers { Town, on_trial }
+import ./helpers { Town, days_ago, on_trial }
 
 with scenarios
 
@@ -155,5 +155,58 @@ test "a trial that late records confirm under an open notice is revoked, and doe
 
     town = town.after_days(31)
     expect town.standing() == ("revoked", 30) and town.reason() == "overdue"
+  })
+}
+
+test "a notice that's canceled on its last day keeps the exception, and a new one has its own 30" {
+  confirmed_on_day(271, late => {
+    id = late.serve().text_at("id")
+    expect late.after_days(30).cancel(id).status() == 200
+
+    var town = late.after_days(1)
+    expect town.standing() == ("confirmed", 90) and town.due() == ("overdue", -32)
+    second = town.serve()
+    expect second.status() == 201 and second.text_at("answer_by") == "{days_ago(-30)}"
+    expect town.notices() == ["canceled", "open"]
+    expect town.after_days(30).standing() == ("confirmed", 90)
+
+    town = town.after_days(1)
+    expect town.standing() == ("revoked", 30) and town.reason() == "overdue"
+  })
+}
+
+test "canceling a missed notice doesn't bring the exception back, saved or not" {
+  is_saved = each(false, true)
+  confirmed_on_day(271, late => {
+    id = late.serve().text_at("id")
+    town = late.after_days(31)
+    if is_saved { expect town.ask(60).status() == 201 }
+
+    steps = town.steps()
+    expect town.cancel(id).text_at("status") == "canceled"
+    for _ in 0..2 {
+      expect town.standing() == ("revoked", 30) and town.reason() == "overdue"
+      expect town.due() == ("overdue", -92) and town.steps() == steps
+      power_loss()
+      start([])
+    }
+
+    town.clean(0, 200)
+    expect town.standing() == ("revoked", 30) and town.revocations() == ["overdue"]
+    expect town.notices() == ["canceled"]
+  })
+}
+
+test "a trial that a canceled notice had revoked doesn't lapse instead, and a new one is safe" {
+  on_trial(first => {
+    id = first.after_days(239).serve().text_at("id")
+    var town = first.after_days(40)
+    expect town.cancel(id).status() == 200
+    expect town.standing() == ("revoked", 30) and town.reason() == "overdue"
+
+    town.clean(0, 200)
+    expect town.grant(town.recommended(90), 90).status() == 200
+    town = town.after_days(31)
+    expect town.standing() == ("trial", 90) and town.revocations() == ["overdue"]
   })
 }

@@ -102,6 +102,24 @@ test "old notices are as they were" {
   })
 }
 
+test "an old notice can be canceled unless it was answered, and its revocation stays" {
+  on_store(served_store, served_saved_at_ms, served_traps[3], town => {
+    sent = served_traps.map(trap => {
+      id = town.supervisor.get("/traps/{trap}/notices").text_at("items.0.id")
+      Town { ..town, trap }.cancel(id)
+    })
+
+    expect sent.map(reply => reply.status()) == [200, 409, 200, 200]
+    expect sent[1].text_at("error") == "already_answered"
+
+    power_loss()
+    start([])
+    expect served_traps.flat_map(trap => Town { ..town, trap }.notices())
+      == ["canceled", "answered", "canceled", "canceled"]
+    expect town.standing() == ("revoked", 30)
+  })
+}
+
 test "an old record still keeps out its own hauler, and no other" {
   on_old_data(town => {
     expect Town { ..town, hauler: log_in("rival") }.record(0, 20).text_at("error")
