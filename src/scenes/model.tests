@@ -12,7 +12,7 @@ type Hauler = usual | rival
 data Record { hauler: Hauler, load: Text, day: Int, layers_mm: Int, is_confirmed: Bool = false }
 data Period { to: Int, days: Int, layers_mm: Int, is_clear: Bool }
 data Trial { days: Int, granted_on: Int, status: Text = "trial", is_forfeited: Bool = false }
-data Notice { answer_by: Int, status: Text = "open" }
+data Notice { id: Text, answer_by: Int, status: Text = "open" }
 data Case { id: Text, asked: Int, recommended: Int? = none, cleared: List<Text> = [] }
 data Blockage { id: Text, day: Int }
 
@@ -156,6 +156,7 @@ table Layers | mm: Int {
 }
 
 type Truck = first | second | both
+type Which = oldest | latest
 type Segment = hill | elm | oak | main
 
 // The steps that a trap's case can take. `advance` takes all that are left, as far as it can.
@@ -173,10 +174,12 @@ type Step =
 // `visit` waits, and then cleans both traps with a good receipt, so that trials get far enough.
 // `repeat` records the day of the last such visit again, and `catch_up` records an earlier cleaning
 // with a good receipt, which may split a period. `inspect` waits, and then tries to serve both.
+// `cancel` tries a notice of each.
 type Action =
   | visit(Pause, Layers)
   | wait(Pause)
   | inspect(Pause)
+  | cancel(Which)
   | haul(Hauler, Truck, Pause, Layers)
   | repeat(Hauler, Layers)
   | catch_up(Hauler, Pause)
@@ -279,6 +282,13 @@ fn Trap.ask(edit self, town: Town, days: Int, today: Int) {
   }
 }
 
+fn Trap.cancel(edit self, town: Town, which: Which) {
+  edit notice = @notices.get(if which == :oldest { 0 } else { @notices.size - 1 }) else return
+  if accepts(town.cancel(notice.id), notice.status == "open" or notice.status == "missed") {
+    notice.status = "canceled"
+  }
+}
+
 fn Trap.close(edit self, step: Str) {
   @case = none
   @steps.push(step)
@@ -294,12 +304,12 @@ fn Trap.take_step(edit self, town: Town, step: Step, today: Int) {
       reply = town.supervisor.post("/traps/{@id}/revocation", `{}`)
       if accepts(reply, @is_excepted(today)) { @set_status("revoked") }
     }
-    (:serve, _) => if accepts(
-      town.serve(),
-      @days_left(today) < 0 and @notices.last()?.status != "open",
-    ) {
-      @judge(today)
-      @notices.push(Notice { answer_by: today + 30 })
+    (:serve, _) => {
+      reply = town.serve()
+      if accepts(reply, @days_left(today) < 0 and @notices.last()?.status != "open") {
+        @judge(today)
+        @notices.push(Notice { id: reply.text_at("id"), answer_by: today + 30 })
+      }
     }
     (_, none) => {}
     (:recommend(days), some(case)) => {
@@ -353,6 +363,9 @@ fn Model.act(edit self, action: Action) {
     :inspect(pause) => {
       @wait(pause.count)
       for at in 0..2 { @take_step(at, :serve) }
+    }
+    :cancel(which) => for edit trap in @traps {
+      trap.cancel(Town { ..@town, trap: trap.id }, which)
     }
     :haul(hauler, truck, age, layers) => @haul(hauler, truck, age.count, layers.mm)
     :repeat(hauler, layers) => @haul(hauler, :both, @today - @last_visit, layers.mm)
