@@ -74,6 +74,14 @@ proof fn periods_decide_tests(
   }
 }
 
+proof fn notices_decide_status(state: State, trap_id: Str, exception: Exception, today: Date) {
+  claim if state.notices_on(trap_id) returns notices {
+    if exception.status_on(notices, today) returns status {
+      status == state.status_today(trap_id, exception, today)
+    }
+  }
+}
+
 proof fn tests_carry_over(was: State, now: State, trap_id: Str, exception: Exception) {
   require now.has_same_measurements(was)
   claim if was.is_tested_twice(trap_id, exception) { now.is_tested_twice(trap_id, exception) }

@@ -89,12 +89,17 @@ pub spec fn State.is_safe_for(self, trap_id: Str, days: Int) -> Bool {
   }
 }
 
-// Whether a notice that was served on that day has gone unanswered for its 30 days.
+pub spec fn is_canceled_in_time(notice: Notice) -> Bool {
+  notice.cancellation is some(canceled) and time.days_between(notice.served_on, canceled.on) <= 30
+}
+
+// Whether a notice that was served on that day was neither answered nor canceled in its 30 days.
 pub spec fn State.has_missed(self, trap_id: Str, served_on: Date, today: Date) -> Bool {
   time.days_between(served_on, today) > 30 and any id: Text {
     @notices.row((trap_id, id)) is some(notice)
       and notice.served_on == served_on
       and not notice.is_answered
+      and not is_canceled_in_time(notice)
   }
 }
 
@@ -245,13 +250,15 @@ pub spec fn State.keeps_readings_of(self, was: State) -> Bool {
   }
 }
 
-// Whether the two have the same missed notices.
+// The day on which the notice was served, if it went on to be missed.
+spec fn State.miss(self, key: (Text, Text), today: Date) -> Date? {
+  notice = try @notices.row(key)
+  if notice.was_missed(today) { notice.served_on } else { none }
+}
+
+// Whether the same notices were missed in the two, though they may have been canceled since.
 pub spec fn State.has_same_misses(self, was: State, today: Date) -> Bool {
-  every key: (Text, Text) {
-    @notices.row(key) == was.notices.row(key)
-      or (@notices.row(key)?.status_on(today) != :missed
-        and was.notices.row(key)?.status_on(today) != :missed)
-  }
+  every key: (Text, Text) { @miss(key, today) == was.miss(key, today) }
 }
 
 // Whether nothing is due for the trap's exception that hasn't been saved.

@@ -380,20 +380,42 @@ pub proof fn lateness_takes_a_notice(
     any id: Text {
       state.notices.row((trap_id, id)) is some(notice)
         and not notice.is_answered
+        and not is_canceled_in_time(notice)
         and time.days_between(notice.served_on, today) > 30
     }
   }
 }
 
-// Only a grant that comes after a missed notice's last day can lengthen the trap's interval.
+// Only a grant that comes after a missed notice's last day can lengthen the trap's interval, even
+// if the notice has been canceled since.
 pub proof fn no_exception_outlasts_a_miss(state: State, trap_id: Str, id: Str, today: Date) {
   claim if state.notices.row((trap_id, id)) is some(notice)
       and not notice.is_answered
+      and not is_canceled_in_time(notice)
       and time.days_between(notice.served_on, today) > 30
       and state.exceptions.row(trap_id) is some(exception)
       and time.days_between(notice.served_on, exception.granted_on) <= 30 {
     state.status_today(trap_id, exception, today) is :lapsed | :revoked(_)
       and state.days_allowed(trap_id, today) == (state.traps.row(trap_id)?.standard_days else 0)
+  }
+}
+
+// A canceled notice ends no exception that was in force once it had been canceled. If one is
+// revoked for lateness on a later day, that's for another notice.
+pub proof fn canceled_notices_are_harmless(
+  state: State,
+  trap_id: Str,
+  exception: Exception,
+  today: Date,
+  later: Date,
+) {
+  claim if state.status_today(trap_id, exception, today) is :trial | :confirmed
+      and state.status_due(trap_id, exception, later) == :revoked(:overdue) {
+    any id: Text {
+      state.notices.row((trap_id, id)) is some(notice)
+        and not notice.is_answered
+        and if notice.cancellation is some(canceled) { is_earlier(today, canceled.on) }
+    }
   }
 }
 

@@ -327,6 +327,7 @@ fn State.judge(self, trap_id: Str, exception: Exception, today: Date) -> Status 
         and 5 * period.days() >= 4 * exception.days
     }) >= 2)
 
+  proof notices_decide_status(self, trap_id, exception, today)
   exception.judge(evidence, @notices_on(trap_id), today)
 }
 

@@ -60,6 +60,7 @@ fn page_for(
       item.trap == id
         and state.notices.row((id, item.id)) is some(notice)
         and item.status == notice.status_on(today)
+        and item.cancellation == notice.cancellation
     }
   }
 
