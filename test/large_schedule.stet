@@ -11,6 +11,7 @@ import ./calls { clean_all, days_before, join, log_in, send, start }
 const truck_count = 30
 const traps_per_load = 100
 const months = 36
+const mistakes = 1_000
 
 // Returns the trap of each item on each page.
 fn read_schedule(client: web.Client, filter: Str) -> List<Text> {
@@ -28,6 +29,13 @@ fn read_schedule(client: web.Client, filter: Str) -> List<Text> {
   traps
 }
 
+// Both have the longest note.
+fn serve_and_cancel(inspector: web.Client, supervisor: web.Client, trap: Str) {
+  remark = json.object().put("note", "x".repeat(2_000)).finish()
+  id = send(inspector, "POST", "/traps/{trap}/notices", remark).at("id").text()
+  _ = send(supervisor, "POST", "/traps/{trap}/notices/{id}/cancellation", remark)
+}
+
 fn main() {
   url = settings.url("URL") else panic("URL isn't set")
   today = time.date(Clock.now())
@@ -36,6 +44,7 @@ fn main() {
   (restaurant_id, restaurant) = join(url, admin, "restaurant")
   (hauler, plant) = (join(url, admin, "hauler").1, join(url, admin, "plant").1)
   (inspector, engineer) = (join(url, admin, "inspector").1, join(url, admin, "engineer").1)
+  supervisor = join(url, admin, "supervisor").1
 
   _ = send(engineer, "PUT", "/segments/main", `{"drains_to":null}`)
   new_trap = json.object()
@@ -59,11 +68,17 @@ fn main() {
 
   overdue = trucks[8..].reversed().flat_map(traps => copy traps)
   _ = tasks.map(overdue, max_tasks: 8, trap => {
+    serve_and_cancel(inspector, supervisor, trap)
     _ = send(inspector, "POST", "/traps/{trap}/notices", `{}`)
   })
 
+  // A trap may be served again as soon as its notice is canceled, so it can have any number.
+  never_cleaned = send(inspector, "POST", "/traps", new_trap).at("id").text()
+  for _ in 0..mistakes { serve_and_cancel(inspector, supervisor, never_cleaned) }
+
   if read_schedule(inspector, "overdue") != overdue { panic("the wrong traps are overdue") }
-  if read_schedule(restaurant, "") != trucks.reversed().flat_map(traps => copy traps) {
+  if read_schedule(restaurant, "")
+      != [never_cleaned] + trucks.reversed().flat_map(traps => copy traps) {
     panic("the schedule is out of order")
   }
 
