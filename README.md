@@ -7,8 +7,9 @@ cleanings that the receipts bear out, the service works out how fast each trap f
 longest interval that it supports. A restaurant asks, an inspector recommends, an engineer reviews
 any recent blockage downstream, and a supervisor grants a trial. Later cleanings confirm or revoke
 it. A schedule shows when each trap is due. An inspector may serve notice on one that's overdue, and
-if no credible cleaning makes it current within 30 days, it loses its exception. NOTES.md has the
-rules and the numbers that this goes by.
+if no credible cleaning makes it current within 30 days, it loses its exception. A supervisor may
+cancel a notice that was served by mistake, but that doesn't give back an exception that it has
+already revoked. NOTES.md has the rules and the numbers that this goes by.
 
 The service can't know of a cleaning that nobody recorded. One that's left out makes its period look
 slower than it was, so the trap may seem to support a longer interval than it does.
@@ -80,7 +81,8 @@ requests, and a hauler only their own loads. Bodies are JSON, and `?` marks an o
 | `GET /traps/:id/history` | restaurant, staff | Each step that was taken, with its note |
 | `GET /schedule` | restaurant, staff | When each trap is due: the never cleaned, and then the earliest first. Filter by `state`: `current`, `overdue` or `never_cleaned`, and by `due_by`, a date, which keeps the never cleaned too |
 | `POST /traps/:id/notices` | inspector | `note?`. For a trap that isn't current and has no open notice. Gives `answer_by` |
-| `GET /traps/:id/notices` | restaurant, staff | Oldest first. A `status` is `open`, `answered` or `missed` |
+| `GET /traps/:id/notices` | restaurant, staff | Oldest first. A `status` is `open`, `answered`, `missed` or `canceled`. A `cancellation` is null, or has `by`, `on` and `note` |
+| `POST /traps/:id/notices/:notice/cancellation` | supervisor | `note?`. For a notice that's open or missed. Gives the notice |
 | `POST /loads` | hauler | `cleanings`, each with `trap`, `date`, `grease_mm`, `solids_mm`, `liters`. Each hauler may record a trap once for a day |
 | `DELETE /loads/:id` | hauler | Withdraws a load that has no receipt |
 | `POST /loads/:id/receipt` | plant | `liters` |
@@ -128,9 +130,13 @@ of the stored rows, apart from the code that works them out.
   than the interval in force and within both the step before and the days to the limit. A grant also
   needs a trap that isn't overdue. A review succeeds exactly when it's in turn, and names one or
   more blockages that the request is waiting on, and no others.
-- (13) An exception is revoked as overdue exactly when a notice has gone unanswered for its 30 days,
-  and the exception was granted by the last of them and would have been in force on the next. Only a
-  grant after that last day can give the trap more than its standard interval.
+- (13) An exception is revoked as overdue exactly when a notice was neither answered nor canceled in
+  its 30 days, and the exception was granted by the last of them and would have been in force on the
+  next. Only a grant after that last day can give the trap more than its standard interval, even if
+  the notice is canceled later.
+- (15) Given a notice, canceling it succeeds exactly when it's open or missed. A canceled notice is
+  never open, missed or answered, and never revokes an exception that was still in force once it had
+  been canceled.
 - (5, 11) Otherwise a trial that has run out is due to lapse. Any other exception in force is due to
   be revoked if it exceeds the days to the limit, or else if a later period ended over the limit.
   Otherwise a trial is due to be confirmed exactly when two later clear periods test it, and a
@@ -140,7 +146,7 @@ of the stored rows, apart from the code that works them out.
 - (12) A trap is due on the day of its latest credible cleaning plus the interval in force. It's
   current through that day, and overdue after it. With no credible cleaning it's neither.
 - (13) An exception that has lapsed or been revoked, even if that isn't saved yet, has the same
-  status on every later day, whatever notices are served or answered.
+  status on every later day, whatever notices are served, answered or canceled.
 
 **Proved of every route,** and also checked before each change is saved:
 - (2) No trap is ever left with an exception in force beyond its days to the limit.
@@ -162,8 +168,10 @@ of the stored rows, apart from the code that works them out.
   trial, and one that follows a lapse or a missed notice's revocation saves it.
 - (13) Only an inspector serves a notice, dated that day, on a trap that isn't current and has no
   open one. A receipt that leaves one of its traps current answers that trap's open notice. Only the
-  plant answers a notice, and only one that's open on a trap that's then current. A notice is never
-  removed or changed in any other way, so one that's answered or missed stays so.
+  plant answers a notice, and only one that's open on a trap that's then current.
+- (15, 16) Only a supervisor cancels a notice, in their own name and dated that day, and only one
+  that's open or missed. A notice is never removed or changed in any other way, and one that's
+  answered or canceled never changes at all.
 - (1, 6) Cleanings come and go only with their load, and add up to its total. A load has one
   cleaning of each of its traps, and once it has a receipt it never changes.
 - Each step on a request, and each saved confirmation, revocation or lapse, enters the history once,
@@ -205,7 +213,9 @@ date.
 - That a page of the schedule takes under a second with 3,000 traps of 36 cleanings each. It takes
   about 30 ms. It reads each trap back to its latest credible cleaning, so by hand it was 2 s with a
   million records that were all disputed.
-- That the last release's data opens with nothing lost, and its untested confirmations are revoked.
+- That a trap can have thousands of canceled notices. Its schedule, assessment and next notice read
+  them all, which by hand took up to 40 ms with 2,700 that had the longest notes.
+- That earlier releases' data opens with nothing lost, and its untested confirmations are revoked.
 - That no count, order or id tells a restaurant about another's traps, cleanings, requests or
   notices.
 - Which roles may read what, beyond the above, and accounts and quotas.
