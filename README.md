@@ -112,35 +112,44 @@ date moves while you page through the schedule may be on two pages, or on none.
 The numbers are those of the rules in NOTES.md. src/meaning.stet defines the claims' words in terms
 of the stored rows, apart from the code that works them out.
 
+"Credible" means only that a load's total liters agreed with the plant's receipt. Which traps were
+pumped, on which days, and what layers they had are the hauler's word. So no proof here shows that a
+cleaning really happened, or that a trap really stays within its limit. REVIEWS.md has examples.
+
 **Proved about what's worked out from the stored data:**
-- (1) A load is confirmed exactly when it has a receipt and its total is within 5% of it.
+- (1) A load is confirmed exactly when it has a receipt and its total is within 5% of the receipt.
 - (1, 9) A trap's records of one day are one cleaning. It's credible exactly when one of them is on
   a confirmed load, and its layers are the greatest among those.
 - (9) A load's cleanings pass their check exactly when each fits a trap that's there, none is dated
   ahead, no trap comes twice, and that same hauler hasn't recorded the trap for that day.
 - (1) A trap's periods run from each of its credible cleanings to the next, oldest first, with none
   left out or repeated. One is clear exactly when no cleaning was recorded inside it.
-- (2) The days to the limit are the most whole days, up to 3,650, that keep the layers within a
-  quarter of the depth at the rate between any two of the trap's credible cleanings, however old,
-  and by every hauler's credible reading.
+- (2) A trap's days to the limit are the most whole days, up to 3,650, in which it fills no more
+  than a quarter of its depth at its fastest rate. A rate is the layers that a credible cleaning
+  found, over the days since the one before. Every hauler's credible reading counts, however old,
+  but those of the trap's first credible cleaning give no rate.
 - (3) A trap's blockages are exactly those of the last 365 days in its segment or downstream, and an
   open request waits on just those that haven't been cleared.
-- (4, 10, 14) Given a trap's evidence, interval and blockages, a recommendation or a grant succeeds
-  exactly when it's in turn, two clear periods began in the last 730 days, and its days are more
-  than the interval in force and within both the step before and the days to the limit. A grant also
-  needs a trap that isn't overdue. A review succeeds exactly when it's in turn, and names one or
-  more blockages that the request is waiting on, and no others.
-- (13) An exception is revoked as overdue exactly when a notice was neither answered nor canceled in
-  its 30 days, and the exception was granted by the last of them and would have been in force on the
-  next. Only a grant after that last day can give the trap more than its standard interval, even if
-  the notice is canceled later.
-- (15) Given a notice, canceling it succeeds exactly when it's open or missed. A canceled notice is
-  never open, missed or answered, and never revokes an exception that was still in force once it had
-  been canceled.
-- (5, 11) Otherwise a trial that has run out is due to lapse. Any other exception in force is due to
-  be revoked if it exceeds the days to the limit, or else if a later period ended over the limit.
-  Otherwise a trial is due to be confirmed exactly when two later clear periods test it, and a
-  confirmed one is due to be revoked exactly when fewer than two do, clear or not.
+- (4, 10, 14) A recommendation or a grant passes its check exactly when the request is waiting for
+  it, two clear periods began in the last 730 days, and its days fit. To fit, they have to be more
+  than the interval in force, and no more than either the step before or the days to the limit. A
+  grant also needs a trap that isn't overdue.
+- (4) A review passes its check exactly when the request is open and recommended, and the review
+  names one or more blockages that it's waiting on, and no others.
+- (15) A cancellation passes its check exactly when the notice is open or missed. A canceled notice
+  is never open, missed or answered.
+- (5, 11, 13) An exception in force is due to change by the first of these that applies, and
+  otherwise stays as it is. A period tests it if it ends after the day of the grant, and is at least
+  80% as long as the granted interval.
+  1. It's revoked as `overdue` if it was in force when a notice's 30 days ran out, neither answered
+     nor canceled. A trial whose last day is no later than the notice's lapses instead.
+  2. A trial lapses once its three intervals are over.
+  3. It's revoked as `faster_buildup` if it's longer than the days to the limit.
+  4. It's revoked as `over_limit` if a period ended over the limit after the day of the grant.
+  5. A trial is confirmed if two clear periods test it.
+  6. A confirmed one is revoked as `untested` if fewer than two periods test it, clear or not.
+- (13) After a missed notice, only a new grant can give the trap more than its standard interval,
+  even if the notice is canceled later. A notice revokes nothing more once it's been canceled.
 - The interval in force is the exception's if that's confirmed or still on trial, and otherwise the
   standard one.
 - (12) A trap is due on the day of its latest credible cleaning plus the interval in force. It's
@@ -174,9 +183,11 @@ of the stored rows, apart from the code that works them out.
   answered or canceled never changes at all.
 - (1, 6) Cleanings come and go only with their load, and add up to its total. A load has one
   cleaning of each of its traps, and once it has a receipt it never changes.
-- Each step on a request, and each saved confirmation, revocation or lapse, enters the history once,
-  with who did it and when. Nothing else does, and neither the history nor a closed request ever
-  changes.
+- (8) Each step on a request, and each saved confirmation, revocation or lapse, enters the history
+  once. Nothing else does, and neither the history nor a closed request ever changes.
+- (8) An entry's `by` and `at` say whose call saved it, and when. A lapse, or a revocation for a
+  missed notice, is saved only by the trap's next receipt, withdrawn load, request or notice. So its
+  entry may be dated long after the exception ended, and may name the restaurant itself.
 - (7) Only a trap's restaurant makes or withdraws its requests. Only the right role changes the
   accounts' roles, the map, a blockage, a trap or a load.
 
@@ -196,19 +207,24 @@ of the stored rows, apart from the code that works them out.
   change to the map is checked for.
 
 **Where the proofs stop.** They take the store's library and the clock on trust, and say nothing of
-a call that panics or never ends. If the clock is set back, a missed notice shows as open again, and
-a lapse or a revocation that wasn't saved yet is undone until the clock catches up. That every
-exception is safe, every confirmed one was tried and every load adds up is proved starting from an
-empty store. Of those, only the confirmations are checked when data is loaded. A proof about a reply
-ends at the record that a handler sends, and trusts the handler to pass the real caller and today's
-date.
+a call that panics or never ends.
+- If the clock is set back, a missed notice may be open again, and a lapse or a revocation that
+  wasn't saved yet may be undone. A receipt or a cancellation before the clock catches up can then
+  keep that exception for good.
+- Three rules are proved starting from an empty store: no exception is beyond its days to the limit,
+  every confirmed one was tried, and every load adds up. When data is loaded, only the confirmations
+  are checked.
+- A proof about a reply ends at the record that a handler sends, and trusts the handler to pass the
+  real caller and today's date.
 
 **Only tested:**
-- That the routes accept a fair request, and save the numbers that were sent. The server is compared
-  with a plain model, on generated actions.
-- That a list leaves nothing out, its filters and pages, and a reply's other fields. That a doubtful
-  day is listed only once. The schedule's order, and its `exception`, `awaiting_receipt` and
-  `notice`. That `overdue` is a grant's last refusal.
+- That the routes accept a fair request, act on the trap, load, request or notice that it names, and
+  save the numbers and notes that were sent. The server is compared with a plain model, on generated
+  actions.
+- That a list leaves nothing out, its filters and pages, and a reply's other fields, such as an
+  assessment's `exception` and `periods`, and a load's `standing`. That a doubtful day is listed
+  only once. The schedule's order, and its `exception`, `awaiting_receipt` and `notice`. That
+  `overdue` is a grant's last refusal.
 - That a grant never replaces an exception whose revocation is still to enter the history.
 - That a page of the schedule takes under a second with 3,000 traps of 36 cleanings each. It takes
   about 30 ms. It reads each trap back to its latest credible cleaning, so by hand it was 2 s with a
