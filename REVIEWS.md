@@ -55,3 +55,70 @@ Each trap is 1,000 mm deep, with a standard interval of 30 days. "On trial" mean
    only until the clock catches up, and has been corrected.
 9. **A disabled account can't be reset.** That gets 409 `taken`. So to recover a stolen account, the
    administrator has to enable it first, and only then end its password.
+
+## 2027-01-09, a second review, of 8011632
+
+**No bug was found.** This looked where the first review didn't. Its gaps were each reproduced, and
+are numbered on from the first's.
+
+### What was tried
+- Upgrades, with the releases 9db9352, d4a4006 and f68026a built again. 40 runs of random calls,
+  three quarters of them begun on an earlier release, agreed with a new model of NOTES.md, on a
+  clock that stayed on one day. 20 kills during an upgrade of 60,000 records lost none. Going back
+  to a release that would lose data was refused.
+- Memory full, a data file that can't grow, and the data folder reached through a link, replaced
+  while in use, or with each file missing or a bit flipped. No acknowledged write was lost. The
+  server refused the write or the start, or had all of its data.
+- 150 races each of two segments draining into each other, the same cleaning, the same request, and
+  two grants against a blockage or a withdrawal. One invitation's code used three times at once.
+- 30,000 traps and 72,000 loads on a sewer 1,500 segments deep, with 5,000 blockages and 5,000 open
+  requests. The whole schedule took 25 s, and the slowest page, of `/requests?stage=`, took 4 s.
+- Account names that differ in case or accents, a second administrator, and repeated or misspelled
+  fields. On a simulated clock: a trial's last day against a notice's, an open request across a
+  missed notice, years without a cleaning, and a jump ahead.
+
+### Gaps for the owner, worst first
+The traps, "on trial" and "confirmed" are as above.
+
+10. **Inviting a second restaurant by the same name gives it the first one's account.** Invite
+    "Golden Dragon", and register its trap. Before it joins, invite "golden dragon" for another
+    owner. That gets 201 and the same id, where a name in use gets 409 `taken`, and the first code
+    stops working. The second owner saw the first's trap, and made a request for it. It's the same
+    for a long-standing account while a reset is pending: the newcomer read its history and withdrew
+    its request. This isn't counted as a bug only because it's the tested way to invite someone
+    again. Neither README.md nor NOTES.md tells of it, and `GET /accounts` doesn't show who has yet
+    to join.
+11. **A trap that was found full can win an exception.** Three cleanings 365 days apart each found
+    1,000 mm. That supports 91 days, and they were granted. But layers can't be deeper than the
+    trap, so it may have been full for most of each year, and its real rate is unknown.
+12. **Nothing acts on a trap that fills too fast for its standard interval.** With 1,000 mm every 30
+    days, four times the limit, it's `current`, and a notice gets 409 `not_overdue`. Only its own
+    assessment shows that 7 days are supportable, and no route shortens a standard interval.
+13. **A trap that takes two truckloads in a day can't be recorded truly.** The hauler's second load
+    gets 409 `already_recorded`. With that trap's 800 liters left off, the load is disputed, so a
+    neighbor that was cleaned on the same trip stays overdue.
+14. **One mistyped receipt can cost a trial.** On trial, with 200 mm on days 90, 180 and 270. The
+    plant types 100 for day 90's 1,000 liters. The hauler can't record that day again, the trap is
+    overdue on day 91, and the trial lapses on day 271.
+15. **Blockages after a grant get no review.** A trial was confirmed with two new blockages in the
+    trap's own segment. `/blockages/:id/traps` doesn't say which traps have exceptions. An engineer
+    can also skip a review: a trap was moved to another segment, granted and moved back, and its
+    history shows neither the moves nor the blockage.
+16. **An administrator can't be removed.** A second one can be added by starting with a new
+    `ADMIN_NAME`, but gets 403 `outranked` for disabling the first, and 404 for a reset. A new
+    `ADMIN_PASSWORD` is ignored. So whoever steals that password, or leaves with it and changes it,
+    can take any account for good.
+17. **A trap can't be corrected or retired.** One registered as 10,000 mm for 1,000 supported 1,000
+    days, and they were granted. Registering a trap again leaves two, and 600 mm recorded on the new
+    one left the old one's trial standing.
+18. **A bad reading can vanish before its receipt.** A hauler recorded 600 mm, withdrew the load and
+    recorded 75 mm for that day. No route shows staff the first, and 90 days were granted.
+19. **Asking for more can lose what was proven.** Confirmed, and then granted 100 days. Cleaned
+    every 79 days with 150 mm, the new trial lapses, and the trap goes back to 30 days and not to
+    90. It's 34 days overdue at once.
+20. **A clock that jumps ahead leaves its marks.** On trial. With the clock a year ahead, a notice
+    is served, which saves a lapse. Once the clock is right the trial stays lapsed, and that notice
+    is still open 100 days later and keeps out a new one.
+21. **`/healthz` says `ok` while writes are refused,** as when the data folder was replaced or
+    memory was full. With memory full, a supervisor's revocation and a receipt that would have
+    revoked a trial both got 507, and the trial stood.
