@@ -1,5 +1,5 @@
-import server/scenarios { anonymous, day, move_clock }
-import ./helpers { accept, invite, joined, log_in, try_log_in, with_server }
+import server/scenarios { Reply, anonymous, day, move_clock }
+import ./helpers { accept, in_town, invite, joined, log_in, trap_body, try_log_in, with_server }
 
 with scenarios
 
@@ -29,6 +29,41 @@ test "a second invitation can't change a role or take over an account" {
     expect invite(admin, "ann", "supervisor").status() == 409
     expect joined(admin, "ann", "inspector").id == id
     expect invite(admin, "ann", "inspector").status() == 409
+  })
+}
+
+fn expect_taken(reply: Reply) {
+  expect reply.status() == 409 and reply.text_at("error") == "taken"
+}
+
+test "a restaurant keeps its account and its trap until it joins, and through a reset" {
+  in_town(town => {
+    var invitation = invite(town.admin, "Golden Dragon", "restaurant")
+    id = invitation.text_at("id")
+    trap = town.inspector.post("/traps", trap_body(id, "elm")).text_at("id")
+    for _ in 0..2 {
+      for name in ["golden dragon", "Golden Dragon"] {
+        expect_taken(invite(town.admin, name, "restaurant"))
+      }
+
+      expect accept(invitation, "Golden Dragon password").status() == 204
+      expect log_in("Golden Dragon").get("/traps").text_at("items.0.id") == trap
+      invitation = town.admin.post("/accounts/{id}/reset", "")
+    }
+  })
+}
+
+test "a code that has expired is replaced by a reset, and not by another invitation" {
+  with_server(() => {
+    admin = log_in("admin")
+    id = invite(admin, "ann", "restaurant").text_at("id")
+    move_clock(day * 8)
+    expect_taken(invite(admin, "ann", "restaurant"))
+
+    reset = admin.post("/accounts/{id}/reset", "")
+    expect reset.status() == 200 and reset.text_at("id") == id
+    expect accept(reset, "ann password").status() == 204
+    expect try_log_in("ann", "ann password").text_at("id") == id
   })
 }
 
