@@ -1,4 +1,5 @@
 import server/scenarios { Reply, anonymous, day, move_clock }
+import /src/state { Role }
 import ./helpers { accept, in_town, invite, joined, log_in, trap_body, try_log_in, with_server }
 
 with scenarios
@@ -64,6 +65,56 @@ test "a code that has expired is replaced by a reset, and not by another invitat
     expect reset.status() == 200 and reset.text_at("id") == id
     expect accept(reset, "ann password").status() == 204
     expect try_log_in("ann", "ann password").text_at("id") == id
+  })
+}
+
+type Stage = join | reset | disable | enable | wait_8_days
+type Length = Int where 0 <= it <= 4
+
+// Takes a new account through these stages, and returns its latest invitation or reset.
+fn account_after(name: Str, role: Role, stages: [Stage]) -> Reply {
+  var invitation = invite(log_in("admin"), name, role.name)
+  path = "/accounts/{invitation.text_at("id")}"
+  for stage in stages {
+    admin = log_in("admin")
+    match stage {
+      :join => _ = accept(invitation, "first password")
+      :reset => {
+        reply = admin.post("{path}/reset", "")
+        if reply.status() == 200 { invitation = reply }
+      }
+      :disable => _ = admin.delete(path)
+      :enable => _ = admin.post("{path}/enable", "")
+      :wait_8_days => move_clock(day * 8)
+    }
+  }
+
+  invitation
+}
+
+// Returns what the account's owner gets for their password, and then for their code.
+fn ways_in(name: Str, invitation: Reply) -> (Int, Int) {
+  (try_log_in(name, "first password").status(), accept(invitation, "second password").status())
+}
+
+// Bob's account goes through the same stages, but nobody invites his name again.
+test "an invitation never opens or changes an account that exists" (
+  role: Role,
+  stages: [Stage; 4],
+  length: Length,
+) {
+  with_server(() => {
+    expected = ways_in("Bob", account_after("Bob", role, stages[..length]))
+    invitation = account_after("Zoë Ann", role, stages[..length])
+
+    admin = log_in("admin")
+    accounts = admin.get("/accounts").body
+    for name in ["Zoë Ann", "zoë ann", "ZOË ANN", "Admin"] {
+      for new_role in Role.all { expect_taken(invite(admin, name, new_role.name)) }
+    }
+
+    expect admin.get("/accounts").body == accounts
+    expect ways_in("Zoë Ann", invitation) == expected
   })
 }
 
