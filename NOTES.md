@@ -20,6 +20,7 @@
 14. Nothing is granted to an overdue trap.
 15. Only a supervisor cancels a notice, and never one that was answered.
 16. A canceled notice stays in the trap's list, with who canceled it and when, and never changes again.
+17. An invitation never opens or changes an account that already exists.
 
 ## Other rules
 - Grease and solids together may fill 25% of a trap's depth.
@@ -53,5 +54,6 @@
 - A receipt that comes after a trial's last day can't confirm it.
 - A lapse, or a revocation for a missed notice, shows at once everywhere. It enters the history with the trap's next receipt, withdrawn load, request or notice.
 - The standard interval stands even if the evidence supports less. The assessment shows both.
+- Inviting a name that any account has, ignoring case, gets 409 `taken`, whether or not its owner has joined. A reset replaces a code that's lost or has expired.
 - An account has one role for good. The administrator takes no part in decisions, but is trusted: whoever holds an invitation's or a reset's code can take that account.
 - A load has at most 100 cleanings, a hauler 1,000 loads without a receipt, and a trap 1,000 requests. A body may be 64 KiB.

@@ -60,9 +60,9 @@ requests, and a hauler only their own loads. Bodies are JSON, and `?` marks an o
 
 | Route | Who | Body, or what it gives |
 |-|-|-|
-| `POST /accounts` | administrator | `name`, `role`. Gives a `code` to hand over, good for a week |
+| `POST /accounts` | administrator | `name`, which no account may have yet, and `role`. Gives a `code` to hand over, good for a week |
 | `GET /accounts` | administrator | |
-| `POST /accounts/:id/reset` | administrator | Ends the password, and gives a new `code` |
+| `POST /accounts/:id/reset` | administrator | Ends the password and any earlier code, and gives a new `code` |
 | `DELETE /accounts/:id` | administrator | Disables the account |
 | `POST /accounts/:id/enable` | administrator | Undoes that |
 | `POST /join` | anyone | `code`, `password` |
@@ -234,6 +234,7 @@ a call that panics or never ends.
 - That earlier releases' data opens with nothing lost, and its untested confirmations are revoked.
 - That no count, order or id tells a restaurant about another's traps, cleanings, requests or
   notices.
+- (17) That an invitation never opens or changes an account that already exists.
 - Which roles may read what, beyond the above, and accounts and quotas.
 - That a trap has one open request. The store also checks that before each change is saved.
 - That a receipt and a withdrawal finish for a full truck whose traps have a cleaning on every day

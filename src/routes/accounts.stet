@@ -48,20 +48,16 @@ fn invite(admin: Staff<Text>, request: Request, new: Invitation) -> Response {
     member =
       password_reset.invite_by_hand(edit tx, new.name, code, members.as_staff(admin), database)
 
-    // Someone who hasn't joined yet can be invited again, and keeps their id.
-    if state.roles.get(member.id) is some(role) {
-      if role != new.role {
-        fail error.conflict("that name has another role", code: "taken")
-      }
-    } else {
-      state.roles.insert(member.id, new.role)
-    }
-
+    // The library gives back any account of that name that has no password. Failing undoes its new
+    // code.
+    if state.roles.has(member.id) { fail error.conflict("that name is taken", code: "taken") }
+    state.roles.insert(member.id, new.role)
     http.json_of(201, view_of(member, new.role)).with_token("code", code)
   })
 }
 
-// For a forgotten password. It ends the account's sessions, and gives a new code to hand over.
+// For a forgotten password, or a code that's lost or has expired. It ends the account's sessions,
+// and gives a new code to hand over.
 fn reset(admin: Staff<Text>, request: Request, id: Str) -> Response {
   code = auth.new_token()
   database.write(request, admin, (state, tx) => {

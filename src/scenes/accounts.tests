@@ -1,3 +1,4 @@
+import tasks
 import server/scenarios { Reply, anonymous, day, move_clock }
 import /src/state { Role }
 import ./helpers { accept, in_town, invite, joined, log_in, trap_body, try_log_in, with_server }
@@ -26,9 +27,10 @@ test "only the administrator invites" {
 test "a second invitation can't change a role or take over an account" {
   with_server(() => {
     admin = log_in("admin")
-    id = invite(admin, "ann", "inspector").text_at("id")
+    invitation = invite(admin, "ann", "inspector")
     expect invite(admin, "ann", "supervisor").status() == 409
-    expect joined(admin, "ann", "inspector").id == id
+    expect accept(invitation, "ann password").status() == 204
+    expect try_log_in("ann", "ann password").text_at("id") == invitation.text_at("id")
     expect invite(admin, "ann", "inspector").status() == 409
   })
 }
@@ -115,6 +117,17 @@ test "an invitation never opens or changes an account that exists" (
 
     expect admin.get("/accounts").body == accounts
     expect ways_in("Zoë Ann", invitation) == expected
+  })
+}
+
+test "of two invitations of one name at once, one gets the account" {
+  with_server(() => {
+    admin = log_in("admin")
+    replies = simulate(only: [], () => tasks.map_index(2, _ => invite(admin, "ann", "restaurant")))
+    expect replies.map(reply => reply.status()).sorted() == [201, 409]
+    expect replies.any(reply => {
+      reply.status() == 201 and accept(reply, "ann password").status() == 204
+    })
   })
 }
 
