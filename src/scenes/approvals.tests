@@ -182,3 +182,29 @@ test "a grant on the due date needs no new cleaning" {
     expect town.due() == ("current", 60)
   })
 }
+
+test "a trap that was always found full wins nothing, and those periods go on limiting it" {
+  in_town(start => {
+    for age in [730, 365, 0] { start.clean(age, 1_000) }
+    found = start.assessment()
+    expect [0, 1].map(at => found.json_at("periods.{at}.is_clear")) == ["true", "true"]
+    expect found.json_at("supportable_days") == "null"
+    refusal = start.recommend(start.ask(91).text_at("id"), 91)
+    expect refusal.status() == 409 and refusal.text_at("error") == "too_little_evidence"
+
+    for supportable in ["null", "91"] {
+      town = start.after_days(30)
+      town.clean(0, 75)
+      expect town.assessment().json_at("supportable_days") == supportable
+    }
+  })
+}
+
+test "a period that ends at the limit counts, and one that ends over it doesn't" {
+  (last_mm, supportable) = each((250, "120"), (251, "null"))
+  in_town(town => {
+    for age in [240, 120] { town.clean(age, 250) }
+    town.clean(0, last_mm)
+    expect town.assessment().json_at("supportable_days") == supportable
+  })
+}
