@@ -191,9 +191,13 @@ pub fn Evidence.days_to_limit(self) -> Int {
   shortest
 }
 
-// Whether two clear periods began in the last 730 days.
+// Whether two clear periods began in the last 730 days, and left the trap at most a quarter full.
 pub spec fn Evidence.is_enough(self, today: Date) -> Bool {
-  @periods.count(period => period.is_clear and days_between(period.from, today) <= 730) >= 2
+  @periods.count(period => {
+    period.is_clear
+      and days_between(period.from, today) <= 730
+      and 4 * period.layers_mm <= @depth_mm
+  }) >= 2
 }
 
 // Returns the longest interval that may be granted, or none if there's too little recent evidence.

@@ -56,7 +56,8 @@ fn Trap.days_to_limit(self) -> Int {
 
 fn Trap.supportable(self, today: Int) -> Int? {
   recent = @periods().filter(period => period.to - period.days >= today - 730)
-  if recent.count(period => period.is_clear) >= 2 { @days_to_limit() } else { none }
+  good = recent.filter(period => period.is_clear and period.layers_mm <= 250)
+  if good.size >= 2 { @days_to_limit() } else { none }
 }
 
 fn Trap.status(self, today: Int) -> Text? {
