@@ -131,9 +131,9 @@ cleaning really happened, or that a trap really stays within its limit. REVIEWS.
 - (3) A trap's blockages are exactly those of the last 365 days in its segment or downstream, and an
   open request waits on just those that haven't been cleared.
 - (4, 10, 14) A recommendation or a grant passes its check exactly when the request is waiting for
-  it, two clear periods began in the last 730 days, and its days fit. To fit, they have to be more
-  than the interval in force, and no more than either the step before or the days to the limit. A
-  grant also needs a trap that isn't overdue.
+  it, two clear periods began in the last 730 days and ended within the limit, and its days fit. To
+  fit, they have to be more than the interval in force, and no more than either the step before or
+  the days to the limit. A grant also needs a trap that isn't overdue.
 - (4) A review passes its check exactly when the request is open and recommended, and the review
   names one or more blockages that it's waiting on, and no others.
 - (15) A cancellation passes its check exactly when the notice is open or missed. A canceled notice
@@ -165,8 +165,8 @@ cleaning really happened, or that a trap really stays within its limit. REVIEWS.
   day that they had already recorded.
 - (3) Every trap and every blockage is put on a segment of the map, and no blockage is dated ahead.
 - (4, 10) An inspector recommends once, no more than was asked, and only with two clear periods that
-  began in the last 730 days. An engineer then clears only blockages that the request is waiting on.
-  Each may deny only in their turn.
+  began in the last 730 days and ended within the limit. An engineer then clears only blockages that
+  the request is waiting on. Each may deny only in their turn.
 - (4, 10, 14) A new exception comes from a supervisor, with every recent blockage cleared and two
   such periods, for a trap that isn't overdue. It's longer than the interval in force and no longer
   than was recommended. It starts as a trial that day, and is saved together with its granted
@@ -198,8 +198,8 @@ cleaning really happened, or that a trap really stays within its limit. REVIEWS.
 - (7) The lookups in src/access.stet refuse another restaurant's trap or request just as if it
   weren't there. That every route makes them before it can give any other refusal is only tested.
 - An assessment's interval, recent blockages and supportable days are those described above. It has
-  supportable days exactly when two clear periods began in the last 730 days. Its doubtful cleanings
-  are exactly the days that have records but no credible one.
+  supportable days exactly when two clear periods began in the last 730 days and ended within the
+  limit. Its doubtful cleanings are exactly the days that have records but no credible one.
 - (12) In the schedule and in an assessment, a trap's interval, last cleaning, due date, state and
   days overdue are those described above.
 - (3) The segments upstream of a blockage are exactly those that drain through it, and the list of

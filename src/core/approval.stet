@@ -68,7 +68,7 @@ pub table Refusal         | message: Literal {
   not_longer              | "the trap's interval is already that long"
   longer_than_asked       | "that's longer than the restaurant asked for"
   longer_than_recommended | "that's longer than the inspector recommended"
-  too_little_evidence     | "the trap has too few recent clear periods between credible cleanings"
+  too_little_evidence     | "the trap has too few recent clear periods that ended within the limit"
   unsupported             | "the trap would pass the limit sooner at its fastest credible rate"
   overdue                 | "the trap is overdue for a cleaning"
 }

@@ -8,7 +8,8 @@ import ./units { DepthMm, max_interval }
 // Grease and solids together may fill this much of a trap's depth.
 const limit_percent = 25
 
-// It takes this many clear periods to support any interval, each begun at most this long ago.
+// It takes this many clear periods within the limit to support any interval, each begun at most
+// this long ago.
 const min_clear_periods = 2
 const max_age_days = 730
 
@@ -201,7 +202,7 @@ pub spec fn Evidence.is_enough(self, today: Date) -> Bool {
 }
 
 // Returns the longest interval that may be granted, or none if there's too little recent evidence.
-// Older periods still limit it.
+// Periods that are older, or that ended over the limit, still limit it.
 pub fn Evidence.supportable_days(self, today: Date) -> Int? {
   claim (result is not none) == @is_enough(today)
   claim if result is some(days) { days == @days_to_limit() }
@@ -213,8 +214,13 @@ pub fn Evidence.supportable_days(self, today: Date) -> Int? {
     }
   }
 
-  recent =
-    @periods.count(period => period.is_clear and days_between(period.from, today) <= max_age_days)
-  if recent < min_clear_periods { return none }
+  if @periods.count(period => @is_support(period, today)) < min_clear_periods { return none }
   @days_to_limit()
+}
+
+// A trap that was found over the limit may have been overflowing, so its rate could be any faster.
+fn Evidence.is_support(self, period: Period, today: Date) -> Bool {
+  period.is_clear
+    and days_between(period.from, today) <= max_age_days
+    and not @is_over_limit(period)
 }

@@ -20,7 +20,7 @@ test "the fastest rate decides, and part of a day doesn't count" {
 }
 
 test "a trap that fills in under a day supports nothing, and one that stays empty anything" {
-  expect evidence_of([visit_on(0, 0), visit_on(1, 251), visit_on(31, 0)])
+  expect evidence_of([visit_on(0, 0), visit_on(1, 251), visit_on(31, 0), visit_on(61, 0)])
       .supportable_days(date_of(90))
     == 0
   expect evidence_of([visit_on(0, 0), visit_on(30, 0), visit_on(60, 0)])
