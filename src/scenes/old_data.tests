@@ -39,6 +39,19 @@ const served_traps: List<Text> = [
   "067decd51238d802035b0145d585635f", "0668a13e0bdc602b49e70c356dbdc729",
 ]
 
+// These are from when any long period tested an exception, and full ones could win it. It's day
+// 180. The first trap's 37 days were confirmed by periods of 30, and the second's 90 by periods of
+// 90. The other two were full at three yearly cleanings, and today one was granted 91 days and the
+// other recommended for them.
+const granted_store: [(Str, [u8])] = embed "old_data/granted_store/"
+const granted_replies: Str = embed "old_data/granted_replies.txt"
+const granted_saved_at_ms = 1_819_443_601_659
+
+const granted_traps: List<Text> = [
+  "0668a13e0bdc602b49e70c356dbdc729", "0668a13e0bfba05c3a3fa2a0ba799300",
+  "0668a13e0c1ae08022ccc65e2191978d", "0668a13e0c3a206021ee4af1e97252d4",
+]
+
 fn on_store(files: [(Str, [u8])], at_ms: Int, trap: Str, scene: fn(Town)) {
   scenarios.run(main.main, autostart: false, () => {
     for (name, contents) in files { write_file("data/{name}", contents) }
@@ -150,5 +163,22 @@ test "an old confirmation that was never tested is revoked at the start, once" {
       power_loss()
       start([])
     }
+  })
+}
+
+test "an old trial that full periods won goes on, but an old recommendation isn't granted" {
+  on_store(granted_store, granted_saved_at_ms, granted_traps[2], town => {
+    expect_same_replies(town, granted_replies)
+    expect town.standing() == ("trial", 91)
+    expect town.assessment().json_at("supportable_days") == "null"
+
+    id = town.supervisor.get("/requests?stage=awaiting_supervisor").text_at("items.0.id")
+    expect town.supervisor.get("/requests/{id}").text_at("trap") == granted_traps[3]
+    refusal = town.grant(id, 91)
+    expect refusal.status() == 409 and refusal.text_at("error") == "too_little_evidence"
+
+    later = town.after_days(91)
+    later.clean(0, 200)
+    expect later.standing() == ("trial", 91)
   })
 }
