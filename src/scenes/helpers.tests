@@ -232,10 +232,12 @@ pub fn Town.after_days(self, count: Int) -> Town {
 }
 
 // Runs a scene in which the town's trap was cleaned today, and granted a trial of 90 days.
-pub fn on_trial(scene: fn(Town)) {
+pub fn on_trial(scene: fn(Town)) { on_trial_for(90, scene) }
+
+pub fn on_trial_for(count: Int, scene: fn(Town)) {
   in_town(town => {
     town.gather_evidence()
-    expect town.grant(town.recommended(90), 90).status() == 200
+    expect town.grant(town.recommended(count), count).status() == 200
     scene(town)
   })
 }

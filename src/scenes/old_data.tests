@@ -168,7 +168,6 @@ test "an old confirmation that was never tested is revoked at the start, once" {
 
 test "an old trial that full periods won goes on, but an old recommendation isn't granted" {
   on_store(granted_store, granted_saved_at_ms, granted_traps[2], town => {
-    expect_same_replies(town, granted_replies)
     expect town.standing() == ("trial", 91)
     expect town.assessment().json_at("supportable_days") == "null"
 
@@ -180,5 +179,24 @@ test "an old trial that full periods won goes on, but an old recommendation isn'
     later = town.after_days(91)
     later.clean(0, 200)
     expect later.standing() == ("trial", 91)
+  })
+}
+
+test "an old confirmation by the standard interval is revoked at the start, and all else stays" {
+  on_store(granted_store, granted_saved_at_ms, granted_traps[0], town => {
+    lines = granted_replies.lines()
+    (path, saved) = lines[0].cut(' ')
+    for _ in 0..2 {
+      expect_same_replies(town, lines[1..].join("\n"))
+      expect Town { ..town, trap: granted_traps[1] }.standing() == ("confirmed", 90)
+      expect town.standing() == ("revoked", 30)
+      expect town.steps() == ["requested", "recommended", "granted", "confirmed", "revoked"]
+
+      history = town.supervisor.get(path)
+      expect saved?.strip_suffix(`],"next":null}`) is some(kept) and history.body.starts_with(kept)
+      expect (history.text_at("items.4.reason"), history.text_at("items.4.by")) == ("untested", "")
+      power_loss()
+      start([])
+    }
   })
 }

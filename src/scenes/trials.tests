@@ -1,5 +1,5 @@
-import server/scenarios
-import ./helpers { Stop, Town, days_ago, haul, in_town, on_trial }
+import server/scenarios { power_loss }
+import ./helpers { Stop, Town, days_ago, haul, in_town, on_trial, on_trial_for }
 
 with scenarios
 
@@ -168,6 +168,55 @@ test "an open request outlasts a revocation as untested" {
     id = town.recommended(100)
     town.clean(19, 75)
     expect town.standing() == ("revoked", 30) and town.stage(id) == "awaiting_supervisor"
+  })
+}
+
+// Cleans the trap twice, each time after so many days, and returns the town on the second day.
+fn Town.cleaned_twice(self, every_days: Int, layers_mm: Int) -> Town {
+  @after_days(every_days).clean(0, layers_mm)
+  town = @after_days(every_days)
+  town.clean(0, layers_mm)
+  town
+}
+
+test "keeping to the standard interval confirms nothing, though it's 80% of the new one" {
+  on_trial_for(37, start => {
+    expect start.cleaned_twice(30, 75).standing() == ("trial", 37)
+    town = start.after_days(30)
+    town.clean(0, 75)
+    expect town.standing() == ("trial", 37)
+    expect town.after_days(22).standing() == ("lapsed", 30)
+  })
+}
+
+test "a day more than the old interval confirms a trial, until a late record takes that day away" {
+  on_trial_for(37, start => {
+    town = start.cleaned_twice(31, 75)
+    expect town.standing() == ("confirmed", 37)
+    town.clean(30, 0)
+    expect town.standing() == ("revoked", 30)
+    expect town.assessment().text_at("exception.reason") == "untested"
+  })
+}
+
+test "a trial that replaces an exception is tested only by longer periods than that allowed" {
+  (every_days, status) = each((90, "trial"), (91, "confirmed"))
+  on_trial(start => {
+    town = start.cleaned_twice(90, 200)
+    expect town.grant(town.recommended(100), 100).status() == 200
+    power_loss()
+    scenarios.start([])
+    expect town.cleaned_twice(every_days, 200).standing() == (status, 100)
+  })
+}
+
+test "a trial that follows a revocation goes by the standard interval again" {
+  on_trial(start => {
+    town = start.cleaned_twice(90, 200)
+    id = town.recommended(100)
+    expect town.supervisor.post("/traps/{town.trap}/revocation", `{}`).status() == 204
+    expect town.grant(id, 100).status() == 200
+    expect town.cleaned_twice(80, 200).standing() == ("confirmed", 100)
   })
 }
 
