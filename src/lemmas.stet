@@ -47,11 +47,12 @@ proof fn evidence_has_period(state: State, trap_id: Str, evidence: Evidence, per
   }
 }
 
-proof fn count_two(periods: [Period], exception: Exception) {
-  claim (periods.count(period => is_test_of(exception, period)) >= 2)
+proof fn count_two(periods: [Period], exception: Exception, old_days: Int) {
+  claim (periods.count(period => is_test_of(exception, old_days, period)) >= 2)
     == any later in 0..periods.size {
       any at in 0..later {
-        is_test_of(exception, periods[at]) and is_test_of(exception, periods[later])
+        is_test_of(exception, old_days, periods[at])
+          and is_test_of(exception, old_days, periods[later])
       }
     }
 }
@@ -63,10 +64,12 @@ proof fn periods_decide_tests(
   exception: Exception,
 ) {
   require state.has_evidence(trap_id, evidence)
-  claim state.is_tested_twice(trap_id, exception)
-    == (evidence.periods.count(period => is_test_of(exception, period)) >= 2)
 
-  count_two(evidence.periods, exception)
+  spec old_days = state.old_days(trap_id, exception)
+  claim state.is_tested_twice(trap_id, exception)
+    == (evidence.periods.count(period => is_test_of(exception, old_days, period)) >= 2)
+
+  count_two(evidence.periods, exception, old_days)
   prove every period: Period {
     if state.has_period(trap_id, period) { evidence.periods.has(period) }
   } by {
@@ -91,8 +94,8 @@ proof fn tests_carry_over(was: State, now: State, trap_id: Str, exception: Excep
       if was.has_period(trap_id, first)
           and was.has_period(trap_id, second)
           and is_earlier(first.to, second.to)
-          and is_test_of(exception, first)
-          and is_test_of(exception, second) {
+          and is_test_of(exception, was.old_days(trap_id, exception), first)
+          and is_test_of(exception, was.old_days(trap_id, exception), second) {
         now.is_tested_twice(trap_id, exception)
       }
     }
@@ -169,13 +172,16 @@ spec fn State.is_kept_or_judged(self, was: State, trap_id: Str, today: Date) -> 
       and @is_judged(trap_id, today))
 }
 
-// Whether the trap has just the readings that it had, and is no shallower.
+// Whether the trap has just the readings that it had, is no shallower, and has no longer a standard
+// interval.
 spec fn State.has_same_evidence(self, was: State, trap_id: Str) -> Bool {
-  @depth_mm(trap_id) >= was.depth_mm(trap_id) and every date: Date {
-    every id: Text {
-      @reading(trap_id, date, id) == was.reading(trap_id, date, id)
+  @depth_mm(trap_id) >= was.depth_mm(trap_id)
+    and @standard_days(trap_id) <= was.standard_days(trap_id)
+    and every date: Date {
+      every id: Text {
+        @reading(trap_id, date, id) == was.reading(trap_id, date, id)
+      }
     }
-  }
 }
 
 // Whether the trap's exception is safe, or else its days were safe and there's no new evidence.
@@ -209,7 +215,8 @@ proof fn judged_exception_was_tried(state: State, trap_id: Str, today: Date) {
 
   if state.exceptions.row(trap_id) is some(exception) {
     prove every period: Period {
-      if state.has_period(trap_id, period) and is_test_of(exception, period) {
+      if state.has_period(trap_id, period)
+          and is_test_of(exception, state.old_days(trap_id, exception), period) {
         state.ends_long_wait(trap_id, exception, period.to)
       }
     }

@@ -168,12 +168,22 @@ pub spec fn State.overflowed_after(self, trap_id: Str, date: Date) -> Bool {
   }
 }
 
-// Whether a period ends after the day of the grant, and is at least 80% of the interval. Until the
-// exception is confirmed, it also has to be clear.
-pub spec fn is_test_of(exception: Exception, period: Period) -> Bool {
+pub spec fn State.standard_days(self, trap_id: Str) -> Int {
+  @traps.row(trap_id)?.standard_days else units.max_interval
+}
+
+// The interval that was in force just before the grant, or the standard one if that wasn't saved.
+pub spec fn State.old_days(self, trap_id: Str, exception: Exception) -> Int {
+  if exception.previous_days is some(days) { days } else { @standard_days(trap_id) }
+}
+
+// Whether a period ends after the day of the grant, is at least 80% of the interval, and is longer
+// than the old one. Until the exception is confirmed, it also has to be clear.
+pub spec fn is_test_of(exception: Exception, old_days: Int, period: Period) -> Bool {
   is_earlier(exception.granted_on, period.to)
     and (period.is_clear or exception.status == :confirmed)
     and 5 * period.days() >= 4 * exception.days
+    and period.days() > old_days
 }
 
 pub spec fn State.is_tested_twice(self, trap_id: Str, exception: Exception) -> Bool {
@@ -182,8 +192,8 @@ pub spec fn State.is_tested_twice(self, trap_id: Str, exception: Exception) -> B
       @has_period(trap_id, first)
         and @has_period(trap_id, second)
         and is_earlier(first.to, second.to)
-        and is_test_of(exception, first)
-        and is_test_of(exception, second)
+        and is_test_of(exception, @old_days(trap_id, exception), first)
+        and is_test_of(exception, @old_days(trap_id, exception), second)
     }
   }
 }
@@ -217,13 +227,17 @@ pub spec fn State.has_only_safe_exceptions(self) -> Bool {
   every trap_id: Text { @has_safe_exception(trap_id) }
 }
 
-// Whether a credible cleaning on `to` came after the day of the grant, and at least 80% of the
-// interval after every earlier one. This doesn't depend on periods, or on doubtful records.
+// Whether a credible cleaning on `to` came after the day of the grant, and after every earlier one
+// by at least 80% of the interval, and by more than the old interval. This doesn't depend on
+// periods, or on doubtful records.
 pub spec fn State.ends_long_wait(self, trap_id: Str, exception: Exception, to: Date) -> Bool {
   is_earlier(exception.granted_on, to)
     and (any from: Date { @is_measured(trap_id, from, to) })
     and every from: Date {
-      if @is_measured(trap_id, from, to) { 5 * time.days_between(from, to) >= 4 * exception.days }
+      if @is_measured(trap_id, from, to) {
+        5 * time.days_between(from, to) >= 4 * exception.days
+          and time.days_between(from, to) > @old_days(trap_id, exception)
+      }
     }
 }
 

@@ -510,6 +510,7 @@ fn State.is_ready_to_grant(self, trap_id: Str, exception: Exception, today: Date
     and @due_state(trap_id, today) != :overdue
     and exception.status == :trial
     and exception.granted_on == today
+    and exception.previous_days == @interval(trap_id, today)
 }
 
 fn State.is_ready_to_serve(self, trap_id: Str, today: Date) -> Bool {

@@ -325,10 +325,11 @@ fn State.judge(self, trap_id: Str, exception: Exception, today: Date) -> Status 
       time.days_between(exception.granted_on, period.to) > 0
         and (period.is_clear or exception.status == :confirmed)
         and 5 * period.days() >= 4 * exception.days
+        and period.days() > @old_days(trap_id, exception)
     }) >= 2)
 
   proof notices_decide_status(self, trap_id, exception, today)
-  exception.judge(evidence, @notices_on(trap_id), today)
+  exception.judge(@trap(trap_id).standard_days, evidence, @notices_on(trap_id), today)
 }
 
 // Confirms, revokes or lapses a trap's exception, if that's due. Call it when its evidence changes.

@@ -349,8 +349,8 @@ fn close_as_granted(edit state: State) {
   expect state.requests.update("open", request => { request.outcome = :granted })
 }
 
-fn trial_of(days: Interval) -> Exception {
-  Exception { request: "open", days, granted_on: day(400) }
+fn trial_of(days: Interval, previous_days: Interval = 30) -> Exception {
+  Exception { request: "open", days, granted_on: day(400), previous_days }
 }
 
 fn grant_as(edit state: State, exception: Exception) {
@@ -396,8 +396,9 @@ test "a grant is longer than the interval in force" {
   expect who_may_after(before, state => grant(edit state, 31)) == ["supervisor"]
 
   before.exceptions.put("trap", Exception { ..trial_of(60), request: "closed", status: :confirmed })
-  expect who_may_after(before, state => grant(edit state, 60)) == []
-  expect who_may_after(before, state => grant(edit state, 61)) == ["supervisor"]
+  expect who_may_after(before, state => grant_as(edit state, trial_of(60, 60))) == []
+  expect who_may_after(before, state => grant_as(edit state, trial_of(61, 60))) == ["supervisor"]
+  expect who_may_after(before, state => grant_as(edit state, trial_of(61, 30))) == []
 }
 
 test "nothing is granted to a trap that's overdue by the interval that it had" {
@@ -407,7 +408,7 @@ test "nothing is granted to a trap that's overdue by the interval that it had" {
   expect who_may_after(before, state => grant(edit state, 75)) == []
 
   before.exceptions.put("trap", Exception { ..trial_of(31), request: "closed", status: :confirmed })
-  expect who_may_after(before, state => grant(edit state, 75)) == ["supervisor"]
+  expect who_may_after(before, state => grant_as(edit state, trial_of(75, 31))) == ["supervisor"]
 }
 
 test "a grant closes its request and starts a trial today, both or neither" {
@@ -418,6 +419,7 @@ test "a grant closes its request and starts a trial today, both or neither" {
     Exception { ..trial_of(75), status: :confirmed },
     Exception { ..trial_of(75), granted_on: day(399) },
     Exception { ..trial_of(75), request: "closed" },
+    Exception { ..trial_of(75), previous_days: none },
   ] {
     expect who_may_after(before, state => grant_as(edit state, wrong)) == []
   }

@@ -168,7 +168,13 @@ pub fn ExceptionRequest.grant(edit self, id: Str, days: Interval, facts: Facts) 
       and not facts.is_overdue)
 
   claim if succeeds {
-    result == Exception { request: id, days, granted_on: facts.today, status: :trial }
+    result == Exception {
+      request: id,
+      days,
+      granted_on: facts.today,
+      status: :trial,
+      previous_days: facts.current_days,
+    }
   }
 
   claim self == if succeeds { ExceptionRequest { ..old self, outcome: :granted } } else { old self }
@@ -181,5 +187,5 @@ pub fn ExceptionRequest.grant(edit self, id: Str, days: Interval, facts: Facts) 
   check_supported(days, facts.evidence, facts.today)
   if facts.is_overdue { fail Refusal.overdue }
   @outcome = :granted
-  Exception { request: id, days, granted_on: facts.today }
+  Exception { request: id, days, granted_on: facts.today, previous_days: facts.current_days }
 }

@@ -38,7 +38,14 @@ pub table name_of(status: Status) -> StatusName {
 }
 
 // `request` is the id of the request that was granted. Read `status` through `status_on`.
-pub data Exception { request: Text, days: Interval, granted_on: Date, status: Status = :trial }
+// `previous_days` is the interval that was in force just before. Earlier releases didn't save it.
+pub data Exception {
+  request: Text,
+  days: Interval,
+  granted_on: Date,
+  status: Status = :trial,
+  previous_days: Interval? = none,
+}
 
 // Returns the last day of the trial.
 pub fn Exception.trial_ends(self) -> Date {
@@ -78,7 +85,13 @@ pub fn Exception.status_on(self, notices: [Notice], today: Date) -> Status {
 }
 
 // Returns the status that the trap's notices and then its evidence call for.
-pub fn Exception.judge(self, evidence: Evidence, notices: [Notice], today: Date) -> Status {
+pub fn Exception.judge(
+  self,
+  standard_days: Interval,
+  evidence: Evidence,
+  notices: [Notice],
+  today: Date,
+) -> Status {
   spec was = @status_on(notices, today)
   spec is_sound = evidence.is_safe_for(@days) and every period in evidence.periods {
     if days_between(@granted_on, period.to) > 0 { 4 * period.layers_mm <= evidence.depth_mm }
@@ -88,6 +101,7 @@ pub fn Exception.judge(self, evidence: Evidence, notices: [Notice], today: Date)
     days_between(@granted_on, period.to) > 0
       and (period.is_clear or @status == :confirmed)
       and 5 * period.days() >= 4 * @days
+      and period.days() > (@previous_days else standard_days)
   })
 
   claim if not was.is_in_force() {
@@ -103,6 +117,11 @@ pub fn Exception.judge(self, evidence: Evidence, notices: [Notice], today: Date)
   // The measurements that won a trial can't also confirm it.
   claim if @status == :trial and result == :confirmed {
     any period in evidence.periods { days_between(@granted_on, period.to) > 0 }
+  }
+
+  // Keeping to the old interval confirms nothing.
+  claim if result == :confirmed {
+    any period in evidence.periods { period.days() > (@previous_days else standard_days) }
   }
 
   status = @status_on(notices, today)

@@ -7,7 +7,7 @@ fn date_of(day: Int) -> Date { Date.from_day_number(20_000 + day) }
 fn judged_after(days: Interval, layers_mm: buildup.TotalMm) -> Status {
   exception = Exception { request: "", days: 90, granted_on: date_of(0), status: :confirmed }
   period = Period { from: date_of(0), to: date_of(days), layers_mm, is_clear: true }
-  exception.judge(Evidence { depth_mm: 1_000, periods: [period] }, [], date_of(days))
+  exception.judge(30, Evidence { depth_mm: 1_000, periods: [period] }, [], date_of(days))
 }
 
 test "faster buildup and a trap over the limit come before untested" {

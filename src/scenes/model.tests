@@ -11,7 +11,15 @@ type Hauler = usual | rival
 // Days are counted from the start of the scene. Each trap's limit is 250 mm.
 data Record { hauler: Hauler, load: Text, day: Int, layers_mm: Int, is_confirmed: Bool = false }
 data Period { to: Int, days: Int, layers_mm: Int, is_clear: Bool }
-data Trial { days: Int, granted_on: Int, status: Text = "trial", is_forfeited: Bool = false }
+
+data Trial {
+  days: Int,
+  old_days: Int,
+  granted_on: Int,
+  status: Text = "trial",
+  is_forfeited: Bool = false,
+}
+
 data Notice { id: Text, answer_by: Int, status: Text = "open" }
 data Case { id: Text, asked: Int, recommended: Int? = none, cleared: List<Text> = [] }
 data Blockage { id: Text, day: Int }
@@ -107,7 +115,7 @@ fn Trap.set_status(edit self, status: Str) {
 fn Trap.judge(edit self, today: Int) {
   trial = @trial else return
   later = @periods().filter(period => period.to > trial.granted_on)
-  long = later.filter(period => 10 * period.days >= 8 * trial.days)
+  long = later.filter(period => 10 * period.days >= 8 * trial.days and period.days > trial.old_days)
   if not @is_excepted(today) {
     @set_status(@status(today) else return)
   } else if trial.days > @days_to_limit() or later.any(period => period.layers_mm > 250) {
@@ -332,7 +340,7 @@ fn Trap.take_step(edit self, town: Town, step: Step, today: Int) {
         and @allows(days.count, case.recommended else 0, today)
         and @days_left(today) >= 0
       if accepts(town.grant(case.id, days.count), is_fair) {
-        @trial = Trial { days: days.count, granted_on: today }
+        @trial = Trial { days: days.count, old_days: @interval(today), granted_on: today }
         @close("granted")
       }
     }
@@ -410,9 +418,11 @@ fn Model.compare(self) {
 
 // Each trap starts with two clear periods, and the first is on a trial of 40 days. That may begin
 // confirmed, since few generated trials get so far and are then split by a late record. For the
-// same reason it may begin overdue, on the last day of a notice.
+// same reason it may begin overdue, on the last day of a notice, or with a trial of 50 days in
+// which it has kept to 40.
 test "the server agrees with a plain model" (
   is_confirmed: Bool,
+  is_raised: Bool,
   is_served: Bool,
   actions: [Action; 30],
 ) {
@@ -428,6 +438,12 @@ test "the server agrees with a plain model" (
     model.act(:first(:advance(:short)))
     if is_confirmed {
       for _ in 0..2 { model.act(:visit(:enough, :thin)) }
+    }
+
+    if is_confirmed and is_raised {
+      model.act(:first(:advance(:medium)))
+      for _ in 0..2 { model.act(:visit(:enough, :thin)) }
+      model.compare()
     }
 
     if is_served {
