@@ -14,7 +14,7 @@
 8. Every step on a request, and every saved confirmation, revocation or lapse, is in the trap's history once, and nothing else is.
 9. No hauler's record keeps out, removes or lowers another hauler's credible reading.
 10. Nothing is recommended or granted without two clear periods that began in the last 730 days and didn't end over the limit.
-11. An exception stays confirmed only while its credible cleanings show that the longer interval was really tried.
+11. An exception stays confirmed only while its credible cleanings show that the longer interval was really tried. Keeping to the old interval never confirms one.
 12. Only a credible cleaning, or a change in the interval in force, moves a trap's due date.
 13. Lateness revokes an exception only after a notice and its full 30 days. No exception outlasts a notice that's missed while it's in force, and none that has ended ever comes back.
 14. Nothing is granted to an overdue trap.
@@ -31,7 +31,7 @@
 - Supportable days, a recommendation and a grant need two clear periods that each began at most 730 days before today, and ended at or under the limit. Other periods are still listed, may be clear, and limit the interval by their rates. An exception that an earlier release granted on periods over the limit stays. Age alone never ends an exception, and plays no part in confirming one.
 - Rates never expire: the fastest credible one ever recorded binds, even if it came from a typo, and a mistyped receipt stays. The only way to start afresh is for an inspector to register the trap again, and the old one then stays, with any exception that it has.
 - Only staff's judgment sets a longest interval. A trap whose layers all measure 0 supports 3,650 days, which is the most that the service takes.
-- A trial is confirmed by two clear periods that end after the day of the grant, each at least 80% as long as the granted interval. The first may have begun before the grant. A trial that isn't confirmed within three intervals lapses.
+- A trial is confirmed by two clear periods that end after the day of the grant, each at least 80% as long as the granted interval, and longer than the interval that was in force just before the grant. For an earlier release's grant, that's taken to be the trap's standard interval. The first may have begun before the grant. A trial that isn't confirmed within three intervals lapses.
 - When a receipt leaves a confirmed exception with fewer than two periods that end after the day of the grant and are that long, clear or not, it's revoked as `untested`. `faster_buildup` and then `over_limit` come first where they also apply. An open request stays open, and the restaurant may ask again.
 - When the service starts, it revokes as `untested` any such confirmation that an earlier release left. The history's entry has an empty `by`.
 - A trap is due on the day of its latest credible cleaning plus the interval in force today, so it may be overdue as soon as its exception ends. It's current through that day. With no credible cleaning it's never cleaned, and has no due date.

@@ -139,8 +139,9 @@ cleaning really happened, or that a trap really stays within its limit. REVIEWS.
 - (15) A cancellation passes its check exactly when the notice is open or missed. A canceled notice
   is never open, missed or answered.
 - (5, 11, 13) An exception in force is due to change by the first of these that applies, and
-  otherwise stays as it is. A period tests it if it ends after the day of the grant, and is at least
-  80% as long as the granted interval.
+  otherwise stays as it is. A period tests it if it ends after the day of the grant, is at least 80%
+  as long as the granted interval, and is longer than the old one. That's the interval that was in
+  force just before the grant, or for an earlier release's grant, the standard one.
   1. It's revoked as `overdue` if it was in force when a notice's 30 days ran out, neither answered
      nor canceled. A trial whose last day is no later than the notice's lapses instead.
   2. A trial lapses once its three intervals are over.
@@ -160,7 +161,7 @@ cleaning really happened, or that a trap really stays within its limit. REVIEWS.
 **Proved of every route,** and also checked before each change is saved:
 - (2) No trap is ever left with an exception in force beyond its days to the limit.
 - (11) No exception is left confirmed unless two credible cleanings after its grant each came at
-  least 80% of its interval after the one before.
+  least 80% of its interval after the one before, and more than the old interval after it.
 - (9) No credible reading is ever removed or changed, and no hauler adds a record of a trap for a
   day that they had already recorded.
 - (3) Every trap and every blockage is put on a segment of the map, and no blockage is dated ahead.
@@ -170,7 +171,7 @@ cleaning really happened, or that a trap really stays within its limit. REVIEWS.
 - (4, 10, 14) A new exception comes from a supervisor, with every recent blockage cleared and two
   such periods, for a trap that isn't overdue. It's longer than the interval in force and no longer
   than was recommended. It starts as a trial that day, and is saved together with its granted
-  request.
+  request and the interval that it replaces.
 - (5, 13) Its status then changes only to the one that's due, or by a supervisor's revocation while
   it's in force. A receipt or a withdrawal saves what's due for every trap on the load, and a notice
   for its trap. No cleaning is dated after the day that it's recorded. No request is made during a

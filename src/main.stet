@@ -39,8 +39,7 @@ fn sign_in(request: http.SignInRequest) -> auth.SignIn<Text> {
   members.identify_caller(request, database.members())
 }
 
-// Earlier releases never revoked an exception as untested, so their data may have some that are
-// due.
+// Earlier releases asked less of a confirmation, so their data may have some that are untested.
 fn revoke_untested_exceptions() {
   for trap_id in database.state().wrongly_confirmed(time.date(Clock.now())) {
     database.change(rules.no_caller(), (state, tx) => {

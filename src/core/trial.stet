@@ -84,7 +84,8 @@ pub fn Exception.status_on(self, notices: [Notice], today: Date) -> Status {
   if @status == :trial and days_between(@trial_ends(), today) > 0 { :lapsed } else { @status }
 }
 
-// Returns the status that the trap's notices and then its evidence call for.
+// Returns the status that the trap's notices and then its evidence call for. `standard_days` stands
+// in for a `previous_days` that wasn't saved.
 pub fn Exception.judge(
   self,
   standard_days: Interval,
@@ -131,7 +132,8 @@ pub fn Exception.judge(
     return :revoked(:over_limit)
   }
 
-  if evidence.periods.count(period => @is_tested_by(period)) >= confirming_periods {
+  old_days = @previous_days else standard_days
+  if evidence.periods.count(period => @is_tested_by(period, old_days)) >= confirming_periods {
     :confirmed
   } else if status == :confirmed {
     :revoked(:untested)
@@ -144,8 +146,9 @@ fn Exception.came_before(self, period: Period) -> Bool { days_between(@granted_o
 
 // A restaurant that keeps to its old schedule hasn't shown that the new one works. A doubtful
 // cleaning can hold up a confirmation, but can't undo one.
-fn Exception.is_tested_by(self, period: Period) -> Bool {
+fn Exception.is_tested_by(self, period: Period, old_days: Interval) -> Bool {
   @came_before(period)
     and (period.is_clear or @status == :confirmed)
     and period.days() * 100 >= @days * confirming_percent
+    and period.days() > old_days
 }
