@@ -1,7 +1,8 @@
-// Several haulers record the same trap on the same day.
+// Several haulers, or several of one hauler's loads, record the same trap on the same day.
+import json
 import tasks
 import server/scenarios
-import ./helpers { days_ago, on_trial }
+import ./helpers { Stop, Town, days_ago, haul, in_town, on_trial }
 
 with scenarios
 
@@ -84,5 +85,67 @@ test "when two haulers each send a day twice at once, each gets one record" {
     statuses =
       simulate(only: [], () => tasks.map_index(4, i => towns[i / 2].record(0, 30).status()))
     expect statuses[..2].sorted() == [201, 409] and statuses[2..].sorted() == [201, 409]
+  })
+}
+
+test "a trap may take a second truckload with the same layers, and that's still one cleaning" {
+  in_town(town => {
+    neighbor = Town { ..town, trap: town.add_trap("elm") }
+    for age in [60, 30] { town.clean(age, 75) }
+    neighbor.clean(40, 75)
+
+    stop = Stop { trap: town.trap, date: days_ago(0), grease_mm: 150, solids_mm: 50 }
+    expect town.receive(haul(town.hauler, [stop]).text_at("id")).status() == 200
+    stops = [Stop { ..stop, liters: 800 }, Stop { trap: neighbor.trap, date: days_ago(0) }]
+    second = haul(town.hauler, stops)
+    expect second.status() == 201 and second.json_at("cleanings") == json.encode(stops)
+    expect town.receive(second.text_at("id"), 1_800).text_at("standing") == "confirmed"
+    expect neighbor.due() == ("current", 30)
+
+    found = town.assessment()
+    expect found.int_at("periods.size") == 2 and found.int_at("supportable_days") == 37
+    expect (found.int_at("periods.1.days"), found.int_at("periods.1.layers_mm")) == (30, 200)
+
+    for (grease_mm, solids_mm) in [(149, 51), (149, 50), (150, 51)] {
+      refusal = haul(town.hauler, [Stop { ..stop, grease_mm, solids_mm }])
+      expect refusal.status() == 409 and refusal.text_at("error") == "already_recorded"
+    }
+
+    twice = haul(town.hauler, [stop, stop])
+    expect twice.status() == 400 and twice.text_at("error") == "repeated_trap"
+  })
+}
+
+test "a second load can bear out a cleaning whose first was disputed, but can't lower it" {
+  on_trial(start => {
+    var town = start.after_days(90)
+    first = town.record(0, 200).text_at("id")
+    expect town.receive(first, 100).text_at("standing") == "disputed"
+    refusal = town.record(0, 75)
+    expect refusal.status() == 409 and refusal.text_at("error") == "already_recorded"
+
+    second = town.record(0, 200)
+    expect second.status() == 201
+    expect town.receive(second.text_at("id")).text_at("standing") == "confirmed"
+    expect town.hauler.get("/loads/{first}").text_at("standing") == "disputed"
+    expect town.doubtful_cleanings() == []
+
+    town = town.after_days(90)
+    town.clean(0, 200)
+    expect town.standing() == ("confirmed", 90)
+  })
+}
+
+test "a hauler can give other layers only once all of their loads of that day are withdrawn" {
+  in_town(town => {
+    expect town.with_rival_hauler().record(0, 90).status() == 201
+    loads = List.filled_by(3, _ => town.record(0, 30))
+    expect loads.all(load => load.status() == 201)
+    for load in loads {
+      expect town.record(0, 90).text_at("error") == "already_recorded"
+      expect town.hauler.delete("/loads/{load.text_at("id")}").status() == 204
+    }
+
+    expect town.record(0, 90).status() == 201
   })
 }
