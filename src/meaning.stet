@@ -15,6 +15,23 @@ pub spec fn State.is_recorded_by(self, hauler: Str, trap_id: Str, date: Date) ->
   }
 }
 
+// Whether one of the hauler's loads, whatever its standing, has a record of the trap for that day
+// with other grease or other solids.
+pub spec fn State.has_other_layers(
+  self,
+  hauler: Str,
+  trap_id: Str,
+  date: Date,
+  grease_mm: Int,
+  solids_mm: Int,
+) -> Bool {
+  any id: Text {
+    @cleanings.row((trap_id, date, id)) is some(cleaning)
+      and @loads.row(cleaning.load)?.hauler == hauler
+      and (cleaning.grease_mm != grease_mm or cleaning.solids_mm != solids_mm)
+  }
+}
+
 // The grease and solids in one record, if it's there and the plant confirmed its load.
 pub spec fn State.reading(self, trap_id: Str, date: Date, id: Str) -> Int? {
   cleaning = try @cleanings.row((trap_id, date, id))

@@ -138,13 +138,13 @@ fn record(caller: SignedIn<Text>, request: Request, new: NewLoad) -> Response {
 }
 
 fn check_stops(state: State, hauler: Str, stops: [Stop], today: Date) {
-  // So nothing that another hauler has recorded can keep a load out.
+  // So only the same hauler's other layers keep a load out, however many loads the trap has filled.
   claim succeeds
     == ((every stop in stops {
       stop.date <= today
         and state.traps.row(stop.trap) is some(trap)
         and stop.grease_mm + stop.solids_mm <= trap.depth_mm
-        and not state.is_recorded_by(hauler, stop.trap, stop.date)
+        and not state.has_other_layers(hauler, stop.trap, stop.date, stop.grease_mm, stop.solids_mm)
     })
       and every later in 0..stops.size {
         every at in 0..later { stops[at].trap != stops[later].trap }

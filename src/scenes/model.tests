@@ -234,11 +234,12 @@ fn Model.haul(edit self, hauler: Hauler, truck: Truck, age: Int, layers_mm: Int)
     }),
   )
 
-  is_repeat = places.any(
-    at => @traps[at].records.any(record => record.hauler == hauler and record.day == day)
+  own = places.flat_map(
+    at => @traps[at].records.filter(record => record.hauler == hauler and record.day == day)
   )
-  expect reply.status() == if is_repeat { 409 } else { 201 }
-  if is_repeat { return }
+  agrees = own.all(record => record.layers_mm == layers_mm)
+  expect reply.status() == if agrees { 201 } else { 409 }
+  if not agrees { return }
 
   load = reply.text_at("id")
   for at in places {
