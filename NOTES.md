@@ -43,7 +43,7 @@
 - A grant goes by the interval in force before it to tell whether the trap is overdue, and every other refusal comes first. An overdue trap's requests, recommendations and reviews go on.
 - A period's rate is the layers found at its end over its days. A period that isn't clear still limits the interval, but never counts toward a grant or a confirmation.
 - Dates are days in UTC. A cleaning or a blockage may be from any day from 2000 to today, even from before the trap was registered.
-- Any hauler may record a cleaning of any trap. Each may have one record of a trap for a day, whatever its load's standing, and a load has one of each of its traps. The layers can't be deeper than the trap.
+- Any hauler may record a cleaning of any trap. They may put one day's cleaning on several loads, whatever their standing, each with its own liters. All of that hauler's records of it have to have the same `grease_mm` and the same `solids_mm`. A load has one cleaning of each of its traps. The layers can't be deeper than the trap.
 - A trap's records of one day are one cleaning. It's credible if any is on a confirmed load, and its layers are the greatest total of grease and solids among those. Each load still shows and adds up its own records, and withdrawing it removes only those.
 - A trap has one open request at a time, and none while it's on trial.
 - A request, a recommendation and a grant each have to be longer than the interval in force, and no longer than the step before.

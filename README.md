@@ -83,7 +83,7 @@ requests, and a hauler only their own loads. Bodies are JSON, and `?` marks an o
 | `POST /traps/:id/notices` | inspector | `note?`. For a trap that isn't current and has no open notice. Gives `answer_by` |
 | `GET /traps/:id/notices` | restaurant, staff | Oldest first. A `status` is `open`, `answered`, `missed` or `canceled`. A `cancellation` is null, or has `by`, `on` and `note` |
 | `POST /traps/:id/notices/:notice/cancellation` | supervisor | `note?`. For a notice that's open or missed. Gives the notice |
-| `POST /loads` | hauler | `cleanings`, each with `trap`, `date`, `grease_mm`, `solids_mm`, `liters`. Each hauler may record a trap once for a day |
+| `POST /loads` | hauler | `cleanings`, each with `trap`, `date`, `grease_mm`, `solids_mm`, `liters`. A cleaning may be on several of a hauler's loads, with the same layers |
 | `DELETE /loads/:id` | hauler | Withdraws a load that has no receipt |
 | `POST /loads/:id/receipt` | plant | `liters` |
 | `GET /loads`, `/loads/:id` | hauler, plant, staff | Filter by `standing`: `awaiting_receipt`, `confirmed` or `disputed` |
@@ -121,7 +121,8 @@ cleaning really happened, or that a trap really stays within its limit. REVIEWS.
 - (1, 9) A trap's records of one day are one cleaning. It's credible exactly when one of them is on
   a confirmed load, and its layers are the greatest among those.
 - (9) A load's cleanings pass their check exactly when each fits a trap that's there, none is dated
-  ahead, no trap comes twice, and that same hauler hasn't recorded the trap for that day.
+  ahead, no trap comes twice, and that same hauler has recorded no other grease or solids for the
+  trap on that day.
 - (1) A trap's periods run from each of its credible cleanings to the next, oldest first, with none
   left out or repeated. One is clear exactly when no cleaning was recorded inside it.
 - (2) A trap's days to the limit are the most whole days, up to 3,650, in which it fills no more
@@ -163,7 +164,7 @@ cleaning really happened, or that a trap really stays within its limit. REVIEWS.
 - (11) No exception is left confirmed unless two credible cleanings after its grant each came at
   least 80% of its interval after the one before, and more than the old interval after it.
 - (9) No credible reading is ever removed or changed, and no hauler adds a record of a trap for a
-  day that they had already recorded.
+  day whose grease or solids differ from one that they already have.
 - (3) Every trap and every blockage is put on a segment of the map, and no blockage is dated ahead.
 - (4, 10) An inspector recommends once, no more than was asked, and only with two clear periods that
   began in the last 730 days and ended within the limit. An engineer then clears only blockages that

@@ -7,14 +7,6 @@ pub spec fn State.is_recorded(self, trap_id: Str, date: Date) -> Bool {
   any id: Text { @cleanings.row((trap_id, date, id)) is not none }
 }
 
-// Whether one of the hauler's loads, whatever its standing, has a record of the trap for that day.
-pub spec fn State.is_recorded_by(self, hauler: Str, trap_id: Str, date: Date) -> Bool {
-  any id: Text {
-    @cleanings.row((trap_id, date, id)) is some(cleaning)
-      and @loads.row(cleaning.load)?.hauler == hauler
-  }
-}
-
 // Whether one of the hauler's loads, whatever its standing, has a record of the trap for that day
 // with other grease or other solids.
 pub spec fn State.has_other_layers(

@@ -136,13 +136,14 @@ pub State is saved_state.Stored {
       tx.keeps_rule("a load has one cleaning of each of its traps", one_visit_each)
     proved require kept_one_visit_each
 
-    one_record_each = cleanings.all_changes(before.cleanings, ((trap_id, date, _), _, row) => {
-      row is none or not before.haulers_on(trap_id, date).has(tx.user_id)
+    records_agree = cleanings.all_changes(before.cleanings, ((trap_id, date, _), _, row) => {
+      cleaning = row else return true
+      not before.contradicts(tx.user_id, trap_id, date, cleaning.grease_mm, cleaning.solids_mm)
     })
 
-    kept_one_record_each =
-      tx.keeps_rule("a hauler has one record of a trap for a day", one_record_each)
-    proved require kept_one_record_each
+    kept_records_agree =
+      tx.keeps_rule("a hauler's records of a trap for a day have the same layers", records_agree)
+    proved require kept_records_agree
 
     loads_add_up = cleanings.totals_match(
       before.cleanings,

@@ -12,7 +12,7 @@ import ./core/history { Entry, Event }
 import ./core/notice { Cancellation, Notice }
 import ./core/sewer { SegmentId }
 import ./core/trial { Exception, Status }
-import ./core/units { DepthMm, Interval, Note }
+import ./core/units { DepthMm, Interval, LayerMm, Note }
 
 // Each account has one role for good, so nobody takes two parts in a decision. The administrator
 // has none of these, and only manages accounts.
@@ -68,7 +68,7 @@ pub type State {
   pub traps: store.Table<Text, Trap> = store.Table(),
   pub loads: store.Table<Text, Load, store.InMemory, LoadIndexes> = store.Table(),
 
-  // Each hauler's own record of a cleaning.
+  // Each load's own record of a cleaning.
   pub cleanings: store.Table<CleaningKey, Cleaning, store.InMemory, CleaningIndexes> =
     store.Table(),
 
@@ -98,16 +98,26 @@ pub fn State.cleanings_on(self, load_id: Str) -> List<CleaningKey> {
   @cleanings.all_with_key(it => it.load, load_id).keys()
 }
 
-// Returns the hauler of each of a trap's records for one day.
-pub fn State.haulers_on(self, trap_id: Str, date: Date) -> List<Text> {
-  claim every hauler: Text { result.has(hauler) == @is_recorded_by(hauler, trap_id, date) }
+// Whether these layers differ from any that the hauler has recorded for the trap on that day.
+pub fn State.contradicts(
+  self,
+  hauler: Str,
+  trap_id: Str,
+  date: Date,
+  grease_mm: LayerMm,
+  solids_mm: LayerMm,
+) -> Bool {
+  claim result == @has_other_layers(hauler, trap_id, date, grease_mm, solids_mm)
 
   rows = @cleanings.all().under((trap_id, date)).to_list()
   prove every (key, cleaning) in rows { @cleanings.row(key) == cleaning }
   prove every (key, _) in rows { key.0 == trap_id }
   prove every (key, _) in rows { key.1 == date }
   prove every (key, cleaning) in rows { @cleanings.row((trap_id, date, key.2)) == cleaning }
-  rows.map(((_, cleaning)) => @load_of(cleaning).hauler)
+  rows.any(((_, cleaning)) => {
+    (cleaning.grease_mm != grease_mm or cleaning.solids_mm != solids_mm)
+      and @load_of(cleaning).hauler == hauler
+  })
 }
 
 fn State.load_of(self, cleaning: Cleaning) -> Load {

@@ -195,14 +195,21 @@ test "a load has one cleaning of each of its traps" {
   }
 }
 
-test "a hauler has one record of a trap for a day, whatever another has recorded" {
+test "a hauler's records of a trap for a day have the same layers, whatever another has recorded" {
   var before = example()
   before.roles.insert("rival", :hauler)
   on_day = each(0, 200)
-  for (hauler, allowed) in [("rival", "rival"), ("hauler", "")] {
+  for (hauler, grease_mm, solids_mm, allowed) in [
+    ("rival", 0, 0, "rival"),
+    ("hauler", 60, 40, "hauler"),
+    ("hauler", 0, 0, ""),
+    ("hauler", 59, 40, ""),
+    ("hauler", 60, 41, ""),
+    ("hauler", 59, 41, ""),
+  ] {
     found = who_may_after(before, state => {
       state.loads.insert("new", Load { hauler, recorded_at: Moment.epoch(), declared_liters: 0 })
-      extra = Cleaning { load: "new", grease_mm: 0, solids_mm: 0, liters: 0 }
+      extra = Cleaning { load: "new", grease_mm, solids_mm, liters: 0 }
       state.cleanings.insert(("trap", day(on_day), "new"), extra)
     })
 

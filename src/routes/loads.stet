@@ -176,8 +176,13 @@ fn check_stop(state: State, hauler: Str, stop: Stop, today: Date, visited: Set<T
 
   // Otherwise a single receipt could vouch for a trap's whole history.
   error.check(not visited.has(stop.trap), "the trap is on this load twice", code: "repeated_trap")
-  if state.haulers_on(stop.trap, stop.date).has(hauler) {
-    fail error.conflict("you've already recorded the trap for that day", code: "already_recorded")
+
+  // A trap may take several truckloads, but its layers are measured once.
+  if state.contradicts(hauler, stop.trap, stop.date, stop.grease_mm, stop.solids_mm) {
+    fail error.conflict(
+      "you've already recorded other layers for the trap on that day",
+      code: "already_recorded",
+    )
   }
 }
 

@@ -39,7 +39,8 @@ test "one impossible cleaning refuses the whole load" {
     expect haul(town.hauler, [Stop { ..good, solids_mm: -1 }]).status() == 400
     expect haul(town.hauler, [Stop { ..good, date: days_ago(20_000) }]).status() == 400
     expect haul(town.hauler, [good]).status() == 201
-    expect haul(town.hauler, [good]).text_at("error") == "already_recorded"
+    expect haul(town.hauler, [Stop { ..good, grease_mm: 989 }]).text_at("error")
+      == "already_recorded"
   })
 }
 

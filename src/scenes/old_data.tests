@@ -133,10 +133,11 @@ test "an old notice can be canceled unless it was answered, and its revocation s
   })
 }
 
-test "an old record still keeps out its own hauler, and no other" {
+test "an old record keeps out only its own hauler's other layers" {
   on_old_data(town => {
-    expect Town { ..town, hauler: log_in("rival") }.record(0, 20).text_at("error")
-      == "already_recorded"
+    rival = Town { ..town, hauler: log_in("rival") }
+    expect rival.record(0, 21).text_at("error") == "already_recorded"
+    expect rival.record(0, 20).status() == 201
 
     load = town.record(0, 400).text_at("id")
     power_loss()

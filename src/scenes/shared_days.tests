@@ -60,13 +60,13 @@ test "a disputed record of a credible day neither counts nor casts doubt" {
   })
 }
 
-test "each hauler has one record of a day, and withdraws only that" {
+test "each hauler has one reading for a day, and withdraws only their own record" {
   on_trial(start => {
     town = start.after_days(10)
     rival = town.with_rival_hauler()
     (own, other) = (town.record(0, 30), rival.record(0, 60))
     expect own.int_at("cleanings.size") == 1 and other.int_at("cleanings.size") == 1
-    again = town.record(0, 30)
+    again = town.record(0, 60)
     expect again.status() == 409 and again.text_at("error") == "already_recorded"
 
     expect rival.hauler.delete("/loads/{other.text_at("id")}").status() == 204
@@ -74,16 +74,16 @@ test "each hauler has one record of a day, and withdraws only that" {
     expect town.doubtful_cleanings() == [days_ago(0)]
 
     expect town.receive(own.text_at("id"), 0).text_at("standing") == "disputed"
-    expect town.record(0, 30).text_at("error") == "already_recorded"
+    expect town.record(0, 60).text_at("error") == "already_recorded"
   })
 }
 
-test "when two haulers each send a day twice at once, each gets one record" {
+test "when two haulers each send two readings for a day at once, each gets one" {
   on_trial(start => {
     town = start.after_days(10)
     towns = [town, town.with_rival_hauler()]
     statuses =
-      simulate(only: [], () => tasks.map_index(4, i => towns[i / 2].record(0, 30).status()))
+      simulate(only: [], () => tasks.map_index(4, i => towns[i / 2].record(0, 30 + i).status()))
     expect statuses[..2].sorted() == [201, 409] and statuses[2..].sorted() == [201, 409]
   })
 }
