@@ -158,6 +158,15 @@ pub fn Town.steps(self) -> List<Text> {
   List.filled_by(history.int_at("items.size"), at => history.text_at("items.{at}.step"))
 }
 
+// Returns the step and the time of each entry in that history that names nobody.
+pub fn Town.unsigned_steps(self) -> List<(Text, Moment)> {
+  history = @restaurant.get("/traps/{@trap}/history?limit=200")
+  List
+    .filled_by(history.int_at("items.size"), at => "items.{at}")
+    .filter(item => history.text_at("{item}.by") == "")
+    .map(item => (history.text_at("{item}.step"), json.decode<Moment>(history.json_at("{item}.at"))))
+}
+
 // Gives the town's trap two clear periods that support 100 days. The last cleaning is today's.
 pub fn Town.gather_evidence(self) {
   for age in [60, 30, 0] { @clean(age, 75) }

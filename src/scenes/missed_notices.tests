@@ -210,3 +210,41 @@ test "a trial that a canceled notice had revoked doesn't lapse instead, and a ne
     expect town.standing() == ("trial", 90) and town.revocations() == ["overdue"]
   })
 }
+
+test "the history dates a revocation from the miss, and doesn't name whoever's call saved it" {
+  confirmed_on_day(271, late => {
+    id = late.serve().text_at("id")
+    expect late.after_days(31).cancel(id).status() == 200
+
+    town = late.after_days(50)
+    expect town.ask(90).status() == 201
+    expect town.steps() == confirmed_steps + ["revoked", "requested"]
+    expect town.revocations() == ["overdue"]
+    expect town.unsigned_steps() == [("revoked", days_ago(50).start_of_day())]
+
+    history = town.restaurant.get("/traps/{town.trap}/history")
+    expect history.text_at("items.5.by") == town.restaurant_id
+    expect history.text_at("items.5.at").starts_with("{days_ago(0)}T09:")
+  })
+}
+
+type Call = receipt | withdrawal | request | notice
+
+test "a trial's end has the same entry whichever call saves it" {
+  (served_day, step, ended_day) =
+    each((239, "revoked", 270), (240, "lapsed", 271), (260, "lapsed", 271))
+  call = each(Call.all)
+  on_trial(first => {
+    expect first.after_days(served_day).serve().status() == 201
+    town = first.after_days(300 - served_day)
+    load = town.record(0, 200).text_at("id")
+    match call {
+      :receipt => expect town.receive(load).status() == 200
+      :withdrawal => expect town.hauler.delete("/loads/{load}").status() == 204
+      :request => expect town.ask(90).status() == 201
+      :notice => expect town.serve().status() == 201
+    }
+
+    expect town.unsigned_steps() == [(step, days_ago(300 - ended_day).start_of_day())]
+  })
+}

@@ -133,6 +133,14 @@ test "an old notice can be canceled unless it was answered, and its revocation s
   })
 }
 
+test "a revocation that an earlier release had yet to save is dated from its miss" {
+  on_store(served_store, served_saved_at_ms, served_traps[3], first => {
+    town = first.after_days(10)
+    expect town.unsigned_steps() == [] and town.serve().status() == 201
+    expect town.unsigned_steps() == [("revoked", days_ago(10).start_of_day())]
+  })
+}
+
 test "an old record keeps out only its own hauler's other layers" {
   on_old_data(town => {
     rival = Town { ..town, hauler: log_in("rival") }

@@ -58,6 +58,15 @@ test "a receipt that comes after the trial's end doesn't bring it back" {
   })
 }
 
+test "the history dates a lapse from the trial's end, and names nobody" {
+  on_trial(start => {
+    town = start.after_days(300)
+    town.clean(0, 200)
+    expect town.steps() == ["requested", "recommended", "granted", "lapsed"]
+    expect town.unsigned_steps() == [("lapsed", days_ago(29).start_of_day())]
+  })
+}
+
 test "faster buildup revokes a trial for good, once the plant confirms it" {
   on_trial(start => {
     town = start.after_days(45)
