@@ -130,6 +130,13 @@ pub spec fn State.status_today(self, trap_id: Str, exception: Exception, today: 
   if has_run_out(exception, today) { :lapsed } else { exception.status }
 }
 
+// Whether `day` is the first on which time had ended the exception.
+pub spec fn State.ends_on(self, trap_id: Str, exception: Exception, day: Date) -> Bool {
+  not @status_today(trap_id, exception, day).is_in_force() and every earlier: Date {
+    if is_earlier(earlier, day) { @status_today(trap_id, exception, earlier).is_in_force() }
+  }
+}
+
 // The exception's days if it's confirmed or on trial today. Otherwise it's the trap's standard
 // interval.
 pub spec fn State.days_allowed(self, trap_id: Str, today: Date) -> Int {

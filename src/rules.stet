@@ -331,8 +331,15 @@ pub State is saved_state.Stored {
 
     history_is_true = events.all_changes(before.history, ((trap_id, _), _, new_event) => {
       event = new_event else return false
-      event.by == tx.user_id
-        and event.at == tx.now
+      is_signed = if event.entry.is_by_time() {
+        event.by == ""
+          and before.exceptions.get(trap_id) is some(was)
+          and after.ended_at(trap_id, was, event.at)
+      } else {
+        event.by == tx.user_id and event.at == tx.now
+      }
+
+      is_signed
         and (after.records_step(before, trap_id, event)
           or after.records_status(before, trap_id, event))
     })
@@ -548,6 +555,19 @@ fn State.has_judged_all(self, before: State, load_id: Str, today: Date) -> Bool 
   claim result == @is_all_judged(before, load_id, today)
 
   before.cleanings_on(load_id).all(((trap_id, _, _)) => @is_up_to_date(trap_id, today))
+}
+
+// Whether `at` is 00:00 UTC on the first day without the exception.
+fn State.ended_at(self, trap_id: Str, exception: Exception, at: Moment) -> Bool {
+  claim if result {
+    at == time.date(at).start_of_day() and @ends_on(trap_id, exception, time.date(at))
+  }
+
+  day = time.date(at)
+  eve = day.plus_days(-1) else return false
+  at == day.start_of_day()
+    and @status_of(trap_id, exception, eve).is_in_force()
+    and not @status_of(trap_id, exception, day).is_in_force()
 }
 
 // Whether this change added the entry to the trap's history.

@@ -111,8 +111,15 @@ fn fill_in_history(before: State, edit after: State, account: Str) {
 
   for (trap_id, exception) in after.exceptions.all().to_list() {
     if before.exceptions.get(trap_id) == exception or exception.status == :trial { continue }
-    entry = history.entry_for(exception.status)
-    after.history.insert((trap_id, "status"), event_by(account, entry, exception.request))
+    var event = event_by(account, history.entry_for(exception.status), exception.request)
+    if exception.status is :lapsed | :revoked(:overdue)
+        and before.exceptions.get(trap_id) is some(was) {
+      ended_on = List.filled_by(401, day)
+        .first_where(date => not before.status_of(trap_id, was, date).is_in_force())
+      event = Event { ..event, by: "", at: (ended_on else day(400)).start_of_day() }
+    }
+
+    after.history.insert((trap_id, "status"), event)
   }
 }
 
@@ -582,6 +589,7 @@ test "an entry says who took the step, when, and on which trap's request" {
     ("trap", right, "inspector"),
     ("another", right, ""),
     ("trap", Event { ..right, by: "supervisor" }, ""),
+    ("trap", Event { ..right, by: "" }, ""),
     ("trap", Event { ..right, at: day(399).start_of_day() }, ""),
     ("trap", Event { ..right, request: "closed" }, ""),
   ] {
@@ -759,5 +767,32 @@ test "a canceled notice's revocation is still due, but only if the notice had be
     var before = confirmed_and_served(330)
     cancel(edit before, 330, on_day: canceled_day)
     expect_due(before, "hauler", due, state => remove_load(edit state, "pending"))
+  }
+}
+
+test "an ending that time brought about names nobody, and is dated when it happened" {
+  status = each(Status.lapsed, :revoked(:overdue))
+  var before = confirmed_and_served(330)
+  if status == :lapsed {
+    before.exceptions.put("trap", Exception { ..trial_of(75), granted_on: day(135) })
+  }
+
+  ended_at = day(361).start_of_day()
+  for (by, at, allowed) in [
+    ("", ended_at, "hauler"),
+    ("hauler", ended_at, ""),
+    ("", ended_at - 24h, ""),
+    ("", ended_at + 1s, ""),
+    ("", ended_at + 24h, ""),
+    ("hauler", day(400).start_of_day(), ""),
+  ] {
+    found = who_may_as(before, (state, _) => {
+      remove_load(edit state, "pending")
+      set_status(edit state, status)
+      event = Event { at, by, request: "open", entry: history.entry_for(status) }
+      state.history.insert(("trap", "new"), event)
+    })
+
+    expect found.join(" ") == allowed
   }
 }

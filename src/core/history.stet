@@ -41,7 +41,10 @@ pub fn entry_for(status: Status, take note: Note = "") -> Entry {
   Entry { step, reason: status.reason(), note }
 }
 
-// `by` is the account that made the change, and `request` is a request's id.
+// Whether it's an ending that nothing but time brought about.
+pub fn Entry.is_by_time(self) -> Bool { @step == :lapsed or @reason == :overdue }
+
+// `by` is the account that made the change, or is empty if nobody did. `request` is a request's id.
 pub data Event { at: Moment, by: Text, request: Text, entry: Entry }
 
 // Whether this is that request's `entry`, with any note.

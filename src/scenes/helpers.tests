@@ -164,7 +164,9 @@ pub fn Town.unsigned_steps(self) -> List<(Text, Moment)> {
   List
     .filled_by(history.int_at("items.size"), at => "items.{at}")
     .filter(item => history.text_at("{item}.by") == "")
-    .map(item => (history.text_at("{item}.step"), json.decode<Moment>(history.json_at("{item}.at"))))
+    .map(
+      item => (history.text_at("{item}.step"), json.decode<Moment>(history.json_at("{item}.at")))
+    )
 }
 
 // Gives the town's trap two clear periods that support 100 days. The last cleaning is today's.

@@ -18,13 +18,15 @@ data Trial {
   granted_on: Int,
   status: Text = "trial",
   is_forfeited: Bool = false,
+  ran_out_on: Int? = none,
 }
 
 data Notice { id: Text, answer_by: Int, status: Text = "open" }
 data Case { id: Text, asked: Int, recommended: Int? = none, cleared: List<Text> = [] }
 data Blockage { id: Text, day: Int }
 
-// `blockages` are those that the trap drains through, and `steps` is its history.
+// `blockages` are those that the trap drains through, and `steps` is its history. `endings` has
+// the step and the day of each entry there that time brought about.
 data Trap {
   id: Text,
   records: List<Record> = [],
@@ -33,6 +35,7 @@ data Trap {
   trial: Trial? = none,
   notices: List<Notice> = [],
   steps: List<Text> = [],
+  endings: List<(Text, Int)> = [],
 }
 
 fn Trap.cleaning_days(self) -> List<Int> {
@@ -110,6 +113,7 @@ fn Trap.set_status(edit self, status: Str) {
   if trial.status == status { return }
   trial.status = status
   @steps.push(status)
+  if trial.ran_out_on is some(day) { @endings.push((status, day)) }
 }
 
 fn Trap.judge(edit self, today: Int) {
@@ -129,6 +133,14 @@ fn Trap.judge(edit self, today: Int) {
 
 // The server works out what has been missed when it's asked, but the model notes it each morning.
 fn Trap.begin_day(edit self, today: Int) {
+  was_excepted = @is_excepted(today - 1)
+  @miss_notice(today)
+  if was_excepted and not @is_excepted(today) and edit @trial is some(trial) {
+    trial.ran_out_on = today
+  }
+}
+
+fn Trap.miss_notice(edit self, today: Int) {
   edit notice = @notices.last() else return
   if notice.status != "open" or today <= notice.answer_by { return }
   notice.status = "missed"
@@ -406,6 +418,8 @@ fn Model.compare(self) {
       == trap.recent(@today).sorted()
     if trap.status(@today) is some(status) { expect found.text_at("exception.status") == status }
     expect town.steps() == trap.steps
+    expect town.unsigned_steps()
+      == trap.endings.map(((step, day)) => (copy step, days_ago(@today - day).start_of_day()))
     expect town.notices() == trap.notices.map(notice => notice.status)
 
     days_left = trap.days_left(@today)
