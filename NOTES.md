@@ -21,6 +21,7 @@
 15. Only a supervisor cancels a notice, and never one that was answered.
 16. A canceled notice stays in the trap's list, with who canceled it and when, and never changes again.
 17. An invitation never opens or changes an account that already exists.
+18. The history never names anyone for an ending that only time brought about, and dates it when it happened.
 
 ## Other rules
 - Grease and solids together may fill 25% of a trap's depth.
@@ -52,7 +53,7 @@
 - A new grant replaces the trap's earlier exception. When an exception lapses or is revoked, the trap goes back to its standard interval.
 - A credible cleaning after the day of the grant that finds the trap over the limit revokes the exception, even if the cleaning was late.
 - A receipt that comes after a trial's last day can't confirm it.
-- A lapse, or a revocation for a missed notice, shows at once everywhere. It enters the history with the trap's next receipt, withdrawn load, request or notice.
+- A lapse, or a revocation for a missed notice, shows at once everywhere. It enters the history, at the end, with the trap's next receipt, withdrawn load, request or notice. Its entry has an empty `by`, and its `at` is 00:00 UTC on the first day without the exception, so it may be earlier than the entry before it. An entry that an earlier release saved keeps that call's `by` and `at`.
 - The standard interval stands even if the evidence supports less. The assessment shows both.
 - Inviting a name that any account has, ignoring case, gets 409 `taken`, whether or not its owner has joined. A reset replaces a code that's lost or has expired.
 - An account has one role for good. The administrator takes no part in decisions, but is trusted: whoever holds an invitation's or a reset's code can take that account.

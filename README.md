@@ -78,7 +78,7 @@ requests, and a hauler only their own loads. Bodies are JSON, and `?` marks an o
 | `PUT /traps/:id/segment` | engineer | `segment` |
 | `GET /traps`, `/traps/:id` | restaurant, hauler, staff | |
 | `GET /traps/:id/assessment` | restaurant, staff | The interval in force, the exception, the supportable days, each period's rate, the days of doubtful cleanings, recent blockages, and its item in the `schedule`. A revoked exception's `reason` is `faster_buildup`, `over_limit`, `untested`, `overdue` or `by_supervisor` |
-| `GET /traps/:id/history` | restaurant, staff | Each step that was taken, with its note |
+| `GET /traps/:id/history` | restaurant, staff | Each step that was taken, with its note, in the order saved. `by` is empty where nobody took it, as for a lapse |
 | `GET /schedule` | restaurant, staff | When each trap is due: the never cleaned, and then the earliest first. Filter by `state`: `current`, `overdue` or `never_cleaned`, and by `due_by`, a date, which keeps the never cleaned too |
 | `POST /traps/:id/notices` | inspector | `note?`. For a trap that isn't current and has no open notice. Gives `answer_by` |
 | `GET /traps/:id/notices` | restaurant, staff | Oldest first. A `status` is `open`, `answered`, `missed` or `canceled`. A `cancellation` is null, or has `by`, `on` and `note` |
@@ -187,9 +187,9 @@ cleaning really happened, or that a trap really stays within its limit. REVIEWS.
   cleaning of each of its traps, and once it has a receipt it never changes.
 - (8) Each step on a request, and each saved confirmation, revocation or lapse, enters the history
   once. Nothing else does, and neither the history nor a closed request ever changes.
-- (8) An entry's `by` and `at` say whose call saved it, and when. A lapse, or a revocation for a
-  missed notice, is saved only by the trap's next receipt, withdrawn load, request or notice. So its
-  entry may be dated long after the exception ended, and may name the restaurant itself.
+- (8, 18) A new entry for a lapse, or for a revocation as `overdue`, has an empty `by`, and its `at`
+  is 00:00 UTC on the first day without the exception. Any other's `by` and `at` say whose call saved
+  it, and when.
 - (7) Only a trap's restaurant makes or withdraws its requests. Only the right role changes the
   accounts' roles, the map, a blockage, a trap or a load.
 

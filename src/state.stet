@@ -356,7 +356,16 @@ pub fn State.judge_exception(edit self, edit tx: Tx, trap_id: Str) {
   exception = @exceptions.get(trap_id) else return
   status = @judge(trap_id, exception, time.date(tx.now))
   proof judging_once_is_enough(self, trap_id, exception, time.date(tx.now))
-  if status != exception.status { @set_status(edit tx, trap_id, exception, status) }
+  if exception.ended_on(@notices_on(trap_id), time.date(tx.now)) is some(day) {
+    // The caller had no part in it, and may have come long after.
+    entry = history.entry_for(status)
+    event = Event { at: day.start_of_day(), by: "", request: exception.request, entry }
+    @exceptions.put(trap_id, Exception { ..exception, status })
+    @history.insert((trap_id, tx.new_id()), event)
+  } else if status != exception.status {
+    @set_status(edit tx, trap_id, exception, status)
+  }
+
   proof same_status_is_due(old self, self, time.date(tx.now))
 }
 

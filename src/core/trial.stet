@@ -84,6 +84,16 @@ pub fn Exception.status_on(self, notices: [Notice], today: Date) -> Status {
   if @status == :trial and days_between(@trial_ends(), today) > 0 { :lapsed } else { @status }
 }
 
+// Returns the first day without the exception, if time has ended it and that hasn't been saved.
+pub fn Exception.ended_on(self, notices: [Notice], today: Date) -> Date? {
+  if @status_on(notices, today) == @status { return none }
+
+  missed = notices.filter(notice => @is_revoked_by(notice, today))
+  first_missed = missed.min_by(notice => notice.served_on.day_number())
+  last_day = first_missed?.answer_by() else @trial_ends()
+  last_day.plus_days(1) else panic("the clock is far short of the year 9999")
+}
+
 // Returns the status that the trap's notices and then its evidence call for. `standard_days` stands
 // in for a `previous_days` that wasn't saved.
 pub fn Exception.judge(
