@@ -1,8 +1,5 @@
 # Notes
 
-## Open questions
-- Should canceling a missed notice give back the exception that it revoked? The ticket says that a canceled notice no longer counts against the trap, but rule 13 says that no exception that has ended ever comes back, and the ticket doesn't lift that. So the notice is canceled, the exception stays revoked as `overdue`, and the restaurant has to ask again. To give it back, the owner would have to change rule 13.
-
 ## Rules that must always hold
 1. A cleaning counts as evidence only when the plant's receipt agrees with its truckload.
 2. Nobody is granted, or keeps, an exception longer than the whole days that their trap needs to reach the limit at its fastest credible rate.
@@ -40,7 +37,7 @@
 - A supervisor may cancel any notice that's open or missed, however old. It's then never open, missed or answered, and doesn't stand in the way of a new one. Notices and cancellations aren't in the history.
 - A notice's or a cancellation's `note` is empty if none was given, as in the history.
 - Missing a notice revokes the exception then in force as `overdue`, before whatever a later receipt finds. An unconfirmed trial whose last day is no later than the notice's lapses instead. Without a notice, a confirmed exception doesn't end because credible cleanings stop coming.
-- A notice that's canceled by its last day revokes nothing. Canceling it later doesn't undo a revocation, even one that has yet to enter the history.
+- A notice that's canceled by its last day revokes nothing. Canceling it later doesn't undo a revocation, even one that has yet to enter the history, and the restaurant has to ask again.
 - A grant goes by the interval in force before it to tell whether the trap is overdue, and every other refusal comes first. An overdue trap's requests, recommendations and reviews go on.
 - A period's rate is the layers found at its end over its days. A period that isn't clear still limits the interval, but never counts toward a grant or a confirmation.
 - Dates are days in UTC. A cleaning or a blockage may be from any day from 2000 to today, even from before the trap was registered.
