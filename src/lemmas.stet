@@ -133,6 +133,29 @@ proof fn only_misses_matter(was: State, now: State, today: Date) {
   }
 }
 
+// The day on which an exception ended depends only on the notices that have been missed.
+pub proof fn same_endings(was: State, now: State, today: Date) {
+  require now.has_same_misses(was, today)
+  claim every trap_id: Text {
+    every exception: Exception {
+      every day: Date {
+        if was.ends_on(trap_id, exception, day) and not is_earlier(today, day) {
+          now.ends_on(trap_id, exception, day)
+        }
+      }
+    }
+  } by {
+    prove every on: Date {
+      if not is_earlier(today, on) {
+        now.is_forfeited(trap_id, exception, on) == was.is_forfeited(trap_id, exception, on)
+      }
+    } by {
+      prove now.has_same_misses(was, on)
+      only_misses_matter(was, now, on)
+    }
+  }
+}
+
 // What's due for an exception doesn't depend on the other exceptions, on the history, or on a
 // notice that hasn't been missed.
 pub proof fn same_status_is_due(was: State, now: State, today: Date) {
@@ -260,6 +283,18 @@ spec fn State.has_added_event(self, was: State, key: (Text, Text)) -> Bool {
   was.history.row(key) is none and @history.row(key) is not none
 }
 
+// Whether an event that's been added since `was` has the right `by` and `at`.
+pub spec fn State.is_signed(self, was: State, tx: Tx, trap_id: Str, event: Event) -> Bool {
+  if not event.entry.is_by_time() { return event.by == tx.user_id and event.at == tx.now }
+
+  day = time.date(event.at)
+  event.by == ""
+    and event.at == day.start_of_day()
+    and not is_earlier(time.date(tx.now), day)
+    and was.exceptions.row(trap_id) is some(exception)
+    and @ends_on(trap_id, exception, day)
+}
+
 // Whether the history has all that `was` had, and beyond that just one event for each exception
 // that changed.
 spec fn State.has_recorded_judgments(self, was: State, tx: Tx) -> Bool {
@@ -268,7 +303,7 @@ spec fn State.has_recorded_judgments(self, was: State, tx: Tx) -> Bool {
       if was.history.row(key) is not none {
         @history.row(key) == was.history.row(key)
       } else if @history.row(key) is some(event) {
-        event.by == tx.user_id and event.at == tx.now and @records_status(was, key.0, event)
+        @is_signed(was, tx, key.0, event) and @records_status(was, key.0, event)
       }
     })
     and (every key: (Text, Text) {

@@ -559,15 +559,15 @@ fn State.has_judged_all(self, before: State, load_id: Str, today: Date) -> Bool 
 
 // Whether `at` is 00:00 UTC on the first day without the exception.
 fn State.ended_at(self, trap_id: Str, exception: Exception, at: Moment) -> Bool {
-  claim if result {
-    at == time.date(at).start_of_day() and @ends_on(trap_id, exception, time.date(at))
-  }
+  claim result
+    == (at == time.date(at).start_of_day() and @ends_on(trap_id, exception, time.date(at)))
 
   day = time.date(at)
-  eve = day.plus_days(-1) else return false
-  at == day.start_of_day()
-    and @status_of(trap_id, exception, eve).is_in_force()
-    and not @status_of(trap_id, exception, day).is_in_force()
+  if day.plus_days(-1) is some(eve) and not @status_of(trap_id, exception, eve).is_in_force() {
+    return false
+  }
+
+  at == day.start_of_day() and not @status_of(trap_id, exception, day).is_in_force()
 }
 
 // Whether this change added the entry to the trap's history.

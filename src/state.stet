@@ -229,6 +229,29 @@ pub fn State.status_of(self, trap_id: Str, exception: Exception, today: Date) ->
   exception.status_on(@notices_on(trap_id), today)
 }
 
+// Returns the first day without the exception, if time has ended it and that hasn't been saved.
+fn State.ended_on(self, trap_id: Str, exception: Exception, today: Date) -> Date? {
+  claim (result is none) == (@status_today(trap_id, exception, today) == exception.status)
+  claim if result is some(day) {
+    not is_earlier(today, day) and @ends_on(trap_id, exception, day)
+  }
+
+  notices = @notices_on(trap_id)
+  prove every on: Date {
+    @is_forfeited(trap_id, exception, on)
+      == any notice in notices { exception.is_forfeited_by(notice, on) }
+  }
+
+  day = try exception.ended_on(notices, today)
+  prove not is_earlier(today, day)
+  prove not @status_today(trap_id, exception, day).is_in_force()
+  prove every earlier: Date {
+    if is_earlier(earlier, day) { not @is_forfeited(trap_id, exception, earlier) }
+  }
+
+  day
+}
+
 // Returns the most days that a trap may go between cleanings.
 pub fn State.interval(self, trap_id: Str, today: Date) -> Interval {
   claim result == @days_allowed(trap_id, today)
@@ -356,17 +379,48 @@ pub fn State.judge_exception(edit self, edit tx: Tx, trap_id: Str) {
   exception = @exceptions.get(trap_id) else return
   status = @judge(trap_id, exception, time.date(tx.now))
   proof judging_once_is_enough(self, trap_id, exception, time.date(tx.now))
-  if exception.ended_on(@notices_on(trap_id), time.date(tx.now)) is some(day) {
-    // The caller had no part in it, and may have come long after.
-    entry = history.entry_for(status)
-    event = Event { at: day.start_of_day(), by: "", request: exception.request, entry }
-    @exceptions.put(trap_id, Exception { ..exception, status })
-    @history.insert((trap_id, tx.new_id()), event)
+  if @ended_on(trap_id, exception, time.date(tx.now)) is some(day) {
+    @save_ending(edit tx, trap_id, exception, status, day)
   } else if status != exception.status {
+    prove status is not :lapsed | :revoked(:overdue)
     @set_status(edit tx, trap_id, exception, status)
+    prove @has_recorded_judgments(old self, tx)
   }
 
   proof same_status_is_due(old self, self, time.date(tx.now))
+}
+
+// Saves how time ended an exception on `day`. The caller had no part in that, and may have come
+// long after.
+fn State.save_ending(
+  edit self,
+  edit tx: Tx,
+  trap_id: Str,
+  exception: Exception,
+  status: Status,
+  day: Date,
+) {
+  proved require @exceptions.row(trap_id) == exception and status != exception.status
+  proved require status is :lapsed | :revoked(:overdue)
+  proved require @ends_on(trap_id, exception, day) and not is_earlier(time.date(tx.now), day)
+  claim @has_recorded_judgments(old self, tx)
+  claim every id: Text {
+    @exceptions.row(id)
+      == if id == trap_id { Exception { ..exception, status } } else { (old @exceptions).row(id) }
+  }
+
+  entry = history.entry_for(status)
+  event = Event { at: day.start_of_day(), by: "", request: exception.request, entry }
+  spec added = event
+  @exceptions.put(trap_id, Exception { ..exception, status })
+  @history.insert((trap_id, tx.new_id()), event)
+
+  proof time.epoch_day_round_trip(day)
+  prove time.date(added.at) == day
+  proof same_endings(old self, self, time.date(tx.now))
+  prove @ends_on(trap_id, exception, day)
+  prove @is_signed(old self, tx, trap_id, added)
+  prove @records_status(old self, trap_id, added)
 }
 
 // Judges the exception of each trap that had one of these cleanings.
@@ -385,6 +439,7 @@ pub fn State.judge_exceptions(edit self, edit tx: Tx, cleanings: [CleaningKey]) 
     spec was = self
     @judge_exception(edit tx, trap_id)
     proof same_status_is_due(was, self, today)
+    proof same_endings(was, self, today)
   }
 }
 
@@ -537,6 +592,7 @@ pub fn State.receive(edit self, edit tx: Tx, id: Str, load: Load) {
   spec judged = self
   @answer_notices(cleanings, time.date(tx.now))
   proof same_status_is_due(judged, self, time.date(tx.now))
+  proof same_endings(judged, self, time.date(tx.now))
   proof same_traps_are_current(judged, self, time.date(tx.now))
   prove every trap_id: Text {
     @is_judged(trap_id, time.date(tx.now)) or @has_same_evidence(old self, trap_id)

@@ -61,16 +61,18 @@ fn Exception.is_revoked_by(self, notice: Notice, today: Date) -> Bool {
   notice.was_missed(today) and days_between(@granted_on, answer_by) >= 0 and outlasts
 }
 
+// The same, for claims.
+pub spec fn Exception.is_forfeited_by(self, notice: Notice, today: Date) -> Bool {
+  last_day = days_between(@granted_on, notice.served_on) + 30
+  notice.was_missed(today)
+    and 0 <= last_day < days_between(@granted_on, today)
+    and (@status == :confirmed or (@status == :trial and last_day < 3 * @days))
+}
+
 // A missed notice revokes an exception, and a trial that runs out has lapsed, whether or not that's
 // been saved yet. `notices` are all of the trap's.
 pub fn Exception.status_on(self, notices: [Notice], today: Date) -> Status {
-  spec is_forfeited = any notice in notices {
-    last_day = days_between(@granted_on, notice.served_on) + 30
-    notice.was_missed(today)
-      and 0 <= last_day < days_between(@granted_on, today)
-      and (@status == :confirmed or (@status == :trial and last_day < 3 * @days))
-  }
-
+  spec is_forfeited = any notice in notices { @is_forfeited_by(notice, today) }
   claim result
     == if is_forfeited {
       :revoked(:overdue)
@@ -86,6 +88,27 @@ pub fn Exception.status_on(self, notices: [Notice], today: Date) -> Status {
 
 // Returns the first day without the exception, if time has ended it and that hasn't been saved.
 pub fn Exception.ended_on(self, notices: [Notice], today: Date) -> Date? {
+  spec is_forfeited = any notice in notices { @is_forfeited_by(notice, today) }
+  claim (result is not none)
+    == (is_forfeited or (@status == :trial and days_between(@granted_on, today) > 3 * @days))
+
+  // It's the day after the last of the first such notice, or else of the trial.
+  claim if result is some(day) {
+    every notice in notices {
+      if @is_forfeited_by(notice, today) { days_between(notice.served_on, day) <= 31 }
+    }
+  }
+
+  claim if result is some(day) {
+    if is_forfeited {
+      any notice in notices {
+        @is_forfeited_by(notice, today) and days_between(notice.served_on, day) == 31
+      }
+    } else {
+      days_between(@granted_on, day) == 3 * @days + 1
+    }
+  }
+
   if @status_on(notices, today) == @status { return none }
 
   missed = notices.filter(notice => @is_revoked_by(notice, today))

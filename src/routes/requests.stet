@@ -9,7 +9,7 @@ import /src/access
 import /src/core/approval { ExceptionRequest, Refusal, Stage }
 import /src/core/history { Entry }
 import /src/core/units { Interval, Note }
-import /src/state { database, same_status_is_due, State }
+import /src/state { database, same_endings, same_status_is_due, State }
 import ./paging { Listing, Wanted }
 
 pub fn add_routes(edit router: http.Router<Text>) {
@@ -135,6 +135,7 @@ fn ask(caller: SignedIn<Text>, request: Request, id: Str, asked: Proposal) -> Re
   database.write(request, caller, (state, tx) => {
     _ = access.permit(state, tx.user_id, :ask).trap(state, id)
     today = time.date(tx.now)
+    spec before = state
 
     // This puts a lapse or a missed notice's revocation in the history before a grant can replace
     // it.
@@ -163,6 +164,15 @@ fn ask(caller: SignedIn<Text>, request: Request, id: Str, asked: Proposal) -> Re
     })
 
     proof same_status_is_due(judged, state, today)
+
+    // The request doesn't move the day of an ending that was saved above.
+    proof same_endings(judged, state, today)
+    prove every key: (Text, Text) {
+      if before.history.row(key) is none and state.history.row(key) is some(event) {
+        state.is_signed(before, tx, key.0, event)
+      }
+    }
+
     http.json_of(201, view_of(state, request_id, case, today))
   })
 }
