@@ -109,15 +109,24 @@ pub fn State.contradicts(
 ) -> Bool {
   claim result == @has_other_layers(hauler, trap_id, date, grease_mm, solids_mm)
 
-  rows = @cleanings.all().under((trap_id, date)).to_list()
-  prove every (key, cleaning) in rows { @cleanings.row(key) == cleaning }
-  prove every (key, _) in rows { key.0 == trap_id }
-  prove every (key, _) in rows { key.1 == date }
-  prove every (key, cleaning) in rows { @cleanings.row((trap_id, date, key.2)) == cleaning }
-  rows.any(((_, cleaning)) => {
-    (cleaning.grease_mm != grease_mm or cleaning.solids_mm != solids_mm)
-      and @load_of(cleaning).hauler == hauler
-  })
+  for row in @cleanings.all().under((trap_id, date)) {
+    invariant every id: Text {
+      if @cleanings.row((trap_id, date, id)) is some(other)
+          and (other.grease_mm != grease_mm or other.solids_mm != solids_mm)
+          and @loads.row(other.load)?.hauler == hauler {
+        _rest.rows_left().get((trap_id, date, id)) is not none
+      }
+    }
+
+    cleaning = row.value()
+    if cleaning.grease_mm == grease_mm and cleaning.solids_mm == solids_mm { continue }
+    if @load_of(cleaning).hauler == hauler {
+      prove @cleanings.row((trap_id, date, row.key().2)) == cleaning
+      return true
+    }
+  }
+
+  false
 }
 
 fn State.load_of(self, cleaning: Cleaning) -> Load {
