@@ -23,7 +23,9 @@ It listens on `HOST` (127.0.0.1) and `PORT` (8080), and keeps its data in the fo
 The administrator is added on the first start, and invites everyone else.
 
 Data from earlier releases opens as it is, but they can't open it afterward, so take a backup first.
-If one left an exception confirmed that its cleanings show to be untested, it's revoked at the start.
+If one left an exception confirmed that its cleanings show to be untested, it's revoked at the
+start. Their entries in the history stay as they are, so one for a lapse or a missed notice may name
+whoever's call saved it, and have that call's time.
 
 This takes one trap from its registration to a trial. It needs curl, jq and GNU date.
 
@@ -99,8 +101,9 @@ requests, and a hauler only their own loads. Bodies are JSON, and `?` marks an o
 
 A list gives `items` and `next`. Pass `next` as `from` for the following page, and `limit` for up
 to 200 items. A refusal gives an `error` code and a `message`. A write that repeats an
-`idempotency-key` header within a day is done only once. A route whose fields are all optional still
-needs `{}` as its body.
+`idempotency-key` header within a day is done only once. Send one with each load, since a load that's
+sent twice without it is taken as two. A route whose fields are all optional still needs `{}` as its
+body.
 
 An item in the schedule has `trap`, `name`, `interval_days`, the `exception`'s status,
 `last_cleaned`, `due_on`, `state`, `days_overdue` and the latest `notice`'s status. Its
@@ -188,8 +191,8 @@ cleaning really happened, or that a trap really stays within its limit. REVIEWS.
 - (8) Each step on a request, and each saved confirmation, revocation or lapse, enters the history
   once. Nothing else does, and neither the history nor a closed request ever changes.
 - (8, 18) A new entry for a lapse, or for a revocation as `overdue`, has an empty `by`, and its `at`
-  is 00:00 UTC on the first day without the exception. Any other's `by` and `at` say whose call saved
-  it, and when.
+  is 00:00 UTC on the first day without the exception. Any other's `by` and `at` say whose call
+  saved it, and when.
 - (7) Only a trap's restaurant makes or withdraws its requests. Only the right role changes the
   accounts' roles, the map, a blockage, a trap or a load.
 
@@ -233,6 +236,8 @@ a call that panics or never ends.
   million records that were all disputed.
 - That a trap can have thousands of canceled notices. Its schedule, assessment and next notice read
   them all, which by hand took up to 40 ms with 2,700 that had the longest notes.
+- That a full truck's cleanings can be on 1,000 loads. Each new load reads that day's other records,
+  which by hand took under 0.2 s with 4,500 such loads.
 - That earlier releases' data opens with nothing lost, and its untested confirmations are revoked.
 - That no count, order or id tells a restaurant about another's traps, cleanings, requests or
   notices.

@@ -1,5 +1,9 @@
 # Reviews
 
+Each review tells of the program as it was then. Gaps 5, 7, 10, 11 and 13 have since been closed. In
+gap 14, the hauler may now put that cleaning on another load. The owner has settled the question in
+gap 4: the exception stays revoked.
+
 ## 2027-01-09, of 6e560e3
 
 **No bug was found.** The gaps below were each reproduced, and are for the owner to decide.
