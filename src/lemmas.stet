@@ -150,7 +150,6 @@ pub proof fn same_endings(was: State, now: State, today: Date) {
         now.is_forfeited(trap_id, exception, on) == was.is_forfeited(trap_id, exception, on)
       }
     } by {
-      prove now.has_same_misses(was, on)
       only_misses_matter(was, now, on)
     }
   }
