@@ -388,9 +388,11 @@ pub fn State.judge_exception(edit self, edit tx: Tx, trap_id: Str) {
   exception = @exceptions.get(trap_id) else return
   status = @judge(trap_id, exception, time.date(tx.now))
   proof judging_once_is_enough(self, trap_id, exception, time.date(tx.now))
+  if status == exception.status { return }
+
   if @ended_on(trap_id, exception, time.date(tx.now)) is some(day) {
     @save_ending(edit tx, trap_id, exception, status, day)
-  } else if status != exception.status {
+  } else {
     prove status is not :lapsed | :revoked(:overdue)
     @set_status(edit tx, trap_id, exception, status)
     prove @has_recorded_judgments(old self, tx)
