@@ -121,9 +121,9 @@ cleaning really happened, or that a trap really stays within its limit. REVIEWS.
 
 **Proved about what's worked out from the stored data:**
 - (1) A load is confirmed exactly when it has a receipt and its total is within 5% of the receipt.
-- (1, 9) A trap's records of one day are one cleaning. It's credible exactly when one of them is on
+- (1, 6) A trap's records of one day are one cleaning. It's credible exactly when one of them is on
   a confirmed load, and its layers are the greatest among those.
-- (9) A load's cleanings pass their check exactly when each fits a trap that's there, none is dated
+- (6) A load's cleanings pass their check exactly when each fits a trap that's there, none is dated
   ahead, no trap comes twice, and that same hauler has recorded no other grease or solids for the
   trap on that day.
 - (1) A trap's periods run from each of its credible cleanings to the next, oldest first, with none
@@ -134,15 +134,15 @@ cleaning really happened, or that a trap really stays within its limit. REVIEWS.
   but those of the trap's first credible cleaning give no rate.
 - (3) A trap's blockages are exactly those of the last 365 days in its segment or downstream, and an
   open request waits on just those that haven't been cleared.
-- (4, 10, 14) A recommendation or a grant passes its check exactly when the request is waiting for
+- (4) A recommendation or a grant passes its check exactly when the request is waiting for
   it, two clear periods began in the last 730 days and ended within the limit, and its days fit. To
   fit, they have to be more than the interval in force, and no more than either the step before or
   the days to the limit. A grant also needs a trap that isn't overdue.
 - (4) A review passes its check exactly when the request is open and recommended, and the review
   names one or more blockages that it's waiting on, and no others.
-- (15) A cancellation passes its check exactly when the notice is open or missed. A canceled notice
+- (11) A cancellation passes its check exactly when the notice is open or missed. A canceled notice
   is never open, missed or answered.
-- (5, 11, 13) An exception in force is due to change by the first of these that applies, and
+- (5, 10) An exception in force is due to change by the first of these that applies, and
   otherwise stays as it is. A period tests it if it ends after the day of the grant, is at least 80%
   as long as the granted interval, and is longer than the old one. That's the interval that was in
   force just before the grant, or for an earlier release's grant, the standard one.
@@ -153,44 +153,44 @@ cleaning really happened, or that a trap really stays within its limit. REVIEWS.
   4. It's revoked as `over_limit` if a period ended over the limit after the day of the grant.
   5. A trial is confirmed if two clear periods test it.
   6. A confirmed one is revoked as `untested` if fewer than two periods test it, clear or not.
-- (13) After a missed notice, only a new grant can give the trap more than its standard interval,
+- (10) After a missed notice, only a new grant can give the trap more than its standard interval,
   even if the notice is canceled later. A notice revokes nothing more once it's been canceled.
 - The interval in force is the exception's if that's confirmed or still on trial, and otherwise the
   standard one.
-- (12) A trap is due on the day of its latest credible cleaning plus the interval in force. It's
+- (9) A trap is due on the day of its latest credible cleaning plus the interval in force. It's
   current through that day, and overdue after it. With no credible cleaning it's neither.
-- (13) An exception that has lapsed or been revoked, even if that isn't saved yet, has the same
+- (10) An exception that has lapsed or been revoked, even if that isn't saved yet, has the same
   status on every later day, whatever notices are served, answered or canceled.
 
 **Proved of every route,** and also checked before each change is saved:
 - (2) No trap is ever left with an exception in force beyond its days to the limit.
-- (11) No exception is left confirmed unless two credible cleanings after its grant each came at
+- (5) No exception is left confirmed unless two credible cleanings after its grant each came at
   least 80% of its interval after the one before, and more than the old interval after it.
-- (9) No credible reading is ever removed or changed, and no hauler adds a record of a trap for a
+- (6) No credible reading is ever removed or changed, and no hauler adds a record of a trap for a
   day whose grease or solids differ from one that they already have.
 - (3) Every trap and every blockage is put on a segment of the map, and no blockage is dated ahead.
-- (4, 10) An inspector recommends once, no more than was asked, and only with two clear periods that
+- (4) An inspector recommends once, no more than was asked, and only with two clear periods that
   began in the last 730 days and ended within the limit. An engineer then clears only blockages that
   the request is waiting on. Each may deny only in their turn.
-- (4, 10, 14) A new exception comes from a supervisor, with every recent blockage cleared and two
+- (4) A new exception comes from a supervisor, with every recent blockage cleared and two
   such periods, for a trap that isn't overdue. It's longer than the interval in force and no longer
   than was recommended. It starts as a trial that day, and is saved together with its granted
   request and the interval that it replaces.
-- (5, 13) Its status then changes only to the one that's due, or by a supervisor's revocation while
+- (5, 10) Its status then changes only to the one that's due, or by a supervisor's revocation while
   it's in force. A receipt or a withdrawal saves what's due for every trap on the load, and a notice
   for its trap. No cleaning is dated after the day that it's recorded. No request is made during a
   trial, and one that follows a lapse or a missed notice's revocation saves it.
-- (13) Only an inspector serves a notice, dated that day, on a trap that isn't current and has no
+- (10) Only an inspector serves a notice, dated that day, on a trap that isn't current and has no
   open one. A receipt that leaves one of its traps current answers that trap's open notice. Only the
   plant answers a notice, and only one that's open on a trap that's then current.
-- (15, 16) Only a supervisor cancels a notice, in their own name and dated that day, and only one
+- (11) Only a supervisor cancels a notice, in their own name and dated that day, and only one
   that's open or missed. A notice is never removed or changed in any other way, and one that's
   answered or canceled never changes at all.
 - (1, 6) Cleanings come and go only with their load, and add up to its total. A load has one
   cleaning of each of its traps, and once it has a receipt it never changes.
 - (8) Each step on a request, and each saved confirmation, revocation or lapse, enters the history
   once. Nothing else does, and neither the history nor a closed request ever changes.
-- (8, 18) A new entry for a lapse, or for a revocation as `overdue`, has an empty `by`, and its `at`
+- (8) A new entry for a lapse, or for a revocation as `overdue`, has an empty `by`, and its `at`
   is 00:00 UTC on the first day without the exception. Any other's `by` and `at` say whose call
   saved it, and when.
 - (7) Only a trap's restaurant makes or withdraws its requests. Only the right role changes the
@@ -205,7 +205,7 @@ cleaning really happened, or that a trap really stays within its limit. REVIEWS.
 - An assessment's interval, recent blockages and supportable days are those described above. It has
   supportable days exactly when two clear periods began in the last 730 days and ended within the
   limit. Its doubtful cleanings are exactly the days that have records but no credible one.
-- (12) In the schedule and in an assessment, a trap's interval, last cleaning, due date, state and
+- (9) In the schedule and in an assessment, a trap's interval, last cleaning, due date, state and
   days overdue are those described above.
 - (3) The segments upstream of a blockage are exactly those that drain through it, and the list of
   traps upstream has no others. That's for segments that drain to the end of the map, which every
@@ -241,7 +241,7 @@ a call that panics or never ends.
 - That earlier releases' data opens with nothing lost, and its untested confirmations are revoked.
 - That no count, order or id tells a restaurant about another's traps, cleanings, requests or
   notices.
-- (17) That an invitation never opens or changes an account that already exists.
+- (12) That an invitation never opens or changes an account that already exists.
 - Which roles may read what, beyond the above, and accounts and quotas.
 - That a trap has one open request. The store also checks that before each change is saved.
 - That a receipt and a withdrawal finish for a full truck whose traps have a cleaning on every day
