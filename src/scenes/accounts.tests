@@ -197,3 +197,15 @@ test "changing a password takes the old one" {
     expect try_log_in("admin", "another password").status() == 200
   })
 }
+
+test "logging out ends only that session" {
+  in_town(_ => {
+    (first, second) = (log_in("inspector"), log_in("inspector"))
+    expect first.post("/logout", "").status() == 204
+    expect (first.get("/traps").status(), second.get("/traps").status()) == (401, 200)
+  })
+}
+
+test "the health check needs no account" {
+  with_server(() => { expect anonymous().get("/healthz").status() == 200 })
+}

@@ -208,3 +208,26 @@ test "a period that ends at the limit counts, and one that ends over it doesn't"
     expect town.assessment().json_at("supportable_days") == supportable
   })
 }
+
+test "a request waits on a blockage only while its trap drains through it" {
+  in_town(town => {
+    town.gather_evidence()
+    blockage = town.block("elm")
+    id = town.recommended(90)
+    expect town.stage(id) == "awaiting_engineer"
+
+    for (segment, stage, unreviewed) in [
+      ("oak", "awaiting_supervisor", "[]"),
+      ("elm", "awaiting_engineer", "[\"{blockage}\"]"),
+    ] {
+      outlet = json.object().put("segment", segment).finish()
+      expect town.engineer.put("/traps/{town.trap}/segment", outlet).status() == 200
+      expect town.stage(id) == stage
+      expect town.restaurant.get("/requests/{id}").json_at("unreviewed_blockages") == unreviewed
+    }
+
+    refusal = town.grant(id, 90)
+    expect refusal.status() == 409 and refusal.text_at("error") == "needs_review"
+    expect town.steps() == ["requested", "recommended"]
+  })
+}

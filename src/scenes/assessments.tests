@@ -39,3 +39,12 @@ test "an old rate still limits the interval" {
     expect town.assessment().int_at("supportable_days") == 50
   })
 }
+
+test "a rate is rounded only for reading" {
+  in_town(town => {
+    for (age, layers_mm) in [(46, 0), (30, 1), (0, 50)] { town.clean(age, layers_mm) }
+    found = town.assessment()
+    expect [0, 1].map(at => found.json_at("periods.{at}.mm_per_day")) == ["0.063", "1.667"]
+    expect found.int_at("supportable_days") == 150
+  })
+}

@@ -36,3 +36,12 @@ test "a blockage needs a place on the map and a date that has come" {
     expect town.supervisor.get("/blockages").int_at("items.size") == 1
   })
 }
+
+test "the last blockage that was reported is listed first, whatever its day" {
+  in_town(town => {
+    for age in [5, 0, 10] { _ = town.block("elm", age) }
+    page = town.inspector.get("/blockages")
+    expect List.filled_by(page.int_at("items.size"), at => page.text_at("items.{at}.date"))
+      == [10, 0, 5].map(age => "{days_ago(age)}")
+  })
+}

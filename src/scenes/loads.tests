@@ -1,7 +1,7 @@
 import json
 import tasks
 import server/scenarios
-import ./helpers { Stop, days_ago, haul, in_town, joined }
+import ./helpers { Stop, Town, days_ago, haul, in_town, joined }
 
 with scenarios
 
@@ -95,5 +95,36 @@ test "a hauler has at most 1,000 loads without a receipt" {
     expect haul(town.hauler, [stop]).text_at("error") == "over_quota"
     expect town.receive(ids[0]).status() == 200
     expect haul(town.hauler, [stop]).status() == 201
+  })
+}
+
+test "the last load that was recorded is listed first, whatever its day" {
+  in_town(town => {
+    for age in [5, 0, 10] { town.clean(age, 75) }
+    page = town.inspector.get("/loads")
+    expect List.filled_by(
+      page.int_at("items.size"),
+      at => page.text_at("items.{at}.cleanings.0.date"),
+    ) == [10, 0, 5].map(age => "{days_ago(age)}")
+  })
+}
+
+test "a load has at most 100 records" {
+  in_town(town => {
+    stops = List.filled_by(101, _ => Stop { trap: town.add_trap("elm"), date: days_ago(0) })
+    expect haul(town.hauler, stops).status() == 400
+    expect town.hauler.get("/loads").int_at("items.size") == 0
+    expect Town { ..town, trap: stops[0].trap }.doubtful_cleanings() == []
+    expect haul(town.hauler, stops[..100]).status() == 201
+  })
+}
+
+test "a receipt confirms a load whose hauler has since been disabled" {
+  in_town(town => {
+    for age in [60, 30] { town.clean(age, 75) }
+    load = town.record(0, 75)
+    expect town.admin.delete("/accounts/{load.text_at("hauler")}").status() == 204
+    expect town.receive(load.text_at("id")).text_at("standing") == "confirmed"
+    expect town.assessment().int_at("supportable_days") == 100
   })
 }

@@ -1,6 +1,6 @@
 import tasks
 import server/scenarios
-import ./helpers { days, in_town, joined }
+import ./helpers { Town, days, in_town, joined }
 
 with scenarios
 
@@ -50,5 +50,23 @@ test "a trap has at most 1,000 requests" {
     }
 
     expect town.ask(90).text_at("error") == "over_quota"
+  })
+}
+
+test "requests are listed in the order that they were made, and not by trap" {
+  in_town(town => {
+    second = Town { ..town, trap: town.add_trap("elm") }
+    ids = [second.ask(90).text_at("id"), town.ask(90).text_at("id")]
+    page = town.inspector.get("/requests")
+    expect List.filled_by(page.int_at("items.size"), at => page.text_at("items.{at}.id")) == ids
+  })
+}
+
+test "a body may be 64 KiB" {
+  in_town(town => {
+    for (size, status) in [(65_536, 201), (65_537, 413)] {
+      path = "/traps/{town.add_trap("elm")}/requests"
+      expect town.restaurant.post(path, days(90).pad_end(size)).status() == status
+    }
   })
 }

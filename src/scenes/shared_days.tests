@@ -149,3 +149,23 @@ test "a hauler can give other layers only once all of their loads of that day ar
     expect town.record(0, 90).status() == 201
   })
 }
+
+test "a load that's sent again is the same load with its key, and a spare one without" {
+  in_town(town => {
+    keyed = Town { ..town, hauler: town.hauler.with_header("idempotency-key", "load") }
+    (first, repeat) = (keyed.record(0, 75), keyed.record(0, 75))
+    expect (first.status(), repeat.status()) == (201, 201) and repeat.body == first.body
+    expect town.hauler.get("/loads").int_at("items.size") == 1
+
+    spare = town.record(0, 75)
+    expect spare.status() == 201 and town.hauler.get("/loads").int_at("items.size") == 2
+
+    expect town.receive(first.text_at("id")).text_at("standing") == "confirmed"
+    expect town.due() == ("current", 30) and town.doubtful_cleanings() == []
+    expect not town.awaits_receipt()
+
+    assessment = town.assessment().body
+    expect town.hauler.delete("/loads/{spare.text_at("id")}").status() == 204
+    expect town.assessment().body == assessment
+  })
+}

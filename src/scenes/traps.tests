@@ -44,3 +44,12 @@ test "only an engineer reconnects a trap" {
     expect town.restaurant.get("/traps/{town.trap}").text_at("segment") == "oak"
   })
 }
+
+test "a trap's name has up to 200 characters, and isn't blank" {
+  in_town(town => {
+    for (name, status) in [("é".repeat(200), 201), ("é".repeat(201), 400), (" ".repeat(3), 400)] {
+      body = trap_body(town.restaurant_id, "elm", name)
+      expect town.inspector.post("/traps", body).status() == status
+    }
+  })
+}
