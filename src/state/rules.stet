@@ -544,13 +544,6 @@ fn State.has_safe_interval(self, trap_id: Str) -> Bool {
   not exception.status.is_in_force() or exception.days <= @evidence(trap_id).days_to_limit()
 }
 
-fn State.is_up_to_date(self, trap_id: Str, today: Date) -> Bool {
-  claim result == @is_judged(trap_id, today)
-
-  exception = @exceptions.get(trap_id) else return true
-  exception.status == @judge(trap_id, exception, today)
-}
-
 fn State.has_judged_all(self, before: State, load_id: Str, today: Date) -> Bool {
   claim result == @is_all_judged(before, load_id, today)
 
