@@ -182,7 +182,7 @@ fn revoke(caller: SignedIn<Text>, request: Request, id: Str, revocation: Revocat
     _ = access.permit(state, tx.user_id, :decide).trap(state, id)
     if state.exceptions.get(id) is some(exception)
         and state.status_of(id, exception, time.date(tx.now)).is_in_force() {
-      state.set_status(edit tx, id, exception, :revoked(:by_supervisor), revocation.note)
+      state.revoke(edit tx, id, exception, revocation.note)
       return http.empty(204)
     }
 

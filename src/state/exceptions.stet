@@ -92,7 +92,7 @@ pub fn State.judge_exception(edit self, edit tx: Tx, trap_id: Str) {
     @save_ending(edit tx, trap_id, exception, status, day)
   } else {
     prove status is not :lapsed | :revoked(:overdue)
-    @set_status(edit tx, trap_id, exception, status)
+    @set_status(edit tx, trap_id, exception, status, by: tx.user_id, at: tx.now)
     prove @has_recorded_judgments(old self, tx)
   }
 
@@ -138,11 +138,14 @@ fn State.save_ending(
       == if id == trap_id { Exception { ..exception, status } } else { (old @exceptions).row(id) }
   }
 
-  entry = history.entry_for(status)
-  event = Event { at: day.start_of_day(), by: "", request: exception.request, entry }
-  spec added = event
-  @exceptions.put(trap_id, Exception { ..exception, status })
-  @history.insert((trap_id, tx.new_id()), event)
+  @set_status(edit tx, trap_id, exception, status, by: "", at: day.start_of_day())
+
+  spec added = Event {
+    at: day.start_of_day(),
+    by: "",
+    request: exception.request,
+    entry: history.entry_for(status),
+  }
 
   proof time.epoch_day_round_trip(day)
   prove time.date(added.at) == day
@@ -152,14 +155,24 @@ fn State.save_ending(
   prove @records_status(old self, trap_id, added)
 }
 
-pub fn State.set_status(
+// Revokes a trap's exception in the name of the caller, who is a supervisor.
+pub fn State.revoke(edit self, edit tx: Tx, trap_id: Str, exception: Exception, take note: Note) {
+  status = Status.revoked(:by_supervisor)
+  @set_status(edit tx, trap_id, exception, status, by: tx.user_id, at: tx.now, note: note)
+}
+
+// Every change of status goes through this, so that it has its entry in the history.
+fn State.set_status(
   edit self,
   edit tx: Tx,
   trap_id: Str,
   exception: Exception,
   status: Status,
+  by: Str,
+  at: Moment,
   take note: Note = "",
 ) {
   @exceptions.put(trap_id, Exception { ..exception, status })
-  @record(edit tx, trap_id, exception.request, history.entry_for(status, note))
+  entry = history.entry_for(status, note)
+  @add_event(edit tx, trap_id, Event { at, by, request: exception.request, entry })
 }
