@@ -1,8 +1,12 @@
 // The stored tables. The parts in state/ read and change them, a topic to a file.
 part state/loads, state/evidence, state/due_dates, state/notices, state/exceptions, state/history
 
-// What every change has to obey, what the claims' words mean, and the steps of their proofs.
-part state/rules, state/meaning, state/lemmas
+// What every change has to obey.
+part state/rules, state/rules/setup, state/rules/loads, state/rules/requests
+part state/rules/exceptions, state/rules/notices, state/rules/history
+
+// What the claims' words mean, and the steps of their proofs.
+part state/meaning, state/lemmas
 
 import time { Date }
 import server/saved_state { Tx }
