@@ -41,9 +41,9 @@ fn fill_in_history(before: State, edit after: State, account: Str) {
     var event = event_by(account, history.entry_for(exception.status), exception.request)
     if exception.status is :lapsed | :revoked(:overdue)
         and before.exceptions.get(trap_id) is some(was) {
-      ended_on = List.filled_by(401, day)
-        .first_where(date => not before.status_of(trap_id, was, date).is_in_force())
-      event = Event { ..event, by: "", at: (ended_on else day(400)).start_of_day() }
+      first_day_without = List.filled_by(401, day)
+        .first_where(date => not before.status_by_time(trap_id, was, date).is_in_force())
+      event = Event { ..event, by: "", at: (first_day_without else day(400)).start_of_day() }
     }
 
     after.history.insert((trap_id, "status"), event)

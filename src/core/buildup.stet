@@ -29,6 +29,8 @@ pub data Period { from: Date, to: Date, layers_mm: TotalMm, is_clear: Bool }
 
 pub fn Period.days(self) -> Int { days_between(@from, @to) }
 
+pub fn Period.ends_after(self, date: Date) -> Bool { days_between(date, @to) > 0 }
+
 pub spec fn is_earlier(first: Date, second: Date) -> Bool { days_between(first, second) > 0 }
 
 // Whether a date is strictly inside the period.

@@ -25,8 +25,8 @@ test "a missed notice doesn't touch an exception that was granted after its last
     status: each(:trial, :confirmed),
   }
 
-  expect exception.status_on(notices, date_of(31)) == exception.status
-  expect Exception { ..exception, granted_on: date_of(30) }.status_on(notices, date_of(31))
+  expect exception.status_by_time(notices, date_of(31)) == exception.status
+  expect Exception { ..exception, granted_on: date_of(30) }.status_by_time(notices, date_of(31))
     == :revoked(:overdue)
 }
 
@@ -46,6 +46,6 @@ test "a notice that's canceled by its last day revokes nothing, and a later one 
     cancellation = Cancellation { by: "", on: date_of(canceled_on), note: "" }
     notice = Notice { by: "", served_on: date_of(0), note: "", cancellation }
     expect notice.status_on(date_of(31)) == :canceled
-    expect exception.status_on([notice], date_of(31)) == status
+    expect exception.status_by_time([notice], date_of(31)) == status
   }
 }

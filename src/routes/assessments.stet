@@ -113,7 +113,7 @@ fn assess(state: State, user_id: Str, id: Str, today: Date) -> Assessment {
   Assessment {
     interval_days: state.interval(id, today),
     exception: state.exceptions.get(id)
-      .map(exception => exception_view(exception, state.status_of(id, exception, today))),
+      .map(exception => exception_view(exception, state.status_by_time(id, exception, today))),
     supportable_days: evidence.supportable_days(today),
     periods: evidence.periods.map(view_of),
     doubtful_cleanings: state.visits(id)
@@ -181,7 +181,7 @@ fn revoke(caller: SignedIn<Text>, request: Request, id: Str, revocation: Revocat
   database.write(request, caller, (state, tx) => {
     _ = access.permit(state, tx.user_id, :decide).trap(state, id)
     if state.exceptions.get(id) is some(exception)
-        and state.status_of(id, exception, time.date(tx.now)).is_in_force() {
+        and state.status_by_time(id, exception, time.date(tx.now)).is_in_force() {
       state.revoke(edit tx, id, exception, revocation.note)
       return http.empty(204)
     }

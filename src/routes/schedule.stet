@@ -52,7 +52,7 @@ pub fn item_of(state: State, id: Str, today: Date) -> ScheduleItem {
     name: state.trap(id).name,
     interval_days: found.interval_days,
     exception: state.exceptions.get(id)
-      .map(exception => trial.name_of(state.status_of(id, exception, today))),
+      .map(exception => trial.name_of(state.status_by_time(id, exception, today))),
     last_cleaned: found.last_cleaned,
     due_on: found.date(),
     state: found.state(today),

@@ -14,7 +14,7 @@ data Period { to: Int, days: Int, layers_mm: Int, is_clear: Bool }
 
 data Trial {
   days: Int,
-  old_days: Int,
+  previous_days: Int,
   granted_on: Int,
   status: Text = "trial",
   is_forfeited: Bool = false,
@@ -119,7 +119,8 @@ fn Trap.set_status(edit self, status: Str) {
 fn Trap.judge(edit self, today: Int) {
   trial = @trial else return
   later = @periods().filter(period => period.to > trial.granted_on)
-  long = later.filter(period => 10 * period.days >= 8 * trial.days and period.days > trial.old_days)
+  long =
+    later.filter(period => 10 * period.days >= 8 * trial.days and period.days > trial.previous_days)
   if not @is_excepted(today) {
     @set_status(@status(today) else return)
   } else if trial.days > @days_to_limit() or later.any(period => period.layers_mm > 250) {
@@ -353,7 +354,7 @@ fn Trap.take_step(edit self, town: Town, step: Step, today: Int) {
         and @allows(days.count, case.recommended else 0, today)
         and @days_left(today) >= 0
       if accepts(town.grant(case.id, days.count), is_fair) {
-        @trial = Trial { days: days.count, old_days: @interval(today), granted_on: today }
+        @trial = Trial { days: days.count, previous_days: @interval(today), granted_on: today }
         @close("granted")
       }
     }

@@ -198,7 +198,7 @@ test "keeping to the standard interval confirms nothing, though it's 80% of the 
   })
 }
 
-test "a day more than the old interval confirms a trial, until a late record takes that day away" {
+test "a day more than the previous interval confirms a trial, until a late record takes it away" {
   on_trial_for(37, start => {
     town = start.cleaned_twice(31, 75)
     expect town.standing() == ("confirmed", 37)

@@ -6,7 +6,7 @@ pub fn State.interval(self, trap_id: Str, today: Date) -> Interval {
   claim result == @days_allowed(trap_id, today)
 
   if @exceptions.get(trap_id) is some(exception)
-      and @status_of(trap_id, exception, today).is_in_force() {
+      and @status_by_time(trap_id, exception, today).is_in_force() {
     return exception.days
   }
 

@@ -1,38 +1,40 @@
-// Working out the status of a trap's exception, and saving it.
+// Working out the status of a trap's exception, and saving it. core/trial.stet says how
+// `status_by_time` and `judge` differ.
 part of state
 
-// Returns the status that the trap's exception has today, which may not have been saved yet.
-pub fn State.status_of(self, trap_id: Str, exception: Exception, today: Date) -> Status {
-  claim result == @status_today(trap_id, exception, today)
+// Returns the saved status, unless a lapse or a missed notice has ended the exception since.
+pub fn State.status_by_time(self, trap_id: Str, exception: Exception, today: Date) -> Status {
+  claim result == @spec_status_by_time(trap_id, exception, today)
 
-  exception.status_on(@notices_on(trap_id), today)
+  exception.status_by_time(@notices_on(trap_id), today)
 }
 
 // Returns the first day without the exception, if time has ended it and that hasn't been saved.
-fn State.ended_on(self, trap_id: Str, exception: Exception, today: Date) -> Date? {
-  claim (result is none) == (@status_today(trap_id, exception, today) == exception.status)
+fn State.unsaved_ending(self, trap_id: Str, exception: Exception, today: Date) -> Date? {
+  claim (result is none) == (@spec_status_by_time(trap_id, exception, today) == exception.status)
   claim if result is some(day) {
-    not is_earlier(today, day) and @ends_on(trap_id, exception, day)
+    not is_earlier(today, day) and @spec_is_first_day_without(trap_id, exception, day)
   }
 
   notices = @notices_on(trap_id)
   prove every on: Date {
-    @is_forfeited(trap_id, exception, on)
-      == any notice in notices { exception.is_forfeited_by(notice, on) }
+    @spec_is_forfeited(trap_id, exception, on)
+      == any notice in notices { exception.spec_is_forfeited_by(notice, on) }
   }
 
-  day = try exception.ended_on(notices, today)
+  day = try exception.first_day_without(notices, today)
   prove not is_earlier(today, day)
-  prove not @status_today(trap_id, exception, day).is_in_force()
+  prove not @spec_status_by_time(trap_id, exception, day).is_in_force()
   prove every earlier: Date {
-    if is_earlier(earlier, day) { not @is_forfeited(trap_id, exception, earlier) }
+    if is_earlier(earlier, day) { not @spec_is_forfeited(trap_id, exception, earlier) }
   }
 
   day
 }
 
+// Returns the status that time, and then the trap's cleanings, call for.
 fn State.judge(self, trap_id: Str, exception: Exception, today: Date) -> Status {
-  claim result == @status_due(trap_id, exception, today)
+  claim result == @spec_judgment(trap_id, exception, today)
 
   evidence = @evidence(trap_id)
   proof periods_decide_overflow(self, trap_id, evidence, exception.granted_on)
@@ -42,7 +44,7 @@ fn State.judge(self, trap_id: Str, exception: Exception, today: Date) -> Status 
       time.days_between(exception.granted_on, period.to) > 0
         and (period.is_clear or exception.status == :confirmed)
         and 5 * period.days() >= 4 * exception.days
-        and period.days() > @old_days(trap_id, exception)
+        and period.days() > @previous_days(trap_id, exception)
     }) >= 2)
 
   proof notices_decide_status(self, trap_id, exception, today)
@@ -61,13 +63,13 @@ pub fn State.wrongly_confirmed(self, today: Date) -> List<Text> {
   claim every trap_id: Text {
     result.has(trap_id)
       == (@exceptions.row(trap_id) is some(exception)
-        and @status_today(trap_id, exception, today) == :confirmed
+        and @spec_status_by_time(trap_id, exception, today) == :confirmed
         and not @is_judged(trap_id, today))
   }
 
   @exceptions.all().keys().filter(trap_id => {
     @exceptions.get(trap_id) is some(exception)
-      and @status_of(trap_id, exception, today) == :confirmed
+      and @status_by_time(trap_id, exception, today) == :confirmed
       and not @is_up_to_date(trap_id, today)
   })
 }
@@ -88,7 +90,7 @@ pub fn State.judge_exception(edit self, edit tx: Tx, trap_id: Str) {
   proof judging_once_is_enough(self, trap_id, exception, time.date(tx.now))
   if status == exception.status { return }
 
-  if @ended_on(trap_id, exception, time.date(tx.now)) is some(day) {
+  if @unsaved_ending(trap_id, exception, time.date(tx.now)) is some(day) {
     @save_ending(edit tx, trap_id, exception, status, day)
   } else {
     prove status is not :lapsed | :revoked(:overdue)
@@ -131,7 +133,8 @@ fn State.save_ending(
 ) {
   proved require @exceptions.row(trap_id) == exception and status != exception.status
   proved require status is :lapsed | :revoked(:overdue)
-  proved require @ends_on(trap_id, exception, day) and not is_earlier(time.date(tx.now), day)
+  proved require @spec_is_first_day_without(trap_id, exception, day)
+    and not is_earlier(time.date(tx.now), day)
   claim @has_recorded_judgments(old self, tx)
   claim every id: Text {
     @exceptions.row(id)
@@ -150,7 +153,7 @@ fn State.save_ending(
   proof time.epoch_day_round_trip(day)
   prove time.date(added.at) == day
   proof same_endings(old self, self, time.date(tx.now))
-  prove @ends_on(trap_id, exception, day)
+  prove @spec_is_first_day_without(trap_id, exception, day)
   prove @is_signed(old self, tx, trap_id, added)
   prove @records_status(old self, trap_id, added)
 }

@@ -47,12 +47,12 @@ proof fn evidence_has_period(state: State, trap_id: Str, evidence: Evidence, per
   }
 }
 
-proof fn count_two(periods: [Period], exception: Exception, old_days: Int) {
-  claim (periods.count(period => is_test_of(exception, old_days, period)) >= 2)
+proof fn count_two(periods: [Period], exception: Exception, previous_days: Int) {
+  claim (periods.count(period => is_test_of(exception, previous_days, period)) >= 2)
     == any later in 0..periods.size {
       any at in 0..later {
-        is_test_of(exception, old_days, periods[at])
-          and is_test_of(exception, old_days, periods[later])
+        is_test_of(exception, previous_days, periods[at])
+          and is_test_of(exception, previous_days, periods[later])
       }
     }
 }
@@ -65,11 +65,11 @@ proof fn periods_decide_tests(
 ) {
   require state.has_evidence(trap_id, evidence)
 
-  spec old_days = state.old_days(trap_id, exception)
+  spec previous_days = state.previous_days(trap_id, exception)
   claim state.is_tested_twice(trap_id, exception)
-    == (evidence.periods.count(period => is_test_of(exception, old_days, period)) >= 2)
+    == (evidence.periods.count(period => is_test_of(exception, previous_days, period)) >= 2)
 
-  count_two(evidence.periods, exception, old_days)
+  count_two(evidence.periods, exception, previous_days)
   prove every period: Period {
     if state.has_period(trap_id, period) { evidence.periods.has(period) }
   } by {
@@ -79,8 +79,8 @@ proof fn periods_decide_tests(
 
 proof fn notices_decide_status(state: State, trap_id: Str, exception: Exception, today: Date) {
   claim if state.notices_on(trap_id) returns notices {
-    if exception.status_on(notices, today) returns status {
-      status == state.status_today(trap_id, exception, today)
+    if exception.status_by_time(notices, today) returns status {
+      status == state.spec_status_by_time(trap_id, exception, today)
     }
   }
 }
@@ -94,8 +94,8 @@ proof fn tests_carry_over(was: State, now: State, trap_id: Str, exception: Excep
       if was.has_period(trap_id, first)
           and was.has_period(trap_id, second)
           and is_earlier(first.to, second.to)
-          and is_test_of(exception, was.old_days(trap_id, exception), first)
-          and is_test_of(exception, was.old_days(trap_id, exception), second) {
+          and is_test_of(exception, was.previous_days(trap_id, exception), first)
+          and is_test_of(exception, was.previous_days(trap_id, exception), second) {
         now.is_tested_twice(trap_id, exception)
       }
     }
@@ -109,7 +109,8 @@ proof fn only_measurements_matter(was: State, now: State) {
   require now.has_same_measurements(was)
   claim every trap_id: Text {
     every exception: Exception {
-      now.status_measured(trap_id, exception) == was.status_measured(trap_id, exception)
+      now.spec_status_by_cleanings(trap_id, exception)
+        == was.spec_status_by_cleanings(trap_id, exception)
     }
   } by {
     tests_carry_over(was, now, trap_id, exception)
@@ -124,7 +125,8 @@ proof fn only_misses_matter(was: State, now: State, today: Date) {
   require now.has_same_misses(was, today)
   claim every trap_id: Text {
     every exception: Exception {
-      now.is_forfeited(trap_id, exception, today) == was.is_forfeited(trap_id, exception, today)
+      now.spec_is_forfeited(trap_id, exception, today)
+        == was.spec_is_forfeited(trap_id, exception, today)
     }
   } by {
     prove every served_on: Date {
@@ -139,15 +141,16 @@ pub proof fn same_endings(was: State, now: State, today: Date) {
   claim every trap_id: Text {
     every exception: Exception {
       every day: Date {
-        if was.ends_on(trap_id, exception, day) and not is_earlier(today, day) {
-          now.ends_on(trap_id, exception, day)
+        if was.spec_is_first_day_without(trap_id, exception, day) and not is_earlier(today, day) {
+          now.spec_is_first_day_without(trap_id, exception, day)
         }
       }
     }
   } by {
     prove every on: Date {
       if not is_earlier(today, on) {
-        now.is_forfeited(trap_id, exception, on) == was.is_forfeited(trap_id, exception, on)
+        now.spec_is_forfeited(trap_id, exception, on)
+          == was.spec_is_forfeited(trap_id, exception, on)
       }
     } by {
       only_misses_matter(was, now, on)
@@ -161,7 +164,7 @@ pub proof fn same_status_is_due(was: State, now: State, today: Date) {
   require now.has_same_measurements(was), now.has_same_misses(was, today)
   claim every trap_id: Text {
     every exception: Exception {
-      now.status_due(trap_id, exception, today) == was.status_due(trap_id, exception, today)
+      now.spec_judgment(trap_id, exception, today) == was.spec_judgment(trap_id, exception, today)
     }
   }
 
@@ -181,8 +184,8 @@ proof fn same_traps_are_current(was: State, now: State, today: Date) {
 }
 
 proof fn judging_once_is_enough(state: State, trap_id: Str, exception: Exception, today: Date) {
-  spec judged = Exception { ..exception, status: state.status_due(trap_id, exception, today) }
-  claim state.status_due(trap_id, judged, today) == judged.status
+  spec judged = Exception { ..exception, status: state.spec_judgment(trap_id, exception, today) }
+  claim state.spec_judgment(trap_id, judged, today) == judged.status
 }
 
 // Whether the trap's exception is as it was, or else has just the status that was due for it.
@@ -190,13 +193,14 @@ spec fn State.is_kept_or_judged(self, was: State, trap_id: Str, today: Date) -> 
   @exceptions.row(trap_id) == was.exceptions.row(trap_id)
     or (was.exceptions.row(trap_id) is some(earlier)
       and @exceptions.row(trap_id)
-        == Exception { ..earlier, status: @status_due(trap_id, earlier, today) }
+        == Exception { ..earlier, status: @spec_judgment(trap_id, earlier, today) }
       and @is_judged(trap_id, today))
 }
 
-// Whether the trap has just the readings that it had, is no shallower, and has no longer a standard
-// interval.
-spec fn State.has_same_evidence(self, was: State, trap_id: Str) -> Bool {
+// Whether the trap has just the readings that it had. Its depth and its standard interval never
+// change, but they aren't compared with `==`, since the trap may have been registered since `was`.
+// See `standard_days` for what they count as before that.
+spec fn State.has_no_new_evidence(self, was: State, trap_id: Str) -> Bool {
   @depth_mm(trap_id) >= was.depth_mm(trap_id)
     and @standard_days(trap_id) <= was.standard_days(trap_id)
     and every date: Date {
@@ -213,7 +217,7 @@ spec fn State.is_safe_or_undisturbed(self, was: State, trap_id: Str) -> Bool {
     and earlier.status.is_in_force()
     and earlier.days == exception.days
   @has_safe_exception(trap_id)
-    or (@has_same_evidence(was, trap_id)
+    or (@has_no_new_evidence(was, trap_id)
       and (had_those_days or was.is_safe_for(trap_id, exception.days)))
 }
 
@@ -238,7 +242,7 @@ proof fn judged_exception_was_tried(state: State, trap_id: Str, today: Date) {
   if state.exceptions.row(trap_id) is some(exception) {
     prove every period: Period {
       if state.has_period(trap_id, period)
-          and is_test_of(exception, state.old_days(trap_id, exception), period) {
+          and is_test_of(exception, state.previous_days(trap_id, exception), period) {
         state.ends_long_wait(trap_id, exception, period.to)
       }
     }
@@ -250,7 +254,7 @@ spec fn State.is_tried_or_undisturbed(self, was: State, trap_id: Str, today: Dat
   exception = @exceptions.row(trap_id) else return true
   exception.status != :confirmed
     or @is_judged(trap_id, today)
-    or (was.exceptions.row(trap_id) == exception and @has_same_evidence(was, trap_id))
+    or (was.exceptions.row(trap_id) == exception and @has_no_new_evidence(was, trap_id))
 }
 
 // Only new evidence can show that an exception wasn't tried.
@@ -265,7 +269,7 @@ proof fn exceptions_stay_tried(was: State, now: State, today: Date) {
       if now.is_tried_or_undisturbed(was, trap_id, today) { now.has_tried_exception(trap_id) }
     } by {
       judged_exception_was_tried(now, trap_id, today)
-      if now.has_same_evidence(was, trap_id) and now.exceptions.row(trap_id) is some(exception) {
+      if now.has_no_new_evidence(was, trap_id) and now.exceptions.row(trap_id) is some(exception) {
         prove every date: Date {
           now.is_credible(trap_id, date) == was.is_credible(trap_id, date)
         }
@@ -291,7 +295,7 @@ pub spec fn State.is_signed(self, was: State, tx: Tx, trap_id: Str, event: Event
     and event.at == day.start_of_day()
     and not is_earlier(time.date(tx.now), day)
     and was.exceptions.row(trap_id) is some(exception)
-    and @ends_on(trap_id, exception, day)
+    and @spec_is_first_day_without(trap_id, exception, day)
 }
 
 // Whether the history has all that `was` had, and beyond that just one event for each exception

@@ -53,7 +53,7 @@ pub fn State.add_load(edit self, tx: Tx, id: Str, rows: [(CleaningKey, Cleaning)
   }
 
   claim if (old self).has_true_volumes() { @has_true_volumes() }
-  claim every trap_id: Text { @has_same_evidence(old self, trap_id) }
+  claim every trap_id: Text { @has_no_new_evidence(old self, trap_id) }
 
   for done, (key, cleaning) in rows {
     invariant every each: CleaningKey {
@@ -90,7 +90,7 @@ pub fn State.remove_load(edit self, id: Str) -> List<CleaningKey> {
 
   claim if (old self).has_true_volumes() { @has_true_volumes() }
   claim if (old @loads).row(id)?.receipt is none {
-    every trap_id: Text { @has_same_evidence(old self, trap_id) }
+    every trap_id: Text { @has_no_new_evidence(old self, trap_id) }
   }
 
   keys = @cleanings_on(id)
@@ -143,7 +143,7 @@ pub fn State.receive(edit self, edit tx: Tx, id: Str, load: Load) {
   proof same_endings(judged, self, time.date(tx.now))
   proof same_traps_are_current(judged, self, time.date(tx.now))
   prove every trap_id: Text {
-    @is_judged(trap_id, time.date(tx.now)) or @has_same_evidence(old self, trap_id)
+    @is_judged(trap_id, time.date(tx.now)) or @has_no_new_evidence(old self, trap_id)
   }
 
   prove every trap_id: Text { @is_safe_or_undisturbed(old self, trap_id) }

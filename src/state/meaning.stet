@@ -114,7 +114,7 @@ pub spec fn State.has_missed(self, trap_id: Str, served_on: Date, today: Date) -
 
 // Whether the exception was granted by the last day of a missed notice, and would still have been
 // in force on the next.
-pub spec fn State.is_forfeited(self, trap_id: Str, exception: Exception, today: Date) -> Bool {
+pub spec fn State.spec_is_forfeited(self, trap_id: Str, exception: Exception, today: Date) -> Bool {
   any served_on: Date {
     last_day = time.days_between(exception.granted_on, served_on) + 30
     @has_missed(trap_id, served_on, today)
@@ -125,23 +125,35 @@ pub spec fn State.is_forfeited(self, trap_id: Str, exception: Exception, today: 
 }
 
 // The saved status, unless time has ended the exception since.
-pub spec fn State.status_today(self, trap_id: Str, exception: Exception, today: Date) -> Status {
-  if @is_forfeited(trap_id, exception, today) { return :revoked(:overdue) }
+pub spec fn State.spec_status_by_time(
+  self,
+  trap_id: Str,
+  exception: Exception,
+  today: Date,
+) -> Status {
+  if @spec_is_forfeited(trap_id, exception, today) { return :revoked(:overdue) }
   if has_run_out(exception, today) { :lapsed } else { exception.status }
 }
 
 // Whether `day` is the first on which time had ended the exception.
-pub spec fn State.ends_on(self, trap_id: Str, exception: Exception, day: Date) -> Bool {
-  not @status_today(trap_id, exception, day).is_in_force() and every earlier: Date {
-    if is_earlier(earlier, day) { @status_today(trap_id, exception, earlier).is_in_force() }
+pub spec fn State.spec_is_first_day_without(
+  self,
+  trap_id: Str,
+  exception: Exception,
+  day: Date,
+) -> Bool {
+  not @spec_status_by_time(trap_id, exception, day).is_in_force() and every earlier: Date {
+    if is_earlier(earlier, day) {
+      @spec_status_by_time(trap_id, exception, earlier).is_in_force()
+    }
   }
 }
 
 // The exception's days if it's confirmed or on trial today. Otherwise it's the trap's standard
-// interval.
+// interval. An id that isn't a trap's is allowed no days, though the code never asks about one.
 pub spec fn State.days_allowed(self, trap_id: Str, today: Date) -> Int {
   if @exceptions.row(trap_id) is some(exception)
-      and @status_today(trap_id, exception, today) is :trial | :confirmed {
+      and @spec_status_by_time(trap_id, exception, today) is :trial | :confirmed {
     return exception.days
   }
 
@@ -184,22 +196,25 @@ pub spec fn State.overflowed_after(self, trap_id: Str, date: Date) -> Bool {
   }
 }
 
+// A proof starts from any rows at all, even an exception whose trap isn't registered yet. Such a
+// trap counts as having the longest standard interval, and above as having no depth, so that
+// registering it can't make the exception untested or unsafe.
 pub spec fn State.standard_days(self, trap_id: Str) -> Int {
   @traps.row(trap_id)?.standard_days else units.max_interval
 }
 
 // The interval that was in force just before the grant, or the standard one if that wasn't saved.
-pub spec fn State.old_days(self, trap_id: Str, exception: Exception) -> Int {
+pub spec fn State.previous_days(self, trap_id: Str, exception: Exception) -> Int {
   if exception.previous_days is some(days) { days } else { @standard_days(trap_id) }
 }
 
 // Whether a period ends after the day of the grant, is at least 80% of the interval, and is longer
-// than the old one. Until the exception is confirmed, it also has to be clear.
-pub spec fn is_test_of(exception: Exception, old_days: Int, period: Period) -> Bool {
+// than the previous one. Until the exception is confirmed, it also has to be clear.
+pub spec fn is_test_of(exception: Exception, previous_days: Int, period: Period) -> Bool {
   is_earlier(exception.granted_on, period.to)
     and (period.is_clear or exception.status == :confirmed)
     and 5 * period.days() >= 4 * exception.days
-    and period.days() > old_days
+    and period.days() > previous_days
 }
 
 pub spec fn State.is_tested_twice(self, trap_id: Str, exception: Exception) -> Bool {
@@ -208,8 +223,8 @@ pub spec fn State.is_tested_twice(self, trap_id: Str, exception: Exception) -> B
       @has_period(trap_id, first)
         and @has_period(trap_id, second)
         and is_earlier(first.to, second.to)
-        and is_test_of(exception, @old_days(trap_id, exception), first)
-        and is_test_of(exception, @old_days(trap_id, exception), second)
+        and is_test_of(exception, @previous_days(trap_id, exception), first)
+        and is_test_of(exception, @previous_days(trap_id, exception), second)
     }
   }
 }
@@ -218,15 +233,19 @@ pub spec fn has_run_out(exception: Exception, today: Date) -> Bool {
   exception.status == :trial and time.days_between(exception.granted_on, today) > 3 * exception.days
 }
 
-// The status that the trap's notices and cleanings call for.
-pub spec fn State.status_due(self, trap_id: Str, exception: Exception, today: Date) -> Status {
+// The status that time, and then the trap's cleanings, call for.
+pub spec fn State.spec_judgment(self, trap_id: Str, exception: Exception, today: Date) -> Status {
   if not exception.status.is_in_force() { return exception.status }
-  if @is_forfeited(trap_id, exception, today) { return :revoked(:overdue) }
-  if has_run_out(exception, today) { :lapsed } else { @status_measured(trap_id, exception) }
+  if @spec_is_forfeited(trap_id, exception, today) { return :revoked(:overdue) }
+  if has_run_out(exception, today) {
+    :lapsed
+  } else {
+    @spec_status_by_cleanings(trap_id, exception)
+  }
 }
 
 // The status that the cleanings call for, of an exception that time hasn't ended.
-spec fn State.status_measured(self, trap_id: Str, exception: Exception) -> Status {
+spec fn State.spec_status_by_cleanings(self, trap_id: Str, exception: Exception) -> Status {
   if not @is_safe_for(trap_id, exception.days) { return :revoked(:faster_buildup) }
   if @overflowed_after(trap_id, exception.granted_on) { return :revoked(:over_limit) }
   if @is_tested_twice(trap_id, exception) { return :confirmed }
@@ -244,7 +263,7 @@ pub spec fn State.has_only_safe_exceptions(self) -> Bool {
 }
 
 // Whether a credible cleaning on `to` came after the day of the grant, and after every earlier one
-// by at least 80% of the interval, and by more than the old interval. This doesn't depend on
+// by at least 80% of the interval, and by more than the previous interval. This doesn't depend on
 // periods, or on doubtful records.
 pub spec fn State.ends_long_wait(self, trap_id: Str, exception: Exception, to: Date) -> Bool {
   is_earlier(exception.granted_on, to)
@@ -252,7 +271,7 @@ pub spec fn State.ends_long_wait(self, trap_id: Str, exception: Exception, to: D
     and every from: Date {
       if @is_measured(trap_id, from, to) {
         5 * time.days_between(from, to) >= 4 * exception.days
-          and time.days_between(from, to) > @old_days(trap_id, exception)
+          and time.days_between(from, to) > @previous_days(trap_id, exception)
       }
     }
 }
@@ -294,7 +313,7 @@ pub spec fn State.has_same_misses(self, was: State, today: Date) -> Bool {
 // Whether nothing is due for the trap's exception that hasn't been saved.
 pub spec fn State.is_judged(self, trap_id: Str, today: Date) -> Bool {
   exception = @exceptions.row(trap_id) else return true
-  exception.status == @status_due(trap_id, exception, today)
+  exception.status == @spec_judgment(trap_id, exception, today)
 }
 
 // Whether that's so of each trap that the load had in `was`.

@@ -16,7 +16,7 @@ fn check_exception_rules(before: State, after: State, edit tx: Tx) {
       }
 
       was = old_exception else return false
-      may_revoke = role == :supervisor and before.status_of(trap_id, was, today).is_in_force()
+      may_revoke = role == :supervisor and before.status_by_time(trap_id, was, today).is_in_force()
       now == Exception { ..was, status: now.status }
         and (now.status == after.judge(trap_id, was, today)
           or (may_revoke and now.status == :revoked(:by_supervisor)))

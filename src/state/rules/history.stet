@@ -42,7 +42,7 @@ fn check_history_rules(before: State, after: State, edit tx: Tx) {
     is_signed = if event.entry.is_by_time() {
       event.by == ""
         and before.exceptions.get(trap_id) is some(was)
-        and after.ended_at(trap_id, was, event.at)
+        and after.is_time_of_ending(trap_id, was, event.at)
     } else {
       event.by == tx.user_id and event.at == tx.now
     }
@@ -68,16 +68,17 @@ fn check_history_rules(before: State, after: State, edit tx: Tx) {
 }
 
 // Whether `at` is 00:00 UTC on the first day without the exception.
-fn State.ended_at(self, trap_id: Str, exception: Exception, at: Moment) -> Bool {
+fn State.is_time_of_ending(self, trap_id: Str, exception: Exception, at: Moment) -> Bool {
   claim result
-    == (at == time.date(at).start_of_day() and @ends_on(trap_id, exception, time.date(at)))
+    == (at == time.date(at).start_of_day()
+      and @spec_is_first_day_without(trap_id, exception, time.date(at)))
 
   day = time.date(at)
-  if day.plus_days(-1) is some(eve) and not @status_of(trap_id, exception, eve).is_in_force() {
+  if day.plus_days(-1) is some(eve) and not @status_by_time(trap_id, exception, eve).is_in_force() {
     return false
   }
 
-  at == day.start_of_day() and not @status_of(trap_id, exception, day).is_in_force()
+  at == day.start_of_day() and not @status_by_time(trap_id, exception, day).is_in_force()
 }
 
 // Whether this change added the entry to the trap's history.

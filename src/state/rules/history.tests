@@ -68,13 +68,13 @@ test "an ending that time brought about names nobody, and is dated when it happe
     before.exceptions.put("trap", Exception { ..trial_of(75), granted_on: day(135) })
   }
 
-  ended_at = day(361).start_of_day()
+  ending_time = day(361).start_of_day()
   for (by, at, allowed) in [
-    ("", ended_at, "hauler"),
-    ("hauler", ended_at, ""),
-    ("", ended_at - 24h, ""),
-    ("", ended_at + 1s, ""),
-    ("", ended_at + 24h, ""),
+    ("", ending_time, "hauler"),
+    ("hauler", ending_time, ""),
+    ("", ending_time - 24h, ""),
+    ("", ending_time + 1s, ""),
+    ("", ending_time + 24h, ""),
     ("hauler", day(400).start_of_day(), ""),
   ] {
     found = who_may_as(before, (state, _) => {

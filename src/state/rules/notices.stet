@@ -67,8 +67,8 @@ pub proof fn lateness_takes_a_notice(
   today: Date,
 ) {
   require exception.status != :revoked(:overdue)
-  claim if state.status_today(trap_id, exception, today) == :revoked(:overdue)
-      or state.status_due(trap_id, exception, today) == :revoked(:overdue) {
+  claim if state.spec_status_by_time(trap_id, exception, today) == :revoked(:overdue)
+      or state.spec_judgment(trap_id, exception, today) == :revoked(:overdue) {
     any id: Text {
       state.notices.row((trap_id, id)) is some(notice)
         and not notice.is_answered
@@ -87,7 +87,7 @@ pub proof fn no_exception_outlasts_a_miss(state: State, trap_id: Str, id: Str, t
       and time.days_between(notice.served_on, today) > 30
       and state.exceptions.row(trap_id) is some(exception)
       and time.days_between(notice.served_on, exception.granted_on) <= 30 {
-    state.status_today(trap_id, exception, today) is :lapsed | :revoked(_)
+    state.spec_status_by_time(trap_id, exception, today) is :lapsed | :revoked(_)
       and state.days_allowed(trap_id, today) == (state.traps.row(trap_id)?.standard_days else 0)
   }
 }
@@ -101,8 +101,8 @@ pub proof fn canceled_notices_are_harmless(
   today: Date,
   later: Date,
 ) {
-  claim if state.status_today(trap_id, exception, today) is :trial | :confirmed
-      and state.status_due(trap_id, exception, later) == :revoked(:overdue) {
+  claim if state.spec_status_by_time(trap_id, exception, today) is :trial | :confirmed
+      and state.spec_judgment(trap_id, exception, later) == :revoked(:overdue) {
     any id: Text {
       state.notices.row((trap_id, id)) is some(notice)
         and not notice.is_answered
@@ -122,10 +122,10 @@ pub proof fn endings_are_final(
 ) {
   require now.has_same_misses(was, today), not is_earlier(later, today)
 
-  spec ending = was.status_today(trap_id, exception, today)
+  spec ending = was.spec_status_by_time(trap_id, exception, today)
   claim if ending is :lapsed | :revoked(_) {
-    now.status_today(trap_id, exception, later) == ending
-      and now.status_due(trap_id, exception, later) == ending
+    now.spec_status_by_time(trap_id, exception, later) == ending
+      and now.spec_judgment(trap_id, exception, later) == ending
   }
 
   only_misses_matter(was, now, today)

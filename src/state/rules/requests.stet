@@ -40,7 +40,7 @@ fn check_request_rules(before: State, after: State, edit tx: Tx) {
       now = new_request else return false
       last = after.exceptions.get(now.trap) else return true
       old_request is not none
-        or (last.status != :trial and last.status == after.status_of(now.trap, last, today))
+        or (last.status != :trial and last.status == after.status_by_time(now.trap, last, today))
     },
   )
 
