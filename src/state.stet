@@ -14,7 +14,7 @@ import server/store
 import ./core/approval { ExceptionRequest, Facts }
 import ./core/buildup { Evidence, Period, Visit, is_earlier }
 import ./core/due { Due, DueState }
-import ./core/hauling { Cleaning, Load }
+import ./core/hauling { Load, Record }
 import ./core/history { Entry, Event }
 import ./core/notice { Cancellation, Notice }
 import ./core/sewer { SegmentId }
@@ -49,13 +49,14 @@ pub LoadIndexes is store.Indexes<Text, Load> {
   }
 }
 
-// A trap, a date, and an id that only tells that day's records apart.
-pub type CleaningKey = (Text, Date, Text)
+// The trap's id, the day of the cleaning, and the load's id. The last is empty in the oldest data,
+// so go by a record's `load`.
+pub type RecordKey = (Text, Date, Text)
 
-pub data CleaningIndexes { load: store.Index<Text> }
+pub data RecordIndexes { load: store.Index<Text> }
 
-pub CleaningIndexes is store.Indexes<CleaningKey, Cleaning> {
-  fn add_keys(edit self, _key: CleaningKey, cleaning: Cleaning) { @load.add(cleaning.load) }
+pub RecordIndexes is store.Indexes<RecordKey, Record> {
+  fn add_keys(edit self, _key: RecordKey, record: Record) { @load.add(record.load) }
 }
 
 // Both are by trap, and a trap has at most one open request.
@@ -75,9 +76,7 @@ pub type State {
   pub traps: store.Table<Text, Trap> = store.Table(),
   pub loads: store.Table<Text, Load, store.InMemory, LoadIndexes> = store.Table(),
 
-  // Each load's own record of a cleaning.
-  pub cleanings: store.Table<CleaningKey, Cleaning, store.InMemory, CleaningIndexes> =
-    store.Table(),
+  pub records: store.Table<RecordKey, Record, store.InMemory, RecordIndexes> = store.Table(),
 
   pub requests: store.Table<Text, ExceptionRequest, store.InMemory, RequestIndexes> = store.Table(),
 
@@ -91,10 +90,13 @@ pub type State {
   pub notices: store.Table<(Text, Text), Notice> = store.Table(),
 }
 
-pub State is store.Tables { cleanings as store.key_version(2, by: with_record_id) }
+// The records are saved under their first name, from when a day had only one.
+pub State is store.Tables {
+  records as store.named("cleanings").key_version(2, by: with_empty_load_id)
+}
 
-// Keys without an id are from when a day had only one record, so any id will do.
-fn with_record_id(key: (Text, Date)) -> CleaningKey? { (key.0, key.1, "") }
+// Keys from that time had no load's id, and need none to tell them apart.
+fn with_empty_load_id(key: (Text, Date)) -> RecordKey? { (key.0, key.1, "") }
 
 pub const database = saved_state.Database<State>.new()
 

@@ -160,7 +160,7 @@ fn link(edit state: State, id: Str, take below: sewer.SegmentId) {
   state.segments.put(id, sewer.Segment { drains_to: below })
 }
 
-// Adds a load with one cleaning, which found 100 mm and removed 1,000 liters.
+// Adds a load with one record, which found 100 mm and removed 1,000 liters.
 fn add_load(edit state: State, id: Str, on_day: Int) {
   state.loads.insert(id, Load {
     hauler: "hauler",
@@ -168,7 +168,7 @@ fn add_load(edit state: State, id: Str, on_day: Int) {
     declared_liters: 1_000,
   })
 
-  state.cleanings.insert(key_on(on_day), Cleaning {
+  state.records.insert(key_on(on_day), Record {
     load: id,
     grease_mm: 60,
     solids_mm: 40,
@@ -187,7 +187,7 @@ fn add_received_load(edit state: State, id: Str, on_day: Int) {
 }
 
 fn remove_load(edit state: State, id: Str) {
-  for key in state.cleanings_on(id) { state.cleanings.remove(key) }
+  for key in state.records_on(id) { state.records.remove(key) }
   state.loads.remove(id)
 }
 
@@ -233,7 +233,7 @@ fn cancel(edit state: State, served_day: Int, on_day: Int = 400, by: Str = "supe
 
 fn day(number: Int) -> Date { Date.from_day_number(20_000 + number) }
 
-fn key_on(on_day: Int) -> CleaningKey { ("trap", day(on_day), "") }
+fn key_on(on_day: Int) -> RecordKey { ("trap", day(on_day), "") }
 
 fn example_trap() -> Trap {
   Trap {

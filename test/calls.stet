@@ -45,7 +45,13 @@ pub fn join(url: Url, admin: web.Client, role: Str, prefix: Str = "") -> (Text, 
   (invitation.at("id").text(), log_in(url, name))
 }
 
-data Stop is Json { trap: Text, date: Date, grease_mm: Int, solids_mm: Int = 0, liters: Int = 100 }
+data Record is Json {
+  trap: Text,
+  date: Date,
+  grease_mm: Int,
+  solids_mm: Int = 0,
+  liters: Int = 100,
+}
 
 pub fn days_before(date: Date, days: Int) -> Date {
   date.plus_days(-days) else panic("that's a date")
@@ -53,8 +59,8 @@ pub fn days_before(date: Date, days: Int) -> Date {
 
 // Records a cleaning of each trap, and returns the id of their load.
 pub fn haul(hauler: web.Client, traps: [Text], date: Date, grease_mm: Int) -> Text {
-  stops = traps.map(trap => Stop { trap, date, grease_mm })
-  send(hauler, "POST", "/loads", json.object().put("cleanings", stops).finish()).at("id").text()
+  records = traps.map(trap => Record { trap, date, grease_mm })
+  send(hauler, "POST", "/loads", json.object().put("cleanings", records).finish()).at("id").text()
 }
 
 pub fn clean_all(hauler: web.Client, plant: web.Client, traps: [Text], date: Date, grease_mm: Int) {

@@ -1,15 +1,16 @@
-// Truckloads, the cleanings that fill them, and the plant's receipts that vouch for them.
+// Truckloads, the haulers' records of what filled them, and the plant's receipts for them.
 import ./units { LayerMm, Liters }
 
 // How far a hauler's total may be from the plant's figure, as a share of the plant's.
 const tolerance_percent = 5
 
-// The layers are measured before pumping, and `liters` is what was pumped out.
-pub data Cleaning { load: Text, grease_mm: LayerMm, solids_mm: LayerMm, liters: Liters }
+// What a hauler says that one load took from one trap. The layers are measured before pumping, and
+// `liters` is what was pumped out. buildup.stet merges a trap's records of one day into a cleaning.
+pub data Record { load: Text, grease_mm: LayerMm, solids_mm: LayerMm, liters: Liters }
 
 pub data Receipt { liters: Liters, by: Text, at: Moment }
 
-// `declared_liters` is the total of the load's cleanings.
+// `declared_liters` is the total of the load's records.
 pub data Load { hauler: Text, recorded_at: Moment, declared_liters: Size, receipt: Receipt? = none }
 
 pub type Standing = awaiting_receipt | confirmed | disputed

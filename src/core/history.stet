@@ -1,4 +1,4 @@
-// The record of each step that's taken on a trap's requests.
+// A trap's history, which has an entry for each step that's taken on its requests.
 import ./trial { Reason, Status }
 import ./units { Interval, Note }
 
@@ -48,6 +48,6 @@ pub fn Entry.is_by_time(self) -> Bool { @step == :lapsed or @reason == :overdue 
 pub data Event { at: Moment, by: Text, request: Text, entry: Entry }
 
 // Whether this is that request's `entry`, with any note.
-pub fn Event.records(self, request_id: Str, entry: Entry) -> Bool {
+pub fn Event.matches(self, request_id: Str, entry: Entry) -> Bool {
   @request == request_id and @entry == Entry { ..entry, note: @entry.note }
 }

@@ -5,15 +5,15 @@ import time { Date }
 import server/http { Request, Response, SignedIn }
 import server/verbs { Verbs }
 import /src/access
-import /src/core/hauling { Cleaning, Load, Receipt, Standing }
+import /src/core/hauling { Load, Receipt, Record, Standing }
 import /src/core/units { LayerMm, Liters, RecordDate }
-import /src/state { database, CleaningKey, State }
+import /src/state { database, RecordKey, State }
 import ./paging { Listing, Wanted }
 
 pub fn add_routes(edit router: http.Router<Text>) {
   router.read("GET /loads", list)
   router.read("GET /loads/:id", show)
-  router.write("POST /loads", record)
+  router.write("POST /loads", add)
 
   // These judge up to 100 traps, each by all of its cleanings, which can take seconds. With a time
   // limit of its own, a change shares its core instead of being refused after a second.
@@ -28,8 +28,8 @@ const max_awaiting_loads = 1_000
 
 type PumpedLiters = Liters where it > 0, "must be more than 0"
 
-// One cleaning on a truck's round.
-data Stop is Json {
+// A record as it's sent and shown. In JSON, a load's records are called its `cleanings`.
+data RecordJson is Json {
   trap: Text,
   date: RecordDate,
   grease_mm: LayerMm,
@@ -44,16 +44,16 @@ data LoadView {
   declared_liters: Int,
   received_liters: Liters?,
   standing: Standing,
-  cleanings: List<Stop>,
+  cleanings: List<RecordJson>,
 }
 
 LoadView is Json { writes_null = true }
 
 fn view_of(state: State, id: Str, load: Load) -> LoadView {
-  cleanings = state.cleanings.all_with_key(it => it.load, id).map(row => {
+  cleanings = state.records.all_with_key(it => it.load, id).map(row => {
     (trap, date, _) = row.key()
-    Cleaning { grease_mm, solids_mm, liters, .. } = row.value()
-    Stop { trap, date, grease_mm, solids_mm, liters }
+    Record { grease_mm, solids_mm, liters, .. } = row.value()
+    RecordJson { trap, date, grease_mm, solids_mm, liters }
   })
 
   LoadView {
@@ -114,22 +114,22 @@ fn look_up(state: State, user_id: Str, id: Str) -> LoadView {
   view_of(state, id, access.permit(state, user_id, :see_loads).load(state, id))
 }
 
-type Stops = List<Stop> where 1 <= it.size <= 100, "must have 1 to 100 cleanings"
-data NewLoad is Json { cleanings: Stops }
+type NewRecords = List<RecordJson> where 1 <= it.size <= 100, "must have 1 to 100 cleanings"
+data NewLoad is Json { cleanings: NewRecords }
 
-fn record(caller: SignedIn<Text>, request: Request, new: NewLoad) -> Response {
+fn add(caller: SignedIn<Text>, request: Request, new: NewLoad) -> Response {
   database.write(request, caller, (state, tx) => {
     _ = access.permit(state, tx.user_id, :haul)
     if state.loads.count_by(it => it.awaiting, tx.user_id) >= max_awaiting_loads {
       fail error.conflict("too many of your loads have no receipt", code: "over_quota")
     }
 
-    check_stops(state, tx.user_id, new.cleanings, time.date(tx.now))
+    check_records(state, tx.user_id, new.cleanings, time.date(tx.now))
     id = tx.new_id()
-    rows = new.cleanings.map(stop => {
-      Stop { trap, date, grease_mm, solids_mm, liters } = stop
-      key: CleaningKey = (trap, date, id)
-      (key, Cleaning { load: id, grease_mm, solids_mm, liters })
+    rows = new.cleanings.map(record => {
+      RecordJson { trap, date, grease_mm, solids_mm, liters } = record
+      key: RecordKey = (trap, date, id)
+      (key, Record { load: id, grease_mm, solids_mm, liters })
     })
 
     load = state.add_load(tx, id, rows)
@@ -137,48 +137,50 @@ fn record(caller: SignedIn<Text>, request: Request, new: NewLoad) -> Response {
   })
 }
 
-fn check_stops(state: State, hauler: Str, stops: [Stop], today: Date) {
+fn check_records(state: State, hauler: Str, records: [RecordJson], today: Date) {
   // So only the same hauler's other layers keep a load out, however many loads the trap has filled.
   claim succeeds
-    == ((every stop in stops {
-      stop.date <= today
-        and state.traps.row(stop.trap) is some(trap)
-        and stop.grease_mm + stop.solids_mm <= trap.depth_mm
-        and not state.has_other_layers(hauler, stop.trap, stop.date, stop.grease_mm, stop.solids_mm)
+    == ((every record in records {
+      record.date <= today
+        and state.traps.row(record.trap) is some(trap)
+        and record.grease_mm + record.solids_mm <= trap.depth_mm
+        and not state.has_other_layers(
+          hauler, record.trap, record.date, record.grease_mm, record.solids_mm,
+        )
     })
-      and every later in 0..stops.size {
-        every at in 0..later { stops[at].trap != stops[later].trap }
+      and every later in 0..records.size {
+        every at in 0..later { records[at].trap != records[later].trap }
       })
 
-  var visited = Set<Text>()
-  for at, stop in stops {
+  var seen = Set<Text>()
+  for at, record in records {
     invariant every trap: Text {
-      visited.has(trap) == any done in 0..at { stops[done].trap == trap }
+      seen.has(trap) == any done in 0..at { records[done].trap == trap }
     }
 
-    check_stop(state, hauler, stop, today, visited) catch e {
+    check_record(state, hauler, record, today, seen) catch e {
       fail error.with_field(e, "cleanings[{at}]")
     }
 
-    visited.add(stop.trap)
+    seen.add(record.trap)
   }
 }
 
-fn check_stop(state: State, hauler: Str, stop: Stop, today: Date, visited: Set<Text>) {
-  trap = state.traps.get(stop.trap)
+fn check_record(state: State, hauler: Str, record: RecordJson, today: Date, seen: Set<Text>) {
+  trap = state.traps.get(record.trap)
     else fail error.bad_request("there's no such trap", code: "unknown_trap")
-  error.check(stop.date <= today, "the date is in the future", code: "future_date")
+  error.check(record.date <= today, "the date is in the future", code: "future_date")
   error.check(
-    stop.grease_mm + stop.solids_mm <= trap.depth_mm,
+    record.grease_mm + record.solids_mm <= trap.depth_mm,
     "the layers are deeper than the trap",
     code: "too_deep",
   )
 
   // Otherwise a single receipt could vouch for a trap's whole history.
-  error.check(not visited.has(stop.trap), "the trap is on this load twice", code: "repeated_trap")
+  error.check(not seen.has(record.trap), "the trap is on this load twice", code: "repeated_trap")
 
   // A trap may take several truckloads, but its layers are measured once.
-  if state.contradicts(hauler, stop.trap, stop.date, stop.grease_mm, stop.solids_mm) {
+  if state.contradicts(hauler, record.trap, record.date, record.grease_mm, record.solids_mm) {
     fail error.conflict(
       "you've already recorded other layers for the trap on that day",
       code: "already_recorded",
@@ -190,10 +192,10 @@ fn check_stop(state: State, hauler: Str, stop: Stop, today: Date, visited: Set<T
 fn withdraw(caller: SignedIn<Text>, request: Request, id: Str) -> Response {
   database.write(request, caller, (state, tx) => {
     check_has_no_receipt(access.permit(state, tx.user_id, :haul).load(state, id))
-    cleanings = state.remove_load(id)
+    records = state.remove_load(id)
 
-    // Without those cleanings, a period may now be clear.
-    state.judge_exceptions(edit tx, cleanings)
+    // Without those records, a period may now be clear.
+    state.judge_exceptions(edit tx, records)
     http.empty(204)
   })
 }

@@ -157,7 +157,7 @@ fn ask(caller: SignedIn<Text>, request: Request, id: Str, asked: Proposal) -> Re
     request_id = tx.new_id()
     case = ExceptionRequest { trap: id, asked_days: asked.days }
     state.requests.insert(request_id, case)
-    state.record(edit tx, id, request_id, Entry {
+    state.add_step(edit tx, id, request_id, Entry {
       step: :requested,
       days: asked.days,
       note: asked.note,
@@ -255,6 +255,6 @@ fn save(
   take entry: Entry,
 ) -> Response {
   state.requests.put(id, case)
-  state.record(edit tx, case.trap, id, entry)
+  state.add_step(edit tx, case.trap, id, entry)
   http.json_of(200, view_of(state, id, case, time.date(tx.now)))
 }

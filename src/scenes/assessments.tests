@@ -1,5 +1,5 @@
 import server/scenarios
-import ./helpers { Stop, days_ago, haul, in_town }
+import ./helpers { Record, days_ago, haul, in_town }
 
 with scenarios
 
@@ -8,7 +8,7 @@ test "a cleaning is evidence only once the plant agrees with its load" {
     town.clean(90, 30)
     town.clean(60, 30)
     load = haul(town.hauler, [
-      Stop { trap: town.trap, date: days_ago(30), grease_mm: 50, solids_mm: 25 },
+      Record { trap: town.trap, date: days_ago(30), grease_mm: 50, solids_mm: 25 },
     ])
     expect town.assessment().json_at("supportable_days") == "null"
 

@@ -99,7 +99,7 @@ pub fn days_ago(days: Int) -> Date {
   Date.from_day_number(time.date(Moment.from_ms(checkpoint().at)).day_number() - days)
 }
 
-pub data Stop {
+pub data Record {
   trap: Text,
   date: Date,
   grease_mm: Int = 20,
@@ -107,10 +107,10 @@ pub data Stop {
   liters: Int = 1_000,
 }
 
-pub Stop is Json
+pub Record is Json
 
-pub fn haul(hauler: TestClient, stops: [Stop]) -> Reply {
-  hauler.post("/loads", json.object().put("cleanings", stops).finish())
+pub fn haul(hauler: TestClient, records: [Record]) -> Reply {
+  hauler.post("/loads", json.object().put("cleanings", records).finish())
 }
 
 pub fn Town.receive(self, load: Str, liters: Int = 1_000) -> Reply {
@@ -120,8 +120,8 @@ pub fn Town.receive(self, load: Str, liters: Int = 1_000) -> Reply {
 // Records a cleaning of the town's trap from `age` days ago, on a load of its own.
 pub fn Town.record(self, age: Int, layers_mm: Int) -> Reply {
   solids_mm = layers_mm / 3
-  stop = Stop { trap: @trap, date: days_ago(age), grease_mm: layers_mm - solids_mm, solids_mm }
-  haul(@hauler, [stop])
+  record = Record { trap: @trap, date: days_ago(age), grease_mm: layers_mm - solids_mm, solids_mm }
+  haul(@hauler, [record])
 }
 
 // Records such a cleaning, and the plant's receipt for it.

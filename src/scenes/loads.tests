@@ -1,33 +1,33 @@
 import json
 import tasks
 import server/scenarios
-import ./helpers { Stop, Town, days_ago, haul, in_town, joined }
+import ./helpers { Record, Town, days_ago, haul, in_town, joined }
 
 with scenarios
 
-test "a load adds up its cleanings" {
+test "a load adds up its records" {
   in_town(town => {
-    stops = [
-      Stop { trap: town.trap, date: days_ago(1), liters: 700 },
-      Stop { trap: town.add_trap("oak"), date: days_ago(0), liters: 500 },
+    records = [
+      Record { trap: town.trap, date: days_ago(1), liters: 700 },
+      Record { trap: town.add_trap("oak"), date: days_ago(0), liters: 500 },
     ]
-    expect haul(town.restaurant, stops).status() == 403
+    expect haul(town.restaurant, records).status() == 403
 
-    load = town.plant.get("/loads/{haul(town.hauler, stops).text_at("id")}")
+    load = town.plant.get("/loads/{haul(town.hauler, records).text_at("id")}")
     expect load.int_at("declared_liters") == 1_200
-    expect load.json_at("cleanings") == json.encode(stops)
+    expect load.json_at("cleanings") == json.encode(records)
   })
 }
 
-test "one impossible cleaning refuses the whole load" {
+test "one impossible record refuses the whole load" {
   in_town(town => {
-    good = Stop { trap: town.trap, date: days_ago(0), grease_mm: 990, solids_mm: 10 }
-    other = Stop { trap: town.add_trap("oak"), date: days_ago(0) }
+    good = Record { trap: town.trap, date: days_ago(0), grease_mm: 990, solids_mm: 10 }
+    other = Record { trap: town.add_trap("oak"), date: days_ago(0) }
     for (bad, code) in [
-      (Stop { ..other, trap: "nowhere" }, "unknown_trap"),
-      (Stop { ..other, date: days_ago(-1) }, "future_date"),
-      (Stop { ..other, grease_mm: 991 }, "too_deep"),
-      (Stop { ..good, date: days_ago(30) }, "repeated_trap"),
+      (Record { ..other, trap: "nowhere" }, "unknown_trap"),
+      (Record { ..other, date: days_ago(-1) }, "future_date"),
+      (Record { ..other, grease_mm: 991 }, "too_deep"),
+      (Record { ..good, date: days_ago(30) }, "repeated_trap"),
     ] {
       refusal = haul(town.hauler, [good, bad])
       expect refusal.status() == 400 and refusal.text_at("error") == code
@@ -35,11 +35,11 @@ test "one impossible cleaning refuses the whole load" {
     }
 
     expect haul(town.hauler, []).status() == 400
-    expect haul(town.hauler, [Stop { ..good, liters: 0 }]).status() == 400
-    expect haul(town.hauler, [Stop { ..good, solids_mm: -1 }]).status() == 400
-    expect haul(town.hauler, [Stop { ..good, date: days_ago(20_000) }]).status() == 400
+    expect haul(town.hauler, [Record { ..good, liters: 0 }]).status() == 400
+    expect haul(town.hauler, [Record { ..good, solids_mm: -1 }]).status() == 400
+    expect haul(town.hauler, [Record { ..good, date: days_ago(20_000) }]).status() == 400
     expect haul(town.hauler, [good]).status() == 201
-    expect haul(town.hauler, [Stop { ..good, grease_mm: 989 }]).text_at("error")
+    expect haul(town.hauler, [Record { ..good, grease_mm: 989 }]).text_at("error")
       == "already_recorded"
   })
 }
@@ -47,19 +47,19 @@ test "one impossible cleaning refuses the whole load" {
 test "only its own hauler sees and withdraws a load, which frees its days" {
   in_town(town => {
     rival = joined(town.admin, "rival", "hauler").client
-    stop = Stop { trap: town.trap, date: days_ago(0) }
-    path = "/loads/{haul(town.hauler, [stop]).text_at("id")}"
+    record = Record { trap: town.trap, date: days_ago(0) }
+    path = "/loads/{haul(town.hauler, [record]).text_at("id")}"
     expect rival.get("/loads").int_at("items.size") == 0
     expect rival.get(path).status() == 404 and rival.delete(path).status() == 404
     expect town.hauler.delete(path).status() == 204
-    expect haul(rival, [stop]).status() == 201
+    expect haul(rival, [record]).status() == 201
   })
 }
 
 test "the plant's receipt confirms or disputes a load for good" {
   in_town(town => {
     ids = [2, 1, 0].map(
-      age => haul(town.hauler, [Stop { trap: town.trap, date: days_ago(age) }]).text_at("id")
+      age => haul(town.hauler, [Record { trap: town.trap, date: days_ago(age) }]).text_at("id")
     )
     expect town.hauler.post("/loads/{ids[0]}/receipt", `{"liters":1000}`).status() == 403
     expect town.receive(ids[0], 960).text_at("standing") == "confirmed"
@@ -76,7 +76,7 @@ test "the plant's receipt confirms or disputes a load for good" {
 
 test "when a receipt and a withdrawal race, only one succeeds" {
   in_town(town => {
-    id = haul(town.hauler, [Stop { trap: town.trap, date: days_ago(0) }]).text_at("id")
+    id = haul(town.hauler, [Record { trap: town.trap, date: days_ago(0) }]).text_at("id")
     statuses = simulate(only: [], () => tasks.map_index(2, i => {
       if i == 0 { town.receive(id).status() } else { town.hauler.delete("/loads/{id}").status() }
     }))
@@ -89,12 +89,12 @@ test "a hauler has at most 1,000 loads without a receipt" {
   in_town(town => {
     ids = List.filled_by(
       1_000,
-      age => haul(town.hauler, [Stop { trap: town.trap, date: days_ago(age) }]).text_at("id"),
+      age => haul(town.hauler, [Record { trap: town.trap, date: days_ago(age) }]).text_at("id"),
     )
-    stop = Stop { trap: town.trap, date: days_ago(1_000) }
-    expect haul(town.hauler, [stop]).text_at("error") == "over_quota"
+    record = Record { trap: town.trap, date: days_ago(1_000) }
+    expect haul(town.hauler, [record]).text_at("error") == "over_quota"
     expect town.receive(ids[0]).status() == 200
-    expect haul(town.hauler, [stop]).status() == 201
+    expect haul(town.hauler, [record]).status() == 201
   })
 }
 
@@ -111,11 +111,11 @@ test "the last load that was recorded is listed first, whatever its day" {
 
 test "a load has at most 100 records" {
   in_town(town => {
-    stops = List.filled_by(101, _ => Stop { trap: town.add_trap("elm"), date: days_ago(0) })
-    expect haul(town.hauler, stops).status() == 400
+    records = List.filled_by(101, _ => Record { trap: town.add_trap("elm"), date: days_ago(0) })
+    expect haul(town.hauler, records).status() == 400
     expect town.hauler.get("/loads").int_at("items.size") == 0
-    expect Town { ..town, trap: stops[0].trap }.doubtful_cleanings() == []
-    expect haul(town.hauler, stops[..100]).status() == 201
+    expect Town { ..town, trap: records[0].trap }.doubtful_cleanings() == []
+    expect haul(town.hauler, records[..100]).status() == 201
   })
 }
 

@@ -2,7 +2,7 @@
 // it. So it also notices a fair request that's refused, which no rule of the store would.
 import json
 import server/scenarios { TestClient }
-import ./helpers { Stop, Town, days_ago, haul, in_town, log_in }
+import ./helpers { Town, days_ago, haul, in_town, log_in }
 
 with scenarios
 
@@ -239,7 +239,7 @@ fn Model.haul(edit self, hauler: Hauler, truck: Truck, age: Int, layers_mm: Int)
   day = @today - age
   reply = haul(
     @client(hauler),
-    places.map(at => Stop {
+    places.map(at => helpers.Record {
       trap: @traps[at].id,
       date: days_ago(age),
       grease_mm: layers_mm - 10,

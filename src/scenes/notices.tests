@@ -1,7 +1,7 @@
 import json
 import tasks
 import server/scenarios
-import ./helpers { Stop, Town, days_ago, haul, in_town, on_trial, try_log_in }
+import ./helpers { Record, Town, days_ago, haul, in_town, on_trial, try_log_in }
 
 with scenarios
 
@@ -104,9 +104,9 @@ test "a receipt answers each of its traps' notices, by the interval in force aft
 
     // The first would be current for 90 days, but this reading revokes its trial.
     load = haul(town.hauler, [
-      Stop { trap: town.trap, date: days_ago(31), grease_mm: 900 },
-      Stop { trap: others[0].trap, date: days_ago(30) },
-      Stop { trap: others[1].trap, date: days_ago(0) },
+      Record { trap: town.trap, date: days_ago(31), grease_mm: 900 },
+      Record { trap: others[0].trap, date: days_ago(30) },
+      Record { trap: others[1].trap, date: days_ago(0) },
     ])
     expect town.receive(load.text_at("id"), 3_000).status() == 200
     expect town.notices() == ["open"] and town.due() == ("overdue", -1)

@@ -2,7 +2,7 @@
 import json
 import tasks
 import server/scenarios
-import ./helpers { Stop, Town, days_ago, haul, in_town, on_trial }
+import ./helpers { Record, Town, days_ago, haul, in_town, on_trial }
 
 with scenarios
 
@@ -94,11 +94,11 @@ test "a trap may take a second truckload with the same layers, and that's still 
     for age in [60, 30] { town.clean(age, 75) }
     neighbor.clean(40, 75)
 
-    stop = Stop { trap: town.trap, date: days_ago(0), grease_mm: 150, solids_mm: 50 }
-    expect town.receive(haul(town.hauler, [stop]).text_at("id")).status() == 200
-    stops = [Stop { ..stop, liters: 800 }, Stop { trap: neighbor.trap, date: days_ago(0) }]
-    second = haul(town.hauler, stops)
-    expect second.status() == 201 and second.json_at("cleanings") == json.encode(stops)
+    record = Record { trap: town.trap, date: days_ago(0), grease_mm: 150, solids_mm: 50 }
+    expect town.receive(haul(town.hauler, [record]).text_at("id")).status() == 200
+    records = [Record { ..record, liters: 800 }, Record { trap: neighbor.trap, date: days_ago(0) }]
+    second = haul(town.hauler, records)
+    expect second.status() == 201 and second.json_at("cleanings") == json.encode(records)
     expect town.receive(second.text_at("id"), 1_800).text_at("standing") == "confirmed"
     expect neighbor.due() == ("current", 30)
 
@@ -107,11 +107,11 @@ test "a trap may take a second truckload with the same layers, and that's still 
     expect (found.int_at("periods.1.days"), found.int_at("periods.1.layers_mm")) == (30, 200)
 
     for (grease_mm, solids_mm) in [(149, 51), (149, 50), (150, 51)] {
-      refusal = haul(town.hauler, [Stop { ..stop, grease_mm, solids_mm }])
+      refusal = haul(town.hauler, [Record { ..record, grease_mm, solids_mm }])
       expect refusal.status() == 409 and refusal.text_at("error") == "already_recorded"
     }
 
-    twice = haul(town.hauler, [stop, stop])
+    twice = haul(town.hauler, [record, record])
     expect twice.status() == 400 and twice.text_at("error") == "repeated_trap"
   })
 }

@@ -1,5 +1,5 @@
 import server/scenarios { power_loss }
-import ./helpers { Stop, Town, days_ago, haul, in_town, on_trial, on_trial_for }
+import ./helpers { Record, Town, days_ago, haul, in_town, on_trial, on_trial_for }
 
 with scenarios
 
@@ -71,8 +71,8 @@ test "faster buildup revokes a trial for good, once the plant confirms it" {
   on_trial(start => {
     town = start.after_days(45)
     town.clean(1, 900, received: 500)
-    stop = Stop { trap: town.trap, date: days_ago(0), grease_mm: 100, solids_mm: 26 }
-    load = haul(town.hauler, [stop]).text_at("id")
+    record = Record { trap: town.trap, date: days_ago(0), grease_mm: 100, solids_mm: 26 }
+    load = haul(town.hauler, [record]).text_at("id")
     expect town.standing() == ("trial", 90)
 
     expect town.receive(load).status() == 200
@@ -106,7 +106,7 @@ test "a confirmed exception is revoked when a late cleaning finds the trap over 
 test "a doubtful cleaning holds up confirmation until it's withdrawn" {
   on_trial(start => {
     town = start.after_days(180)
-    mistake = haul(town.hauler, [Stop { trap: town.trap, date: days_ago(10) }]).text_at("id")
+    mistake = haul(town.hauler, [Record { trap: town.trap, date: days_ago(10) }]).text_at("id")
     for age in [90, 0] { town.clean(age, 100) }
     expect town.standing() == ("trial", 90)
     expect town.hauler.delete("/loads/{mistake}").status() == 204
@@ -253,10 +253,11 @@ test "withdrawing a load judges each of its traps by its own cleanings" {
   on_trial(start => {
     traps = four_on_trial(start)
     town = start.after_days(180)
-    mistake = haul(town.hauler, traps.map(trap => Stop { trap, date: days_ago(10) })).text_at("id")
+    mistake =
+      haul(town.hauler, traps.map(trap => Record { trap, date: days_ago(10) })).text_at("id")
 
     // The second trap has another doubtful cleaning, and the third has had only one period.
-    expect haul(town.hauler, [Stop { trap: traps[1], date: days_ago(20) }]).status() == 201
+    expect haul(town.hauler, [Record { trap: traps[1], date: days_ago(20) }]).status() == 201
     for at, trap in traps {
       if at != 2 { Town { ..town, trap }.clean(90, 100) }
       Town { ..town, trap }.clean(0, 100)
@@ -278,14 +279,14 @@ test "a receipt judges each of its traps by its own cleanings" {
 
     // The first is tested twice, the second fills too fast, and the last is over the limit.
     layers = [100, 100, 100, 251]
-    stops = List.filled_by(4, at => Stop {
+    records = List.filled_by(4, at => Record {
       trap: traps[at],
       date: days_ago(0),
       grease_mm: layers[at],
       solids_mm: 0,
     })
 
-    expect town.receive(haul(town.hauler, stops).text_at("id"), 4_000).status() == 200
+    expect town.receive(haul(town.hauler, records).text_at("id"), 4_000).status() == 200
     expect outcomes(town, traps)
       == [("confirmed", 90), ("revoked", 30), ("granted", 90), ("revoked", 30)]
   })

@@ -5,7 +5,7 @@ import server/access_test { Customer }
 import server/request_search
 import server/scenarios { Reply, anonymous, power_loss, start }
 import ./helpers {
-  Stop, Town, days, days_ago, haul, in_town, joined, link, new_town, on_trial, trap_body,
+  Record, Town, days, days_ago, haul, in_town, joined, link, new_town, on_trial, trap_body,
   with_server,
 }
 
@@ -42,7 +42,7 @@ test "each route refuses every role but its own" {
       (
         "POST",
         "/loads",
-        json.object().put("cleanings", [Stop { trap: "x", date: days_ago(0) }]).finish(),
+        json.object().put("cleanings", [Record { trap: "x", date: days_ago(0) }]).finish(),
         "hauler",
       ),
       ("DELETE", "/loads/x", "", "hauler"),
@@ -87,7 +87,7 @@ fn set_up_customer(name: Str) -> Customer {
   id = town.recommended(90)
   expect town.review(id, [town.block(name)]).status() == 200
   expect town.grant(id, 90).status() == 200
-  _ = haul(town.hauler, [Stop { trap: town.trap, date: days_ago(5) }])
+  _ = haul(town.hauler, [Record { trap: town.trap, date: days_ago(5) }])
   second = Town { ..town, trap: town.add_trap("oak") }
   withdrawal = "/requests/{second.ask(60).text_at("id")}/withdrawal"
   expect town.restaurant.post(withdrawal, `{"note":"Not yet."}`).status() == 200
@@ -140,7 +140,7 @@ fn send_receipt(town: Town, load: Str) -> Reply {
 
 test "whatever fails, a receipt and the revocation that it causes are saved together, once" {
   on_trial(town => {
-    load = haul(town.hauler, [Stop { trap: town.trap, date: days_ago(5) }]).text_at("id")
+    load = haul(town.hauler, [Record { trap: town.trap, date: days_ago(5) }]).text_at("id")
     reply = simulate(() => send_receipt(town, load))
 
     is_saved = town.plant.get("/loads/{load}").text_at("standing") == "confirmed"
@@ -158,7 +158,7 @@ test "when a grant races with a receipt for faster buildup, the longer interval 
   in_town(town => {
     town.gather_evidence()
     id = town.recommended(90)
-    load = haul(town.hauler, [Stop { trap: town.trap, date: days_ago(5) }]).text_at("id")
+    load = haul(town.hauler, [Record { trap: town.trap, date: days_ago(5) }]).text_at("id")
     statuses = simulate(only: [], () => tasks.map_index(2, i => {
       if i == 0 { town.receive(load).status() } else { town.grant(id, 90).status() }
     }))

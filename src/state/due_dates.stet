@@ -18,7 +18,7 @@ pub fn State.interval(self, trap_id: Str, today: Date) -> Interval {
 fn State.last_cleaned(self, trap_id: Str) -> Date? {
   claim @is_last_cleaned(trap_id, result)
 
-  for row in @cleanings.all().under(trap_id).reversed() {
+  for row in @records.all().under(trap_id).reversed() {
     invariant every date: Date {
       every id: Text {
         if @reading(trap_id, date, id) is not none {
@@ -59,7 +59,7 @@ pub fn State.due_state(self, trap_id: Str, today: Date) -> DueState {
 
 // Whether a load with no receipt has a record of the trap after `date`, or with none, at all.
 pub fn State.awaits_receipt_after(self, trap_id: Str, date: Date?) -> Bool {
-  for row in @cleanings.all().under(trap_id).reversed() {
+  for row in @records.all().under(trap_id).reversed() {
     if date is some(last) and row.key().1 <= last { break }
     if @load_of(row.value()).standing() == :awaiting_receipt { return true }
   }

@@ -2,14 +2,14 @@
 part of state
 
 // Returns every hauler's records of a trap, oldest first.
-fn State.records(self, trap_id: Str) -> List<Visit> {
+fn State.dated_records(self, trap_id: Str) -> List<Visit> {
   claim every record in result {
     any id: Text { @has_record(trap_id, id, record) }
   }
 
   claim every date: Date {
     every id: Text {
-      if @cleanings.row((trap_id, date, id)) is not none {
+      if @records.row((trap_id, date, id)) is not none {
         any record in result { record.date == date and @has_record(trap_id, id, record) }
       }
     }
@@ -17,7 +17,7 @@ fn State.records(self, trap_id: Str) -> List<Visit> {
 
   claim buildup.are_by_date(result)
 
-  rows = @cleanings.all().under(trap_id).to_list()
+  rows = @records.all().under(trap_id).to_list()
   prove every later in 0..rows.size {
     every at in 0..later { not is_earlier(rows[later].0.1, rows[at].0.1) }
   } by {
@@ -27,11 +27,11 @@ fn State.records(self, trap_id: Str) -> List<Visit> {
     time.epoch_day_is_monotonic(rows[at].0.1, rows[later].0.1)
   }
 
-  prove every (key, cleaning) in rows { @cleanings.row((trap_id, key.1, key.2)) == cleaning }
-  rows.map((((_, date, _), cleaning)) => Visit {
+  prove every (key, record) in rows { @records.row((trap_id, key.1, key.2)) == record }
+  rows.map((((_, date, _), record)) => Visit {
     date,
-    layers_mm: cleaning.grease_mm + cleaning.solids_mm,
-    is_credible: @load_of(cleaning).standing() == :confirmed,
+    layers_mm: record.grease_mm + record.solids_mm,
+    is_credible: @load_of(record).standing() == :confirmed,
   })
 }
 
@@ -49,7 +49,7 @@ pub fn State.visits(self, trap_id: Str) -> List<Visit> {
 
   claim buildup.are_oldest_first(result)
 
-  records = @records(trap_id)
+  records = @dated_records(trap_id)
   visits = buildup.visits_of(records)
   prove every visit in visits {
     every record in records {

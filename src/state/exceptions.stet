@@ -79,7 +79,7 @@ pub fn State.judge_exception(edit self, edit tx: Tx, trap_id: Str) {
   claim @has_same_measurements(old self)
   claim @is_judged(trap_id, time.date(tx.now))
   claim @is_kept_or_judged(old self, trap_id, time.date(tx.now))
-  claim @has_recorded_judgments(old self, tx)
+  claim @has_entered_judgments(old self, tx)
   claim if (old self).is_judged(trap_id, time.date(tx.now)) { identical(self, old self) }
   claim every other: Text {
     if other != trap_id { @exceptions.row(other) == (old @exceptions).row(other) }
@@ -95,23 +95,23 @@ pub fn State.judge_exception(edit self, edit tx: Tx, trap_id: Str) {
   } else {
     prove status is not :lapsed | :revoked(:overdue)
     @set_status(edit tx, trap_id, exception, status, by: tx.user_id, at: tx.now)
-    prove @has_recorded_judgments(old self, tx)
+    prove @has_entered_judgments(old self, tx)
   }
 
   proof same_status_is_due(old self, self, time.date(tx.now))
 }
 
-// Judges the exception of each trap that had one of these cleanings.
-pub fn State.judge_exceptions(edit self, edit tx: Tx, cleanings: [CleaningKey]) {
+// Judges the exception of each trap that had one of these records.
+pub fn State.judge_exceptions(edit self, edit tx: Tx, records: [RecordKey]) {
   spec today = time.date((old tx).now)
   claim @has_same_measurements(old self)
-  claim @has_recorded_judgments(old self, tx)
-  claim every (trap_id, _, _) in cleanings { @is_judged(trap_id, today) }
+  claim @has_entered_judgments(old self, tx)
+  claim every (trap_id, _, _) in records { @is_judged(trap_id, today) }
   claim every trap_id: Text { @is_kept_or_judged(old self, trap_id, today) }
 
-  for done, (trap_id, _, _) in cleanings {
-    invariant @has_recorded_judgments(old self, tx)
-    invariant every at in 0..done { @is_judged(cleanings[at].0, today) }
+  for done, (trap_id, _, _) in records {
+    invariant @has_entered_judgments(old self, tx)
+    invariant every at in 0..done { @is_judged(records[at].0, today) }
     invariant every id: Text { @is_kept_or_judged(old self, id, today) }
 
     spec was = self
@@ -135,7 +135,7 @@ fn State.save_ending(
   proved require status is :lapsed | :revoked(:overdue)
   proved require @spec_is_first_day_without(trap_id, exception, day)
     and not is_earlier(time.date(tx.now), day)
-  claim @has_recorded_judgments(old self, tx)
+  claim @has_entered_judgments(old self, tx)
   claim every id: Text {
     @exceptions.row(id)
       == if id == trap_id { Exception { ..exception, status } } else { (old @exceptions).row(id) }
@@ -155,7 +155,7 @@ fn State.save_ending(
   proof same_endings(old self, self, time.date(tx.now))
   prove @spec_is_first_day_without(trap_id, exception, day)
   prove @is_signed(old self, tx, trap_id, added)
-  prove @records_status(old self, trap_id, added)
+  prove @is_status_given(old self, trap_id, added)
 }
 
 // Revokes a trap's exception in the name of the caller, who is a supervisor.

@@ -2,7 +2,7 @@
 part of state
 
 // Adds the step that the caller has just taken on a request.
-pub fn State.record(edit self, edit tx: Tx, trap_id: Str, request_id: Str, take entry: Entry) {
+pub fn State.add_step(edit self, edit tx: Tx, trap_id: Str, request_id: Str, take entry: Entry) {
   @add_event(edit tx, trap_id, Event { at: tx.now, by: tx.user_id, request: request_id, entry })
 }
 

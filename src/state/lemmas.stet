@@ -300,13 +300,13 @@ pub spec fn State.is_signed(self, was: State, tx: Tx, trap_id: Str, event: Event
 
 // Whether the history has all that `was` had, and beyond that just one event for each exception
 // that changed.
-spec fn State.has_recorded_judgments(self, was: State, tx: Tx) -> Bool {
+spec fn State.has_entered_judgments(self, was: State, tx: Tx) -> Bool {
   @history.has_same_origin(was.history)
     and (every key: (Text, Text) {
       if was.history.row(key) is not none {
         @history.row(key) == was.history.row(key)
       } else if @history.row(key) is some(event) {
-        @is_signed(was, tx, key.0, event) and @records_status(was, key.0, event)
+        @is_signed(was, tx, key.0, event) and @is_status_given(was, key.0, event)
       }
     })
     and (every key: (Text, Text) {

@@ -1,15 +1,15 @@
-// Adding and removing a load with its cleanings, and acting on its receipt.
+// Adding and removing a load with its records, and acting on its receipt.
 part of state
 
-// Returns the key of each cleaning on a load.
-pub fn State.cleanings_on(self, load_id: Str) -> List<CleaningKey> {
-  claim every key: CleaningKey { result.has(key) == (@cleanings.row(key)?.load == load_id) }
+// Returns the key of each record on a load.
+pub fn State.records_on(self, load_id: Str) -> List<RecordKey> {
+  claim every key: RecordKey { result.has(key) == (@records.row(key)?.load == load_id) }
 
-  @cleanings.all_with_key(it => it.load, load_id).keys()
+  @records.all_with_key(it => it.load, load_id).keys()
 }
 
-fn State.load_of(self, cleaning: Cleaning) -> Load {
-  @loads.get(cleaning.load) else panic("a cleaning goes when its load does")
+fn State.load_of(self, record: Record) -> Load {
+  @loads.get(record.load) else panic("a record goes when its load does")
 }
 
 // Whether these layers differ from any that the hauler has recorded for the trap on that day.
@@ -23,19 +23,19 @@ pub fn State.contradicts(
 ) -> Bool {
   claim result == @has_other_layers(hauler, trap_id, date, grease_mm, solids_mm)
 
-  for row in @cleanings.all().under((trap_id, date)) {
+  for row in @records.all().under((trap_id, date)) {
     invariant every id: Text {
-      if @cleanings.row((trap_id, date, id)) is some(other)
+      if @records.row((trap_id, date, id)) is some(other)
           and (other.grease_mm != grease_mm or other.solids_mm != solids_mm)
           and @loads.row(other.load)?.hauler == hauler {
         _rest.rows_left().get((trap_id, date, id)) is not none
       }
     }
 
-    cleaning = row.value()
-    if cleaning.grease_mm == grease_mm and cleaning.solids_mm == solids_mm { continue }
-    if @load_of(cleaning).hauler == hauler {
-      prove @cleanings.row((trap_id, date, row.key().2)) == cleaning
+    record = row.value()
+    if record.grease_mm == grease_mm and record.solids_mm == solids_mm { continue }
+    if @load_of(record).hauler == hauler {
+      prove @records.row((trap_id, date, row.key().2)) == record
       return true
     }
   }
@@ -43,22 +43,22 @@ pub fn State.contradicts(
   false
 }
 
-// Adds the caller's load, whose volume is the total of these cleanings.
-pub fn State.add_load(edit self, tx: Tx, id: Str, rows: [(CleaningKey, Cleaning)]) -> Load {
-  proved require every (_, cleaning) in rows { cleaning.load == id }
-  claim every (key, cleaning) in rows { @cleanings.row(key) == cleaning }
-  claim every key: CleaningKey {
-    @cleanings.row(key) == (old @cleanings).row(key)
-      or ((old @cleanings).row(key) is none and any row in rows { row.0 == key })
+// Adds the caller's load, whose volume is the total of these records.
+pub fn State.add_load(edit self, tx: Tx, id: Str, rows: [(RecordKey, Record)]) -> Load {
+  proved require every (_, record) in rows { record.load == id }
+  claim every (key, record) in rows { @records.row(key) == record }
+  claim every key: RecordKey {
+    @records.row(key) == (old @records).row(key)
+      or ((old @records).row(key) is none and any row in rows { row.0 == key })
   }
 
   claim if (old self).has_true_volumes() { @has_true_volumes() }
   claim every trap_id: Text { @has_no_new_evidence(old self, trap_id) }
 
-  for done, (key, cleaning) in rows {
-    invariant every each: CleaningKey {
-      @cleanings.row(each) == (old @cleanings).row(each)
-        or ((old @cleanings).row(each) is none and any at in 0..done { rows[at].0 == each })
+  for done, (key, record) in rows {
+    invariant every each: RecordKey {
+      @records.row(each) == (old @records).row(each)
+        or ((old @records).row(each) is none and any at in 0..done { rows[at].0 == each })
     }
 
     invariant @liters_on(id) == (old self).liters_on(id) + rows[..done].sum(row => row.1.liters)
@@ -66,26 +66,26 @@ pub fn State.add_load(edit self, tx: Tx, id: Str, rows: [(CleaningKey, Cleaning)
       if other != id { @liters_on(other) == (old self).liters_on(other) }
     }
 
-    @cleanings.insert(key, cleaning)
+    @records.insert(key, record)
   }
 
   declared_liters = rows.sum(row => row.1.liters)
   load = Load { hauler: tx.user_id, recorded_at: tx.now, declared_liters }
   @loads.insert(id, load)
 
-  // The new cleanings are all on this load, which has no receipt.
-  prove every key: CleaningKey {
-    @cleanings.row(key) == (old @cleanings).row(key) or @cleanings.row(key)?.load == id
+  // The new records are all on this load, which has no receipt.
+  prove every key: RecordKey {
+    @records.row(key) == (old @records).row(key) or @records.row(key)?.load == id
   }
 
   load
 }
 
-// Removes a load with its cleanings, and returns the key of each.
-pub fn State.remove_load(edit self, id: Str) -> List<CleaningKey> {
-  claim every key: CleaningKey { result.has(key) == ((old @cleanings).row(key)?.load == id) }
-  claim every key: CleaningKey {
-    @cleanings.row(key) == if result.has(key) { none } else { (old @cleanings).row(key) }
+// Removes a load with its records, and returns the key of each.
+pub fn State.remove_load(edit self, id: Str) -> List<RecordKey> {
+  claim every key: RecordKey { result.has(key) == ((old @records).row(key)?.load == id) }
+  claim every key: RecordKey {
+    @records.row(key) == if result.has(key) { none } else { (old @records).row(key) }
   }
 
   claim if (old self).has_true_volumes() { @has_true_volumes() }
@@ -93,20 +93,20 @@ pub fn State.remove_load(edit self, id: Str) -> List<CleaningKey> {
     every trap_id: Text { @has_no_new_evidence(old self, trap_id) }
   }
 
-  keys = @cleanings_on(id)
+  keys = @records_on(id)
   for done, key in keys {
-    invariant every each: CleaningKey {
-      @cleanings.row(each) == if keys[..done].has(each) { none } else { (old @cleanings).row(each) }
+    invariant every each: RecordKey {
+      @records.row(each) == if keys[..done].has(each) { none } else { (old @records).row(each) }
     }
 
     invariant every other: Text {
       if other != id { @liters_on(other) == (old self).liters_on(other) }
     }
 
-    @cleanings.remove(key)
+    @records.remove(key)
   }
 
-  prove every key: CleaningKey { @cleanings.row(key)?.load != id }
+  prove every key: RecordKey { @records.row(key)?.load != id }
   prove @liters_on(id) == 0
   @loads.remove(id)
   keys
@@ -115,7 +115,7 @@ pub fn State.remove_load(edit self, id: Str) -> List<CleaningKey> {
 // Saves a load that now has its receipt, and acts on the new evidence.
 pub fn State.receive(edit self, edit tx: Tx, id: Str, load: Load) {
   spec today = time.date((old tx).now)
-  claim @has_recorded_judgments(old self, tx)
+  claim @has_entered_judgments(old self, tx)
   claim every trap_id: Text { @is_kept_or_judged(old self, trap_id, today) }
   claim @is_all_judged(old self, id, today)
   claim @is_all_answered(id, today)
@@ -133,12 +133,12 @@ pub fn State.receive(edit self, edit tx: Tx, id: Str, load: Load) {
   }
 
   @loads.put(id, load)
-  cleanings = @cleanings_on(id)
-  @judge_exceptions(edit tx, cleanings)
+  records = @records_on(id)
+  @judge_exceptions(edit tx, records)
 
   // This comes second, as it goes by the interval that's in force after the receipt.
   spec judged = self
-  @answer_notices(cleanings, time.date(tx.now))
+  @answer_notices(records, time.date(tx.now))
   proof same_status_is_due(judged, self, time.date(tx.now))
   proof same_endings(judged, self, time.date(tx.now))
   proof same_traps_are_current(judged, self, time.date(tx.now))

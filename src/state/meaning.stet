@@ -4,7 +4,7 @@
 part of state
 
 pub spec fn State.is_recorded(self, trap_id: Str, date: Date) -> Bool {
-  any id: Text { @cleanings.row((trap_id, date, id)) is not none }
+  any id: Text { @records.row((trap_id, date, id)) is not none }
 }
 
 // Whether one of the hauler's loads, whatever its standing, has a record of the trap for that day
@@ -18,22 +18,22 @@ pub spec fn State.has_other_layers(
   solids_mm: Int,
 ) -> Bool {
   any id: Text {
-    @cleanings.row((trap_id, date, id)) is some(cleaning)
-      and @loads.row(cleaning.load)?.hauler == hauler
-      and (cleaning.grease_mm != grease_mm or cleaning.solids_mm != solids_mm)
+    @records.row((trap_id, date, id)) is some(record)
+      and @loads.row(record.load)?.hauler == hauler
+      and (record.grease_mm != grease_mm or record.solids_mm != solids_mm)
   }
 }
 
 // The grease and solids in one record, if it's there and the plant confirmed its load.
 pub spec fn State.reading(self, trap_id: Str, date: Date, id: Str) -> Int? {
-  cleaning = try @cleanings.row((trap_id, date, id))
-  load = try @loads.row(cleaning.load)
-  if load.standing() == :confirmed { cleaning.grease_mm + cleaning.solids_mm } else { none }
+  record = try @records.row((trap_id, date, id))
+  load = try @loads.row(record.load)
+  if load.standing() == :confirmed { record.grease_mm + record.solids_mm } else { none }
 }
 
 // Whether `record` shows the row with this id, and is credible just if that has a reading.
 spec fn State.has_record(self, trap_id: Str, id: Str, record: Visit) -> Bool {
-  @cleanings.row((trap_id, record.date, id)) is not none
+  @records.row((trap_id, record.date, id)) is not none
     and @reading(trap_id, record.date, id)
       == if record.is_credible { record.layers_mm } else { none }
 }
@@ -294,7 +294,7 @@ pub spec fn State.has_only_tried_exceptions(self) -> Bool {
 
 // Whether each reading in `was` is still there, and the same.
 pub spec fn State.keeps_readings_of(self, was: State) -> Bool {
-  every key: CleaningKey {
+  every key: RecordKey {
     if was.reading(key.0, key.1, key.2) is some(found) { @reading(key.0, key.1, key.2) == found }
   }
 }
@@ -318,22 +318,22 @@ pub spec fn State.is_judged(self, trap_id: Str, today: Date) -> Bool {
 
 // Whether that's so of each trap that the load had in `was`.
 pub spec fn State.is_all_judged(self, was: State, load_id: Str, today: Date) -> Bool {
-  every key: CleaningKey {
-    if was.cleanings.row(key)?.load == load_id { @is_judged(key.0, today) }
+  every key: RecordKey {
+    if was.records.row(key)?.load == load_id { @is_judged(key.0, today) }
   }
 }
 
 pub spec fn State.has_same_measurements(self, other: State) -> Bool {
   identical(@traps, other.traps)
     and identical(@loads, other.loads)
-    and identical(@cleanings, other.cleanings)
+    and identical(@records, other.records)
 }
 
 pub spec fn State.liters_on(self, load_id: Str) -> Int {
-  @cleanings.sum(cleaning => if cleaning.load == load_id { cleaning.liters } else { 0 })
+  @records.sum(record => if record.load == load_id { record.liters } else { 0 })
 }
 
-// Whether the volume that each receipt is compared with is the total of that load's cleanings.
+// Whether the volume that each receipt is compared with is the total of that load's records.
 pub spec fn State.has_true_volumes(self) -> Bool {
   every id: Text { @liters_on(id) == (@loads.row(id)?.declared_liters else 0) }
 }
@@ -345,9 +345,9 @@ pub spec fn State.is_answerable(self, key: (Text, Text), today: Date) -> Bool {
 
 // Whether no trap on the load has such a notice.
 pub spec fn State.is_all_answered(self, load_id: Str, today: Date) -> Bool {
-  every key: CleaningKey {
+  every key: RecordKey {
     every id: Text {
-      if @cleanings.row(key)?.load == load_id { not @is_answerable((key.0, id), today) }
+      if @records.row(key)?.load == load_id { not @is_answerable((key.0, id), today) }
     }
   }
 }

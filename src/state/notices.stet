@@ -22,11 +22,10 @@ pub fn State.has_open_notice(self, trap_id: Str, today: Date) -> Bool {
   @notices_on(trap_id).any(notice => notice.status_on(today) == :open)
 }
 
-// Answers the open notice of each trap that had one of these cleanings, if the trap is current.
-fn State.answer_notices(edit self, cleanings: [CleaningKey], today: Date) {
+// Answers the open notice of each trap that had one of these records, if the trap is current.
+fn State.answer_notices(edit self, records: [RecordKey], today: Date) {
   claim every key: (Text, Text) {
-    if (any cleaning in cleanings { cleaning.0 == key.0 })
-        and (old self).is_answerable(key, today) {
+    if (any record in records { record.0 == key.0 }) and (old self).is_answerable(key, today) {
       (old @notices).row(key) is some(notice)
         and @notices.row(key) == Notice { ..notice, is_answered: true }
     } else {
@@ -34,7 +33,7 @@ fn State.answer_notices(edit self, cleanings: [CleaningKey], today: Date) {
     }
   }
 
-  keys = cleanings.flat_map(((trap_id, _, _)) => @notices_to_answer(trap_id, today))
+  keys = records.flat_map(((trap_id, _, _)) => @notices_to_answer(trap_id, today))
   for done, key in keys {
     invariant every each: (Text, Text) {
       if keys[..done].has(each) and (old @notices).row(each) is some(notice) {

@@ -15,7 +15,7 @@ pub State is saved_state.Stored {
       blockages: _,
       traps: _,
       loads: _,
-      cleanings: _,
+      records: _,
       requests: _,
       exceptions: _,
       history: _,

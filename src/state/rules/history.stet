@@ -8,7 +8,7 @@ fn check_history_rules(before: State, after: State, edit tx: Tx) {
   proved require kept_history_stays
 
   // Rule 8: no step is left out.
-  steps_are_recorded = after.requests.all_changes(
+  steps_are_entered = after.requests.all_changes(
     before.requests,
     (id, old_request, new_request) => {
       now = new_request else return false
@@ -16,12 +16,12 @@ fn check_history_rules(before: State, after: State, edit tx: Tx) {
     },
   )
 
-  kept_steps_are_recorded =
-    tx.keeps_rule("each step on a request enters the history", steps_are_recorded)
-  proved require kept_steps_are_recorded
+  kept_steps_are_entered =
+    tx.keeps_rule("each step on a request enters the history", steps_are_entered)
+  proved require kept_steps_are_entered
 
   // Rule 8: no change of status is left out.
-  statuses_are_recorded = after.exceptions.all_changes(
+  statuses_are_entered = after.exceptions.all_changes(
     before.exceptions,
     (trap_id, _, new_exception) => {
       now = new_exception else return false
@@ -30,11 +30,11 @@ fn check_history_rules(before: State, after: State, edit tx: Tx) {
     },
   )
 
-  kept_statuses_are_recorded = tx.keeps_rule(
+  kept_statuses_are_entered = tx.keeps_rule(
     "each confirmation, revocation and lapse enters the history",
-    statuses_are_recorded,
+    statuses_are_entered,
   )
-  proved require kept_statuses_are_recorded
+  proved require kept_statuses_are_entered
 
   // Rule 8: nothing is made up.
   history_is_true = after.history.all_changes(before.history, ((trap_id, _), _, new_event) => {
@@ -48,8 +48,8 @@ fn check_history_rules(before: State, after: State, edit tx: Tx) {
     }
 
     is_signed
-      and (after.records_step(before, trap_id, event)
-        or after.records_status(before, trap_id, event))
+      and (after.is_step_taken(before, trap_id, event)
+        or after.is_status_given(before, trap_id, event))
   })
 
   kept_history_is_true =
@@ -87,24 +87,24 @@ fn State.has_new_event(self, before: State, trap_id: Str, request_id: Str, entry
     every id: Text {
       if before.history.row((trap_id, id)) is none
           and @history.row((trap_id, id)) is some(event)
-          and event.records(request_id, entry) {
+          and event.matches(request_id, entry) {
         result
       }
     }
   }
 
   not @history.all_changes(before.history, ((id, _), _, event) => {
-    not (id == trap_id and event is some(added) and added.records(request_id, entry))
+    not (id == trap_id and event is some(added) and added.matches(request_id, entry))
   })
 }
 
 // Whether `event` is a step that this change took on one of the trap's requests.
-fn State.records_step(self, before: State, trap_id: Str, event: Event) -> Bool {
+fn State.is_step_taken(self, before: State, trap_id: Str, event: Event) -> Bool {
   now = @requests.get(event.request) else return false
   previous = before.requests.get(event.request)
   now.trap == trap_id
     and previous != now
-    and event.records(event.request, @entry_for_step(previous, now))
+    and event.matches(event.request, @entry_for_step(previous, now))
 }
 
 fn State.entry_for_step(self, previous: ExceptionRequest?, now: ExceptionRequest) -> Entry {
@@ -125,9 +125,9 @@ fn State.entry_for_step(self, previous: ExceptionRequest?, now: ExceptionRequest
 }
 
 // Whether `event` is the status that this change gave the trap's exception.
-fn State.records_status(self, before: State, trap_id: Str, event: Event) -> Bool {
+fn State.is_status_given(self, before: State, trap_id: Str, event: Event) -> Bool {
   now = @exceptions.get(trap_id) else return false
   now.status != :trial
     and before.exceptions.get(trap_id) != now
-    and event.records(now.request, history.entry_for(now.status))
+    and event.matches(now.request, history.entry_for(now.status))
 }

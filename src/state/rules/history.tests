@@ -1,5 +1,5 @@
 // Returns who may make the edit while adding just these entries to the trap's history.
-fn who_may_record(before: State, entries: [Entry], make_edit: fn(edit State)) -> List<Text> {
+fn who_may_enter(before: State, entries: [Entry], make_edit: fn(edit State)) -> List<Text> {
   who_may_as(before, (state, account) => {
     make_edit(edit state)
     for at, entry in entries {
@@ -15,13 +15,13 @@ test "history is never rewritten" {
 test "a step is saved with its own entry in the history, and no other" {
   before = with_evidence()
   right = Entry { step: :recommended, days: 60, note: "It fills slowly." }
-  expect who_may_record(before, [right], state => recommend(edit state)) == ["inspector"]
-  expect who_may_record(before, [], state => recommend(edit state)) == []
-  expect who_may_record(before, [right], _ => {}) == []
-  expect who_may_record(before, [right, right], state => recommend(edit state)) == []
+  expect who_may_enter(before, [right], state => recommend(edit state)) == ["inspector"]
+  expect who_may_enter(before, [], state => recommend(edit state)) == []
+  expect who_may_enter(before, [right], _ => {}) == []
+  expect who_may_enter(before, [right, right], state => recommend(edit state)) == []
   for wrong in [Entry { ..right, days: 90 }, Entry { step: :denied }, Entry { step: :confirmed }] {
-    expect who_may_record(before, [wrong], state => recommend(edit state)) == []
-    expect who_may_record(before, [right, wrong], state => recommend(edit state)) == []
+    expect who_may_enter(before, [wrong], state => recommend(edit state)) == []
+    expect who_may_enter(before, [right, wrong], state => recommend(edit state)) == []
   }
 }
 
@@ -45,14 +45,14 @@ test "an entry says who took the step, when, and on which trap's request" {
 }
 
 test "a revocation is saved with its reason in the history" {
-  for (recorded, allowed) in [
+  for (entered, allowed) in [
     (some(Entry { step: :revoked, reason: :by_supervisor }), "supervisor"),
     (some(Entry { step: :revoked, reason: :over_limit }), ""),
     (none, ""),
   ] {
     found = who_may_as(on_trial(), (state, account) => {
       set_status(edit state, :revoked(:by_supervisor))
-      if recorded is some(entry) {
+      if entered is some(entry) {
         state.history.insert(("trap", "new"), event_by(account, entry))
       }
     })

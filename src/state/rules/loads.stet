@@ -1,4 +1,4 @@
-// The rules on loads and their cleanings, and on what has to be saved with a receipt.
+// The rules on loads and their records, and on what has to be saved with a receipt.
 part of state
 
 fn check_load_rules(before: State, after: State, edit tx: Tx) {
@@ -25,47 +25,41 @@ fn check_load_rules(before: State, after: State, edit tx: Tx) {
   proved require kept_loads_take_two
 
   // Rules 1 and 6.
-  goes_with_load =
-    after.cleanings.all_old_rows(before.cleanings, row => not after.loads.has(row.load))
-  comes_with_load = after.cleanings.all_new_values(
-    before.cleanings,
+  goes_with_load = after.records.all_old_rows(before.records, row => not after.loads.has(row.load))
+  comes_with_load = after.records.all_new_values(
+    before.records,
     row => row.load,
     id => after.loads.has(id) and not before.loads.has(id),
   )
 
-  kept_cleanings_follow_loads = tx.keeps_rule(
-    "a cleaning comes and goes only with its load",
-    goes_with_load and comes_with_load,
-  )
-  proved require kept_cleanings_follow_loads
+  kept_records_follow_loads =
+    tx.keeps_rule("a record comes and goes only with its load", goes_with_load and comes_with_load)
+  proved require kept_records_follow_loads
 
   // Rule 5. One that's dated ahead could confirm a trial that was granted after it was measured.
-  cleanings_are_possible = after.cleanings.all_changes(
-    before.cleanings,
-    ((trap_id, date, _), _, row) => {
-      cleaning = row else return true
-      trap = after.traps.get(trap_id) else return false
-      date <= today and cleaning.grease_mm + cleaning.solids_mm <= trap.depth_mm
-    },
-  )
-
-  kept_cleanings_are_possible =
-    tx.keeps_rule("a cleaning's day has come, and its layers fit its trap", cleanings_are_possible)
-  proved require kept_cleanings_are_possible
-
-  // Rule 1. Otherwise a single receipt could vouch for a trap's whole history.
-  one_visit_each = after.loads.all_changes(before.loads, (id, _, _) => {
-    not has_a_trap_twice(after.cleanings_on(id).filter(key => not before.cleanings.has(key)))
+  records_are_possible = after.records.all_changes(before.records, ((trap_id, date, _), _, row) => {
+    record = row else return true
+    trap = after.traps.get(trap_id) else return false
+    date <= today and record.grease_mm + record.solids_mm <= trap.depth_mm
   })
 
-  kept_one_visit_each =
-    tx.keeps_rule("a load has one cleaning of each of its traps", one_visit_each)
-  proved require kept_one_visit_each
+  kept_records_are_possible =
+    tx.keeps_rule("a record's day has come, and its layers fit its trap", records_are_possible)
+  proved require kept_records_are_possible
+
+  // Rule 1. Otherwise a single receipt could vouch for a trap's whole history.
+  one_record_each = after.loads.all_changes(before.loads, (id, _, _) => {
+    not has_a_trap_twice(after.records_on(id).filter(key => not before.records.has(key)))
+  })
+
+  kept_one_record_each =
+    tx.keeps_rule("a load has one record of each of its traps", one_record_each)
+  proved require kept_one_record_each
 
   // "Records and loads" in NOTES.md.
-  records_agree = after.cleanings.all_changes(before.cleanings, ((trap_id, date, _), _, row) => {
-    cleaning = row else return true
-    not before.contradicts(tx.user_id, trap_id, date, cleaning.grease_mm, cleaning.solids_mm)
+  records_agree = after.records.all_changes(before.records, ((trap_id, date, _), _, row) => {
+    record = row else return true
+    not before.contradicts(tx.user_id, trap_id, date, record.grease_mm, record.solids_mm)
   })
 
   kept_records_agree =
@@ -73,15 +67,15 @@ fn check_load_rules(before: State, after: State, edit tx: Tx) {
   proved require kept_records_agree
 
   // Rule 1. This is proved with `has_true_volumes`, at the end of `State.rules`.
-  loads_add_up = after.cleanings.totals_match(
-    before.cleanings,
-    key: cleaning => cleaning.load,
-    amount: cleaning => cleaning.liters,
+  loads_add_up = after.records.totals_match(
+    before.records,
+    key: record => record.load,
+    amount: record => record.liters,
     totals: after.loads,
     totals_before: before.loads,
     total: load => load.declared_liters,
   )
-  tx.guard_rule("a load's volume is the total of its cleanings", loads_add_up)
+  tx.guard_rule("a load's volume is the total of its records", loads_add_up)
 
   // Rules 2 and 5. A judged exception is within the days to the limit, so this keeps it there as
   // evidence comes.
@@ -105,12 +99,12 @@ fn check_load_rules(before: State, after: State, edit tx: Tx) {
   proved require kept_receipts_answer
 }
 
-fn has_a_trap_twice(keys: [CleaningKey]) -> Bool {
+fn has_a_trap_twice(keys: [RecordKey]) -> Bool {
   claim result == any first in keys {
     any second in keys { first.0 == second.0 and first != second }
   }
 
-  var by_trap = Map<Text, CleaningKey>()
+  var by_trap = Map<Text, RecordKey>()
   for done, key in keys {
     invariant every at in 0..done { by_trap.get(keys[at].0) == keys[at] }
     invariant every id: Text {
@@ -127,13 +121,13 @@ fn has_a_trap_twice(keys: [CleaningKey]) -> Bool {
 fn State.has_judged_all(self, before: State, load_id: Str, today: Date) -> Bool {
   claim result == @is_all_judged(before, load_id, today)
 
-  before.cleanings_on(load_id).all(((trap_id, _, _)) => @is_up_to_date(trap_id, today))
+  before.records_on(load_id).all(((trap_id, _, _)) => @is_up_to_date(trap_id, today))
 }
 
 fn State.has_answered_all(self, load_id: Str, today: Date) -> Bool {
   claim result == @is_all_answered(load_id, today)
 
-  for (trap_id, _, _) in @cleanings_on(load_id) {
+  for (trap_id, _, _) in @records_on(load_id) {
     if @has_open_notice(trap_id, today) and @due_state(trap_id, today) == :current { return false }
   }
 

@@ -17,11 +17,10 @@ test "only its hauler adds or withdraws a load" {
   }) == []
 }
 
-test "a cleaning comes and goes only with its load, whose volume is their total" {
-  extra = Cleaning { load: "pending", grease_mm: 0, solids_mm: 0, liters: 0 }
-  expect who_may(state => state.cleanings.insert(key_on(300), extra)) == []
-  expect who_may(state => state.cleanings.put(key_on(200), Cleaning { ..extra, liters: 1_000 }))
-    == []
+test "a record comes and goes only with its load, whose volume is their total" {
+  extra = Record { load: "pending", grease_mm: 0, solids_mm: 0, liters: 0 }
+  expect who_may(state => state.records.insert(key_on(300), extra)) == []
+  expect who_may(state => state.records.put(key_on(200), Record { ..extra, liters: 1_000 })) == []
 
   expect who_may(state => state.loads.remove("pending")) == []
   expect who_may(state => {
@@ -30,40 +29,40 @@ test "a cleaning comes and goes only with its load, whose volume is their total"
   }) == []
 }
 
-test "the cleanings on a load with a receipt never change" {
+test "the records on a load with a receipt never change" {
   key = key_on(0)
   expect who_may(state => {
-    expect state.cleanings.update(key, row => { row.grease_mm = 0 })
+    expect state.records.update(key, row => { row.grease_mm = 0 })
   }) == []
 
   expect who_may(state => {
-    state.cleanings.insert(key_on(1), state.cleanings.get(key) else panic("it's there"))
-    state.cleanings.remove(key)
+    state.records.insert(key_on(1), state.records.get(key) else panic("it's there"))
+    state.records.remove(key)
   }) == []
 }
 
-test "a cleaning's day has come, and its layers fit its trap" {
+test "a record's day has come, and its layers fit its trap" {
   expect who_may(state => add_load(edit state, "new", 400)) == ["hauler"]
   expect who_may(state => add_load(edit state, "new", 401)) == []
   for (grease_mm, allowed) in [(960, "hauler"), (961, "")] {
     found = who_may(state => {
       add_load(edit state, "new", 300)
-      expect state.cleanings.update(key_on(300), row => { row.grease_mm = grease_mm })
+      expect state.records.update(key_on(300), row => { row.grease_mm = grease_mm })
     })
 
     expect found.join(" ") == allowed
   }
 }
 
-test "a load has one cleaning of each of its traps" {
+test "a load has one record of each of its traps" {
   var before = example()
   before.traps.insert("second", example_trap())
   on_day = each(300, 330)
   for (trap_id, allowed) in [("second", "hauler"), ("trap", "")] {
     found = who_may_after(before, state => {
       add_load(edit state, "new", 300)
-      extra = Cleaning { load: "new", grease_mm: 0, solids_mm: 0, liters: 0 }
-      state.cleanings.insert((trap_id, day(on_day), "extra"), extra)
+      extra = Record { load: "new", grease_mm: 0, solids_mm: 0, liters: 0 }
+      state.records.insert((trap_id, day(on_day), "extra"), extra)
     })
 
     expect found.join(" ") == allowed
@@ -84,8 +83,8 @@ test "a hauler's records of a trap for a day have the same layers, whatever anot
   ] {
     found = who_may_after(before, state => {
       state.loads.insert("new", Load { hauler, recorded_at: Moment.epoch(), declared_liters: 0 })
-      extra = Cleaning { load: "new", grease_mm, solids_mm, liters: 0 }
-      state.cleanings.insert(("trap", day(on_day), "new"), extra)
+      extra = Record { load: "new", grease_mm, solids_mm, liters: 0 }
+      state.records.insert(("trap", day(on_day), "new"), extra)
     })
 
     expect found.join(" ") == allowed
@@ -120,7 +119,7 @@ test "a withdrawal has to confirm a trial that the load was holding up" {
 test "a receipt has to revoke an exception if the trap was over the limit" {
   var before = late_in_trial()
   add_load(edit before, "late", 390)
-  expect before.cleanings.update(key_on(390), cleaning => { cleaning.grease_mm = 211 })
+  expect before.records.update(key_on(390), record => { record.grease_mm = 211 })
   expect_due(before, "plant", :revoked(:over_limit), state => receive(edit state, "late"))
 }
 
