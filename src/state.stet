@@ -12,7 +12,7 @@ import time { Date }
 import server/saved_state { Tx }
 import server/store
 import ./core/approval { ExceptionRequest, Facts }
-import ./core/buildup { Evidence, Period, Visit, is_earlier }
+import ./core/buildup { Cleaning, DatedRecord, Evidence, Period, is_earlier }
 import ./core/due { Due, DueState }
 import ./core/hauling { Load, Record }
 import ./core/history { Entry, Event }

@@ -15,10 +15,13 @@ const max_age_days = 730
 
 pub type TotalMm = Int where 0 <= it <= 40_000
 
-// A cleaning, or one hauler's record of it. A record is credible if the plant confirmed its load.
-pub data Visit { date: Date, layers_mm: TotalMm, is_credible: Bool }
+// What the evidence needs of one load's record. It's credible if the plant confirmed that load.
+pub data DatedRecord { date: Date, layers_mm: TotalMm, is_credible: Bool }
 
-// The time from one credible visit to the next, and the layers found at its end.
+// All of a trap's records of one day, taken together. It's credible if any of them is.
+pub data Cleaning { date: Date, layers_mm: TotalMm, is_credible: Bool }
+
+// The time from one credible cleaning to the next, and the layers found at its end.
 //
 // It's clear if no doubtful cleaning was recorded inside it. Otherwise the trap may have been
 // emptied partway, and be filling faster than the period shows. Such a period still limits the
@@ -39,118 +42,130 @@ pub spec fn Period.surrounds(self, date: Date) -> Bool {
 }
 
 // So no two are on the same day.
-pub spec fn are_oldest_first(visits: [Visit]) -> Bool {
-  every later in 0..visits.size {
-    every at in 0..later { is_earlier(visits[at].date, visits[later].date) }
+pub spec fn are_oldest_first(cleanings: [Cleaning]) -> Bool {
+  every later in 0..cleanings.size {
+    every at in 0..later { is_earlier(cleanings[at].date, cleanings[later].date) }
   }
 }
 
 // Oldest first, but several may share a day.
-pub spec fn are_by_date(records: [Visit]) -> Bool {
+pub spec fn are_by_date(records: [DatedRecord]) -> Bool {
   every later in 0..records.size {
     every at in 0..later { not is_earlier(records[later].date, records[at].date) }
   }
 }
 
 // A trap's records of one day are one cleaning, which goes by the deepest credible reading.
-pub fn visits_of(records: [Visit]) -> List<Visit> {
+pub fn cleanings_of(records: [DatedRecord]) -> List<Cleaning> {
   proved require are_by_date(records)
 
   claim are_oldest_first(result)
-  claim every visit in result { records.has(visit) }
-  claim every record in records {
-    any visit in result { visit.covers(record) }
+  claim every cleaning in result {
+    any record in records { cleaning.goes_by(record) }
   }
 
-  var visits = List<Visit>()
-  for done, record in records {
-    invariant every visit in visits { records[..done].has(visit) }
+  claim every record in records {
+    any cleaning in result { cleaning.covers(record) }
+  }
 
-    if visits.last() is some(last) and last.date == record.date {
-      if record.is_credible and (not last.is_credible or record.layers_mm > last.layers_mm) {
-        visits[visits.size - 1] = record
+  var cleanings = List<Cleaning>()
+  for done, record in records {
+    invariant every cleaning in cleanings {
+      any at in 0..done { cleaning.goes_by(records[at]) }
+    }
+
+    DatedRecord { date, layers_mm, is_credible } = record
+    if cleanings.last() is some(last) and last.date == date {
+      if is_credible and (not last.is_credible or layers_mm > last.layers_mm) {
+        cleanings[cleanings.size - 1] = Cleaning { date, layers_mm, is_credible }
       }
     } else {
-      visits.push(record)
+      cleanings.push(Cleaning { date, layers_mm, is_credible })
     }
   }
 
-  visits
+  cleanings
 }
 
-// Whether the visit is of the record's day, and neither hides nor lowers a credible reading.
-pub spec fn Visit.covers(self, record: Visit) -> Bool {
+pub spec fn Cleaning.goes_by(self, record: DatedRecord) -> Bool {
+  @date == record.date and @layers_mm == record.layers_mm and @is_credible == record.is_credible
+}
+
+// Whether the cleaning is of the record's day, and neither hides nor lowers a credible reading.
+pub spec fn Cleaning.covers(self, record: DatedRecord) -> Bool {
   @date == record.date and if record.is_credible { @is_credible and @layers_mm >= record.layers_mm }
 }
 
-// `visits` are one trap's.
-pub fn periods_of(visits: [Visit]) -> List<Period> {
-  proved require are_oldest_first(visits)
+// `cleanings` are one trap's.
+pub fn periods_of(cleanings: [Cleaning]) -> List<Period> {
+  proved require are_oldest_first(cleanings)
 
-  // Each credible visit but the first ends one period, and no other visit starts or ends any.
-  claim are_between(result, visits.filter(visit => visit.is_credible))
-  claim every period in result { is_period_of(period, visits) }
-  claim leave_none_out(result, visits)
+  // Each credible cleaning but the first ends one period, and no other cleaning starts or ends any.
+  claim are_between(result, cleanings.filter(cleaning => cleaning.is_credible))
+  claim every period in result { is_period_of(period, cleanings) }
+  claim leave_none_out(result, cleanings)
   claim are_in_order(result)
 
   var periods = List<Period>(), start: Date? = none, is_clear = true
-  for at, visit in visits {
-    invariant are_between(periods, visits[..at].filter(each => each.is_credible))
-    invariant start == visits[..at].filter(each => each.is_credible).last()?.date
-    invariant every period in periods { is_period_of(period, visits) }
+  for at, cleaning in cleanings {
+    invariant are_between(periods, cleanings[..at].filter(each => each.is_credible))
+    invariant start == cleanings[..at].filter(each => each.is_credible).last()?.date
+    invariant every period in periods { is_period_of(period, cleanings) }
     invariant if start is some(from) {
-      any i in 0..at { visits[i].is_credible and visits[i].date == from }
+      any i in 0..at { cleanings[i].is_credible and cleanings[i].date == from }
     }
 
     invariant every i in 0..at {
-      if visits[i].is_credible { start is some(from) and not is_earlier(from, visits[i].date) }
+      if cleanings[i].is_credible {
+        start is some(from) and not is_earlier(from, cleanings[i].date)
+      }
     }
 
     invariant if start is some(from) {
-      is_clear == every i in 0..at { not is_earlier(from, visits[i].date) }
+      is_clear == every i in 0..at { not is_earlier(from, cleanings[i].date) }
     }
 
     invariant every period in periods { start is some(from) and not is_earlier(from, period.to) }
 
-    if visit.is_credible {
+    if cleaning.is_credible {
       if start is some(from) {
-        periods.push(Period { from, to: visit.date, layers_mm: visit.layers_mm, is_clear })
+        periods.push(Period { from, to: cleaning.date, layers_mm: cleaning.layers_mm, is_clear })
       }
 
-      start = visit.date
+      start = cleaning.date
     }
 
-    is_clear = visit.is_credible
+    is_clear = cleaning.is_credible
   }
 
   periods
 }
 
-spec fn are_between(periods: [Period], visits: [Visit]) -> Bool {
-  periods.size == max(visits.size - 1, 0) and every i in 0..periods.size {
-    periods[i].from == visits[i].date
-      and periods[i].to == visits[i + 1].date
-      and periods[i].layers_mm == visits[i + 1].layers_mm
+spec fn are_between(periods: [Period], cleanings: [Cleaning]) -> Bool {
+  periods.size == max(cleanings.size - 1, 0) and every i in 0..periods.size {
+    periods[i].from == cleanings[i].date
+      and periods[i].to == cleanings[i + 1].date
+      and periods[i].layers_mm == cleanings[i + 1].layers_mm
   }
 }
 
-// Whether a period runs from one credible visit to the next, and is clear just if no visit at all
-// is inside it.
-pub spec fn is_period_of(period: Period, visits: [Visit]) -> Bool {
-  (any first in visits { first.is_credible and first.date == period.from })
-    and (any last in visits {
+// Whether a period runs from one credible cleaning to the next, and is clear just if no cleaning at
+// all is inside it.
+pub spec fn is_period_of(period: Period, cleanings: [Cleaning]) -> Bool {
+  (any first in cleanings { first.is_credible and first.date == period.from })
+    and (any last in cleanings {
       last.is_credible and last.date == period.to and last.layers_mm == period.layers_mm
     })
-    and (every visit in visits {
-      if period.surrounds(visit.date) { not visit.is_credible }
+    and (every cleaning in cleanings {
+      if period.surrounds(cleaning.date) { not cleaning.is_credible }
     })
-    and period.is_clear == every visit in visits { not period.surrounds(visit.date) }
+    and period.is_clear == every cleaning in cleanings { not period.surrounds(cleaning.date) }
 }
 
-// Whether each credible visit that comes after another ends a period.
-pub spec fn leave_none_out(periods: [Period], visits: [Visit]) -> Bool {
-  every first in visits {
-    every last in visits {
+// Whether each credible cleaning that comes after another ends a period.
+pub spec fn leave_none_out(periods: [Period], cleanings: [Cleaning]) -> Bool {
+  every first in cleanings {
+    every last in cleanings {
       if first.is_credible and last.is_credible and is_earlier(first.date, last.date) {
         any period in periods { period.to == last.date }
       }

@@ -116,9 +116,9 @@ fn assess(state: State, user_id: Str, id: Str, today: Date) -> Assessment {
       .map(exception => exception_view(exception, state.status_by_time(id, exception, today))),
     supportable_days: evidence.supportable_days(today),
     periods: evidence.periods.map(view_of),
-    doubtful_cleanings: state.visits(id)
-      .filter(visit => not visit.is_credible)
-      .map(visit => visit.date),
+    doubtful_cleanings: state.cleanings_of(id)
+      .filter(cleaning => not cleaning.is_credible)
+      .map(cleaning => cleaning.date),
     recent_blockages: state.blockages_below(id, today),
     schedule: schedule.item_of(state, id, today),
   }

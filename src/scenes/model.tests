@@ -193,12 +193,12 @@ type Step =
   | revoke
   | serve
 
-// `visit` waits, and then cleans both traps with a good receipt, so that trials get far enough.
-// `repeat` records the day of the last such visit again, and `catch_up` records an earlier cleaning
+// `clean` waits, and then cleans both traps with a good receipt, so that trials get far enough.
+// `repeat` records the day of the last of those again, and `catch_up` records an earlier cleaning
 // with a good receipt, which may split a period. `inspect` waits, and then tries to serve both.
 // `cancel` tries a notice of each.
 type Action =
-  | visit(Pause, Layers)
+  | clean(Pause, Layers)
   | wait(Pause)
   | inspect(Pause)
   | cancel(Which)
@@ -218,7 +218,7 @@ data Model {
   traps: List<Trap>,
   pending: List<(Hauler, Text)> = [],
   today: Int = 0,
-  last_visit: Int = 0,
+  last_clean: Int = 0,
 }
 
 fn Model.wait(edit self, count: Int) {
@@ -376,9 +376,9 @@ fn Model.take_step(edit self, at: Int, step: Step) {
 
 fn Model.act(edit self, action: Action) {
   match action {
-    :visit(pause, layers) => {
+    :clean(pause, layers) => {
       @wait(pause.count)
-      @last_visit = @today
+      @last_clean = @today
       @haul(:usual, :both, 0, layers.mm)
       @settle(true)
     }
@@ -391,7 +391,7 @@ fn Model.act(edit self, action: Action) {
       trap.cancel(Town { ..@town, trap: trap.id }, which)
     }
     :haul(hauler, truck, age, layers) => @haul(hauler, truck, age.count, layers.mm)
-    :repeat(hauler, layers) => @haul(hauler, :both, @today - @last_visit, layers.mm)
+    :repeat(hauler, layers) => @haul(hauler, :both, @today - @last_clean, layers.mm)
     :catch_up(hauler, age) => {
       @haul(hauler, :both, age.count, Layers.thin.mm)
       @settle(true)
@@ -450,15 +450,15 @@ test "the server agrees with a plain model" (
       traps: [Trap { id: town.trap }, Trap { id: town.add_trap("oak") }],
     }
 
-    for _ in 0..3 { model.act(:visit(:enough, :usual)) }
+    for _ in 0..3 { model.act(:clean(:enough, :usual)) }
     model.act(:first(:advance(:short)))
     if is_confirmed {
-      for _ in 0..2 { model.act(:visit(:enough, :thin)) }
+      for _ in 0..2 { model.act(:clean(:enough, :thin)) }
     }
 
     if is_confirmed and is_raised {
       model.act(:first(:advance(:medium)))
-      for _ in 0..2 { model.act(:visit(:enough, :thin)) }
+      for _ in 0..2 { model.act(:clean(:enough, :thin)) }
       model.compare()
     }
 

@@ -2,7 +2,7 @@
 part of state
 
 // Returns every hauler's records of a trap, oldest first.
-fn State.dated_records(self, trap_id: Str) -> List<Visit> {
+fn State.dated_records(self, trap_id: Str) -> List<DatedRecord> {
   claim every record in result {
     any id: Text { @has_record(trap_id, id, record) }
   }
@@ -28,7 +28,7 @@ fn State.dated_records(self, trap_id: Str) -> List<Visit> {
   }
 
   prove every (key, record) in rows { @records.row((trap_id, key.1, key.2)) == record }
-  rows.map((((_, date, _), record)) => Visit {
+  rows.map((((_, date, _), record)) => DatedRecord {
     date,
     layers_mm: record.grease_mm + record.solids_mm,
     is_credible: @load_of(record).standing() == :confirmed,
@@ -36,28 +36,28 @@ fn State.dated_records(self, trap_id: Str) -> List<Visit> {
 }
 
 // Returns a trap's cleanings, one for each day that has records, oldest first.
-pub fn State.visits(self, trap_id: Str) -> List<Visit> {
-  claim every visit in result {
-    @is_recorded(trap_id, visit.date)
-      and visit.is_credible == @is_credible(trap_id, visit.date)
-      and if visit.is_credible { @has_layers(trap_id, visit.date, visit.layers_mm) }
+pub fn State.cleanings_of(self, trap_id: Str) -> List<Cleaning> {
+  claim every cleaning in result {
+    @is_recorded(trap_id, cleaning.date)
+      and cleaning.is_credible == @is_credible(trap_id, cleaning.date)
+      and if cleaning.is_credible { @has_layers(trap_id, cleaning.date, cleaning.layers_mm) }
   }
 
   claim every date: Date {
-    if @is_recorded(trap_id, date) { result.any(visit => visit.date == date) }
+    if @is_recorded(trap_id, date) { result.any(cleaning => cleaning.date == date) }
   }
 
   claim buildup.are_oldest_first(result)
 
   records = @dated_records(trap_id)
-  visits = buildup.visits_of(records)
-  prove every visit in visits {
+  cleanings = buildup.cleanings_of(records)
+  prove every cleaning in cleanings {
     every record in records {
-      if record.date == visit.date { visit.covers(record) }
+      if record.date == cleaning.date { cleaning.covers(record) }
     }
   }
 
-  visits
+  cleanings
 }
 
 pub fn State.evidence(self, trap_id: Str) -> Evidence {
@@ -68,7 +68,10 @@ pub fn State.evidence(self, trap_id: Str) -> Evidence {
     periods_decide_safety(self, trap_id, result, days)
   }
 
-  Evidence { depth_mm: @trap(trap_id).depth_mm, periods: buildup.periods_of(@visits(trap_id)) }
+  Evidence {
+    depth_mm: @trap(trap_id).depth_mm,
+    periods: buildup.periods_of(@cleanings_of(trap_id)),
+  }
 }
 
 // Returns the ids of the recent blockages that a trap drains through.

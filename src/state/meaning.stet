@@ -32,7 +32,7 @@ pub spec fn State.reading(self, trap_id: Str, date: Date, id: Str) -> Int? {
 }
 
 // Whether `record` shows the row with this id, and is credible just if that has a reading.
-spec fn State.has_record(self, trap_id: Str, id: Str, record: Visit) -> Bool {
+spec fn State.has_record(self, trap_id: Str, id: Str, record: DatedRecord) -> Bool {
   @records.row((trap_id, record.date, id)) is not none
     and @reading(trap_id, record.date, id)
       == if record.is_credible { record.layers_mm } else { none }
