@@ -14,9 +14,11 @@ import ./privacy
 import ./routes/accounts
 import ./routes/assessments
 import ./routes/blockages
+import ./routes/history
 import ./routes/loads
 import ./routes/notices
 import ./routes/requests
+import ./routes/revocations
 import ./routes/schedule
 import ./routes/segments
 import ./routes/traps
@@ -28,6 +30,8 @@ fn add_routes(edit router: http.Router<Text>) {
   traps.add_routes(edit router)
   loads.add_routes(edit router)
   assessments.add_routes(edit router)
+  history.add_routes(edit router)
+  revocations.add_routes(edit router)
   schedule.add_routes(edit router)
   notices.add_routes(edit router)
   blockages.add_routes(edit router)

@@ -1,23 +1,16 @@
-// What the evidence says about one trap, and what has been decided about it.
-import error
+// What the evidence says about one trap, and where its exception stands.
 import json { Json }
 import time { Date }
-import server/http { Request, Response, SignedIn }
+import server/http { Request, SignedIn }
 import server/verbs { Verbs }
 import /src/access
 import /src/core/buildup { Evidence, Period }
-import /src/core/history { Entry, Event, Step }
 import /src/core/trial { Exception, Reason, Status, StatusName }
-import /src/core/units { Interval, Note }
+import /src/core/units { Interval }
 import /src/state { database, State }
-import ./paging { Listing, Wanted }
 import ./schedule { ScheduleItem }
 
-pub fn add_routes(edit router: http.Router<Text>) {
-  router.read("GET /traps/:id/assessment", show)
-  router.read("GET /traps/:id/history", list_history)
-  router.write("POST /traps/:id/revocation", revoke)
-}
+pub fn add_routes(edit router: http.Router<Text>) { router.read("GET /traps/:id/assessment", show) }
 
 type Rate = Decimal(3)
 
@@ -122,70 +115,4 @@ fn assess(state: State, user_id: Str, id: Str, today: Date) -> Assessment {
     recent_blockages: state.blockages_below(id, today),
     schedule: schedule.item_of(state, id, today),
   }
-}
-
-data EventView is Json {
-  at: Moment,
-  by: Text,
-  request: Text,
-  step: Step,
-  days: Interval?,
-  blockages: List<Text>,
-  reason: Reason?,
-  note: Note,
-}
-
-fn event_view(event: Event) -> EventView {
-  Entry { step, days, blockages, reason, note } = event.entry
-  EventView {
-    at: event.at,
-    by: event.by,
-    request: event.request,
-    step,
-    days,
-    blockages,
-    reason,
-    note,
-  }
-}
-
-fn list_history(
-  caller: SignedIn<Text>,
-  request: Request,
-  id: Str,
-  wanted: Wanted,
-) -> Listing<EventView> {
-  database.read(request, state => history_page(state, caller.id, id, wanted))
-}
-
-fn history_page(state: State, user_id: Str, id: Str, wanted: Wanted) -> Listing<EventView> {
-  claim if succeeds { not access.is_hidden(state, user_id, id) }
-  claim if succeeds {
-    every item in result.items {
-      any key: (Text, Text) {
-        key.0 == id and state.history.row(key) is some(event) and item == event_view(event)
-      }
-    }
-  }
-
-  _ = access.permit(state, user_id, :see_cases).trap(state, id)
-  paging.listing(
-    state.history.all().under(id).page(wanted.from, wanted.limit, (_, event) => event_view(event))
-  )
-}
-
-data Revocation is Json { note: Note = "" }
-
-// For what measurements don't show, such as a new blockage downstream.
-fn revoke(caller: SignedIn<Text>, request: Request, id: Str, revocation: Revocation) -> Response {
-  database.write(request, caller, (state, tx) => {
-    _ = access.permit(state, tx.user_id, :decide).trap(state, id)
-    if state.exceptions.get(id) is some(exception)
-        and state.status_by_time(id, exception, time.date(tx.now)).is_in_force() {
-      state.revoke(edit tx, id, exception, revocation.note)
-      return http.empty(204)
-    }
-
-    fail error.conflict("the trap has no exception in force", code: "no_exception")
-  })
 }

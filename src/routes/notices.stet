@@ -9,6 +9,7 @@ import /src/core/notice { Cancellation, Notice, NoticeStatus }
 import /src/core/units { Note }
 import /src/state { database, State }
 import ./paging { Listing, Wanted }
+import ./remark { Remark }
 
 pub fn add_routes(edit router: http.Router<Text>) {
   router.read("GET /traps/:id/notices", list)
@@ -69,8 +70,6 @@ fn page_for(
     state.notices.all().under(id).page(wanted.from, wanted.limit, (key, notice) => (key, notice))
   Listing { items: page.items.map(((key, notice)) => view_of(key, notice, today)), next: page.next }
 }
-
-data Remark is Json { note: Note = "" }
 
 fn serve(caller: SignedIn<Text>, request: Request, id: Str, remark: Remark) -> Response {
   database.write(request, caller, (state, tx) => {

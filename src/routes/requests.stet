@@ -11,6 +11,7 @@ import /src/core/history { Entry }
 import /src/core/units { Interval, Note }
 import /src/state { database, same_endings, same_status_is_due, State }
 import ./paging { Listing, Wanted }
+import ./remark { Remark }
 
 pub fn add_routes(edit router: http.Router<Text>) {
   router.read("GET /requests", list)
@@ -176,8 +177,6 @@ fn ask(caller: SignedIn<Text>, request: Request, id: Str, asked: Proposal) -> Re
     http.json_of(201, view_of(state, request_id, case, today))
   })
 }
-
-data Remark is Json { note: Note = "" }
 
 fn withdraw(caller: SignedIn<Text>, request: Request, id: Str, remark: Remark) -> Response {
   database.write(request, caller, (state, tx) => {

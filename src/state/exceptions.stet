@@ -74,7 +74,12 @@ pub fn State.wrongly_confirmed(self, today: Date) -> List<Text> {
   })
 }
 
-// Confirms, revokes or lapses a trap's exception, if that's due. Call it when its evidence changes.
+// Saves the confirmation, revocation or lapse that's due for a trap's exception, if any is.
+//
+// Call it when the trap's evidence changes. Time can end an exception too, and nothing runs when it
+// does, so also call it with a new request or notice, to put such an ending in the history. Those
+// callers have no new evidence, but can't just save the ending. The store's rule on notices asks
+// that nothing at all is left due, and its proof can't assume that the last evidence was judged.
 pub fn State.judge_exception(edit self, edit tx: Tx, trap_id: Str) {
   claim @has_same_measurements(old self)
   claim @is_judged(trap_id, time.date(tx.now))
