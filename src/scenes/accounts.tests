@@ -1,7 +1,9 @@
 import tasks
 import server/scenarios { Reply, anonymous, day, move_clock }
 import /src/state { Role }
-import ./helpers { accept, in_town, invite, joined, log_in, trap_body, try_log_in, with_server }
+import ./helpers {
+  accept, conflict_of, in_town, invite, joined, log_in, trap_body, try_log_in, with_server,
+}
 
 with scenarios
 
@@ -35,10 +37,6 @@ test "a second invitation can't change a role or take over an account" {
   })
 }
 
-fn expect_taken(reply: Reply) {
-  expect reply.status() == 409 and reply.text_at("error") == "taken"
-}
-
 test "a restaurant keeps its account and its trap until it joins, and through a reset" {
   in_town(town => {
     var invitation = invite(town.admin, "Golden Dragon", "restaurant")
@@ -46,7 +44,7 @@ test "a restaurant keeps its account and its trap until it joins, and through a 
     trap = town.inspector.post("/traps", trap_body(id, "elm")).text_at("id")
     for _ in 0..2 {
       for name in ["golden dragon", "Golden Dragon"] {
-        expect_taken(invite(town.admin, name, "restaurant"))
+        expect conflict_of(invite(town.admin, name, "restaurant")) == "taken"
       }
 
       expect accept(invitation, "Golden Dragon password").status() == 204
@@ -61,7 +59,7 @@ test "a code that has expired is replaced by a reset, and not by another invitat
     admin = log_in("admin")
     id = invite(admin, "ann", "restaurant").text_at("id")
     move_clock(day * 8)
-    expect_taken(invite(admin, "ann", "restaurant"))
+    expect conflict_of(invite(admin, "ann", "restaurant")) == "taken"
 
     reset = admin.post("/accounts/{id}/reset", "")
     expect reset.status() == 200 and reset.text_at("id") == id
@@ -112,7 +110,9 @@ test "an invitation never opens or changes an account that exists" (
     admin = log_in("admin")
     accounts = admin.get("/accounts").body
     for name in ["Zoë Ann", "zoë ann", "ZOË ANN", "Admin"] {
-      for new_role in Role.all { expect_taken(invite(admin, name, new_role.name)) }
+      for new_role in Role.all {
+        expect conflict_of(invite(admin, name, new_role.name)) == "taken"
+      }
     }
 
     expect admin.get("/accounts").body == accounts

@@ -1,7 +1,7 @@
 import json
 import tasks
 import server/scenarios { day, move_clock }
-import ./helpers { days_ago, in_town }
+import ./helpers { conflict_of, days_ago, in_town }
 
 with scenarios
 
@@ -61,8 +61,7 @@ test "a request is denied by whoever it's waiting for, or by a supervisor" {
     expect town.engineer.post(first, `{}`).text_at("error") == "not_your_turn"
     expect town.supervisor.post(first, `{"note":"Not this year."}`).text_at("stage") == "denied"
     expect town.supervisor.post(first, `{}`).text_at("error") == "closed"
-    expect town.restaurant.get("/traps/{town.trap}/history").text_at("items.2.note")
-      == "Not this year."
+    expect town.history()[2].note == "Not this year."
 
     _ = town.block("main")
     expect town.engineer.post("/requests/{town.recommended(90)}/denial", `{}`).status() == 200
@@ -124,16 +123,15 @@ test "when a grant and a withdrawal race, only one succeeds" {
 }
 
 test "evidence can grow too old between a recommendation and its grant" {
-  in_town(start => {
-    for age in [730, 700, 670] { start.clean(age, 75) }
-    expect start.assessment().int_at("supportable_days") == 100
-    id = start.recommended(90)
+  in_town(first => {
+    for age in [730, 700, 670] { first.clean(age, 75) }
+    expect first.assessment().int_at("supportable_days") == 100
+    id = first.recommended(90)
 
-    town = start.after_days(1)
+    town = first.after_days(1)
     expect town.assessment().int_at("periods.size") == 2
     expect town.assessment().json_at("supportable_days") == "null"
-    refusal = town.grant(id, 90)
-    expect refusal.status() == 409 and refusal.text_at("error") == "too_little_evidence"
+    expect conflict_of(town.grant(id, 90)) == "too_little_evidence"
 
     expect town.restaurant.post("/requests/{id}/withdrawal", `{}`).status() == 200
     expect town.recommend(town.ask(90).text_at("id"), 90).text_at("error") == "too_little_evidence"
@@ -141,9 +139,9 @@ test "evidence can grow too old between a recommendation and its grant" {
 }
 
 test "an overdue trap's grant is refused last, and waits for a credible cleaning" {
-  in_town(start => {
-    start.gather_evidence()
-    town = start.after_days(31)
+  in_town(first => {
+    first.gather_evidence()
+    town = first.after_days(31)
     id = town.recommended(90)
     expect town.grant(id, 91).text_at("error") == "longer_than_recommended"
     expect town.grant(id, 30).text_at("error") == "not_longer"
@@ -153,8 +151,7 @@ test "an overdue trap's grant is refused last, and waits for a credible cleaning
     expect town.review(id, [blockage]).status() == 200
 
     load = town.record(0, 75).text_at("id")
-    refusal = town.grant(id, 90)
-    expect refusal.status() == 409 and refusal.text_at("error") == "overdue"
+    expect conflict_of(town.grant(id, 90)) == "overdue"
     expect town.stage(id) == "awaiting_supervisor"
 
     expect town.receive(load).status() == 200
@@ -164,9 +161,9 @@ test "an overdue trap's grant is refused last, and waits for a credible cleaning
 }
 
 test "an unsupported grant is refused as that, though the trap is overdue too" {
-  in_town(start => {
-    start.gather_evidence()
-    town = start.after_days(60)
+  in_town(first => {
+    first.gather_evidence()
+    town = first.after_days(60)
     id = town.recommended(90)
     town.clean(50, 50)
     expect town.grant(id, 51).text_at("error") == "unsupported"
@@ -175,25 +172,24 @@ test "an unsupported grant is refused as that, though the trap is overdue too" {
 }
 
 test "a grant on the due date needs no new cleaning" {
-  in_town(start => {
-    start.gather_evidence()
-    town = start.after_days(30)
+  in_town(first => {
+    first.gather_evidence()
+    town = first.after_days(30)
     expect town.grant(town.recommended(90), 90).status() == 200
     expect town.due() == ("current", 60)
   })
 }
 
 test "a trap that was always found full wins nothing, and those periods go on limiting it" {
-  in_town(start => {
-    for age in [730, 365, 0] { start.clean(age, 1_000) }
-    found = start.assessment()
+  in_town(first => {
+    for age in [730, 365, 0] { first.clean(age, 1_000) }
+    found = first.assessment()
     expect [0, 1].map(at => found.json_at("periods.{at}.is_clear")) == ["true", "true"]
     expect found.json_at("supportable_days") == "null"
-    refusal = start.recommend(start.ask(91).text_at("id"), 91)
-    expect refusal.status() == 409 and refusal.text_at("error") == "too_little_evidence"
+    expect conflict_of(first.recommend(first.ask(91).text_at("id"), 91)) == "too_little_evidence"
 
     for supportable in ["null", "91"] {
-      town = start.after_days(30)
+      town = first.after_days(30)
       town.clean(0, 75)
       expect town.assessment().json_at("supportable_days") == supportable
     }
@@ -226,8 +222,7 @@ test "a request waits on a blockage only while its trap drains through it" {
       expect town.restaurant.get("/requests/{id}").json_at("unreviewed_blockages") == unreviewed
     }
 
-    refusal = town.grant(id, 90)
-    expect refusal.status() == 409 and refusal.text_at("error") == "needs_review"
+    expect conflict_of(town.grant(id, 90)) == "needs_review"
     expect town.steps() == ["requested", "recommended"]
   })
 }

@@ -2,8 +2,8 @@
 // exception.
 import json
 import tasks
-import server/scenarios { Reply, power_loss, start }
-import ./helpers { Town, days_ago, in_town, joined, log_in, try_log_in }
+import server/scenarios { Reply }
+import ./helpers { Town, conflict_of, days_ago, in_town, joined, log_in, restart, try_log_in }
 
 with scenarios
 
@@ -17,11 +17,6 @@ fn with_late_trap(scene: fn(Town, Reply)) {
 }
 
 fn noted(note: Str) -> Text { json.object().put("note", note).finish() }
-
-fn conflict_of(reply: Reply) -> Text {
-  expect reply.status() == 409
-  reply.text_at("error")
-}
 
 fn Town.first_notice(self) -> Text { @restaurant.get("/traps/{@trap}/notices").json_at("items.0") }
 
@@ -54,20 +49,19 @@ test "a canceled notice says who canceled it and when, and stays so" {
     expect town.first_notice() == canceled.body
 
     town = town.after_days(27)
-    power_loss()
-    start([])
+    restart()
     expect town.first_notice() == canceled.body and town.steps() == []
   })
 }
 
 test "an earlier notice can be canceled, and a canceled one makes way for another" {
-  with_late_trap((late, first) => {
+  with_late_trap((late, served) => {
     var town = late.after_days(31)
     expect town.notices() == ["missed"]
     second = town.serve()
 
     town = town.after_days(8)
-    expect town.cancel(first.text_at("id")).text_at("cancellation.note") == ""
+    expect town.cancel(served.text_at("id")).text_at("cancellation.note") == ""
     expect town.notices() == ["canceled", "open"] and conflict_of(town.serve()) == "already_served"
 
     expect town.cancel(second.text_at("id")).status() == 200

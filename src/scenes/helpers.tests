@@ -1,11 +1,25 @@
 // Helpers for the tests that run the real server on a simulated network, disk and clock.
 import json { Json }
 import time { Date }
-import server/scenarios { Reply, TestClient, anonymous, as_user, checkpoint, day, move_clock }
+import server/scenarios {
+  Reply, TestClient, anonymous, as_user, checkpoint, day, move_clock, power_loss,
+}
 import /src/main
 
 pub fn with_server(scene: fn()) {
   scenarios.run(main.main, settings: ["ADMIN_NAME=admin", "ADMIN_PASSWORD=admin password"], scene)
+}
+
+// Cuts the power, which loses whatever wasn't synced, and starts the server again.
+pub fn restart() {
+  power_loss()
+  scenarios.start([])
+}
+
+// Expects a 409, and returns its code.
+pub fn conflict_of(reply: Reply) -> Text {
+  expect reply.status() == 409
+  reply.text_at("error")
 }
 
 pub fn try_log_in(name: Str, password: Str) -> Reply {
@@ -152,21 +166,36 @@ pub fn Town.ask(self, count: Int) -> Reply {
   @restaurant.post("/traps/{@trap}/requests", days(count))
 }
 
-// Returns the steps in the history of the town's trap.
-pub fn Town.steps(self) -> List<Text> {
-  history = @restaurant.get("/traps/{@trap}/history?limit=200")
-  List.filled_by(history.int_at("items.size"), at => history.text_at("items.{at}.step"))
+// An entry in a trap's history. What it doesn't have is left out of the reply, and is never null.
+pub data Entry {
+  at: Moment,
+  by: Text,
+  request: Text,
+  step: Text,
+  days: Int? = none,
+  blockages: List<Text>,
+  reason: Text? = none,
+  note: Text,
 }
 
-// Returns the step and the time of each entry in that history that names nobody.
+pub Entry is Json { null_is_none = false }
+
+pub fn Town.history(self) -> List<Entry> {
+  json.decode<List<Entry>>(@restaurant.get("/traps/{@trap}/history?limit=200").json_at("items"))
+}
+
+pub fn Town.steps(self) -> List<Text> { @history().map(entry => entry.step) }
+
+// Returns the step and the time of each entry that names nobody.
 pub fn Town.unsigned_steps(self) -> List<(Text, Moment)> {
-  history = @restaurant.get("/traps/{@trap}/history?limit=200")
-  List
-    .filled_by(history.int_at("items.size"), at => "items.{at}")
-    .filter(item => history.text_at("{item}.by") == "")
-    .map(
-      item => (history.text_at("{item}.step"), json.decode<Moment>(history.json_at("{item}.at")))
-    )
+  @history().filter(entry => entry.by == "").map(entry => (entry.step, entry.at))
+}
+
+// Returns the reason for each revocation in the history.
+pub fn Town.revocations(self) -> List<Text> {
+  @history()
+    .filter(entry => entry.step == "revoked")
+    .map(entry => entry.reason else panic("a revocation has a reason"))
 }
 
 // Gives the town's trap two clear periods that support 100 days. The last cleaning is today's.
@@ -200,6 +229,9 @@ pub fn Town.standing(self) -> (Text, Int) {
   assessment = @assessment()
   (assessment.text_at("exception.status"), assessment.int_at("interval_days"))
 }
+
+// Returns why the trap's exception was revoked.
+pub fn Town.reason(self) -> Text { @assessment().text_at("exception.reason") }
 
 // Returns the trap's state in the schedule, and the days from today until it's due.
 pub fn Town.due(self) -> (Text, Int) {
@@ -250,5 +282,26 @@ pub fn on_trial_for(count: Int, scene: fn(Town)) {
     town.gather_evidence()
     expect town.grant(town.recommended(count), count).status() == 200
     scene(town)
+  })
+}
+
+// Cleans the trap once for each reading, each time after so many days. Returns the town on the last
+// of those days.
+pub fn Town.clean_every(self, count: Int, layers_mm: [Int]) -> Town {
+  var town = copy self
+  for found_mm in layers_mm {
+    town = town.after_days(count)
+    town.clean(0, found_mm)
+  }
+
+  town
+}
+
+// Runs a scene on that day of a 90-day exception, which the cleanings of days 90 and 180 confirmed.
+pub fn confirmed_on_day(number: Int, layers_mm: [Int; 2] = [200, 200], scene: fn(Town)) {
+  on_trial(first => {
+    town = first.clean_every(90, layers_mm)
+    expect town.standing() == ("confirmed", 90)
+    scene(town.after_days(number - 180))
   })
 }

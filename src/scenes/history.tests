@@ -17,17 +17,16 @@ test "each entry has its step's request, person, days, blockages, reason and not
     expect town.supervisor.post("{path}/grant", `{"days":90,"note":"d"}`).status() == 200
     expect town.supervisor.post("/traps/{town.trap}/revocation", `{"note":"e"}`).status() == 204
 
-    history = town.restaurant.get("/traps/{town.trap}/history")
-    expect history.int_at("items.size") == 5
-    for at, (name, rest) in [
-      ("restaurant", `"step":"requested","days":120,"blockages":[],"note":"a"`),
-      ("inspector", `"step":"recommended","days":100,"blockages":[],"note":"b"`),
-      ("engineer", "\"step\":\"cleared\",\"blockages\":[\"{blockage}\"],\"note\":\"c\""),
-      ("supervisor", `"step":"granted","days":90,"blockages":[],"note":"d"`),
-      ("supervisor", `"step":"revoked","blockages":[],"reason":"by_supervisor","note":"e"`),
-    ] {
-      by = try_log_in(name, "{name} password").text_at("id")
-      expect history.json_at("items.{at}").ends_with("\"by\":\"{by}\",\"request\":\"{id}\",{rest}}")
-    }
+    history = town.history()
+    expect history.all(entry => entry.request == id)
+    expect town.steps() == ["requested", "recommended", "cleared", "granted", "revoked"]
+    expect history.map(entry => entry.note) == ["a", "b", "c", "d", "e"]
+    expect history.map(entry => entry.days) == [120, 100, none, 90, none]
+    expect history.map(entry => entry.blockages) == [[], [], [blockage], [], []]
+    expect history.map(entry => entry.reason) == [none, none, none, none, "by_supervisor"]
+
+    people = ["restaurant", "inspector", "engineer", "supervisor", "supervisor"]
+    expect history.map(entry => entry.by)
+      == people.map(name => try_log_in(name, "{name} password").text_at("id"))
   })
 }

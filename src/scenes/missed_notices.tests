@@ -1,35 +1,10 @@
 // What a notice does to an exception. Days are counted from its grant.
-import server/scenarios { power_loss, start }
-import ./helpers { Town, days_ago, on_trial }
+import server/scenarios
+import ./helpers { Town, confirmed_on_day, conflict_of, days_ago, on_trial, restart }
 
 with scenarios
 
 const confirmed_steps: List<Text> = ["requested", "recommended", "granted", "confirmed"]
-
-// Runs a scene on that day of an exception that the cleanings of days 90 and 180 confirmed.
-fn confirmed_on_day(day: Int, scene: fn(Town)) {
-  on_trial(first => {
-    var town = copy first
-    for _ in 0..2 {
-      town = town.after_days(90)
-      town.clean(0, 200)
-    }
-
-    scene(town.after_days(day - 180))
-  })
-}
-
-fn Town.reason(self) -> Text { @assessment().text_at("exception.reason") }
-
-// Returns the reason for each revocation in the history.
-fn Town.revocations(self) -> List<Text> {
-  history = @restaurant.get("/traps/{@trap}/history")
-  steps = @steps()
-  List
-    .filled_by(steps.size, at => at)
-    .filter(at => steps[at] == "revoked")
-    .map(at => history.text_at("items.{at}.reason"))
-}
 
 test "a missed notice revokes at once, and the next notice puts that in the history" {
   confirmed_on_day(400, late => {
@@ -45,12 +20,11 @@ test "a missed notice revokes at once, and the next notice puts that in the hist
       expect town.reason() == "overdue" and town.due() == ("overdue", -221)
       expect town.inspector.get("/schedule").text_at("items.0.exception") == "revoked"
       expect town.steps() == confirmed_steps
-      power_loss()
-      start([])
+      restart()
     }
 
-    refusal = town.supervisor.post("/traps/{town.trap}/revocation", `{}`)
-    expect refusal.status() == 409 and refusal.text_at("error") == "no_exception"
+    expect conflict_of(town.supervisor.post("/traps/{town.trap}/revocation", `{}`))
+      == "no_exception"
 
     expect town.serve().status() == 201
     expect town.standing() == ("revoked", 30) and town.reason() == "overdue"
@@ -187,8 +161,7 @@ test "canceling a missed notice doesn't bring the exception back, saved or not" 
     for _ in 0..2 {
       expect town.standing() == ("revoked", 30) and town.reason() == "overdue"
       expect town.due() == ("overdue", -92) and town.steps() == steps
-      power_loss()
-      start([])
+      restart()
     }
 
     town.clean(0, 200)
@@ -222,9 +195,9 @@ test "the history dates a revocation from the miss, and doesn't name whoever's c
     expect town.revocations() == ["overdue"]
     expect town.unsigned_steps() == [("revoked", days_ago(50).start_of_day())]
 
-    history = town.restaurant.get("/traps/{town.trap}/history")
-    expect history.text_at("items.5.by") == town.restaurant_id
-    expect history.text_at("items.5.at").starts_with("{days_ago(0)}T09:")
+    request = town.history()[5]
+    expect request.by == town.restaurant_id
+    expect "{request.at}".starts_with("{days_ago(0)}T09:")
   })
 }
 

@@ -1,7 +1,7 @@
 import json
 import tasks
 import server/scenarios
-import ./helpers { Record, Town, days_ago, haul, in_town, on_trial, try_log_in }
+import ./helpers { Record, Town, conflict_of, days_ago, haul, in_town, on_trial, try_log_in }
 
 with scenarios
 
@@ -31,34 +31,32 @@ test "an inspector serves a notice on a trap that has never been cleaned" {
 }
 
 test "a notice is open for 30 days, and once it's missed the trap may be served again" {
-  in_town(start => {
-    start.clean(30, 75)
-    refusal = start.serve()
-    expect refusal.status() == 409 and refusal.text_at("error") == "not_overdue"
+  in_town(first => {
+    first.clean(30, 75)
+    expect conflict_of(first.serve()) == "not_overdue"
 
-    var town = start.after_days(1)
-    first = town.serve().text_at("id")
+    var town = first.after_days(1)
+    oldest = town.serve().text_at("id")
     town = town.after_days(30)
-    again = town.serve()
-    expect again.status() == 409 and again.text_at("error") == "already_served"
+    expect conflict_of(town.serve()) == "already_served"
     expect town.notices() == ["open"]
 
     town = town.after_days(1)
     expect town.notices() == ["missed"]
-    second = town.serve().text_at("id")
+    latest = town.serve().text_at("id")
     expect town.notices() == ["missed", "open"]
 
     path = "/traps/{town.trap}/notices?limit=1"
     page = town.engineer.get(path)
     last_page = town.engineer.get("{path}&from={page.text_at("next")}")
-    expect (page.text_at("items.0.id"), last_page.text_at("items.0.id")) == (first, second)
+    expect (page.text_at("items.0.id"), last_page.text_at("items.0.id")) == (oldest, latest)
     expect last_page.json_at("next") == "null"
   })
 }
 
 test "a notice puts a lapse in the history" {
-  on_trial(start => {
-    town = start.after_days(271)
+  on_trial(first => {
+    town = first.after_days(271)
     expect town.steps().last() == "granted" and town.serve().status() == 201
     expect town.steps() == ["requested", "recommended", "granted", "lapsed"]
   })
@@ -72,9 +70,9 @@ test "of two notices at once, one is served" {
 }
 
 test "only a receipt that leaves the trap current answers its notice, and that's final" {
-  in_town(start => {
-    start.clean(0, 75)
-    var town = start.after_days(30)
+  in_town(first => {
+    first.clean(0, 75)
+    var town = first.after_days(30)
     expect town.due() == ("current", 0) and town.serve().text_at("error") == "not_overdue"
 
     town = town.after_days(1)
@@ -97,8 +95,8 @@ test "only a receipt that leaves the trap current answers its notice, and that's
 }
 
 test "a receipt answers each of its traps' notices, by the interval in force after it" {
-  on_trial(start => {
-    town = start.after_days(131)
+  on_trial(first => {
+    town = first.after_days(131)
     others = List.filled_by(3, _ => Town { ..town, trap: town.add_trap("oak") })
     for served in [town] + others { expect served.serve().status() == 201 }
 

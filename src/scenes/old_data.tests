@@ -1,9 +1,9 @@
 // Opens data that earlier releases saved. Each store has the files from a scene on its release, and
 // goes with some of that scene's last replies, each after its path. None can be made again by
 // this program.
-import server/scenarios { checkpoint, move_clock, power_loss, start, write_file }
+import server/scenarios { checkpoint, move_clock, start, write_file }
 import /src/main
-import ./helpers { Town, days_ago, log_in, try_log_in }
+import ./helpers { Town, conflict_of, days_ago, log_in, restart, try_log_in }
 
 with scenarios
 
@@ -125,8 +125,7 @@ test "an old notice can be canceled unless it was answered, and its revocation s
     expect sent.map(reply => reply.status()) == [200, 409, 200, 200]
     expect sent[1].text_at("error") == "already_answered"
 
-    power_loss()
-    start([])
+    restart()
     expect served_traps.flat_map(trap => Town { ..town, trap }.notices())
       == ["canceled", "answered", "canceled", "canceled"]
     expect town.standing() == ("revoked", 30)
@@ -148,13 +147,12 @@ test "an old record keeps out only its own hauler's other layers" {
     expect rival.record(0, 20).status() == 201
 
     load = town.record(0, 400).text_at("id")
-    power_loss()
-    start([])
+    restart()
     expect town.standing() == ("trial", 90) and town.doubtful_cleanings() == [days_ago(0)]
 
     expect town.receive(load).status() == 200
     expect town.standing() == ("revoked", 30) and town.doubtful_cleanings() == []
-    expect town.assessment().text_at("exception.reason") == "faster_buildup"
+    expect town.reason() == "faster_buildup"
     expect town.assessment().int_at("supportable_days") == 6
   })
 }
@@ -169,8 +167,7 @@ test "an old confirmation that was never tested is revoked at the start, once" {
 
       history = town.supervisor.get("/traps/{untested_trap}/history")
       expect (history.text_at("items.4.reason"), history.text_at("items.4.by")) == ("untested", "")
-      power_loss()
-      start([])
+      restart()
     }
   })
 }
@@ -182,8 +179,7 @@ test "an old trial that full periods won goes on, but an old recommendation isn'
 
     id = town.supervisor.get("/requests?stage=awaiting_supervisor").text_at("items.0.id")
     expect town.supervisor.get("/requests/{id}").text_at("trap") == granted_traps[3]
-    refusal = town.grant(id, 91)
-    expect refusal.status() == 409 and refusal.text_at("error") == "too_little_evidence"
+    expect conflict_of(town.grant(id, 91)) == "too_little_evidence"
 
     later = town.after_days(91)
     later.clean(0, 200)
@@ -204,8 +200,7 @@ test "an old confirmation by the standard interval is revoked at the start, and 
       history = town.supervisor.get(path)
       expect saved?.strip_suffix(`],"next":null}`) is some(kept) and history.body.starts_with(kept)
       expect (history.text_at("items.4.reason"), history.text_at("items.4.by")) == ("untested", "")
-      power_loss()
-      start([])
+      restart()
     }
   })
 }

@@ -18,9 +18,9 @@ test "an assessment shows when the trap is due, with null for what it has none o
 }
 
 test "a trap is current through its due date, and only a later credible cleaning moves that" {
-  in_town(start => {
-    start.clean(0, 75)
-    var town = start.after_days(30)
+  in_town(first => {
+    first.clean(0, 75)
+    var town = first.after_days(30)
     expect town.due() == ("current", 0)
 
     town = town.after_days(1)
@@ -53,8 +53,8 @@ test "a receipt is awaited only for a record that's later than every credible cl
 }
 
 test "a trap may be overdue as soon as its exception ends" {
-  on_trial(start => {
-    town = start.after_days(40)
+  on_trial(first => {
+    town = first.after_days(40)
     expect town.due() == ("current", 50)
     expect town.assessment().text_at("schedule.exception") == "trial"
 

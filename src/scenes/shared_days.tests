@@ -2,25 +2,25 @@
 import json
 import tasks
 import server/scenarios
-import ./helpers { Record, Town, days_ago, haul, in_town, on_trial }
+import ./helpers { Record, Town, conflict_of, days_ago, haul, in_town, on_trial }
 
 with scenarios
 
 test "a true reading revokes a trial, whatever another hauler recorded for that day" {
   received: Int? = each(some(0), some(1_000), none)
-  on_trial(start => {
-    town = start.after_days(10)
-    first = town.with_rival_hauler().record(0, 20).text_at("id")
-    if received is some(liters) { expect town.receive(first, liters).status() == 200 }
+  on_trial(first => {
+    town = first.after_days(10)
+    rivals = town.with_rival_hauler().record(0, 20).text_at("id")
+    if received is some(liters) { expect town.receive(rivals, liters).status() == 200 }
 
-    second = town.record(0, 400)
-    expect second.status() == 201
+    own = town.record(0, 400)
+    expect own.status() == 201
     expect town.standing() == ("trial", 90)
     expect town.doubtful_cleanings() == if received == 1_000 { [] } else { [days_ago(0)] }
 
-    expect town.receive(second.text_at("id")).status() == 200
+    expect town.receive(own.text_at("id")).status() == 200
     expect town.standing() == ("revoked", 30)
-    expect town.assessment().text_at("exception.reason") == "faster_buildup"
+    expect town.reason() == "faster_buildup"
     expect town.assessment().int_at("supportable_days") == 6
     expect town.doubtful_cleanings() == []
   })
@@ -28,8 +28,8 @@ test "a true reading revokes a trial, whatever another hauler recorded for that 
 
 test "a day's records are one cleaning, with the greater reading, in either order" {
   is_greater_first = each(true, false)
-  on_trial(start => {
-    town = start.after_days(30)
+  on_trial(first => {
+    town = first.after_days(30)
     rival = town.with_rival_hauler()
     if is_greater_first { rival.clean(0, 120) }
     town.clean(0, 60)
@@ -39,14 +39,14 @@ test "a day's records are one cleaning, with the greater reading, in either orde
     expect found.int_at("periods.size") == 3
     expect (found.int_at("periods.2.days"), found.int_at("periods.2.layers_mm")) == (30, 120)
     expect found.int_at("supportable_days") == 62
-    expect found.text_at("exception.reason") == "faster_buildup"
+    expect town.reason() == "faster_buildup"
   })
 }
 
 test "a disputed record of a credible day neither counts nor casts doubt" {
   is_disputed_first = each(true, false)
-  on_trial(start => {
-    town = start.after_days(30)
+  on_trial(first => {
+    town = first.after_days(30)
     rival = town.with_rival_hauler()
     if is_disputed_first { rival.clean(0, 120, received: 0) }
     town.clean(0, 60)
@@ -61,13 +61,12 @@ test "a disputed record of a credible day neither counts nor casts doubt" {
 }
 
 test "each hauler has one reading for a day, and withdraws only their own record" {
-  on_trial(start => {
-    town = start.after_days(10)
+  on_trial(first => {
+    town = first.after_days(10)
     rival = town.with_rival_hauler()
     (own, other) = (town.record(0, 30), rival.record(0, 60))
     expect own.int_at("cleanings.size") == 1 and other.int_at("cleanings.size") == 1
-    again = town.record(0, 60)
-    expect again.status() == 409 and again.text_at("error") == "already_recorded"
+    expect conflict_of(town.record(0, 60)) == "already_recorded"
 
     expect rival.hauler.delete("/loads/{other.text_at("id")}").status() == 204
     expect town.hauler.get("/loads/{own.text_at("id")}").body == own.body
@@ -79,8 +78,8 @@ test "each hauler has one reading for a day, and withdraws only their own record
 }
 
 test "when two haulers each send two readings for a day at once, each gets one" {
-  on_trial(start => {
-    town = start.after_days(10)
+  on_trial(first => {
+    town = first.after_days(10)
     towns = [town, town.with_rival_hauler()]
     statuses =
       simulate(only: [], () => tasks.map_index(4, i => towns[i / 2].record(0, 30 + i).status()))
@@ -107,8 +106,8 @@ test "a trap may take a second truckload with the same layers, and that's still 
     expect (found.int_at("periods.1.days"), found.int_at("periods.1.layers_mm")) == (30, 200)
 
     for (grease_mm, solids_mm) in [(149, 51), (149, 50), (150, 51)] {
-      refusal = haul(town.hauler, [Record { ..record, grease_mm, solids_mm }])
-      expect refusal.status() == 409 and refusal.text_at("error") == "already_recorded"
+      expect conflict_of(haul(town.hauler, [Record { ..record, grease_mm, solids_mm }]))
+        == "already_recorded"
     }
 
     twice = haul(town.hauler, [record, record])
@@ -117,17 +116,16 @@ test "a trap may take a second truckload with the same layers, and that's still 
 }
 
 test "a second load can bear out a cleaning whose first was disputed, but can't lower it" {
-  on_trial(start => {
-    var town = start.after_days(90)
-    first = town.record(0, 200).text_at("id")
-    expect town.receive(first, 100).text_at("standing") == "disputed"
-    refusal = town.record(0, 75)
-    expect refusal.status() == 409 and refusal.text_at("error") == "already_recorded"
+  on_trial(first => {
+    var town = first.after_days(90)
+    disputed = town.record(0, 200).text_at("id")
+    expect town.receive(disputed, 100).text_at("standing") == "disputed"
+    expect conflict_of(town.record(0, 75)) == "already_recorded"
 
     second = town.record(0, 200)
     expect second.status() == 201
     expect town.receive(second.text_at("id")).text_at("standing") == "confirmed"
-    expect town.hauler.get("/loads/{first}").text_at("standing") == "disputed"
+    expect town.hauler.get("/loads/{disputed}").text_at("standing") == "disputed"
     expect town.doubtful_cleanings() == []
 
     town = town.after_days(90)

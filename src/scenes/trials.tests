@@ -1,11 +1,13 @@
-import server/scenarios { power_loss }
-import ./helpers { Record, Town, days_ago, haul, in_town, on_trial, on_trial_for }
+import server/scenarios
+import ./helpers {
+  Record, Town, confirmed_on_day, days_ago, haul, in_town, on_trial, on_trial_for, restart,
+}
 
 with scenarios
 
 test "two periods near the new interval confirm a trial, which then outlives its end" {
-  on_trial(start => {
-    var town = start.after_days(162)
+  on_trial(first => {
+    var town = first.after_days(162)
     town.clean(72, 200)
     expect town.standing() == ("trial", 90)
     town.clean(0, 150)
@@ -23,11 +25,11 @@ test "two periods near the new interval confirm a trial, which then outlives its
 }
 
 test "periods of any age confirm a trial, and age doesn't end the exception" {
-  in_town(start => {
-    for age in [60, 30, 0] { start.clean(age, 10) }
-    expect start.grant(start.recommended(700), 700).status() == 200
+  in_town(first => {
+    for age in [60, 30, 0] { first.clean(age, 10) }
+    expect first.grant(first.recommended(700), 700).status() == 200
 
-    town = start.after_days(2_100)
+    town = first.after_days(2_100)
     for age in [1_400, 800] { town.clean(age, 100) }
     expect town.standing() == ("confirmed", 700)
     town.clean(0, 100)
@@ -37,8 +39,8 @@ test "periods of any age confirm a trial, and age doesn't end the exception" {
 }
 
 test "short periods confirm nothing, and the trial lapses" {
-  on_trial(start => {
-    var town = start.after_days(270)
+  on_trial(first => {
+    var town = first.after_days(270)
     for age in [199, 128, 57] { town.clean(age, 100) }
     expect town.standing() == ("trial", 90)
 
@@ -51,16 +53,16 @@ test "short periods confirm nothing, and the trial lapses" {
 }
 
 test "a receipt that comes after the trial's end doesn't bring it back" {
-  on_trial(start => {
-    town = start.after_days(271)
+  on_trial(first => {
+    town = first.after_days(271)
     for age in [181, 91] { town.clean(age, 100) }
     expect town.standing() == ("lapsed", 30)
   })
 }
 
 test "the history dates a lapse from the trial's end, and names nobody" {
-  on_trial(start => {
-    town = start.after_days(300)
+  on_trial(first => {
+    town = first.after_days(300)
     town.clean(0, 200)
     expect town.steps() == ["requested", "recommended", "granted", "lapsed"]
     expect town.unsigned_steps() == [("lapsed", days_ago(29).start_of_day())]
@@ -68,8 +70,8 @@ test "the history dates a lapse from the trial's end, and names nobody" {
 }
 
 test "faster buildup revokes a trial for good, once the plant confirms it" {
-  on_trial(start => {
-    town = start.after_days(45)
+  on_trial(first => {
+    town = first.after_days(45)
     town.clean(1, 900, received: 500)
     record = Record { trap: town.trap, date: days_ago(0), grease_mm: 100, solids_mm: 26 }
     load = haul(town.hauler, [record]).text_at("id")
@@ -77,7 +79,7 @@ test "faster buildup revokes a trial for good, once the plant confirms it" {
 
     expect town.receive(load).status() == 200
     expect town.standing() == ("revoked", 30)
-    expect town.assessment().text_at("exception.reason") == "faster_buildup"
+    expect town.reason() == "faster_buildup"
 
     later = town.after_days(180)
     for age in [90, 0] { later.clean(age, 10) }
@@ -93,19 +95,19 @@ test "a cleaning from before the grant can still revoke it" {
 }
 
 test "a confirmed exception is revoked when a late cleaning finds the trap over the limit" {
-  on_trial(start => {
-    town = start.after_days(270)
+  on_trial(first => {
+    town = first.after_days(270)
     town.clean(180, 250)
     town.clean(100, 100)
     expect town.standing() == ("confirmed", 90)
     town.clean(0, 251)
-    expect town.assessment().text_at("exception.reason") == "over_limit"
+    expect town.reason() == "over_limit"
   })
 }
 
 test "a doubtful cleaning holds up confirmation until it's withdrawn" {
-  on_trial(start => {
-    town = start.after_days(180)
+  on_trial(first => {
+    town = first.after_days(180)
     mistake = haul(town.hauler, [Record { trap: town.trap, date: days_ago(10) }]).text_at("id")
     for age in [90, 0] { town.clean(age, 100) }
     expect town.standing() == ("trial", 90)
@@ -115,23 +117,20 @@ test "a doubtful cleaning holds up confirmation until it's withdrawn" {
 }
 
 test "a restaurant that kept its old schedule loses its confirmation once that's recorded" {
-  on_trial(start => {
-    town = start.after_days(180)
+  on_trial(first => {
+    town = first.after_days(180)
     for age in [90, 0] { town.clean(age, 75) }
     expect town.standing() == ("confirmed", 90)
     for age in [150, 120, 60, 30] { town.clean(age, 75) }
     expect town.standing() == ("revoked", 30)
-    expect town.assessment().text_at("exception.reason") == "untested"
+    expect town.reason() == "untested"
   })
 }
 
-// Runs a scene on day 180 of an exception that the cleanings of days 90 and 180 confirmed. Another
-// hauler's record of day 30 has since been disputed.
-fn once_confirmed(scene: fn(Town)) {
-  on_trial(start => {
-    town = start.after_days(180)
-    town.clean(90, 75)
-    town.clean(0, 40)
+// Runs a scene on the day that the exception was confirmed. Another hauler's record of day 30 has
+// since been disputed, so the first period isn't clear.
+fn with_unclear_period(scene: fn(Town)) {
+  confirmed_on_day(180, layers_mm: [75, 40], town => {
     town.with_rival_hauler().clean(150, 75, received: 0)
     expect town.standing() == ("confirmed", 90)
     scene(town)
@@ -139,22 +138,22 @@ fn once_confirmed(scene: fn(Town)) {
 }
 
 test "a receipt that leaves one long period revokes the exception as untested" {
-  once_confirmed(town => {
+  with_unclear_period(town => {
     load = town.record(19, 75).text_at("id")
     expect town.standing() == ("confirmed", 90)
 
     expect town.receive(load).status() == 200
     expect town.standing() == ("revoked", 30)
-    expect town.assessment().text_at("exception.reason") == "untested"
+    expect town.reason() == "untested"
     expect town.assessment().int_at("supportable_days") == 100
     expect town.steps() == ["requested", "recommended", "granted", "confirmed", "revoked"]
-    expect town.restaurant.get("/traps/{town.trap}/history").text_at("items.4.reason") == "untested"
+    expect town.revocations() == ["untested"]
     expect town.ask(90).status() == 201
   })
 }
 
 test "two periods of 80% keep a confirmation, even if one isn't clear" {
-  once_confirmed(town => {
+  with_unclear_period(town => {
     town.clean(18, 75)
     expect town.standing() == ("confirmed", 90)
 
@@ -165,33 +164,25 @@ test "two periods of 80% keep a confirmation, even if one isn't clear" {
 }
 
 test "faster buildup comes before untested" {
-  once_confirmed(town => {
+  with_unclear_period(town => {
     town.clean(60, 90)
-    expect town.assessment().text_at("exception.reason") == "faster_buildup"
+    expect town.reason() == "faster_buildup"
     expect town.assessment().int_at("supportable_days") == 83
   })
 }
 
 test "an open request outlasts a revocation as untested" {
-  once_confirmed(town => {
+  with_unclear_period(town => {
     id = town.recommended(100)
     town.clean(19, 75)
     expect town.standing() == ("revoked", 30) and town.stage(id) == "awaiting_supervisor"
   })
 }
 
-// Cleans the trap twice, each time after so many days, and returns the town on the second day.
-fn Town.cleaned_twice(self, every_days: Int, layers_mm: Int) -> Town {
-  @after_days(every_days).clean(0, layers_mm)
-  town = @after_days(every_days)
-  town.clean(0, layers_mm)
-  town
-}
-
 test "keeping to the standard interval confirms nothing, though it's 80% of the new one" {
-  on_trial_for(37, start => {
-    expect start.cleaned_twice(30, 75).standing() == ("trial", 37)
-    town = start.after_days(30)
+  on_trial_for(37, first => {
+    expect first.clean_every(30, [75, 75]).standing() == ("trial", 37)
+    town = first.after_days(30)
     town.clean(0, 75)
     expect town.standing() == ("trial", 37)
     expect town.after_days(22).standing() == ("lapsed", 30)
@@ -199,33 +190,30 @@ test "keeping to the standard interval confirms nothing, though it's 80% of the 
 }
 
 test "a day more than the previous interval confirms a trial, until a late record takes it away" {
-  on_trial_for(37, start => {
-    town = start.cleaned_twice(31, 75)
+  on_trial_for(37, first => {
+    town = first.clean_every(31, [75, 75])
     expect town.standing() == ("confirmed", 37)
     town.clean(30, 0)
     expect town.standing() == ("revoked", 30)
-    expect town.assessment().text_at("exception.reason") == "untested"
+    expect town.reason() == "untested"
   })
 }
 
 test "a trial that replaces an exception is tested only by longer periods than that allowed" {
   (every_days, status) = each((90, "trial"), (91, "confirmed"))
-  on_trial(start => {
-    town = start.cleaned_twice(90, 200)
+  confirmed_on_day(180, town => {
     expect town.grant(town.recommended(100), 100).status() == 200
-    power_loss()
-    scenarios.start([])
-    expect town.cleaned_twice(every_days, 200).standing() == (status, 100)
+    restart()
+    expect town.clean_every(every_days, [200, 200]).standing() == (status, 100)
   })
 }
 
 test "a trial that follows a revocation goes by the standard interval again" {
-  on_trial(start => {
-    town = start.cleaned_twice(90, 200)
+  confirmed_on_day(180, town => {
     id = town.recommended(100)
     expect town.supervisor.post("/traps/{town.trap}/revocation", `{}`).status() == 204
     expect town.grant(id, 100).status() == 200
-    expect town.cleaned_twice(80, 200).standing() == ("confirmed", 100)
+    expect town.clean_every(80, [200, 200]).standing() == ("confirmed", 100)
   })
 }
 
@@ -250,9 +238,9 @@ fn outcomes(town: Town, traps: [Text]) -> List<(Text, Int)> {
 }
 
 test "withdrawing a load judges each of its traps by its own cleanings" {
-  on_trial(start => {
-    traps = four_on_trial(start)
-    town = start.after_days(180)
+  on_trial(first => {
+    traps = four_on_trial(first)
+    town = first.after_days(180)
     mistake =
       haul(town.hauler, traps.map(trap => Record { trap, date: days_ago(10) })).text_at("id")
 
@@ -271,9 +259,9 @@ test "withdrawing a load judges each of its traps by its own cleanings" {
 }
 
 test "a receipt judges each of its traps by its own cleanings" {
-  on_trial(start => {
-    traps = four_on_trial(start)
-    town = start.after_days(180)
+  on_trial(first => {
+    traps = four_on_trial(first)
+    town = first.after_days(180)
     Town { ..town, trap: traps[0] }.clean(90, 100)
     Town { ..town, trap: traps[1] }.clean(10, 100)
 

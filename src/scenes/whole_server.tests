@@ -3,9 +3,9 @@ import json
 import tasks
 import server/access_test { Customer }
 import server/request_search
-import server/scenarios { Reply, anonymous, power_loss, start }
+import server/scenarios { Reply, anonymous }
 import ./helpers {
-  Record, Town, days, days_ago, haul, in_town, joined, link, new_town, on_trial, trap_body,
+  Record, Town, days, days_ago, haul, in_town, joined, link, new_town, on_trial, restart, trap_body,
   with_server,
 }
 
@@ -148,8 +148,7 @@ test "whatever fails, a receipt and the revocation that it causes are saved toge
     expect town.standing() == if is_saved { ("revoked", 30) } else { ("trial", 90) }
 
     expect send_receipt(town, load).status() == 200
-    power_loss()
-    start([])
+    restart()
     expect town.steps() == ["requested", "recommended", "granted", "revoked"]
   })
 }
