@@ -83,7 +83,7 @@ pub type State {
   // By trap. It's the latest one that was granted, which replaced any before it.
   pub exceptions: store.Table<Text, Exception> = store.Table(),
 
-  // By trap, and then in the order that things happened.
+  // By trap, and then in the order that they were saved.
   pub history: store.Table<(Text, Text), Event> = store.Table(),
 
   // By trap, and then in the order that they were served.

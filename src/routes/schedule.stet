@@ -4,7 +4,7 @@ import time { Date, days_between }
 import server/http { Request, SignedIn }
 import server/verbs { Verbs }
 import /src/access
-import /src/core/due { Due, DueState }
+import /src/core/due { DueState }
 import /src/core/notice { NoticeStatus }
 import /src/core/trial { StatusName }
 import /src/core/units { Interval }
