@@ -169,8 +169,8 @@ of the rules in NOTES.md.
   say.
 - (2, 5) No route leaves an exception in force beyond its days to the limit, or confirmed without
   having been tried twice.
-- (4) Every new exception has had each person's step, with enough evidence, on a trap that isn't
-  overdue.
+- (4) A new exception takes an inspector's recommendation, an engineer's review of each recent
+  blockage, a supervisor's grant and enough evidence, on a trap that isn't overdue.
 - (5, 10) An exception's status changes only as NOTES.md says, and one that has ended stays so.
 - (6) No route changes a load that has its receipt, or removes or changes a credible reading. The
   check of a new load never refuses it for another hauler's record.
